@@ -1,0 +1,193 @@
+// One glass eel. All that it knows of the world is its `Senses`, which have no clock and no tide
+// table in them. Places are measured in cells of the map, depths in meters and times in seconds.
+import shading { Vec2, direction, ln, noise, random, saturate, vec2 }
+import ./places { Headwater, Region }
+
+// The tide runs several times faster than this, so swimming is only good for steering.
+pub const swimming_speed: F32 = 0.6
+
+// No eel will rise into more light than this. Noon is about 0.7.
+pub const glare: F32 = 1.0
+
+pub const least_depth: F32 = 0.12
+pub const least_current: F32 = 0.25
+
+// An eel that has been in the delta for this long gives up, and rides the ebb back out.
+pub const endurance: F32 = 420.0
+
+// Where the water is deeper than this, the mud is out of reach.
+const deepest_dive: F32 = 2.5
+const memory_seconds: F32 = 0.8
+
+// The water and the light where an eel is. `salt` runs from 0.0 in a spring to 1.0 at sea. Each
+// `toward` is a direction, which is at most 1.0 long.
+pub data Senses {
+  salt: F32,
+  current: Vec2,
+  depth: F32,
+  light: F32,
+  toward_fresh: Vec2 = Vec2.zero(),
+  toward_dark: Vec2 = Vec2.zero(),
+  toward_deep: Vec2 = Vec2.zero(),
+  region: Region = :delta,
+}
+
+pub type Stage = traveling | resting | arrived(Headwater) | carried_out
+
+// What keeps a buried eel in the mud.
+pub type Doubt = too_shallow | slack_water | wrong_salt | too_bright
+
+// `course` is the way that the current has lately carried it, and `usual_tang` is how the water has
+// lately tasted. `restlessness` builds up in the mud, and makes it less shy of light.
+pub type Eel {
+  pub readonly number: Int,
+  pub readonly at: Vec2,
+  pub readonly stage: Stage = :traveling,
+  pub readonly seconds_in_stage: F32 = 0.0,
+  pub readonly velocity: Vec2 = Vec2.zero(),
+  pub readonly course: Vec2,
+  age: F32 = 0.0,
+  boldness: F32,
+  restlessness: F32 = 0.0,
+  usual_tang: F32,
+}
+
+pub fn Eel.new(number: Int, at: Vec2, senses: Senses) -> Eel {
+  claim result.stage == :traveling
+
+  course = senses.current.normalize_or_zero()
+  Eel { number, at, course, boldness: random(number), usual_tang: tang(senses.salt) }
+}
+
+pub fn Eel.is_in_delta(self) -> Bool { @stage is :traveling | :resting }
+
+pub fn Eel.is_spent(self) -> Bool { @age > endurance }
+
+// `is_open` says whether there's water to swim in at a place.
+pub fn Eel.step(edit self, senses: Senses, seconds: F32, is_open: pure fn(Vec2) -> Bool) {
+  spec was = old @stage
+
+  // Buried eels never drift, not even in the step in which they dig in or come out.
+  claim if was == :resting or @stage == :resting { identical(@at, old @at) }
+
+  // An eel rises when nothing that it senses holds it back, and only then.
+  claim if was == :resting {
+    @stage == (if (old self).doubt(senses) is none { Stage.traveling } else { :resting })
+  }
+
+  // It never rises into a glare, or where there's too little water to swim in.
+  claim if was == :resting and @stage != :resting {
+    senses.light <= glare and senses.depth >= least_depth
+  }
+
+  // It's never put anywhere but in open water.
+  claim identical(@at, old @at) or is_open(@at)
+
+  // A journey only ends where it should, and it stays ended.
+  claim every home: Headwater {
+    (@stage == :arrived(home))
+      == (was == :arrived(home) or (was == :traveling and senses.region == :headwater(home)))
+  }
+
+  claim (@stage == :carried_out)
+    == (was == :carried_out or (was == :traveling and senses.region == :open_sea))
+
+  next = @next_stage(senses)
+  if next != @stage {
+    @begin(next, senses)
+  } else if @stage == :traveling {
+    @drift(senses, seconds, is_open)
+  }
+
+  @remember(senses, seconds)
+}
+
+// ## Choosing
+
+fn Eel.next_stage(self, senses: Senses) -> Stage {
+  match @stage {
+    :resting => if @doubt(senses) is none { :traveling } else { :resting }
+    :traveling => match senses.region {
+      :open_sea => :carried_out
+      :headwater(home) => :arrived(home)
+      :delta => if @wants_to_settle(senses) { :resting } else { :traveling }
+    }
+    else => @stage
+  }
+}
+
+// Water that's running, and getting saltier, can only have come from the sea. That's how an eel
+// tells the flood from the ebb.
+pub fn Eel.doubt(self, senses: Senses) -> Doubt? {
+  is_deep_enough = senses.depth >= least_depth
+  is_dark_enough = senses.light <= glare and senses.light <= @light_tolerance()
+  if not is_deep_enough { return :too_shallow }
+  if senses.current.length() < least_current * (1.6 - @boldness * 0.4) { return :slack_water }
+  if @salt_trend(senses) * @urge() < 0.004 { return :wrong_salt }
+  if not is_dark_enough { return :too_bright }
+  none
+}
+
+// It dives when the current slackens or turns, when it's stranded, or when it's caught in a light.
+fn Eel.wants_to_settle(self, senses: Senses) -> Bool {
+  if senses.depth > deepest_dive or @seconds_in_stage < 0.5 { return false }
+
+  senses.current.dot(@course) < least_current * 0.6
+    or senses.depth < least_depth
+    or senses.light > @light_tolerance() + 0.1
+}
+
+// This is above zero while the water is getting saltier.
+pub fn Eel.salt_trend(self, senses: Senses) -> F32 {
+  (tang(senses.salt) - @usual_tang) / memory_seconds
+}
+
+// Taste goes by ratios, so a faint trace of fresh water at sea is as plain as one of salt upriver.
+fn tang(salt: F32) -> F32 { ln((salt + 0.00001) / (1.001 - salt)) }
+
+// This is 1.0 for an eel that's bound upstream, and -1.0 for one that has given up.
+fn Eel.urge(self) -> F32 {
+  if @is_spent() { -1.0 } else { 1.0 }
+}
+
+fn Eel.light_tolerance(self) -> F32 { 0.2 + @boldness * @boldness * 0.5 + @restlessness * 0.25 }
+
+// ## Moving
+
+fn Eel.begin(edit self, stage: Stage, senses: Senses) {
+  (@stage, @seconds_in_stage, @velocity) = (stage, 0.0, Vec2.zero())
+  if stage == :traveling { @course = senses.current.normalize_or_zero() }
+}
+
+fn Eel.drift(edit self, senses: Senses, seconds: F32, is_open: pure fn(Vec2) -> Bool) {
+  @course = @course.mix(senses.current.normalize_or_zero(), seconds * 1.5).normalize_or_zero()
+  @velocity = @velocity.mix(senses.current + @stroke(senses), saturate(seconds * 4.0))
+
+  // If a bank is in the way, it slides along it.
+  for free in [vec2(1, 1), vec2(1, 0), vec2(0, 1)] {
+    ahead = @at + @velocity * free * seconds
+    if is_open(ahead) {
+      @at = ahead
+      return
+    }
+  }
+
+  @velocity = Vec2.zero()
+}
+
+// It follows the fresh water, shies from light and from the shallows, and wanders a little.
+fn Eel.stroke(self, senses: Senses) -> Vec2 {
+  whim = direction(noise(vec2(@boldness * 900.0, @age * 0.3)) * 14.0)
+  wish = senses.toward_fresh * @urge()
+    + senses.toward_dark * 3.0
+    + senses.toward_deep * (saturate(1.3 - senses.depth) * 3.0)
+    + whim * 0.8
+  wish.normalize_or_zero() * swimming_speed
+}
+
+fn Eel.remember(edit self, senses: Senses, seconds: F32) {
+  @age += seconds
+  @seconds_in_stage += seconds
+  @usual_tang += @salt_trend(senses) * seconds
+  @restlessness = saturate(@restlessness + seconds / if @stage == :resting { 70.0 } else { -12.0 })
+}

@@ -1,0 +1,83 @@
+const tick: F32 = 1.0 / 30.0
+const dark_stream = Senses { salt: 0.5, current: vec2(2, 0), depth: 1.5, light: 0.05 }
+
+// Keeps an eel in the same water for a while. Each second, the salt is multiplied by `salting`.
+fn live(edit eel: Eel, senses: Senses, seconds: Int, salting: F32 = 1.0) {
+  for k in 0..seconds * 30 {
+    salt = senses.salt * salting.pow(F32(k) * tick)
+    eel.step(Senses { ..senses, salt }, tick, _ => true)
+  }
+}
+
+fn buried(number: Int = 1, salt: F32 = 0.5) -> Eel {
+  Eel { ..Eel(number, vec2(10, 10), Senses { ..dark_stream, salt }), stage: :resting }
+}
+
+test "it rises into a dark current that's getting saltier, even if the salt is only a trace" {
+  salt: F32 = each(0.9, 0.5, 0.001)
+  var eel = buried(salt: salt)
+  live(edit eel, Senses { ..dark_stream, salt }, 2, salting: 1.03)
+  expect eel.stage == :traveling and eel.at.x > 11.0
+}
+
+test "it stays put through an ebb, however hard that runs" {
+  var eel = buried()
+  ebb = Senses { ..dark_stream, current: vec2(-6, 0) }
+  live(edit eel, ebb, 10, salting: 0.95)
+  expect eel.stage == :resting and eel.at == vec2(10, 10)
+}
+
+test "each thing that holds it back is named" {
+  flood = Senses { ..dark_stream, salt: 0.55 }
+  expect buried().doubt(flood) is none
+  expect buried().doubt(Senses { ..flood, depth: 0.05 }) == :too_shallow
+  expect buried().doubt(Senses { ..flood, current: vec2(0.1, 0) }) == :slack_water
+  expect buried().doubt(Senses { ..flood, salt: 0.45 }) == :wrong_salt
+  expect buried().doubt(Senses { ..flood, light: 1.2 }) == :too_bright
+}
+
+test "all of them rise in the dark, some at dusk, and only the boldest by day" {
+  risers = [F32(0.1), 0.35, 0.6].map(light => {
+    eels = List.filled_by(200, number => buried(number))
+    eels.count(eel => eel.doubt(Senses { ..dark_stream, salt: 0.55, light }) is none)
+  })
+
+  expect risers[0] == 200 and 70 < risers[1] < 120 and 5 < risers[2] < 40
+}
+
+test "it settles when the current slackens or turns, or when it's lit or stranded" {
+  var eel = Eel(1, vec2(10, 10), dark_stream)
+  live(edit eel, dark_stream, 3)
+  expect eel.stage == :traveling
+
+  change = each(
+    Senses { ..dark_stream, current: vec2(0.05, 0) },
+    Senses { ..dark_stream, current: vec2(-2, 0) },
+    Senses { ..dark_stream, light: 1.2 },
+    Senses { ..dark_stream, depth: 0.05 },
+  )
+  live(edit eel, change, 1)
+  expect eel.stage == :resting
+}
+
+test "it can't swim against a river, even toward fresh water" {
+  river = Senses { ..dark_stream, current: vec2(-1, 0), toward_fresh: vec2(1, 0) }
+  var eel = Eel(each(0..20), vec2(10, 10), river)
+  live(edit eel, river, 5)
+  expect eel.at.x < 9.0
+}
+
+test "it steers toward fresh water, but a light counts for more" {
+  scented = Senses { ..dark_stream, toward_fresh: vec2(0, 1) }
+  var eel = Eel(each(0..20), vec2(10, 10), scented)
+  var dazzled = copy eel
+  live(edit eel, scented, 5)
+  live(edit dazzled, Senses { ..scented, toward_dark: vec2(0, -1) }, 5)
+  expect eel.at.y > 11.0 and dazzled.at.y < 9.0
+}
+
+test "a spent eel sits out the flood, and leaves on the ebb" {
+  spent = Eel { ..buried(), age: endurance + 1.0 }
+  expect spent.doubt(Senses { ..dark_stream, salt: 0.55 }) == :wrong_salt
+  expect spent.doubt(Senses { ..dark_stream, salt: 0.45 }) is none
+}
