@@ -1,0 +1,68 @@
+// The shape of the ground: sea bed, mudflats, marsh and the channels through them.
+import shading { Vec2, mix, noise, smoothstep, vec2 }
+import ./chart { Channel }
+import ./grid
+import ./places { Headwater }
+
+// No tide reaches ground that's this high.
+pub const marsh_height: F32 = 0.85
+
+const channel_depth: F32 = 1.8
+
+// `bed` is the height of each cell, in meters above the mean level of the sea.
+pub type Land { pub readonly bed: List<F32> }
+
+pub fn Land.new() -> Land {
+  var land = Land { bed: List.filled_by(grid.cell_count, cell => plain(grid.center(cell))) }
+  for channel in chart.inner_channels + chart.outlets { land.carve_channel(channel) }
+  for home in Headwater.all { land.carve_pool(chart.pool(home)) }
+  land
+}
+
+pub fn Land.height_at(self, at: Vec2) -> F32 { grid.sample(@bed, at) }
+
+// The ground before any channel is cut. It shelves up from the sea, through banks of mud, to marsh.
+fn plain(at: Vec2) -> F32 {
+  lumps = noise(at * 0.09) * 0.6 + noise(at * 0.23 + vec2(7, 3)) * 0.4 - 0.5
+  inland = chart.inland(at) + lumps * 13.0 * smoothstep(-12.0, 0.0, chart.inland(at))
+  -3.4
+    + smoothstep(-15.0, 2.0, inland) * 3.1
+    + smoothstep(-2.0, 17.0, inland) * (1.45 + lumps * 0.4)
+}
+
+fn Land.carve_channel(edit self, channel: Channel) {
+  course = channel.course()
+  for k in 1..course.size {
+    half_width = mix(channel.upper_width, channel.lower_width, F32(k) / F32(course.size))
+    for cell in grid.cells_near(course[k - 1], course[k], half_width + 8.0) {
+      at = grid.center(cell)
+      distance = grid.distance_to_line(at, course[k - 1], course[k])
+      @lower(cell, cross_section(distance, half_width, channel_depth, bank_slope(at)))
+    }
+  }
+}
+
+fn Land.carve_pool(edit self, middle: Vec2) {
+  for cell in grid.cells_near(middle, middle, chart.pool_radius + 8.0) {
+    at = grid.center(cell)
+    radius = chart.pool_radius + noise(at * 0.2) * 3.0
+    @lower(cell, cross_section((at - middle).length(), radius, channel_depth, 0.5))
+  }
+}
+
+fn Land.lower(edit self, cell: Int, height: F32) { @bed[cell] = min(@bed[cell], height) }
+
+// The height of the ground at some distance from the middle of a channel.
+fn cross_section(distance: F32, half_width: F32, depth: F32, bank_slope: F32) -> F32 {
+  if distance < half_width {
+    return ((distance / half_width).powi(3) - 1.0) * (depth - 0.2) - 0.2
+  }
+
+  (distance - half_width) * bank_slope - 0.2
+}
+
+// Banks are steep upriver. Toward the coast, many are wide shelves of mud that the tide covers.
+fn bank_slope(at: Vec2) -> F32 {
+  shelving = smoothstep(0.3, 0.7, noise(at * 0.11 + vec2(3, 9)))
+  mix(0.7, 0.2, shelving * smoothstep(85.0, 35.0, chart.inland(at)))
+}
