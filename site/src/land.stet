@@ -21,6 +21,8 @@ pub fn Land.new() -> Land {
 
 pub fn Land.height_at(self, at: Vec2) -> F32 { grid.sample(@bed, at) }
 
+pub fn Land.can_flood(self, cell: Int) -> Bool { @bed[cell] < marsh_height }
+
 // The ground before any channel is cut. It shelves up from the sea, through banks of mud, to marsh.
 fn plain(at: Vec2) -> F32 {
   lumps = noise(at * 0.09) * 0.6 + noise(at * 0.23 + vec2(7, 3)) * 0.4 - 0.5

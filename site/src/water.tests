@@ -1,0 +1,49 @@
+import ./sky
+
+const tick: F32 = 1.0 / 30.0
+const north_arm: Vec2 = vec2(88, 22)
+
+// Runs for some seconds from low water, and returns the current and the salt at a place, once a
+// second.
+fn watch(edit water: Water, ground: Land, at: Vec2, seconds: Int) -> List<(F32, F32)> {
+  cell = grid.cell_at(at)
+  var readings = List<(F32, F32)>()
+  for k in 0..seconds * 30 {
+    water.step(ground, sky.at(F64(k) / 30.0).sea_level, tick)
+    if k % 30 == 0 { readings.push((water.current_in(cell).x, water.salt[cell])) }
+  }
+
+  readings
+}
+
+test "far up the delta, the flood runs in and gets saltier, and the ebb runs out for longer" {
+  ground = Land()
+  var water = Water(ground)
+  tide = watch(edit water, ground, north_arm, 72)[48..]
+  (flood, ebb) =
+    (tide.filter(((speed, _)) => speed > 1.0), tide.filter(((speed, _)) => speed < -1.0))
+  expect 5 <= flood.size < ebb.size
+  expect flood[flood.size - 1].1 > flood[0].1 * 1.2
+  expect water.toward_fresh(grid.cell_at(north_arm)).x > 0.0
+}
+
+test "flowing neither makes nor loses water, however it sloshes" {
+  ground = Land()
+  var water = Water(ground)
+  for cell in grid.cells_near(vec2(30, 40), vec2(60, 33), 5.0) { water.depth[cell] += 2.0 }
+
+  before = water.depth.sum(depth => F64(depth))
+  for _ in 0..300 { water.flow(ground.bed, tick) }
+  expect water.depth.sum(depth => F64(depth)).is_near(before, 0.01)
+  expect water.salt.all(salt => 0.0 <= salt <= 1.0)
+}
+
+test "a wall across a channel stills the water behind it" {
+  ground = Land()
+  var open = Water(ground), walled = Water(ground)
+  walled.reshape(ground, grid.cells_near(vec2(110, 63), vec2(111, 75), 1.0))
+  leat = vec2(118, 66)
+  expect watch(edit open, ground, leat, 24)[16..].any(((speed, _)) => speed.abs() > 1.0)
+  expect watch(edit walled, ground, leat, 24)[16..].all(((speed, _)) => speed.abs() < 0.1)
+  expect not walled.can_swim_at(vec2(110.5, 69)) and open.can_swim_at(vec2(110.5, 69))
+}
