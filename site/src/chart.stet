@@ -31,6 +31,10 @@ pub const inner_channels: List<Channel> = [
   channel(2.0, 2.1, [(138, 69), (128, 71), (118, 66), (107, 70), (95, 65)]),
 ]
 
+// Where each outlet meets the sea.
+pub const mouths: List<Vec2> =
+  outlets.filter_map(outlet => outlet.course().first_where(at => inland(at) < -1.0))
+
 pub fn pool(home: Headwater) -> Vec2 {
   match home {
     :river => vec2(149, 23)

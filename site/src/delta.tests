@@ -1,0 +1,26 @@
+fn mean_inland(delta: Delta, first: Int) -> F32 {
+  delta.shoal.eels[..first].sum(one => chart.inland(one.at)) / F32(first)
+}
+
+test "the first pulse climbs on each night tide, though the river runs the other way" {
+  var delta = Delta(1)
+  delta.run_for(24)
+  (pulse, start) = (delta.shoal.eels.size, mean_inland(delta, delta.shoal.eels.size))
+  expect pulse > 80
+
+  delta.run_for(24)
+  second = mean_inland(delta, pulse)
+  delta.run_for(24)
+  expect second > start + 10.0 and mean_inland(delta, pulse) > second + 8.0
+}
+
+test "eels in the lower delta are up on a night flood, and down on its ebb" {
+  var delta = Delta(1)
+  delta.run_for(37)
+  lower = delta.shoal.eels.filter(one => 10.0 < chart.inland(one.at) < 35.0)
+  expect lower.count(one => one.stage == :traveling) > lower.size * 8 / 10 > 20
+
+  delta.run_for(12)
+  later = delta.shoal.eels.filter(one => 10.0 < chart.inland(one.at) < 35.0)
+  expect later.count(one => one.stage == :resting) > later.size * 9 / 10 > 20
+}
