@@ -90,6 +90,10 @@ pub fn Water.current_in(self, cell: Int) -> Vec2 {
     * 0.5
 }
 
+pub fn Water.currents(self) -> List<Vec2> {
+  List.filled_by(grid.cell_count, cell => @current_in(cell))
+}
+
 // The way to the fresher of the wet cells that touch this one.
 pub fn Water.toward_fresh(self, cell: Int) -> Vec2 {
   if not @is_open[cell] { return Vec2.zero() }

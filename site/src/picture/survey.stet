@@ -1,0 +1,76 @@
+// The simulation's cells as two small textures, which a shader can read smoothly at any place.
+import gpu
+import graphics { Frame, Texture }
+import shading { Rgba, Vec2, fract, rgba, transparent, vec2 }
+import ../delta { Delta }
+import ../grid { height, width }
+
+pub type Survey { levels: Texture, motion: Texture }
+
+// `depth` is negative above the waterline, so that the shore is where it passes through zero.
+pub data Spot { bed: F32, depth: F32, salt: F32, current: Vec2, slope: Vec2 }
+
+pub fn Survey.new(edit frame: Frame, world: Delta) -> Survey {
+  bed = gpu.Buffer.of(world.land.bed)
+  (depth, salt) = (gpu.Buffer.of(world.water.depth), gpu.Buffer.of(world.water.salt))
+  currents = gpu.Buffer.of(world.water.currents())
+  levels = frame.render_to_texture(width, height, transparent, (edit pass) => {
+    pass.fill_with_alpha(:replace, pixel => {
+      levels_in(bed.items(), depth.items(), salt.items(), pixel.column(), pixel.row())
+    })
+  })
+
+  motion = frame.render_to_texture(width, height, transparent, (edit pass) => {
+    pass.fill_with_alpha(:replace, pixel => {
+      motion_in(bed.items(), currents.items(), pixel.column(), pixel.row())
+    })
+  })
+
+  Survey { levels, motion }
+}
+
+fn cell(x: Int, y: Int) -> Int { y.clamp(1, height - 2) * width + x.clamp(1, width - 2) }
+
+// A dry cell takes its surface and its salt from the wet ones around it.
+fn levels_in(bed: [F32], depth: [F32], salt: [F32], x: Size, y: Size) -> Rgba {
+  here = cell(x, y)
+  var weights: F32 = 0.0001, surface: F32 = -0.0002, saltiness: F32 = 0.0
+  for k in 0..9 {
+    near = cell(x + k % 3 - 1, y + k / 3 - 1)
+    weight = (depth[near] - 0.05).clamp(0.0, 0.2)
+    weights += weight
+    surface += (bed[near] + depth[near]) * weight
+    saltiness += salt[near] * weight
+  }
+
+  above_shore = (surface / weights - bed[here]).clamp(-1.0, depth[here])
+  signed_depth = if depth[here] > 0.05 { depth[here] } else { above_shore }
+  rgba(bed[here], signed_depth, 1.0 - saltiness / weights, 0.0)
+}
+
+fn motion_in(bed: [F32], currents: [Vec2], x: Size, y: Size) -> Rgba {
+  current = currents[cell(x, y)]
+  across = bed[cell(x + 1, y)] - bed[cell(x - 1, y)]
+  down = bed[cell(x, y + 1)] - bed[cell(x, y - 1)]
+  rgba(current.x, current.y, across * 0.5, down * 0.5)
+}
+
+pub fn Survey.at(self, at: Vec2) -> Spot {
+  (levels, motion) = (sample_smoothly(@levels, at), @motion.sample(at / grid.size))
+  Spot {
+    bed: levels.r,
+    depth: levels.g,
+    salt: 1.0 - levels.b,
+    current: motion.rg(),
+    slope: motion.ba(),
+  }
+}
+
+// Four blended samples make a rounded curve, where one would show the corners of the cells.
+fn sample_smoothly(texture: Texture, at: Vec2) -> Rgba {
+  (left, right) = (vec2(0.38, 0.2), vec2(-0.2, 0.38))
+  (
+    texture.sample((at + left) / grid.size) + texture.sample((at - left) / grid.size)
+      + texture.sample((at + right) / grid.size) + texture.sample((at - right) / grid.size)
+  ) * 0.25
+}

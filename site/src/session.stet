@@ -1,0 +1,19 @@
+// What the page remembers: the delta, and how it's being watched.
+import ./delta { Delta, step_seconds }
+import ./lens { Lens }
+
+pub var world = Delta(1)
+pub var lens = Lens()
+
+// Time that has passed, but that's less than a step.
+var unspent = 0.0
+
+pub fn pass_time(seconds: F64) {
+  @unspent += seconds
+  while @unspent >= step_seconds {
+    @world.step()
+    @unspent -= step_seconds
+  }
+}
+
+pub fn fit_window(width: Int, height: Int) { @lens.resize(F64(width), F64(height)) }
