@@ -1,6 +1,6 @@
 // The water, which runs downhill from cell to cell and carries its salt with it. Only the open sea
 // is told how high the tide is, so the flood has to travel up the delta as a wave.
-import shading { Vec2, mix, vec2 }
+import shading { Vec2, mix, smoothstep, vec2 }
 import ./chart
 import ./grid { width }
 import ./land { Land }
@@ -22,17 +22,23 @@ const spring_level: F32 = 0.2
 // A cell that the sea or a spring holds near its own level and salt. `grip` is a rate, per second.
 data Source { cell: Int, is_sea: Bool, grip: F32 }
 
-// The flow through one side of a cell: its speed, and the water that crossed in the last step.
-data Flow { speed: F32 = 0.0, volume: F32 = 0.0 }
+// The flow out through one side of every cell, into the cell that's `stride` farther on. `volume`
+// is the water that crossed in the last step. Plain lists of numbers are what a browser runs
+// fastest.
+pub type Flows { stride: Int, pub readonly speed: List<F32>, volume: List<F32> }
 
-// `east` and `south` are the flows out through those sides of each cell. `open_cells` lists the
-// cells for which `is_open` is true, which are those that water can get into.
+fn Flows.new(stride: Int) -> Flows {
+  still = List.filled(grid.cell_count, F32(0))
+  Flows { stride, speed: still, volume: still }
+}
+
+// `open_cells` lists the cells for which `is_open` is true, which are those that water moves in.
 pub type Water {
   pub readonly depth: List<F32>,
   pub readonly salt: List<F32>,
   spare_salt: List<F32>,
-  east: List<Flow>,
-  south: List<Flow>,
+  pub readonly east: Flows = Flows(1),
+  pub readonly south: Flows = Flows(width),
   is_open: List<Bool> = [],
   open_cells: List<Int> = [],
   sources: List<Source>,
@@ -40,22 +46,27 @@ pub type Water {
 
 pub fn Water.new(land: Land) -> Water {
   salt = List.filled_by(grid.cell_count, cell => usual_salt(grid.center(cell)))
-  still = List.filled(grid.cell_count, Flow {})
   depth = land.bed.map(height => max(-height, 0.0))
-  var water = Water { depth, salt, spare_salt: salt, east: still, south: still, sources: sources() }
+  var water = Water { depth, salt, spare_salt: salt, sources: sources() }
   water.reshape(land, [])
   water
 }
 
 // Salt takes many tides to settle, so it starts near where it will end up.
-fn usual_salt(at: Vec2) -> F32 { 1.0 / (1.0 + ((chart.inland(at) - 22.0) * 0.075).exp()) }
+fn usual_salt(at: Vec2) -> F32 {
+  inland = chart.inland(at)
+  1.0 - smoothstep(-14.0, 5.0, inland) / (1.0 + ((38.0 - inland) * 0.06).exp())
+}
+
+// Farther out than this, the sea is only scenery.
+fn is_near_land(cell: Int) -> Bool { chart.inland(grid.center(cell)) > -15.0 }
 
 fn sources() -> List<Source> {
   var found = List<Source>()
   for cell in 0..grid.cell_count {
     at = grid.center(cell)
     match chart.region(at) {
-      :open_sea => found.push(Source { cell, is_sea: true, grip: 8.0 })
+      :open_sea => if is_near_land(cell) { found.push(Source { cell, is_sea: true, grip: 12.0 }) }
       :headwater(_) => found.push(Source { cell, is_sea: false, grip: 1.6 })
       :delta => {}
     }
@@ -66,14 +77,19 @@ fn sources() -> List<Source> {
 
 // Call this whenever the ground or the walls change. Nothing flows through a cell in `walls`.
 pub fn Water.reshape(edit self, land: Land, walls: [Int]) {
-  @is_open = List.filled_by(grid.cell_count, cell => grid.is_inner(cell) and land.can_flood(cell))
+  @is_open = List.filled_by(
+    grid.cell_count,
+    cell => land.can_flood(cell) and grid.is_inner(cell) and is_near_land(cell),
+  )
   for cell in walls { @is_open[cell] = false }
   @open_cells.clear()
   for cell, is_open in @is_open {
     if is_open {
       @open_cells.push(cell)
     } else {
-      (@east[cell], @south[cell], @spare_salt[cell]) = (Flow {}, Flow {}, @salt[cell])
+      @east.stop(cell)
+      @south.stop(cell)
+      @spare_salt[cell] = @salt[cell]
     }
   }
 }
@@ -86,12 +102,8 @@ fn Water.is_wet(self, cell: Int) -> Bool { @is_open[cell] and @depth[cell] > 0.0
 
 pub fn Water.current_in(self, cell: Int) -> Vec2 {
   if not @is_open[cell] { return Vec2.zero() }
-  vec2(@east[cell - 1].speed + @east[cell].speed, @south[cell - width].speed + @south[cell].speed)
+  vec2(@east.speed[cell - 1] + @east.speed[cell], @south.speed[cell - width] + @south.speed[cell])
     * 0.5
-}
-
-pub fn Water.currents(self) -> List<Vec2> {
-  List.filled_by(grid.cell_count, cell => @current_in(cell))
 }
 
 // The way to the fresher of the wet cells that touch this one.
@@ -122,16 +134,13 @@ pub fn Water.step(edit self, land: Land, sea_level: F32, seconds: F32) {
 
 // Moves water between cells, and neither adds any nor takes any away.
 fn Water.flow(edit self, bed: [F32], seconds: F32) {
+  @east.advance(@open_cells, @is_open, bed, @depth, seconds)
+  @south.advance(@open_cells, @is_open, bed, @depth, seconds)
   for cell in @open_cells {
-    @east[cell] = @flow_between(bed, cell, cell + 1, @east[cell].speed, seconds)
-    @south[cell] = @flow_between(bed, cell, cell + width, @south[cell].speed, seconds)
-  }
-
-  for cell in @open_cells {
-    gained = @east[cell - 1].volume
-      - @east[cell].volume
-      + @south[cell - width].volume
-      - @south[cell].volume
+    gained = @east.volume[cell - 1]
+      - @east.volume[cell]
+      + @south.volume[cell - width]
+      - @south.volume[cell]
     @depth[cell] = max(@depth[cell] + gained, 0.0)
     @spare_salt[cell] = @mixed_salt(cell, seconds)
   }
@@ -140,25 +149,35 @@ fn Water.flow(edit self, bed: [F32], seconds: F32) {
 }
 
 // The slope of the surface speeds the water up, and the bed slows it, most of all in the shallows.
-fn Water.flow_between(self, bed: [F32], from: Int, to: Int, speed: F32, seconds: F32) -> Flow {
-  if not @is_open[to] { return Flow {} }
-  (here, there) = (bed[from] + @depth[from], bed[to] + @depth[to])
-  pushed = speed + (here - there) * gravity * seconds
-  opening = (if pushed > 0.0 { here } else { there }) - max(bed[from], bed[to])
-  if opening < film { return Flow {} }
+fn Flows.advance(edit self, cells: [Int], is_open: [Bool], bed: [F32], depth: [F32], seconds: F32) {
+  for from in cells {
+    to = from + @stride
+    (here, there) = (bed[from] + depth[from], bed[to] + depth[to])
+    pushed = @speed[from] + (here - there) * gravity * seconds
+    opening = (if pushed > 0.0 { here } else { there }) - max(bed[from], bed[to])
+    if opening < film or not is_open[to] {
+      @stop(from)
+      continue
+    }
 
-  friction = drag * (0.5 + 0.2 * speed.abs()) / opening
-  slowed = (pushed / (1.0 + friction * seconds)).clamp(-top_speed, top_speed)
-  Flow { speed: slowed, volume: slowed * opening * seconds }
+    friction = drag * (0.5 + 0.2 * @speed[from].abs()) / opening
+    @speed[from] = (pushed / (1.0 + friction * seconds)).clamp(-top_speed, top_speed)
+    @volume[from] = @speed[from] * opening * seconds
+  }
+}
+
+fn Flows.stop(edit self, cell: Int) {
+  @speed[cell] = 0.0
+  @volume[cell] = 0.0
 }
 
 // A cell's new salt is a blend of its own and its neighbors', so it stays from 0.0 to 1.0.
 fn Water.mixed_salt(self, cell: Int, seconds: F32) -> F32 {
   @salt[cell]
-    + @salt_from(cell, cell - 1, @east[cell - 1].volume, seconds)
-    + @salt_from(cell, cell + 1, -@east[cell].volume, seconds)
-    + @salt_from(cell, cell - width, @south[cell - width].volume, seconds)
-    + @salt_from(cell, cell + width, -@south[cell].volume, seconds)
+    + @salt_from(cell, cell - 1, @east.volume[cell - 1], seconds)
+    + @salt_from(cell, cell + 1, -@east.volume[cell], seconds)
+    + @salt_from(cell, cell - width, @south.volume[cell - width], seconds)
+    + @salt_from(cell, cell + width, -@south.volume[cell], seconds)
 }
 
 fn Water.salt_from(self, cell: Int, other: Int, inflow: F32, seconds: F32) -> F32 {

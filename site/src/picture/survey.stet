@@ -13,7 +13,7 @@ pub data Spot { bed: F32, depth: F32, salt: F32, current: Vec2, slope: Vec2 }
 pub fn Survey.new(edit frame: Frame, world: Delta) -> Survey {
   bed = gpu.Buffer.of(world.land.bed)
   (depth, salt) = (gpu.Buffer.of(world.water.depth), gpu.Buffer.of(world.water.salt))
-  currents = gpu.Buffer.of(world.water.currents())
+  (east, south) = (gpu.Buffer.of(world.water.east.speed), gpu.Buffer.of(world.water.south.speed))
   levels = frame.render_to_texture(width, height, transparent, (edit pass) => {
     pass.fill_with_alpha(:replace, pixel => {
       levels_in(bed.items(), depth.items(), salt.items(), pixel.column(), pixel.row())
@@ -22,7 +22,7 @@ pub fn Survey.new(edit frame: Frame, world: Delta) -> Survey {
 
   motion = frame.render_to_texture(width, height, transparent, (edit pass) => {
     pass.fill_with_alpha(:replace, pixel => {
-      motion_in(bed.items(), currents.items(), pixel.column(), pixel.row())
+      motion_in(bed.items(), east.items(), south.items(), pixel.column(), pixel.row())
     })
   })
 
@@ -48,8 +48,9 @@ fn levels_in(bed: [F32], depth: [F32], salt: [F32], x: Size, y: Size) -> Rgba {
   rgba(bed[here], signed_depth, 1.0 - saltiness / weights, 0.0)
 }
 
-fn motion_in(bed: [F32], currents: [Vec2], x: Size, y: Size) -> Rgba {
-  current = currents[cell(x, y)]
+fn motion_in(bed: [F32], east: [F32], south: [F32], x: Size, y: Size) -> Rgba {
+  here = cell(x, y)
+  current = vec2(east[here - 1] + east[here], south[here - width] + south[here]) * 0.5
   across = bed[cell(x + 1, y)] - bed[cell(x - 1, y)]
   down = bed[cell(x, y + 1)] - bed[cell(x, y - 1)]
   rgba(current.x, current.y, across * 0.5, down * 0.5)
