@@ -38,7 +38,11 @@ task play {
     session.fit_window(width, height)
     session.pass_time(seconds)
     graphics.resize_to_display(canvas, most_pixels: 3_000_000)
-    scene.draw(canvas, session.world, session.lens)
+    scene.draw(canvas, session.world, scene.Shot {
+      lens: session.lens,
+      ahead: session.unspent,
+      passed: seconds,
+    })
   }
 }
 

@@ -1,4 +1,6 @@
+import shading { Vec2, vec2 }
 import test_tabs { BrowserTab, TestColor, css, open_blank_tab, open_tab, wait }
+import ./delta { Delta }
 
 with test_tabs
 
@@ -20,23 +22,38 @@ fn draw(tab: BrowserTab) {
   tab.set_gpu_drawing(false)
 }
 
-fn color_of(tab: BrowserTab, x: F64, y: F64) -> TestColor {
-  tab.color_at(css("canvas"), x * 4.0, y * 4.0)
+fn color_of(tab: BrowserTab, at: Vec2) -> TestColor {
+  tab.color_at(css("canvas"), F64(at.x) * 4.0, F64(at.y) * 4.0)
 }
 
-test "the sea is blue, the river is green and the flats are bare at low water" {
+// The page starts from the same world, so this says where to look.
+fn twin() -> Delta { Delta.at_dusk(1) }
+
+test "by day the sea is blue, fresh water is green, and the tide covers and bares the flats" {
+  set_time_limit(2m)
   tab = open_delta()
+  wait(73s)
   draw(tab)
-  (sea, river, flats) =
-    (color_of(tab, 8.0, 70.0), color_of(tab, 141.0, 47.0), color_of(tab, 39.0, 50.0))
-  expect sea.b > sea.g > sea.r
-  expect river.g > river.b > river.r
-  expect flats.r > flats.g > flats.b
+  (sea, pool) = (color_of(tab, vec2(8, 70)), color_of(tab, vec2(141, 47)))
+  covered = color_of(tab, vec2(39, 50))
+  expect sea.b > sea.g > sea.r and pool.g > pool.b > pool.r and covered.b > covered.r
 
   wait(12s)
   draw(tab)
-  covered = color_of(tab, 39.0, 50.0)
-  expect covered.b > covered.r
+  bare = color_of(tab, vec2(39, 50))
+  expect bare.r > bare.g > bare.b
+}
+
+test "a pulse of eels shows silver, against the dark water ahead of it" {
+  set_time_limit(2m)
+  swimmers = twin().shoal.eels.filter(one => one.stage == :traveling).map(one => one.at)
+  thickest = swimmers.max_by(at => swimmers.count(other => (other - at).length() < 1.5))
+    else panic("no eels are swimming")
+  spots = List.filled_by(5, k => thickest + vec2(0, F32(k) * 0.25 - 0.5))
+  tab = open_delta()
+  draw(tab)
+  expect spots.map(at => color_of(tab, at)).any(color => color.b > color.r > 130)
+  expect color_of(tab, vec2(92, 30)).r < 70
 }
 
 test "a browser that has no GPU is told so" {

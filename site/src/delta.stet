@@ -1,4 +1,5 @@
 // The whole simulation, with nothing in it about drawing. The page steps it and reads it.
+import math { tau }
 import random
 import shading { Vec2, direction }
 import ./chart
@@ -22,6 +23,22 @@ pub type Delta {
 pub fn Delta.new(seed: Int) -> Delta {
   ground = Land()
   Delta { land: ground, water: Water(ground), shoal: Shoal(), chance: random.new(seed) }
+}
+
+// The delta as the viewer finds it. The night's first flood is coming in, and the pulses of earlier
+// tides are lying in the mud ahead of it.
+pub fn Delta.at_dusk(seed: Int) -> Delta {
+  var delta = Delta { ..Delta(seed), time: sky.tide_seconds / 4.0 }
+  for channel in chart.outlets + chart.inner_channels[..4] {
+    for at in channel.course() {
+      inland = chart.inland(at)
+      if inland < 8.0 or inland > 85.0 or inland.floor_mod(21.0) < 12.0 { continue }
+      for _ in 0..5 { delta.admit_near(at, 2.2) }
+    }
+  }
+
+  delta.run_for(5)
+  delta
 }
 
 pub fn Delta.sky(self) -> Sky { sky.at(@time) }
@@ -48,10 +65,16 @@ pub fn Delta.run_for(edit self, seconds: Int) {
 fn Delta.admit_eels(edit self, now: Sky) {
   if not now.is_flooding or not (-0.2 < now.sea_level < 0.1) { return }
   for mouth in chart.mouths {
-    if not @chance.chance(0.33) { continue }
-    at = mouth + direction(F32(@chance.float() * 6.3)) * F32(@chance.float().sqrt() * 3.5)
-    if @water.can_swim_at(at) { @shoal.admit(at, @senses_at(at)) }
+    if @chance.chance(0.27) { @admit_near(mouth, 3.5) }
+
+    // Some miss the channel, and have to find it by its scent before the ebb takes them.
+    if @chance.chance(0.07) { @admit_near(mouth, 10.0) }
   }
+}
+
+fn Delta.admit_near(edit self, middle: Vec2, reach: F32) {
+  at = middle + direction(F32(@chance.float() * tau)) * (F32(@chance.float().sqrt()) * reach)
+  if @water.can_swim_at(at) { @shoal.admit(at, @senses_at(at)) }
 }
 
 pub fn Delta.senses_at(self, at: Vec2) -> Senses { sense(@land, @water, @sky().light(), at) }

@@ -1,6 +1,6 @@
 // One glass eel. All that it knows of the world is its `Senses`, which have no clock and no tide
 // table in them. Places are measured in cells of the map, depths in meters and times in seconds.
-import shading { Vec2, direction, ln, noise, random, saturate, vec2 }
+import shading { Vec2, direction, ln, mix, noise, random, saturate, vec2 }
 import ./places { Headwater, Region }
 
 // The tide runs several times faster than this, so swimming is only good for steering.
@@ -13,7 +13,7 @@ pub const least_depth: F32 = 0.12
 pub const least_current: F32 = 0.25
 
 // An eel that has been in the delta for this long gives up, and rides the ebb back out.
-pub const endurance: F32 = 420.0
+pub const endurance: F32 = 360.0
 
 // Where the water is deeper than this, the mud is out of reach.
 const deepest_dive: F32 = 2.5
@@ -38,7 +38,8 @@ pub type Stage = traveling | resting | arrived(Headwater) | carried_out
 pub type Doubt = too_shallow | slack_water | wrong_salt | too_bright
 
 // `course` is the way that the current has lately carried it, and `usual_tang` is how the water has
-// lately tasted. `restlessness` builds up in the mud, and makes it less shy of light.
+// lately tasted. `restlessness` builds up in the mud, and makes it less shy of light. `headway` is
+// near 1.0 while it's being carried toward the water that it wants, and near -1.0 while it isn't.
 pub type Eel {
   pub readonly number: Int,
   pub readonly at: Vec2,
@@ -46,9 +47,10 @@ pub type Eel {
   pub readonly seconds_in_stage: F32 = 0.0,
   pub readonly velocity: Vec2 = Vec2.zero(),
   pub readonly course: Vec2,
-  age: F32 = 0.0,
+  pub readonly age: F32 = 0.0,
   boldness: F32,
   restlessness: F32 = 0.0,
+  headway: F32 = 0.0,
   usual_tang: F32,
 }
 
@@ -122,17 +124,21 @@ pub fn Eel.doubt(self, senses: Senses) -> Doubt? {
   is_deep_enough = senses.depth >= least_depth
   is_dark_enough = senses.light <= glare and senses.light <= @light_tolerance()
   if not is_deep_enough { return :too_shallow }
-  if senses.current.length() < least_current * (1.6 - @boldness * 0.4) { return :slack_water }
+  is_running = senses.current.length() >= least_current * (1.6 - @boldness * 0.4)
+  if not is_running and not @is_spent() { return :slack_water }
   if @salt_trend(senses) * @urge() < 0.004 { return :wrong_salt }
   if not is_dark_enough { return :too_bright }
   none
 }
 
-// It dives when the current slackens or turns, when it's stranded, or when it's caught in a light.
+// It dives when the current slackens or takes it the wrong way, when it's stranded, or when it's
+// caught in a light. A spent eel swims on through slack water, so no dead end holds it for good.
 fn Eel.wants_to_settle(self, senses: Senses) -> Bool {
   if senses.depth > deepest_dive or @seconds_in_stage < 0.5 { return false }
 
-  senses.current.dot(@course) < least_current * 0.6
+  is_slack = senses.current.dot(@course) < least_current * 0.6
+  (is_slack and not @is_spent())
+    or @headway < -0.55
     or senses.depth < least_depth
     or senses.light > @light_tolerance() + 0.1
 }
@@ -155,12 +161,14 @@ fn Eel.light_tolerance(self) -> F32 { 0.2 + @boldness * @boldness * 0.5 + @restl
 // ## Moving
 
 fn Eel.begin(edit self, stage: Stage, senses: Senses) {
-  (@stage, @seconds_in_stage, @velocity) = (stage, 0.0, Vec2.zero())
+  (@stage, @seconds_in_stage, @velocity, @headway) = (stage, 0.0, Vec2.zero(), 0.0)
   if stage == :traveling { @course = senses.current.normalize_or_zero() }
 }
 
 fn Eel.drift(edit self, senses: Senses, seconds: F32, is_open: pure fn(Vec2) -> Bool) {
   @course = @course.mix(senses.current.normalize_or_zero(), seconds * 1.5).normalize_or_zero()
+  @headway =
+    mix(@headway, senses.current.dot(senses.toward_fresh).clamp(-1.0, 1.0) * @urge(), seconds * 0.6)
   @velocity = @velocity.mix(senses.current + @stroke(senses), saturate(seconds * 4.0))
 
   // If a bank is in the way, it slides along it.

@@ -60,11 +60,11 @@ test "it settles when the current slackens or turns, or when it's lit or strande
   expect eel.stage == :resting
 }
 
-test "it can't swim against a river, even toward fresh water" {
+test "it can't swim against a river, so it dives when one carries it away from fresh water" {
   river = Senses { ..dark_stream, current: vec2(-1, 0), toward_fresh: vec2(1, 0) }
   var eel = Eel(each(0..20), vec2(10, 10), river)
   live(edit eel, river, 5)
-  expect eel.at.x < 9.0
+  expect eel.at.x < 10.0 and eel.stage == :resting
 }
 
 test "it steers toward fresh water, but a light counts for more" {
@@ -80,4 +80,11 @@ test "a spent eel sits out the flood, and leaves on the ebb" {
   spent = Eel { ..buried(), age: endurance + 1.0 }
   expect spent.doubt(Senses { ..dark_stream, salt: 0.55 }) == :wrong_salt
   expect spent.doubt(Senses { ..dark_stream, salt: 0.45 }) is none
+}
+
+test "a spent eel swims out of still water, toward the salt" {
+  still = Senses { ..dark_stream, current: Vec2.zero(), toward_fresh: vec2(1, 0) }
+  var spent = Eel { ..buried(), age: endurance + 1.0 }
+  live(edit spent, still, 10, salting: 0.99)
+  expect spent.stage == :traveling and spent.at.x < 7.0
 }

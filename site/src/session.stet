@@ -2,11 +2,11 @@
 import ./delta { Delta, step_seconds }
 import ./lens { Lens }
 
-pub var world = Delta(1)
+pub var world = Delta.at_dusk(1)
 pub var lens = Lens()
 
 // Time that has passed, but that's less than a step.
-var unspent = 0.0
+pub var unspent = 0.0
 
 pub fn pass_time(seconds: F64) {
   @unspent += seconds

@@ -19,7 +19,7 @@ pub data Sky { sea_level: F32, is_flooding: Bool, sun: F32, daylight: F32 }
 pub fn at(time: F64) -> Sky {
   tide = angle(time, tide_seconds)
   range = 0.42 + 0.05 * angle(time, fortnight_seconds).cos()
-  sun = angle(time + 8.0, day_seconds)
+  sun = angle(time + 10.0, day_seconds)
 
   // Glass eels come at the end of winter, when the nights are long.
   daylight = smoothstep(0.05, 0.75, sun.cos())

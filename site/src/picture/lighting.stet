@@ -12,8 +12,8 @@ pub fn Lighting.new(now: Sky, time: F64, pixel: F32) -> Lighting {
     // An F32 would get too coarse for smooth ripples after some hours.
     time: F32(time.floor_mod(3600.0)),
     pixel,
-    ambient: rgb(0.8, 0.44, 0.33).mix(rgb(1.1, 1.04, 0.9), day).mix(rgb(0.13, 0.25, 0.46), night),
-    glow: rgb(1.0, 0.42, 0.3).mix(rgb(0.6, 0.8, 0.95), day).mix(rgb(0.14, 0.25, 0.5), night),
+    ambient: rgb(0.95, 0.6, 0.5).mix(rgb(1.1, 1.04, 0.9), day).mix(rgb(0.11, 0.24, 0.5), night),
+    glow: rgb(1.1, 0.52, 0.42).mix(rgb(0.6, 0.8, 0.95), day).mix(rgb(0.14, 0.25, 0.5), night),
     toward_light: vec2(-now.sun.sin() * 0.9, -0.7).normalize_or_zero(),
     night,
   }
@@ -27,7 +27,7 @@ pub fn Lighting.on(self, at: Vec2) -> Rgb {
 
 // By moonlight, the eye sees less of a thing's own color.
 pub fn Lighting.dim(self, color: Rgb) -> Rgb {
-  color.mix(gray(color.r * 0.3 + color.g * 0.6 + color.b * 0.1), @night * 0.62)
+  color.mix(gray(color.r * 0.3 + color.g * 0.6 + color.b * 0.1), @night * 0.45)
 }
 
 // How much of a pixel is inside a shape, from its distance outside the shape's edge.
