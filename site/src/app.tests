@@ -56,6 +56,15 @@ test "a pulse of eels shows silver, against the dark water ahead of it" {
   expect color_of(tab, vec2(92, 30)).r < 70
 }
 
+test "the most worn rung shows gold" {
+  rung = twin().ladder.rungs.max_by(rung => if rung.from.x > 95.0 { rung.wear } else { 0.0 })
+    else panic("no eel has rested")
+  tab = open_delta()
+  draw(tab)
+  along = List.filled_by(5, k => rung.from.mix(rung.to, 0.3 + F32(k) * 0.1))
+  expect along.map(at => color_of(tab, at)).count(color => color.r > color.b + 15) >= 2
+}
+
 test "a browser that has no GPU is told so" {
   tab = open_tab("/")
   wait(1s)

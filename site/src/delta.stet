@@ -5,6 +5,7 @@ import shading { Vec2, direction }
 import ./chart
 import ./eel { Senses }
 import ./grid
+import ./ladder { Ladder }
 import ./land { Land }
 import ./shoal { Shoal }
 import ./sky { Sky }
@@ -17,6 +18,7 @@ pub type Delta {
   pub readonly land: Land,
   pub readonly water: Water,
   pub readonly shoal: Shoal,
+  pub readonly ladder: Ladder = Ladder(),
   chance: random.Rng,
 }
 
@@ -50,11 +52,14 @@ pub fn Delta.step(edit self) {
   @admit_eels(now)
 
   light = now.light()
-  _ = @shoal.step(
+  settled = @shoal.step(
     F32(step_seconds),
     at => sense(@land, @water, light, at),
     at => @water.can_swim_at(at),
   )
+
+  @ladder.fade(F32(step_seconds))
+  for one in settled { @ladder.mark(one.at, one.course, @land) }
 }
 
 pub fn Delta.run_for(edit self, seconds: Int) {

@@ -24,3 +24,13 @@ test "eels in the lower delta are up on a night flood, and down on its ebb" {
   later = delta.shoal.eels.filter(one => 10.0 < chart.inland(one.at) < 35.0)
   expect later.count(one => one.stage == :resting) > later.size * 9 / 10 > 20
 }
+
+test "every eel that's resting has a rung beside it" {
+  var delta = Delta.at_dusk(1)
+  delta.run_for(15)
+  resting = delta.shoal.eels.filter(one => one.stage == :resting)
+  expect resting.size > 300
+  for one in resting {
+    expect delta.ladder.rungs.any(rung => grid.distance_to_line(one.at, rung.from, rung.to) <= 1.5)
+  }
+}

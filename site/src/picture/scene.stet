@@ -10,6 +10,7 @@ import ../grid
 import ../lens { Lens }
 import ./eels { Figure }
 import ./lighting { Lighting }
+import ./rungs
 import ./surface
 import ./survey { Survey }
 
@@ -37,6 +38,7 @@ pub fn draw(canvas: HTMLCanvasElement, world: Delta, shot: Shot) {
       surface.color(at, cells, light) + wakes.sample(at / grid.size).rgb() * rgb(0.05, 0.1, 0.15)
     })
 
+    rungs.draw(edit pass, world.ladder.rungs, light)
     eels.draw(edit pass, figures, light)
   })
 

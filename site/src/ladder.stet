@@ -1,0 +1,83 @@
+// The marks that resting eels leave. Each is a rung across the channel, and eels that rest side by
+// side share one, which is brighter for it.
+import math { pi }
+import shading { Vec2, direction, exp }
+import ./grid
+import ./land { Land }
+
+// Every resting place is within this distance of its rung.
+pub const reach: F32 = 1.5
+
+const fading_seconds: F32 = 45.0
+const faintest: F32 = 0.08
+
+// A rung ends where the ground rises to this height.
+const waterline: F32 = -0.5
+
+// Each rest adds 1.0 to `wear`, which then fades. `age` is the time since the latest one.
+pub data Rung { from: Vec2, to: Vec2, wear: F32 = 0.0, age: F32 = 0.0 }
+
+pub type Ladder { pub readonly rungs: List<Rung> = [] }
+
+pub fn Ladder.new() -> Ladder { Ladder {} }
+
+// `course` is the way that the eel was going.
+pub fn Ladder.mark(edit self, at: Vec2, course: Vec2, ground: Land) {
+  if @rung_near(at, reach) is some(k) {
+    @rungs[k].wear += 1.0
+    @rungs[k].age = 0.0
+  } else {
+    whole = rung_through(at, course, ground)
+    (from, to) = (@stop_short(at, whole.from), @stop_short(at, whole.to))
+    @rungs.push(Rung { from, to, wear: 1.0 })
+  }
+}
+
+// Where channels meet, a new rung ends before it would cross an older one.
+fn Ladder.stop_short(self, start: Vec2, end: Vec2) -> Vec2 {
+  for k in 1..=12 {
+    if @rung_near(start.mix(end, F32(k) / 12.0), 0.9) is not none {
+      return start.mix(end, F32(k - 1) / 12.0)
+    }
+  }
+
+  end
+}
+
+fn Ladder.rung_near(self, at: Vec2, distance: F32) -> Int? {
+  @rungs.find_where(rung => grid.distance_to_line(at, rung.from, rung.to) <= distance)
+}
+
+pub fn Ladder.fade(edit self, seconds: F32) {
+  kept = exp(-seconds / fading_seconds)
+  for edit rung in @rungs {
+    rung.wear *= kept
+    rung.age += seconds
+  }
+
+  @rungs.retain(rung => rung.wear > faintest)
+}
+
+// In a channel, a rung takes the shortest way from bank to bank. In open water, it lies across the
+// eel's course.
+fn rung_through(at: Vec2, course: Vec2, ground: Land) -> Rung {
+  across = course.perpendicular()
+  var best = Rung { from: at - across * 1.2, to: at + across * 1.2 }, shortest: F32 = 10.0
+  if ground.height_at(at) > waterline { return best }
+
+  for k in 0..24 {
+    way = direction(F32(k) * F32(pi) / 24.0)
+    (ahead, behind) = (distance_to_bank(at, way, ground), distance_to_bank(at, -way, ground))
+    if ahead + behind >= shortest { continue }
+    shortest = ahead + behind
+    best = Rung { from: at - way * behind, to: at + way * ahead }
+  }
+
+  best
+}
+
+fn distance_to_bank(at: Vec2, way: Vec2, ground: Land) -> F32 {
+  var distance: F32 = 0.0
+  while distance < 10.0 and ground.height_at(at + way * distance) < waterline { distance += 0.1 }
+  distance
+}
