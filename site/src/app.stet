@@ -2,6 +2,7 @@
 import browser
 import gpu
 import graphics
+import ./markers { Markers }
 import ./picture/scene
 import ./session
 
@@ -47,12 +48,13 @@ task play {
 }
 
 view Page() {
-  <main>
+  <main class="dark">
     <canvas
       role="img"
       aria-label="A river delta from above, where glass eels ride the flood tide upstream."
       on.mount={@screen = element}
     ></canvas>
+    if @has_gpu == true { <Markers/> }
     if @has_gpu == false { <p class="no-gpu">"This page needs WebGPU."</p> }
   </main>
 }

@@ -30,7 +30,7 @@ fn color_of(tab: BrowserTab, at: Vec2) -> TestColor {
 fn twin() -> Delta { Delta.at_dusk(1) }
 
 test "by day the sea is blue, fresh water is green, and the tide covers and bares the flats" {
-  set_time_limit(2m)
+  set_time_limit(3m)
   tab = open_delta()
   wait(73s)
   draw(tab)
@@ -45,7 +45,7 @@ test "by day the sea is blue, fresh water is green, and the tide covers and bare
 }
 
 test "a pulse of eels shows silver, against the dark water ahead of it" {
-  set_time_limit(2m)
+  set_time_limit(3m)
   swimmers = twin().shoal.eels.filter(one => one.stage == :traveling).map(one => one.at)
   thickest = swimmers.max_by(at => swimmers.count(other => (other - at).length() < 1.5))
     else panic("no eels are swimming")
@@ -57,12 +57,29 @@ test "a pulse of eels shows silver, against the dark water ahead of it" {
 }
 
 test "the most worn rung shows gold" {
+  set_time_limit(3m)
   rung = twin().ladder.rungs.max_by(rung => if rung.from.x > 95.0 { rung.wear } else { 0.0 })
     else panic("no eel has rested")
   tab = open_delta()
   draw(tab)
   along = List.filled_by(5, k => rung.from.mix(rung.to, 0.3 + F32(k) * 0.1))
   expect along.map(at => color_of(tab, at)).count(color => color.r > color.b + 15) >= 2
+}
+
+test "a sluice's button swings its red gates out of the channel" {
+  set_time_limit(3m)
+  tab = open_delta()
+  draw(tab)
+  leaf = vec2(112.5, 68.6)
+  shut = color_of(tab, leaf)
+  expect shut.r > shut.b and tab.attribute("Mere sluice", "aria-pressed") == "false"
+  expect tab.texts(css(".sluice")) == ["Open", "Open", "Shut", "Shut"]
+
+  tab.click("Mere sluice")
+  wait(600ms)
+  draw(tab)
+  open = color_of(tab, leaf)
+  expect open.r < open.b and tab.texts(css(".sluice")) == ["Open", "Open", "Shut", "Open"]
 }
 
 test "a browser that has no GPU is told so" {

@@ -9,6 +9,7 @@ import ./ladder { Ladder }
 import ./land { Land }
 import ./shoal { Shoal }
 import ./sky { Sky }
+import ./sluices { Gates, Sluice }
 import ./water { Water }
 
 pub const step_seconds = 1.0 / 30.0
@@ -19,12 +20,14 @@ pub type Delta {
   pub readonly water: Water,
   pub readonly shoal: Shoal,
   pub readonly ladder: Ladder = Ladder(),
+  pub readonly gates: Gates,
   chance: random.Rng,
 }
 
 pub fn Delta.new(seed: Int) -> Delta {
-  ground = Land()
-  Delta { land: ground, water: Water(ground), shoal: Shoal(), chance: random.new(seed) }
+  (ground, gates) = (Land(), Gates())
+  water = Water(ground, gates.walls())
+  Delta { land: ground, water, gates, shoal: Shoal(), chance: random.new(seed) }
 }
 
 // The delta as the viewer finds it. The night's first flood is coming in, and the pulses of earlier
@@ -44,6 +47,18 @@ pub fn Delta.at_dusk(seed: Int) -> Delta {
 }
 
 pub fn Delta.sky(self) -> Sky { sky.at(@time) }
+
+// ## What the viewer can do
+
+pub fn Delta.toggle(edit self, sluice: Sluice) {
+  @gates.toggle(sluice)
+  @water.reshape(@land, @gates.walls())
+}
+
+// The gates swing by the viewer's clock, so they answer even while the world is paused.
+pub fn Delta.swing_gates(edit self, seconds: F32) { @gates.swing(seconds) }
+
+// ## Passing time
 
 pub fn Delta.step(edit self) {
   @time += step_seconds

@@ -34,3 +34,15 @@ test "every eel that's resting has a rung beside it" {
     expect delta.ladder.rungs.any(rung => grid.distance_to_line(one.at, rung.from, rung.to) <= 1.5)
   }
 }
+
+test "no eel reaches Alder Mere until its sluice is opened, and then many do" {
+  set_time_limit(2m)
+  var delta = Delta.at_dusk(1)
+  delta.run_for(110)
+  expect delta.shoal.arrived_at(:river) > 50
+  expect not delta.shoal.eels.any(one => one.at.x > 114.0 and one.at.y > 60.0)
+
+  delta.toggle(:mere)
+  delta.run_for(75)
+  expect delta.shoal.arrived_at(:alder_mere) > 10
+}

@@ -43,3 +43,11 @@ fn Lens.under(self, x: F64, y: F64) -> Vec2 {
     F32(zoom.point_at(y, @zoom.y, @zoom.scale, across)),
   ) * grid.size
 }
+
+// The pixel of the window at which a place on the map shows.
+pub fn Lens.pixel_of(self, at: Vec2) -> (F64, F64) {
+  (along, across) = @extents()
+  x = zoom.drawn_at(F64(at.x / grid.size.x), @zoom.x, @zoom.scale, along)
+  y = zoom.drawn_at(F64(at.y / grid.size.y), @zoom.y, @zoom.scale, across)
+  if @is_turned() { (y, @height - x) } else { (x, y) }
+}

@@ -4,6 +4,7 @@ import shading { Vec2, mix, smoothstep, vec2 }
 import ./chart
 import ./grid { width }
 import ./land { Land }
+import ./places { Headwater }
 
 // These two are chosen for the picture's pace. A wave takes about ten seconds to cross the map.
 const gravity: F32 = 105.0
@@ -16,11 +17,10 @@ const top_speed: F32 = 6.0
 const mixing: F32 = 3.0
 const film: F32 = 0.01
 
-// The headwaters stand this far above the mean sea, which is why the ebb outweighs the flood.
-const spring_level: F32 = 0.2
+// A cell that a spring holds near its own level, and keeps fresh. `grip` is a rate, per second.
+data Spring { cell: Int, level: F32, grip: F32 }
 
-// A cell that the sea or a spring holds near its own level and salt. `grip` is a rate, per second.
-data Source { cell: Int, is_sea: Bool, grip: F32 }
+const sea_grip: F32 = 12.0
 
 // The flow out through one side of every cell, into the cell that's `stride` farther on. `volume`
 // is the water that crossed in the last step. Plain lists of numbers are what a browser runs
@@ -41,14 +41,15 @@ pub type Water {
   pub readonly south: Flows = Flows(width),
   is_open: List<Bool> = [],
   open_cells: List<Int> = [],
-  sources: List<Source>,
+  sea_cells: List<Int> = sea_cells(),
+  springs: List<Spring> = springs(),
 }
 
-pub fn Water.new(land: Land) -> Water {
+pub fn Water.new(land: Land, walls: [Int] = []) -> Water {
   salt = List.filled_by(grid.cell_count, cell => usual_salt(grid.center(cell)))
   depth = land.bed.map(height => max(-height, 0.0))
-  var water = Water { depth, salt, spare_salt: salt, sources: sources() }
-  water.reshape(land, [])
+  var water = Water { depth, salt, spare_salt: salt }
+  water.reshape(land, walls)
   water
 }
 
@@ -61,18 +62,19 @@ fn usual_salt(at: Vec2) -> F32 {
 // Farther out than this, the sea is only scenery.
 fn is_near_land(cell: Int) -> Bool { chart.inland(grid.center(cell)) > -15.0 }
 
-fn sources() -> List<Source> {
-  var found = List<Source>()
-  for cell in 0..grid.cell_count {
-    at = grid.center(cell)
-    match chart.region(at) {
-      :open_sea => if is_near_land(cell) { found.push(Source { cell, is_sea: true, grip: 12.0 }) }
-      :headwater(_) => found.push(Source { cell, is_sea: false, grip: 1.6 })
-      :delta => {}
-    }
-  }
+fn sea_cells() -> List<Int> {
+  List
+    .filled_by(grid.cell_count, cell => cell)
+    .filter(cell => is_near_land(cell) and chart.region(grid.center(cell)) == :open_sea)
+}
 
-  found
+// The headwaters stand above the mean sea, which is why the ebb outweighs the flood.
+fn springs() -> List<Spring> {
+  Headwater.all.flat_map(home => {
+    (level, grip): (F32, F32) = if home == :river { (0.2, 1.6) } else { (0.13, 1.0) }
+    grid.cells_near(chart.pool(home), chart.pool(home), chart.pool_radius)
+      .map(cell => Spring { cell, level, grip })
+  })
 }
 
 // Call this whenever the ground or the walls change. Nothing flows through a cell in `walls`.
@@ -124,11 +126,15 @@ fn Water.saltier_by(self, cell: Int, other: Int) -> F32 {
 // A step has to be at most a thirtieth of a second.
 pub fn Water.step(edit self, land: Land, sea_level: F32, seconds: F32) {
   @flow(land.bed, seconds)
-  for source in @sources {
-    (level, salt) = if source.is_sea { (sea_level, F32(1)) } else { (spring_level, F32(0)) }
-    cell = source.cell
-    @depth[cell] = mix(@depth[cell], max(level - land.bed[cell], 0.0), source.grip * seconds)
-    @salt[cell] = mix(@salt[cell], salt, source.grip * seconds)
+  for cell in @sea_cells {
+    @depth[cell] = mix(@depth[cell], max(sea_level - land.bed[cell], 0.0), sea_grip * seconds)
+    @salt[cell] = mix(@salt[cell], 1.0, sea_grip * seconds)
+  }
+
+  for spring in @springs {
+    (cell, share) = (spring.cell, spring.grip * seconds)
+    @depth[cell] = mix(@depth[cell], max(spring.level - land.bed[cell], 0.0), share)
+    @salt[cell] = mix(@salt[cell], 0.0, share)
   }
 }
 

@@ -9,6 +9,7 @@ import ../delta { Delta }
 import ../grid
 import ../lens { Lens }
 import ./eels { Figure }
+import ./gates
 import ./lighting { Lighting }
 import ./rungs
 import ./surface
@@ -40,6 +41,7 @@ pub fn draw(canvas: HTMLCanvasElement, world: Delta, shot: Shot) {
 
     rungs.draw(edit pass, world.ladder.rungs, light)
     eels.draw(edit pass, figures, light)
+    gates.draw(edit pass, world.gates.all, light)
   })
 
   glow = blur_highlights(edit frame, scene, camera)

@@ -1,0 +1,49 @@
+// The gates that the viewer can open and shut.
+import shading { Vec2, vec2 }
+import ./grid
+
+// A gate stands in the middle of its channel, at (x, y), and its wall goes (dx, dy) to each side,
+// well into the banks.
+pub table Sluice | title: Str     | x: F32 | y: F32 | dx: F32 | dy: F32 | half_span: F32 {
+  north          | "North sluice" | 107.0  | 25.2   | -3.4    | 5.2     | 3.2
+  south          | "South sluice" | 110.0  | 44.2   | 2.1     | 6.0     | 3.3
+  cross          | "Cross sluice" | 88.0   | 36.4   | 3.5     | 3.5     | 2.0
+  mere           | "Mere sluice"  | 112.5  | 67.6   | 2.2     | 5.2     | 2.3
+}
+
+pub fn Sluice.middle(self) -> Vec2 { vec2(@x, @y) }
+
+pub fn Sluice.half_wall(self) -> Vec2 { vec2(@dx, @dy) }
+
+// `swing` follows `is_open` from 0.0 to 1.0, for the picture. The water only goes by `is_open`.
+pub data Gate { sluice: Sluice, is_open: Bool, swing: F32 }
+
+pub type Gates { pub readonly all: List<Gate> }
+
+pub fn Gates.new() -> Gates {
+  Gates {
+    all: Sluice.all.map(sluice => {
+      is_open = sluice is :north | :south
+      Gate { sluice, is_open, swing: if is_open { 1.0 } else { 0.0 } }
+    }),
+  }
+}
+
+pub fn Gates.toggle(edit self, sluice: Sluice) {
+  edit gate = @all[Int(sluice)]
+  gate.is_open = not gate.is_open
+}
+
+pub fn Gates.swing(edit self, seconds: F32) {
+  for edit gate in @all {
+    gate.swing = (gate.swing + seconds * if gate.is_open { 2.0 } else { -2.0 }).clamp(0.0, 1.0)
+  }
+}
+
+// The cells that shut gates block. A wall is thick enough that no eel can slip between two corners.
+pub fn Gates.walls(self) -> List<Int> {
+  @all.filter(gate => not gate.is_open).flat_map(gate => {
+    (middle, half) = (gate.sluice.middle(), gate.sluice.half_wall())
+    grid.cells_near(middle - half, middle + half, 0.8)
+  })
+}
