@@ -18,3 +18,31 @@ canvas { position: fixed; inset: 0; width: 100%; height: 100%; touch-action: non
 }
 .sluice[aria-pressed="true"] { color: #c9dcea; border-color: var(--edge); }
 .sluice:hover { background: #14283e; }
+
+.panel {
+  position: fixed; box-sizing: border-box; padding: 0.8rem 1rem;
+  border: 1px solid var(--edge); border-radius: 0.8rem;
+  font-size: 0.82rem; background: var(--glass);
+}
+.panel p, .panel dl, .panel dd { margin: 0; }
+
+.readouts { top: 0.9rem; left: 0.9rem; width: 13.5rem; pointer-events: none; }
+.readouts h1 { margin: 0; font-size: 1.1rem; font-weight: 500; white-space: nowrap; }
+.conditions { color: #a9bfd2; font-size: 0.72rem; white-space: nowrap; }
+.tide { display: block; width: 100%; margin: 0.5rem 0; border-radius: 0.3rem; background: #0a1830; }
+.tide rect { fill: #ffe2a8; shape-rendering: crispEdges; }
+.tide polyline { fill: none; stroke: #8fc4e8; stroke-width: 0.7; }
+.tide circle { fill: white; }
+
+/* The line under each count is its share of the eels that entered. */
+.ledger { display: block; font-variant-numeric: tabular-nums; }
+.ledger > div {
+  display: flex; justify-content: space-between; padding: 0.1rem 0;
+  background: linear-gradient(currentColor, currentColor) no-repeat bottom left;
+}
+.ledger dt { color: #c3d3e0; font-weight: 400; }
+.ledger .traveling { color: #d5ecff; }
+.ledger .resting { color: var(--gold); }
+.ledger .arrived { color: #8fe3b4; }
+.ledger .carried { color: #b7a3e6; }
+.ledger .total { margin-top: 0.3rem; border-top: 1px solid var(--edge); font-weight: 600; background: none; }

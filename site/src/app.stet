@@ -4,6 +4,7 @@ import gpu
 import graphics
 import ./markers { Markers }
 import ./picture/scene
+import ./readouts { Readouts }
 import ./session
 
 // A hidden tab gets no frames, so no more than this is made up at once.
@@ -54,7 +55,10 @@ view Page() {
       aria-label="A river delta from above, where glass eels ride the flood tide upstream."
       on.mount={@screen = element}
     ></canvas>
-    if @has_gpu == true { <Markers/> }
+    if @has_gpu == true {
+      <Markers/>
+      <Readouts/>
+    }
     if @has_gpu == false { <p class="no-gpu">"This page needs WebGPU."</p> }
   </main>
 }

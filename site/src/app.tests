@@ -34,7 +34,7 @@ test "by day the sea is blue, fresh water is green, and the tide covers and bare
   tab = open_delta()
   wait(73s)
   draw(tab)
-  (sea, pool) = (color_of(tab, vec2(8, 70)), color_of(tab, vec2(141, 47)))
+  (sea, pool) = (color_of(tab, vec2(8, 75)), color_of(tab, vec2(141, 47)))
   covered = color_of(tab, vec2(39, 50))
   expect sea.b > sea.g > sea.r and pool.g > pool.b > pool.r and covered.b > covered.r
 
@@ -80,6 +80,27 @@ test "a sluice's button swings its red gates out of the channel" {
   draw(tab)
   open = color_of(tab, leaf)
   expect open.r < open.b and tab.texts(css(".sluice")) == ["Open", "Open", "Shut", "Open"]
+}
+
+test "the ledger shows the census, and the tide's state is given in words" {
+  set_time_limit(3m)
+  tab = open_delta()
+  wait(23s)
+  expect tab.texts(css(".ledger dt"))
+    == ["Traveling", "Resting", "Arrived upstream", "Carried to sea", "Entered"]
+  expect tab.is_visible("Night, tide rising at the coast")
+
+  // The page's clock starts a few frames late, so it's at one of these steps.
+  var world = twin(), candidates = List<List<Text>>()
+  world.run_for(22)
+  for _ in 0..=30 {
+    now = world.shoal.census()
+    counts = [now.traveling, now.resting, now.arrived, now.carried_out, now.entered]
+    candidates.push(counts.map(count => count.with_commas()))
+    world.step()
+  }
+
+  expect candidates.has(tab.texts(css(".ledger dd")))
 }
 
 test "a browser that has no GPU is told so" {

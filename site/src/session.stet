@@ -6,6 +6,10 @@ import ./sluices { Sluice }
 pub var world = Delta.at_dusk(1)
 pub var lens = Lens()
 pub live gates = @world.gates.all
+pub live census = @world.shoal.census()
+
+// The world's time, in steps that are coarse enough to spare the page a redraw on most frames.
+pub live clock = (@world.time * 10.0).floor() / 10.0
 
 // Time that has passed, but that's less than a step.
 pub var unspent = 0.0

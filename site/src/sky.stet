@@ -29,4 +29,18 @@ pub fn at(time: F64) -> Sky {
 // The light that falls on the water, on the scale that an eel senses.
 pub fn Sky.light(self) -> F32 { mix(0.04, 0.7, @daylight) }
 
+pub fn Sky.description(self) -> Text {
+  hour = if @daylight > 0.75 {
+    "Day"
+  } else if @daylight < 0.05 {
+    "Night"
+  } else if @sun.sin() > 0.0 {
+    "Dusk"
+  } else {
+    "Dawn"
+  }
+
+  "{hour}, tide {if @is_flooding { "rising" } else { "falling" }} at the coast"
+}
+
 fn angle(time: F64, period: F64) -> F32 { F32(time.floor_mod(period) / period * tau) }

@@ -11,3 +11,12 @@ test "it's dark for more than half of each day, even after a year" {
   expect 52 < hours.count(light => light < 0.2) < 70
   expect hours.count(light => light > 0.65) > 15
 }
+
+test "the hours are named in their order" {
+  expect [1.0, 13.0, 30.0, 76.0].map(time => at(time).description()) == [
+    "Day, tide rising at the coast",
+    "Dusk, tide falling at the coast",
+    "Night, tide rising at the coast",
+    "Dawn, tide rising at the coast",
+  ]
+}
