@@ -46,3 +46,7 @@ canvas { position: fixed; inset: 0; width: 100%; height: 100%; touch-action: non
 .ledger .arrived { color: #8fe3b4; }
 .ledger .carried { color: #b7a3e6; }
 .ledger .total { margin-top: 0.3rem; border-top: 1px solid var(--edge); font-weight: 600; background: none; }
+
+.controls { right: 0.9rem; bottom: 0.9rem; padding: 0.35rem; }
+.buttons { display: flex; justify-content: center; align-items: center; gap: 0.15rem; }
+.buttons [aria-pressed="true"] { color: #06101e; background: #c9e4f6; }

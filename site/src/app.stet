@@ -2,10 +2,12 @@
 import browser
 import gpu
 import graphics
+import ./controls { Controls }
 import ./markers { Markers }
 import ./picture/scene
 import ./readouts { Readouts }
 import ./session
+import ./touch
 
 // A hidden tab gets no frames, so no more than this is made up at once.
 const longest_gap_seconds = 0.25
@@ -38,26 +40,32 @@ task play {
 
     (width, height) = Window.size()
     session.fit_window(width, height)
-    session.pass_time(seconds)
+    passed = session.pass_time(seconds)
     graphics.resize_to_display(canvas, most_pixels: 3_000_000)
     scene.draw(canvas, session.world, scene.Shot {
       lens: session.lens,
       ahead: session.unspent,
-      passed: seconds,
+      passed,
     })
   }
 }
 
 view Page() {
-  <main class="dark">
+  <main class="dark" on.keydown={controls.press(event)}>
     <canvas
       role="img"
       aria-label="A river delta from above, where glass eels ride the flood tide upstream."
       on.mount={@screen = element}
+      on.pointerdown={touch.press(event)}
+      on.pointermove={touch.move(event)}
+      on.pointerup={touch.lift(event)}
+      on.pointercancel={touch.cancel(event)}
+      on.wheel={touch.turn_wheel(event)}
     ></canvas>
     if @has_gpu == true {
       <Markers/>
       <Readouts/>
+      <Controls/>
     }
     if @has_gpu == false { <p class="no-gpu">"This page needs WebGPU."</p> }
   </main>

@@ -100,7 +100,47 @@ test "the ledger shows the census, and the tide's state is given in words" {
     world.step()
   }
 
-  expect candidates.has(tab.texts(css(".ledger dd")))
+  expect candidates.has(ledger(tab))
+}
+
+fn ledger(tab: BrowserTab) -> List<Text> { tab.texts(css(".ledger dd")) }
+
+test "the world can be paused, hurried and started over" {
+  set_time_limit(3m)
+  tab = open_delta()
+  wait(400ms)
+  tab.press("p")
+  paused = ledger(tab)
+  wait(5s)
+  expect ledger(tab) == paused and tab.is_visible("Dusk, tide rising at the coast")
+
+  tab.set_frame_rate(20)
+  tab.click("Hurry")
+  wait(2s)
+  expect tab.is_visible("Night, tide falling at the coast")
+
+  tab.click("Start over")
+  tab.click("Yes, start over")
+  expect tab.is_visible("Dusk, tide rising at the coast")
+}
+
+test "zooming and dragging move the picture and its buttons together" {
+  set_time_limit(3m)
+  tab = open_delta()
+  wait(400ms)
+  before = tab.bounding_box("Mere sluice")
+  tab.click("Zoom in")
+  tab.point_at(css("canvas"), 500.0, 200.0)
+  tab.pointer_down()
+  tab.point_at(css("canvas"), 400.0, 100.0)
+  tab.pointer_up()
+  draw(tab)
+
+  // The shut gate was at the pixel (450, 274), and the zoom is about (320, 200).
+  leaf = tab.color_at(css("canvas"), 428.0, 219.0)
+  after = tab.bounding_box("Mere sluice")
+  expect leaf.r > leaf.b
+  expect (after.x + after.width / 2.0).is_near((before.x + before.width / 2.0) * 1.6 - 292.0, 1.0)
 }
 
 test "a browser that has no GPU is told so" {

@@ -8,7 +8,11 @@ import ./grid
 const closest = 7.0
 
 // `width` and `height` are the window's, in pixels. At first it leans toward the headwaters.
-pub type Lens { width: F64 = 1600.0, height: F64 = 1000.0, zoom: Zoom = Zoom.new(1.0, 0.56, 0.47) }
+pub type Lens {
+  pub readonly width: F64 = 1600.0,
+  pub readonly height: F64 = 1000.0,
+  zoom: Zoom = Zoom.new(1.0, 0.56, 0.47),
+}
 
 pub fn Lens.new() -> Lens { Lens {} }
 
@@ -16,8 +20,23 @@ pub fn Lens.resize(edit self, width: F64, height: F64) {
   (@width, @height) = (max(width, 1.0), max(height, 1.0))
 
   // An empty gesture pulls the map back, if one of its edges has come into the window.
+  @follow(Motion { x: 0.0, y: 0.0 })
+}
+
+// Pans and zooms with a gesture, which is measured in the window's pixels.
+pub fn Lens.follow(edit self, motion: Motion) {
+  (x, y) = @unturned(motion.x, motion.y)
+  (dx, dy) = if @is_turned() { (-motion.dy, motion.dx) } else { (motion.dx, motion.dy) }
   (along, across) = @extents()
-  @zoom.follow(Motion { x: 0.0, y: 0.0 }, along, across, closest)
+  @zoom.follow(Motion { ..motion, x, y, dx, dy }, along, across, closest)
+}
+
+pub fn Lens.zoom_by(edit self, scale: F64) {
+  @follow(Motion { x: @width / 2.0, y: @height / 2.0, scale })
+}
+
+fn Lens.unturned(self, x: F64, y: F64) -> (F64, F64) {
+  if @is_turned() { (@height - y, x) } else { (x, y) }
 }
 
 pub fn Lens.is_turned(self) -> Bool { @height > @width }
@@ -50,4 +69,10 @@ pub fn Lens.pixel_of(self, at: Vec2) -> (F64, F64) {
   x = zoom.drawn_at(F64(at.x / grid.size.x), @zoom.x, @zoom.scale, along)
   y = zoom.drawn_at(F64(at.y / grid.size.y), @zoom.y, @zoom.scale, across)
   if @is_turned() { (y, @height - x) } else { (x, y) }
+}
+
+// The place on the map that shows at a pixel of the window.
+pub fn Lens.place_at(self, x: F64, y: F64) -> Vec2 {
+  (along, across) = @unturned(x, y)
+  @under(along, across)
 }

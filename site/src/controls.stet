@@ -1,0 +1,69 @@
+// The bar along the bottom, and the keys that do the same things.
+import icons { Drawing, Icon }
+import widgets/dialog
+import widgets/shortcuts { Command }
+import widgets/tooltips
+import ./session
+
+type Action = pause | hurry | zoom_in | zoom_out | start_over
+
+const commands: List<Command<Action>> = [
+  Command { id: :pause, label: "Pause", keys: "p" },
+  Command { id: :hurry, label: "Hurry", keys: "h" },
+  Command { id: :zoom_in, label: "Zoom in" },
+  Command { id: :zoom_out, label: "Zoom out" },
+  Command { id: :start_over, label: "Start over" },
+]
+
+var listener = shortcuts.Listener()
+
+pub fn press(event: KeyEvent) {
+  if @listener.press(event, commands) is some(chosen) { run(chosen) } else { session.steer(event) }
+}
+
+fn run(chosen: Action) {
+  match chosen {
+    :pause => session.toggle_pace(:paused)
+    :hurry => session.toggle_pace(:hurried)
+    :zoom_in => session.zoom_by(1.6)
+    :zoom_out => session.zoom_by(1.0 / 1.6)
+    :start_over => ask_to_start_over()
+  }
+}
+
+action ask_to_start_over() {
+  skip if running
+
+  detail = "The delta goes back to how you found it."
+  if await dialog.confirm("Start over?", detail: detail, accept: "Yes, start over") {
+    session.start_over()
+  }
+}
+
+pub view Controls() {
+  <footer class="panel controls">
+    <div class="buttons">
+      <Control does={:pause} icon={icons.pause} is_on={session.pace == :paused}/>
+      <Control does={:hurry} icon={icons.fast_forward} is_on={session.pace == :hurried}/>
+      <Control does={:zoom_in} icon={icons.zoom_in}/>
+      <Control does={:zoom_out} icon={icons.zoom_out}/>
+      <Control does={:start_over} icon={icons.rotate_ccw}/>
+    </div>
+  </footer>
+  <tooltips.Tooltips/>
+  <dialog.ConfirmDialog/>
+}
+
+view Control(does: Action, icon: Drawing, is_on: Bool? = none) {
+  command = commands.first_where(one => one.id == does) else return
+  <button
+    class="ghost icon"
+    aria-label={command.label}
+    aria-pressed={is_on}
+    data-tip={command.label}
+    data-tip-keys={command.keys.upper_ascii()}
+    on.click={run(does)}
+  >
+    <Icon name={icon}/>
+  </button>
+}
