@@ -26,7 +26,7 @@ canvas { position: fixed; inset: 0; width: 100%; height: 100%; touch-action: non
 }
 .panel p, .panel dl, .panel dd { margin: 0; }
 
-.readouts { top: 0.9rem; left: 0.9rem; width: 13.5rem; pointer-events: none; }
+.readouts { bottom: 0.9rem; left: 0.9rem; width: 13.5rem; pointer-events: none; }
 .readouts h1 { margin: 0; font-size: 1.1rem; font-weight: 500; white-space: nowrap; }
 .conditions { color: #a9bfd2; font-size: 0.72rem; white-space: nowrap; }
 .tide { display: block; width: 100%; margin: 0.5rem 0; border-radius: 0.3rem; background: #0a1830; }
@@ -50,3 +50,8 @@ canvas { position: fixed; inset: 0; width: 100%; height: 100%; touch-action: non
 .controls { right: 0.9rem; bottom: 0.9rem; padding: 0.35rem; }
 .buttons { display: flex; justify-content: center; align-items: center; gap: 0.15rem; }
 .buttons [aria-pressed="true"] { color: #06101e; background: #c9e4f6; }
+.buttons hr { width: 1px; height: 1.4rem; margin: 0 0.3rem; border: 0; background: var(--edge); }
+.controls .hint { padding: 0.15rem 0.5rem 0.35rem; color: #a9bfd2; font-size: 0.75rem; text-align: center; }
+.with-look { cursor: grab; }
+.with-lamp, .with-dig { cursor: crosshair; }
+.toasts { --toasts-inset: 0.9rem 0.9rem auto auto; }

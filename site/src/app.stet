@@ -53,6 +53,7 @@ task play {
 view Page() {
   <main class="dark" on.keydown={controls.press(event)}>
     <canvas
+      class="with-{touch.tool.name}"
       role="img"
       aria-label="A river delta from above, where glass eels ride the flood tide upstream."
       on.mount={@screen = element}

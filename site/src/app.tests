@@ -34,7 +34,7 @@ test "by day the sea is blue, fresh water is green, and the tide covers and bare
   tab = open_delta()
   wait(73s)
   draw(tab)
-  (sea, pool) = (color_of(tab, vec2(8, 75)), color_of(tab, vec2(141, 47)))
+  (sea, pool) = (color_of(tab, vec2(8, 6)), color_of(tab, vec2(141, 47)))
   covered = color_of(tab, vec2(39, 50))
   expect sea.b > sea.g > sea.r and pool.g > pool.b > pool.r and covered.b > covered.r
 
@@ -141,6 +141,36 @@ test "zooming and dragging move the picture and its buttons together" {
   after = tab.bounding_box("Mere sluice")
   expect leaf.r > leaf.b
   expect (after.x + after.width / 2.0).is_near((before.x + before.width / 2.0) * 1.6 - 292.0, 1.0)
+}
+
+fn tap(tab: BrowserTab, at: Vec2) {
+  tab.point_at(css("canvas"), F64(at.x) * 4.0, F64(at.y) * 4.0)
+  tab.pointer_down()
+  tab.pointer_up()
+}
+
+test "a tap hangs a lamp that warms the night, and another takes it down" {
+  set_time_limit(3m)
+  (bank, nearby) = (vec2(128, 26), vec2(131, 23))
+  var world = twin()
+  _ = world.toggle_lamp(bank)
+  lantern = world.lamps.all[0].lantern
+
+  tab = open_delta()
+  wait(8s)
+  tab.click("Lamp")
+  tap(tab, bank)
+  draw(tab)
+  (flame, lit) = (color_of(tab, lantern), color_of(tab, nearby))
+  expect flame.r > 230 and flame.r >= flame.b and lit.r > lit.b
+
+  tap(tab, bank)
+  draw(tab)
+  unlit = color_of(tab, nearby)
+  expect color_of(tab, lantern).r < 120 and unlit.r < unlit.b
+
+  tap(tab, vec2(8, 6))
+  expect tab.is_visible("A lamp needs a bank to stand on. Try nearer to a channel.")
 }
 
 test "a browser that has no GPU is told so" {

@@ -2,12 +2,16 @@
 import icons { Drawing, Icon }
 import widgets/dialog
 import widgets/shortcuts { Command }
+import widgets/toasts
 import widgets/tooltips
 import ./session
+import ./touch { Tool }
 
-type Action = pause | hurry | zoom_in | zoom_out | start_over
+type Action = pick_up(Tool) | pause | hurry | zoom_in | zoom_out | start_over
 
 const commands: List<Command<Action>> = [
+  Command { id: :pick_up(:look), label: "Look", keys: "1" },
+  Command { id: :pick_up(:lamp), label: "Lamp", keys: "2" },
   Command { id: :pause, label: "Pause", keys: "p" },
   Command { id: :hurry, label: "Hurry", keys: "h" },
   Command { id: :zoom_in, label: "Zoom in" },
@@ -23,6 +27,7 @@ pub fn press(event: KeyEvent) {
 
 fn run(chosen: Action) {
   match chosen {
+    :pick_up(tool) => touch.pick_up(tool)
     :pause => session.toggle_pace(:paused)
     :hurry => session.toggle_pace(:hurried)
     :zoom_in => session.zoom_by(1.6)
@@ -42,7 +47,11 @@ action ask_to_start_over() {
 
 pub view Controls() {
   <footer class="panel controls">
+    <p class="hint">{touch.tool.hint}</p>
     <div class="buttons">
+      <Control does={:pick_up(:look)} icon={icons.eye} is_on={touch.tool == :look}/>
+      <Control does={:pick_up(:lamp)} icon={icons.lamp_ceiling} is_on={touch.tool == :lamp}/>
+      <hr/>
       <Control does={:pause} icon={icons.pause} is_on={session.pace == :paused}/>
       <Control does={:hurry} icon={icons.fast_forward} is_on={session.pace == :hurried}/>
       <Control does={:zoom_in} icon={icons.zoom_in}/>
@@ -51,13 +60,17 @@ pub view Controls() {
     </div>
   </footer>
   <tooltips.Tooltips/>
+  <toasts.ToastList/>
   <dialog.ConfirmDialog/>
 }
 
 view Control(does: Action, icon: Drawing, is_on: Bool? = none) {
   command = commands.first_where(one => one.id == does) else return
+  is_tool = does is :pick_up(_)
+
   <button
-    class="ghost icon"
+    class="ghost"
+    class.icon={not is_tool}
     aria-label={command.label}
     aria-pressed={is_on}
     data-tip={command.label}
@@ -65,5 +78,6 @@ view Control(does: Action, icon: Drawing, is_on: Bool? = none) {
     on.click={run(does)}
   >
     <Icon name={icon}/>
+    if is_tool { <span>{command.label}</span> }
   </button>
 }

@@ -6,6 +6,7 @@ import ./chart
 import ./eel { Senses }
 import ./grid
 import ./ladder { Ladder }
+import ./lamps { Lamps, Outcome }
 import ./land { Land }
 import ./shoal { Shoal }
 import ./sky { Sky }
@@ -21,6 +22,7 @@ pub type Delta {
   pub readonly shoal: Shoal,
   pub readonly ladder: Ladder = Ladder(),
   pub readonly gates: Gates,
+  pub readonly lamps: Lamps = Lamps(),
   chance: random.Rng,
 }
 
@@ -55,6 +57,8 @@ pub fn Delta.toggle(edit self, sluice: Sluice) {
   @water.reshape(@land, @gates.walls())
 }
 
+pub fn Delta.toggle_lamp(edit self, at: Vec2) -> Outcome { @lamps.toggle(at, @land) }
+
 // The gates swing by the viewer's clock, so they answer even while the world is paused.
 pub fn Delta.swing_gates(edit self, seconds: F32) { @gates.swing(seconds) }
 
@@ -69,7 +73,7 @@ pub fn Delta.step(edit self) {
   light = now.light()
   settled = @shoal.step(
     F32(step_seconds),
-    at => sense(@land, @water, light, at),
+    at => sense(@land, @water, @lamps, light, at),
     at => @water.can_swim_at(at),
   )
 
@@ -97,16 +101,24 @@ fn Delta.admit_near(edit self, middle: Vec2, reach: F32) {
   if @water.can_swim_at(at) { @shoal.admit(at, @senses_at(at)) }
 }
 
-pub fn Delta.senses_at(self, at: Vec2) -> Senses { sense(@land, @water, @sky().light(), at) }
+pub fn Delta.senses_at(self, at: Vec2) -> Senses {
+  sense(@land, @water, @lamps, @sky().light(), at)
+}
 
-fn sense(ground: Land, flow: Water, daylight: F32, at: Vec2) -> Senses {
+fn sense(ground: Land, flow: Water, lit: Lamps, daylight: F32, at: Vec2) -> Senses {
   cell = grid.cell_at(at)
+  lamplight = lit.light[cell]
   Senses {
     salt: flow.salt[cell],
     current: flow.current_in(cell),
     depth: flow.depth[cell],
-    light: daylight,
+    light: daylight + lamplight,
     toward_fresh: flow.toward_fresh(cell),
+    toward_dark: if lamplight > 0.0 {
+      -grid.slope(lit.light, at).normalize_or_zero()
+    } else {
+      Vec2.zero()
+    },
     toward_deep: -grid.slope(ground.bed, at).normalize_or_zero(),
     region: chart.region(at),
   }

@@ -1,3 +1,5 @@
+import shading { vec2 }
+
 fn mean_inland(delta: Delta, first: Int) -> F32 {
   delta.shoal.eels[..first].sum(one => chart.inland(one.at)) / F32(first)
 }
@@ -46,3 +48,26 @@ test "no eel reaches Alder Mere until its sluice is opened, and then many do" {
   delta.run_for(75)
   expect delta.shoal.arrived_at(:alder_mere) > 10
 }
+
+test "lamps across the north arm hold its eels back, until they're taken down" {
+  set_time_limit(2m)
+  var dark = Delta.at_dusk(1)
+  var lit = copy dark
+  banks = [vec2(84, 19), vec2(85, 28)]
+  for at in banks { expect lit.toggle_lamp(at) == :hung }
+
+  dark.run_for(55)
+  lit.run_for(55)
+  held = waiting_below_lamps(lit)
+  expect held > waiting_below_lamps(dark) * 2 and held > 100
+
+  for at in banks { expect lit.toggle_lamp(at) == :taken_down }
+  lit.run_for(80)
+  expect waiting_below_lamps(lit) < held / 3
+}
+
+fn is_below_lamps(one: eel.Eel) -> Bool {
+  one.is_in_delta() and 70.0 < one.at.x < 86.0 and one.at.y < 34.0
+}
+
+fn waiting_below_lamps(delta: Delta) -> Int { delta.shoal.eels[..600].count(is_below_lamps) }

@@ -1,13 +1,15 @@
 // What the page remembers: the delta, and how it's being watched.
+import shading { Vec2 }
 import extra/gestures { Motion }
+import widgets/toasts
 import ./delta { Delta, step_seconds }
 import ./lens { Lens }
 import ./sluices { Sluice }
 
 pub table Pace | speed: F64 {
-  paused | 0.0
-  natural | 1.0
-  hurried | 4.0
+  paused       | 0.0
+  natural      | 1.0
+  hurried      | 4.0
 }
 
 // A slow machine falls behind the clock, and doesn't try to make up more than this in one frame.
@@ -38,7 +40,9 @@ pub fn pass_time(seconds: F64) -> F64 {
   passed
 }
 
-pub fn toggle_pace(other: Pace) { @pace = if @pace == other { :natural } else { other } }
+pub fn toggle_pace(other: Pace) {
+  @pace = if @pace == other { :natural } else { other }
+}
 
 pub fn start_over() { @world = Delta.at_dusk(Random.below(1_000_000)) }
 
@@ -57,3 +61,11 @@ pub fn fit_window(width: Int, height: Int) { @lens.resize(F64(width), F64(height
 // ## Changing the delta
 
 pub fn toggle(sluice: Sluice) { @world.toggle(sluice) }
+
+pub fn toggle_lamp(at: Vec2) {
+  match @world.toggle_lamp(at) {
+    :no_bank => toasts.show("A lamp needs a bank to stand on. Try nearer to a channel.")
+    :none_left => toasts.show("Every lamp is in use. Tap one to take it down.")
+    :hung | :taken_down => {}
+  }
+}

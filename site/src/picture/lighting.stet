@@ -2,6 +2,8 @@
 import shading { Rgb, Vec2, gray, noise, rgb, smoothstep, vec2 }
 import ../sky { Sky }
 
+pub const lamp_color: Rgb = rgb(1.0, 0.56, 0.18)
+
 // `ambient` falls on everything, and `glow` is the sky as water reflects it. `toward_light` points
 // at the sun or the moon. `night` runs from 0.0 to 1.0, and `pixel` is a pixel's size in cells.
 pub data Lighting { time: F32, pixel: F32, ambient: Rgb, glow: Rgb, toward_light: Vec2, night: F32 }
@@ -25,8 +27,13 @@ pub fn Lighting.on(self, at: Vec2) -> Rgb {
   @ambient * (0.72 + smoothstep(0.25, 0.7, clouds) * 0.36)
 }
 
+// How a surface of this color looks at a place, with this much lamplight on it.
+pub fn Lighting.shade(self, color: Rgb, at: Vec2, lamplight: F32) -> Rgb {
+  @dim(color) * @on(at) + color * lamp_color * (lamplight * (0.35 + @night * 0.75))
+}
+
 // By moonlight, the eye sees less of a thing's own color.
-pub fn Lighting.dim(self, color: Rgb) -> Rgb {
+fn Lighting.dim(self, color: Rgb) -> Rgb {
   color.mix(gray(color.r * 0.3 + color.g * 0.6 + color.b * 0.1), @night * 0.45)
 }
 

@@ -10,6 +10,7 @@ import ../grid
 import ../lens { Lens }
 import ./eels { Figure }
 import ./gates
+import ./lanterns
 import ./lighting { Lighting }
 import ./rungs
 import ./surface
@@ -42,6 +43,7 @@ pub fn draw(canvas: HTMLCanvasElement, world: Delta, shot: Shot) {
     rungs.draw(edit pass, world.ladder.rungs, light)
     eels.draw(edit pass, figures, light)
     gates.draw(edit pass, world.gates.all, light)
+    lanterns.draw(edit pass, world.lamps.all, light)
   })
 
   glow = blur_highlights(edit frame, scene, camera)

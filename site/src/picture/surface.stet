@@ -4,7 +4,7 @@ import shading {
   Rgb, Vec2, abs, exp, fract, ln, mix, noise, rgb, saturate, sin, smoothstep, sqrt, vec2,
 }
 import ./ground
-import ./lighting { Lighting }
+import ./lighting { Lighting, lamp_color }
 import ./survey { Spot, Survey }
 
 const sea_color: Rgb = rgb(0.006, 0.045, 0.12)
@@ -14,12 +14,12 @@ pub fn color(at: Vec2, cells: Survey, light: Lighting) -> Rgb {
   // A little noise makes the banks and the waterline ragged.
   ragged = vec2(noise(at * 0.8), noise(at * 0.8 + vec2(5, 8))) - vec2(0.5, 0.5)
   spot = cells.at(at + ragged * 0.55)
-  lit = light.on(at)
   depth = spot.depth - 0.05 + sin(light.time * 1.7 + ragged.x * 9.0) * 0.008
-  shore = light.dim(ground.color(at, spot, light)) * lit + wet_sheen(spot, ragged.y, light)
+  shore = light.shade(ground.color(at, spot, light), at, spot.lamplight)
+    + wet_sheen(spot, ragged.y, light)
   if depth <= 0.0 { return shore }
 
-  shore.mix(water(at, spot, shore, lit, light), smoothstep(0.0, 0.02 + light.pixel * 0.5, depth))
+  shore.mix(water(at, spot, shore, light), smoothstep(0.0, 0.02 + light.pixel * 0.5, depth))
 }
 
 // Mud that the tide has just left shines with the sky.
@@ -27,19 +27,20 @@ fn wet_sheen(spot: Spot, grain: F32, light: Lighting) -> Rgb {
   light.glow * (smoothstep(0.55, 0.0, spot.bed) * (0.12 + grain * 0.07))
 }
 
-fn water(at: Vec2, spot: Spot, bottom: Rgb, lit: Rgb, light: Lighting) -> Rgb {
+fn water(at: Vec2, spot: Spot, bottom: Rgb, light: Lighting) -> Rgb {
   streaks = drifting_streaks(at, spot.current, light.time)
   fresh = sqrt(saturate(1.0 - spot.salt))
   body = sea_color.mix(fresh_color, smoothstep(0.1, 1.0, fresh + (streaks - 0.5) * fresh * 0.6))
   shallows = exp(spot.depth * -1.1)
-  tinted = (body * (0.75 + shallows * 1.6) + rgb(0.0, 0.05, 0.06) * shallows) * lit
+  tinted = (body * (0.75 + shallows * 1.6) + rgb(0.0, 0.05, 0.06) * shallows) * light.on(at)
     * (1.0 - light.night * 0.35)
   through = tinted.mix(bottom * rgb(0.55, 0.9, 0.85), exp(spot.depth * -3.2))
 
   running = smoothstep(0.2, 3.0, spot.current.length())
   foam = smoothstep(0.16, 0.05, spot.depth) * (0.3 + streaks)
   shine = smoothstep(0.5, 0.85, streaks) * running * 0.09 + foam * 0.13 + swell(at, spot, light)
-  through + light.glow * shine + rgb(0.004, 0.03, 0.026) * plume(at, spot, light.time)
+  lamp = lamp_color * (spot.lamplight * (0.035 + streaks * 0.07 + shine * 0.8))
+  through + lamp + light.glow * shine + rgb(0.004, 0.03, 0.026) * plume(at, spot, light.time)
 }
 
 // Noise that's carried along by the current, and smeared the same way. It would soon be stretched

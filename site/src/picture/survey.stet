@@ -1,22 +1,25 @@
 // The simulation's cells as two small textures, which a shader can read smoothly at any place.
 import gpu
 import graphics { Frame, Texture }
-import shading { Rgba, Vec2, fract, rgba, transparent, vec2 }
+import shading { Rgb, Rgba, Vec2, rgb, rgba, transparent, vec2 }
 import ../delta { Delta }
 import ../grid { height, width }
 
 pub type Survey { levels: Texture, motion: Texture }
 
 // `depth` is negative above the waterline, so that the shore is where it passes through zero.
-pub data Spot { bed: F32, depth: F32, salt: F32, current: Vec2, slope: Vec2 }
+pub data Spot { bed: F32, depth: F32, salt: F32, lamplight: F32, current: Vec2, slope: Vec2 }
 
 pub fn Survey.new(edit frame: Frame, world: Delta) -> Survey {
   bed = gpu.Buffer.of(world.land.bed)
   (depth, salt) = (gpu.Buffer.of(world.water.depth), gpu.Buffer.of(world.water.salt))
   (east, south) = (gpu.Buffer.of(world.water.east.speed), gpu.Buffer.of(world.water.south.speed))
+  lamplight = gpu.Buffer.of(world.lamps.light)
   levels = frame.render_to_texture(width, height, transparent, (edit pass) => {
     pass.fill_with_alpha(:replace, pixel => {
-      levels_in(bed.items(), depth.items(), salt.items(), pixel.column(), pixel.row())
+      (x, y) = (pixel.column(), pixel.row())
+      levels_in(bed.items(), depth.items(), salt.items(), x, y)
+        .with_alpha(lamplight.items()[cell(x, y)])
     })
   })
 
@@ -32,7 +35,7 @@ pub fn Survey.new(edit frame: Frame, world: Delta) -> Survey {
 fn cell(x: Int, y: Int) -> Int { y.clamp(1, height - 2) * width + x.clamp(1, width - 2) }
 
 // A dry cell takes its surface and its salt from the wet ones around it.
-fn levels_in(bed: [F32], depth: [F32], salt: [F32], x: Size, y: Size) -> Rgba {
+fn levels_in(bed: [F32], depth: [F32], salt: [F32], x: Size, y: Size) -> Rgb {
   here = cell(x, y)
   var weights: F32 = 0.0001, surface: F32 = -0.0002, saltiness: F32 = 0.0
   for k in 0..9 {
@@ -45,7 +48,9 @@ fn levels_in(bed: [F32], depth: [F32], salt: [F32], x: Size, y: Size) -> Rgba {
 
   above_shore = (surface / weights - bed[here]).clamp(-1.0, depth[here])
   signed_depth = if depth[here] > 0.05 { depth[here] } else { above_shore }
-  rgba(bed[here], signed_depth, 1.0 - saltiness / weights, 0.0)
+
+  // A texture keeps small numbers best, so it's given the freshness, whose traces matter.
+  rgb(bed[here], signed_depth, 1.0 - saltiness / weights)
 }
 
 fn motion_in(bed: [F32], east: [F32], south: [F32], x: Size, y: Size) -> Rgba {
@@ -62,6 +67,7 @@ pub fn Survey.at(self, at: Vec2) -> Spot {
     bed: levels.r,
     depth: levels.g,
     salt: 1.0 - levels.b,
+    lamplight: levels.a,
     current: motion.rg(),
     slope: motion.ba(),
   }

@@ -1,0 +1,30 @@
+import shading { vec2 }
+
+test "a lamp stands on the bank, hangs over the channel, and goes at a second tap" {
+  ground = Land()
+  tap = each(vec2(100, 14), vec2(100, 21), vec2(57, 33), vec2(126, 32))
+  var lamps = Lamps()
+  expect lamps.toggle(tap, ground) == :hung
+  lamp = copy lamps.all[0]
+  expect ground.height_at(lamp.post) > 0.4 and ground.height_at(lamp.lantern) < 0.1
+  expect grid.sample(lamps.light, lamp.lantern) > 1.8
+  expect grid.sample(lamps.light, lamp.lantern + vec2(10, 0)) == 0.0
+
+  expect lamps.toggle(tap, ground) == :taken_down
+  expect lamps.all.is_empty() and lamps.light.all(light => light == 0.0)
+}
+
+test "there's no bank far out at sea, or in the middle of the fields" {
+  var lamps = Lamps()
+  expect lamps.toggle(each(vec2(5, 80), vec2(125, 95), vec2(-50, 300)), Land()) == :no_bank
+}
+
+test "the lamps run out" {
+  ground = Land()
+  var lamps = Lamps {
+    ..Lamps(),
+    all: List.filled(most_lamps, Lamp { post: vec2(1, 1), lantern: vec2(2, 2) }),
+  }
+
+  expect lamps.toggle(vec2(100, 21), ground) == :none_left
+}
