@@ -173,6 +173,24 @@ test "a tap hangs a lamp that warms the night, and another takes it down" {
   expect tab.is_visible("A lamp needs a bank to stand on. Try nearer to a channel.")
 }
 
+test "a drag with the spade cuts through a field, and water runs in" {
+  set_time_limit(3m)
+  tab = open_delta()
+  draw(tab)
+  field = color_of(tab, vec2(125, 44))
+  expect field.r > field.b
+
+  tab.press("2")
+  tab.point_at(css("canvas"), 470.0, 160.0)
+  tab.pointer_down()
+  tab.point_at(css("canvas"), 530.0, 192.0)
+  tab.pointer_up()
+  wait(3s)
+  draw(tab)
+  (channel, beside) = (color_of(tab, vec2(125, 44)), color_of(tab, vec2(125, 52)))
+  expect channel.g > channel.r * 2 and beside.g < beside.r * 2
+}
+
 test "a browser that has no GPU is told so" {
   tab = open_tab("/")
   wait(1s)

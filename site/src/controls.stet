@@ -11,7 +11,8 @@ type Action = pick_up(Tool) | pause | hurry | zoom_in | zoom_out | start_over
 
 const commands: List<Command<Action>> = [
   Command { id: :pick_up(:look), label: "Look", keys: "1" },
-  Command { id: :pick_up(:lamp), label: "Lamp", keys: "2" },
+  Command { id: :pick_up(:dig), label: "Dig", keys: "2" },
+  Command { id: :pick_up(:lamp), label: "Lamp", keys: "3" },
   Command { id: :pause, label: "Pause", keys: "p" },
   Command { id: :hurry, label: "Hurry", keys: "h" },
   Command { id: :zoom_in, label: "Zoom in" },
@@ -50,6 +51,7 @@ pub view Controls() {
     <p class="hint">{touch.tool.hint}</p>
     <div class="buttons">
       <Control does={:pick_up(:look)} icon={icons.eye} is_on={touch.tool == :look}/>
+      <Control does={:pick_up(:dig)} icon={icons.shovel} is_on={touch.tool == :dig}/>
       <Control does={:pick_up(:lamp)} icon={icons.lamp_ceiling} is_on={touch.tool == :lamp}/>
       <hr/>
       <Control does={:pause} icon={icons.pause} is_on={session.pace == :paused}/>

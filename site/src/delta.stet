@@ -57,6 +57,11 @@ pub fn Delta.toggle(edit self, sluice: Sluice) {
   @water.reshape(@land, @gates.walls())
 }
 
+pub fn Delta.dig(edit self, from: Vec2, to: Vec2) {
+  @land.dig(from, to)
+  @water.reshape(@land, @gates.walls())
+}
+
 pub fn Delta.toggle_lamp(edit self, at: Vec2) -> Outcome { @lamps.toggle(at, @land) }
 
 // The gates swing by the viewer's clock, so they answer even while the world is paused.

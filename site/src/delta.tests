@@ -71,3 +71,58 @@ fn is_below_lamps(one: eel.Eel) -> Bool {
 }
 
 fn waiting_below_lamps(delta: Delta) -> Int { delta.shoal.eels[..600].count(is_below_lamps) }
+
+test "a channel cut to Heron Pool brings the tide there, and eels with it" {
+  set_time_limit(2m)
+  var delta = Delta.at_dusk(1)
+  delta.dig(vec2(115, 42), vec2(138, 47))
+  delta.run_for(120)
+  expect delta.shoal.arrived_at(:heron_pool) > 10
+}
+
+type Meddling = toggle(Sluice) | dig(u8, u8, u8, u8) | lamp(u8, u8) | wait
+type Meddlings = List<Meddling> where it.size <= 8
+
+// Some of these are off the map.
+fn place(x: u8, y: u8) -> Vec2 { vec2(F32(x) * 0.7 - 10.0, F32(y) * 0.47 - 10.0) }
+
+// Steps for a second, and checks the spec's rules after each step.
+fn run_by_the_rules(edit delta: Delta) {
+  for _ in 0..30 {
+    before = copy delta.shoal.eels
+    delta.step()
+    expect before.size <= delta.shoal.eels.size
+    for k, one in before {
+      if one.stage == :resting { expect delta.shoal.eels[k].at == one.at }
+    }
+
+    now = delta.shoal.census()
+    expect now.entered == now.traveling + now.resting + now.arrived + now.carried_out
+  }
+
+  expect delta.water.depth.all(depth => 0.0 <= depth < 5.0)
+  expect delta.water.salt.all(salt => 0.0 <= salt <= 1.0001)
+  expect delta.shoal.eels.all(one => delta.land.can_flood(grid.cell_at(one.at)))
+}
+
+test "the rules hold, and the water stays calm, whatever the viewer does" (meddlings: Meddlings) {
+  set_time_limit(2m)
+  var delta = Delta.at_dusk(meddlings.size)
+  for meddling in meddlings {
+    match meddling {
+      :toggle(sluice) => delta.toggle(sluice)
+      :dig(x, y, to_x, to_y) => delta.dig(place(x, y), place(to_x, to_y))
+      :lamp(x, y) => _ = delta.toggle_lamp(place(x, y))
+      :wait => run_by_the_rules(edit delta)
+    }
+
+    run_by_the_rules(edit delta)
+  }
+}
+
+test "the sea can flood a delta that has been dug away entirely" {
+  set_time_limit(2m)
+  var delta = Delta.at_dusk(1)
+  for y in 0..100 by 2 { delta.dig(vec2(0, F32(y)), vec2(160, F32(y))) }
+  for _ in 0..40 { run_by_the_rules(edit delta) }
+}

@@ -8,6 +8,8 @@ import ./places { Headwater }
 pub const marsh_height: F32 = 0.85
 
 const channel_depth: F32 = 1.8
+const cut_depth: F32 = 1.6
+const cut_half_width: F32 = 1.8
 
 // `bed` is the height of each cell, in meters above the mean level of the sea.
 pub type Land { pub readonly bed: List<F32> }
@@ -22,6 +24,14 @@ pub fn Land.new() -> Land {
 pub fn Land.height_at(self, at: Vec2) -> F32 { grid.sample(@bed, at) }
 
 pub fn Land.can_flood(self, cell: Int) -> Bool { @bed[cell] < marsh_height }
+
+// Cuts a straight length of channel. Digging never raises the ground.
+pub fn Land.dig(edit self, from: Vec2, to: Vec2) {
+  for cell in grid.cells_near(from, to, cut_half_width + 3.0) {
+    distance = grid.distance_to_line(grid.center(cell), from, to)
+    @lower(cell, cross_section(distance, cut_half_width, cut_depth, 0.9))
+  }
+}
 
 // The ground before any channel is cut. It shelves up from the sea, through banks of mud, to marsh.
 fn plain(at: Vec2) -> F32 {

@@ -69,3 +69,5 @@ pub fn toggle_lamp(at: Vec2) {
     :hung | :taken_down => {}
   }
 }
+
+pub fn dig(from: Vec2, to: Vec2) { @world.dig(from, to) }

@@ -40,10 +40,13 @@ pub fn Gates.swing(edit self, seconds: F32) {
   }
 }
 
-// The cells that shut gates block. A wall is thick enough that no eel can slip between two corners.
+// The cells that piers and shut gates block. A wall is thick enough that no eel can slip between
+// two corners.
 pub fn Gates.walls(self) -> List<Int> {
-  @all.filter(gate => not gate.is_open).flat_map(gate => {
+  @all.flat_map(gate => {
     (middle, half) = (gate.sluice.middle(), gate.sluice.half_wall())
+    gap = if gate.is_open { gate.sluice.half_span + 0.5 } else { 0.0 }
     grid.cells_near(middle - half, middle + half, 0.8)
+      .filter(cell => (grid.center(cell) - middle).length() >= gap)
   })
 }

@@ -4,6 +4,7 @@ import ./session
 
 pub table Tool | hint: Str {
   look         | "Drag to look around, and scroll or pinch to go closer."
+  dig          | "Drag to cut a channel. Can you bring the tide to Heron Pool?"
   lamp         | "Tap a bank to hang a lamp or take it down. Eels shun its light."
 }
 
@@ -17,12 +18,27 @@ pub fn press(event: PointerEvent) {
 }
 
 pub fn move(event: PointerEvent) {
-  if @pointers.move(event) is some(motion) { session.move_lens(motion) }
+  motion = @pointers.move(event) else return
+
+  // Two fingers move the map, whatever the tool.
+  if @tool == :dig and motion.pointer_count == 1 {
+    from = session.lens.place_at(motion.x - motion.dx, motion.y - motion.dy)
+    session.dig(from, session.lens.place_at(motion.x, motion.y))
+  } else {
+    session.move_lens(motion)
+  }
 }
 
 pub fn lift(event: PointerEvent) {
   is_tap = @pointers.lift(event)
-  if is_tap and @tool == :lamp { session.toggle_lamp(session.lens.place_at(event.x, event.y)) }
+  if not is_tap { return }
+
+  at = session.lens.place_at(event.x, event.y)
+  match @tool {
+    :look => {}
+    :dig => session.dig(at, at)
+    :lamp => session.toggle_lamp(at)
+  }
 }
 
 pub fn cancel(event: PointerEvent) { @pointers.cancel(event) }

@@ -32,7 +32,7 @@ fn mud(at: Vec2, spot: Spot, light: Lighting) -> Rgb {
   ripples = sin(at.x * 6.0 + at.y * 2.0 + noise(at * 0.7) * 9.0) * light.detail(1.6)
   sandy = smoothstep(30.0, 0.0, chart.inland(at))
   base = rgb(0.2, 0.145, 0.09).mix(rgb(0.42, 0.33, 0.21), sandy * 0.7 + patches * 0.3)
-  base * (0.8 + smoothstep(-0.4, 0.6, spot.bed) * 0.3 + ripples * 0.06)
+  base * (0.92 + spot.bed * 0.28 + ripples * 0.06)
 }
 
 fn marsh(at: Vec2, tufts: F32, spot: Spot, light: Lighting) -> Rgb {

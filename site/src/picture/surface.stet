@@ -24,7 +24,8 @@ pub fn color(at: Vec2, cells: Survey, light: Lighting) -> Rgb {
 
 // Mud that the tide has just left shines with the sky.
 fn wet_sheen(spot: Spot, grain: F32, light: Lighting) -> Rgb {
-  light.glow * (smoothstep(0.55, 0.0, spot.bed) * (0.12 + grain * 0.07))
+  light.glow
+    * (smoothstep(0.55, 0.0, spot.bed) * smoothstep(-1.3, -0.4, spot.bed) * (0.12 + grain * 0.07))
 }
 
 fn water(at: Vec2, spot: Spot, bottom: Rgb, light: Lighting) -> Rgb {
