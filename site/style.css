@@ -34,18 +34,18 @@ canvas { position: fixed; inset: 0; width: 100%; height: 100%; touch-action: non
 .tide polyline { fill: none; stroke: #8fc4e8; stroke-width: 0.7; }
 .tide circle { fill: white; }
 
-/* The line under each count is its share of the eels that entered. */
-.ledger { display: block; font-variant-numeric: tabular-nums; }
-.ledger > div {
+/* The line under each count is its share of the eels that entered, or of a sense's range. */
+.panel dl { display: block; font-variant-numeric: tabular-nums; }
+.panel dl > div {
   display: flex; justify-content: space-between; padding: 0.1rem 0;
   background: linear-gradient(currentColor, currentColor) no-repeat bottom left;
 }
-.ledger dt { color: #c3d3e0; font-weight: 400; }
+.panel dt { color: #c3d3e0; font-weight: 400; }
 .ledger .traveling { color: #d5ecff; }
 .ledger .resting { color: var(--gold); }
 .ledger .arrived { color: #8fe3b4; }
 .ledger .carried { color: #b7a3e6; }
-.ledger .total { margin-top: 0.3rem; border-top: 1px solid var(--edge); font-weight: 600; background: none; }
+.panel .ledger .total { margin-top: 0.3rem; border-top: 1px solid var(--edge); font-weight: 600; background: none; }
 
 .controls { right: 0.9rem; bottom: 0.9rem; padding: 0.35rem; }
 .buttons { display: flex; justify-content: center; align-items: center; gap: 0.15rem; }
@@ -55,3 +55,8 @@ canvas { position: fixed; inset: 0; width: 100%; height: 100%; touch-action: non
 .with-look { cursor: grab; }
 .with-lamp, .with-dig { cursor: crosshair; }
 .toasts { --toasts-inset: 0.9rem 0.9rem auto auto; }
+
+.eel-card { top: 0.9rem; left: 0.9rem; width: 15.5rem; padding-top: 0.5rem; }
+.eel-card header { display: flex; justify-content: space-between; align-items: center; }
+.eel-card h2 { margin: 0; font-size: 1.1rem; font-weight: 500; color: #ffb3bd; }
+.eel-card .story { min-height: 2lh; margin-bottom: 0.3rem; }

@@ -3,6 +3,7 @@ import browser
 import gpu
 import graphics
 import ./controls { Controls }
+import ./eel_card { EelCard }
 import ./markers { Markers }
 import ./picture/scene
 import ./readouts { Readouts }
@@ -44,6 +45,7 @@ task play {
     graphics.resize_to_display(canvas, most_pixels: 3_000_000)
     scene.draw(canvas, session.world, scene.Shot {
       lens: session.lens,
+      followed: session.followed,
       ahead: session.unspent,
       passed,
     })
@@ -66,6 +68,7 @@ view Page() {
     if @has_gpu == true {
       <Markers/>
       <Readouts/>
+      <EelCard/>
       <Controls/>
     }
     if @has_gpu == false { <p class="no-gpu">"This page needs WebGPU."</p> }

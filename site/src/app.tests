@@ -191,6 +191,28 @@ test "a drag with the spade cuts through a field, and water runs in" {
   expect channel.g > channel.r * 2 and beside.g < beside.r * 2
 }
 
+test "a tap on an eel rings it, goes close and tells what it senses" {
+  set_time_limit(3m)
+  buried = twin().shoal.eels.filter(one => one.stage == :resting and one.seconds_in_stage > 2.0)
+  chosen = buried.min_by(one => (one.at - vec2(126, 31)).length()) else panic("none is buried")
+  tab = open_delta()
+  wait(200ms)
+  tab.press("p")
+  tap(tab, chosen.at)
+  wait(4s)
+  draw(tab)
+  expect tab.texts(css(".eel-card h2")) == ["Eel {chosen.number}"]
+  expect tab.texts(css(".story"))[0].starts_with("Buried. The water")
+  expect tab.texts(css(".eel-card dt")) == ["Salt", "Current", "Light"]
+
+  // The eel is in the middle of the window, where a cell is now 14 pixels across.
+  ring = [334.5, 335.5].map(x => tab.color_at(css("canvas"), x, 200.0))
+  expect ring.any(color => color.r > 180 and color.r > color.g + 20)
+
+  tab.click("Stop following")
+  expect tab.count(css(".eel-card")) == 0
+}
+
 test "a browser that has no GPU is told so" {
   tab = open_tab("/")
   wait(1s)

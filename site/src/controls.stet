@@ -7,12 +7,13 @@ import widgets/tooltips
 import ./session
 import ./touch { Tool }
 
-type Action = pick_up(Tool) | pause | hurry | zoom_in | zoom_out | start_over
+type Action = pick_up(Tool) | follow | pause | hurry | zoom_in | zoom_out | start_over
 
 const commands: List<Command<Action>> = [
   Command { id: :pick_up(:look), label: "Look", keys: "1" },
   Command { id: :pick_up(:dig), label: "Dig", keys: "2" },
   Command { id: :pick_up(:lamp), label: "Lamp", keys: "3" },
+  Command { id: :follow, label: "Follow an eel", keys: "f" },
   Command { id: :pause, label: "Pause", keys: "p" },
   Command { id: :hurry, label: "Hurry", keys: "h" },
   Command { id: :zoom_in, label: "Zoom in" },
@@ -29,6 +30,7 @@ pub fn press(event: KeyEvent) {
 fn run(chosen: Action) {
   match chosen {
     :pick_up(tool) => touch.pick_up(tool)
+    :follow => session.toggle_following()
     :pause => session.toggle_pace(:paused)
     :hurry => session.toggle_pace(:hurried)
     :zoom_in => session.zoom_by(1.6)
@@ -54,6 +56,7 @@ pub view Controls() {
       <Control does={:pick_up(:dig)} icon={icons.shovel} is_on={touch.tool == :dig}/>
       <Control does={:pick_up(:lamp)} icon={icons.lamp_ceiling} is_on={touch.tool == :lamp}/>
       <hr/>
+      <Control does={:follow} icon={icons.locate_fixed} is_on={session.followed is not none}/>
       <Control does={:pause} icon={icons.pause} is_on={session.pace == :paused}/>
       <Control does={:hurry} icon={icons.fast_forward} is_on={session.pace == :hurried}/>
       <Control does={:zoom_in} icon={icons.zoom_in}/>

@@ -35,6 +35,14 @@ pub fn Lens.zoom_by(edit self, scale: F64) {
   @follow(Motion { x: @width / 2.0, y: @height / 2.0, scale })
 }
 
+// Goes a share of the way toward having a place in the middle of the window.
+pub fn Lens.approach(edit self, at: Vec2, share: F64) {
+  (x, y) = @pixel_of(at)
+  @follow(Motion { x, y, dx: (@width / 2.0 - x) * share, dy: (@height / 2.0 - y) * share })
+}
+
+pub fn Lens.scale(self) -> F64 { @zoom.scale }
+
 fn Lens.unturned(self, x: F64, y: F64) -> (F64, F64) {
   if @is_turned() { (@height - y, x) } else { (x, y) }
 }

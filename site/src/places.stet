@@ -2,7 +2,7 @@
 
 // The fresh waters where a climb ends.
 pub table Headwater | title: Str {
-  river             | "The river"
+  river             | "Upper River"
   alder_mere        | "Alder Mere"
   heron_pool        | "Heron Pool"
 }

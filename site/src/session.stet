@@ -3,6 +3,7 @@ import shading { Vec2 }
 import extra/gestures { Motion }
 import widgets/toasts
 import ./delta { Delta, step_seconds }
+import ./journey { Journey }
 import ./lens { Lens }
 import ./sluices { Sluice }
 
@@ -18,11 +19,16 @@ const most_steps_at_once = 8.0
 pub var pace = Pace.natural
 pub var world = Delta.at_dusk(1)
 pub var lens = Lens()
+pub var followed: Journey? = none
 pub live gates = @world.gates.all
 pub live census = @world.shoal.census()
 
 // The world's time, in steps that are coarse enough to spare the page a redraw on most frames.
 pub live clock = (@world.time * 10.0).floor() / 10.0
+
+// The lens eases to this scale when it begins to follow an eel.
+const close_up = 3.5
+var is_closing_in = false
 
 // Time that has passed, but that's less than a step.
 pub var unspent = 0.0
@@ -33,10 +39,12 @@ pub fn pass_time(seconds: F64) -> F64 {
   @unspent += passed
   while @unspent >= step_seconds {
     @world.step()
+    if edit @followed is some(journey) { journey.keep_up(@world.shoal) }
     @unspent -= step_seconds
   }
 
   @world.swing_gates(F32(seconds))
+  track_eel(seconds)
   passed
 }
 
@@ -44,13 +52,46 @@ pub fn toggle_pace(other: Pace) {
   @pace = if @pace == other { :natural } else { other }
 }
 
-pub fn start_over() { @world = Delta.at_dusk(Random.below(1_000_000)) }
+pub fn start_over() {
+  let_go()
+  @world = Delta.at_dusk(Random.below(1_000_000))
+}
 
 // ## Looking around
 
-pub fn move_lens(motion: Motion) { @lens.follow(motion) }
+// Panning lets the followed eel go, and zooming doesn't.
+pub fn move_lens(motion: Motion) {
+  if motion.scale == 1.0 { let_go() }
+  @is_closing_in = false
+  @lens.follow(motion)
+}
 
-pub fn zoom_by(scale: F64) { @lens.zoom_by(scale) }
+pub fn zoom_by(scale: F64) {
+  @is_closing_in = false
+  @lens.zoom_by(scale)
+}
+
+pub fn follow_eel_near(at: Vec2, reach: F32) {
+  @followed = Journey.nearest(@world.shoal, at, reach)
+  @is_closing_in = true
+}
+
+pub fn toggle_following() {
+  if @followed is not none { return let_go() }
+  follow_eel_near(@lens.place_at(@lens.width / 2.0, @lens.height / 2.0), F32.infinity())
+}
+
+pub fn let_go() { @followed = none }
+
+fn track_eel(seconds: F64) {
+  swimmer = @followed?.swimmer else return
+  share = 1.0 - (seconds * -2.5).exp()
+  if @is_closing_in and @lens.scale() < close_up {
+    @lens.zoom_by((close_up / @lens.scale()).pow(share))
+  }
+
+  @lens.approach(swimmer.at + swimmer.velocity * F32(@unspent), share)
+}
 
 pub fn steer(event: KeyEvent) {
   if gestures.key(event, @lens.width, @lens.height) is some(motion) { move_lens(motion) }

@@ -3,7 +3,7 @@ import extra/gestures
 import ./session
 
 pub table Tool | hint: Str {
-  look         | "Drag to look around, and scroll or pinch to go closer."
+  look         | "Eels ride the night floods. Tap one to follow it, or open a sluice."
   dig          | "Drag to cut a channel. Can you bring the tide to Heron Pool?"
   lamp         | "Tap a bank to hang a lamp or take it down. Eels shun its light."
 }
@@ -35,7 +35,7 @@ pub fn lift(event: PointerEvent) {
 
   at = session.lens.place_at(event.x, event.y)
   match @tool {
-    :look => {}
+    :look => session.follow_eel_near(at, 4.0)
     :dig => session.dig(at, at)
     :lamp => session.toggle_lamp(at)
   }

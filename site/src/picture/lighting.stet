@@ -9,7 +9,7 @@ pub const lamp_color: Rgb = rgb(1.0, 0.56, 0.18)
 pub data Lighting { time: F32, pixel: F32, ambient: Rgb, glow: Rgb, toward_light: Vec2, night: F32 }
 
 pub fn Lighting.new(now: Sky, time: F64, pixel: F32) -> Lighting {
-  (day, night) = (smoothstep(0.25, 0.95, now.daylight), smoothstep(0.3, 0.0, now.daylight))
+  (day, night) = (smoothstep(0.35, 0.75, now.sun.cos()), smoothstep(0.35, -0.2, now.sun.cos()))
   Lighting {
     // An F32 would get too coarse for smooth ripples after some hours.
     time: F32(time.floor_mod(3600.0)),

@@ -7,6 +7,7 @@ import shading {
 }
 import ../delta { Delta }
 import ../grid
+import ../journey { Journey }
 import ../lens { Lens }
 import ./eels { Figure }
 import ./gates
@@ -15,10 +16,11 @@ import ./lighting { Lighting }
 import ./rungs
 import ./surface
 import ./survey { Survey }
+import ./trail
 
 // `ahead` is how far the clock is past the world's last step, and `passed` is how far it has moved
 // since the last frame.
-pub data Shot { lens: Lens, ahead: F64, passed: F64 }
+pub data Shot { lens: Lens, followed: Journey?, ahead: F64, passed: F64 }
 
 pub fn draw(canvas: HTMLCanvasElement, world: Delta, shot: Shot) {
   var frame = Frame.new(canvas)
@@ -42,6 +44,7 @@ pub fn draw(canvas: HTMLCanvasElement, world: Delta, shot: Shot) {
 
     rungs.draw(edit pass, world.ladder.rungs, light)
     eels.draw(edit pass, figures, light)
+    if shot.followed is some(journey) { trail.draw(edit pass, journey, F32(shot.ahead), light) }
     gates.draw(edit pass, world.gates.all, light)
     lanterns.draw(edit pass, world.lamps.all, light)
   })
