@@ -60,3 +60,9 @@ canvas { position: fixed; inset: 0; width: 100%; height: 100%; touch-action: non
 .eel-card header { display: flex; justify-content: space-between; align-items: center; }
 .eel-card h2 { margin: 0; font-size: 1.1rem; font-weight: 500; color: #ffb3bd; }
 .eel-card .story { min-height: 2lh; margin-bottom: 0.3rem; }
+
+.pool {
+  display: grid; margin: 0; text-align: center; font-size: 0.72rem; line-height: 1.25; color: #c9f3da;
+  text-shadow: 0 0 3px #031008, 0 0 6px #031008, 0 1px 10px #031008;
+}
+.pool strong { font: italic 500 1rem/1.2 var(--font-heading); color: white; }

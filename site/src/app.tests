@@ -1,6 +1,8 @@
-import shading { Vec2, vec2 }
-import test_tabs { BrowserTab, TestColor, css, open_blank_tab, open_tab, wait }
+import shading { Vec2, direction, vec2 }
+import test_tabs { BrowserTab, TestColor, becomes_true, css, open_blank_tab, open_tab, wait }
+import ./chart
 import ./delta { Delta }
+import ./places { Headwater }
 
 with test_tabs
 
@@ -211,6 +213,25 @@ test "a tap on an eel rings it, goes close and tells what it senses" {
 
   tab.click("Stop following")
   expect tab.count(css(".eel-card")) == 0
+}
+
+test "the first arrival is announced, and elvers gather in the pool that they've reached" {
+  set_time_limit(5m)
+  tab = open_delta()
+  wait(1s)
+  expect tab.texts(css(".pool span")) == ["No eels yet", "No eels yet", "No eels yet"]
+  expect becomes_true(30s, () => tab.is_visible("The first eel has reached Upper River."))
+
+  wait(8s)
+  draw(tab)
+  arrived = ledger(tab)[2]
+  expect tab.texts(css(".pool span")) == ["{arrived} eels", "No eels yet", "No eels yet"]
+  expect elvers_seen(tab, :river) > 0 and elvers_seen(tab, :alder_mere) == 0
+}
+
+fn elvers_seen(tab: BrowserTab, home: Headwater) -> Int {
+  spots = List.filled_by(12, k => chart.pool(home) + direction(F32(k) * 0.52) * 3.6)
+  spots.map(at => color_of(tab, at)).count(color => color.g > 100 and color.g > color.b)
 }
 
 test "a browser that has no GPU is told so" {

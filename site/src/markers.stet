@@ -1,10 +1,14 @@
 // The buttons and labels that stand on the map, and move with it.
 import icons { Icon }
+import shading { vec2 }
+import ./chart
+import ./places { Headwater }
 import ./session
 import ./sluices { Gate }
 
 pub view Markers() {
   <div class="markers">
+    for home in Headwater.all { <PoolLabel home={home}/> }
     for gate in session.gates key gate.sluice { <SluiceButton gate={gate}/> }
   </div>
 }
@@ -25,4 +29,17 @@ view SluiceButton(gate: Gate) {
       if gate.is_open { "Open" } else { "Shut" }
     </span>
   </button>
+}
+
+view PoolLabel(home: Headwater) {
+  live count = session.world.shoal.arrived_at(home)
+
+  (x, y) = session.lens.pixel_of(chart.pool(home) + vec2(0, chart.pool_radius + 4.5))
+
+  <p class="pool" style.translate="{x.round_to(1)}px {y.round_to(1)}px">
+    <strong>{home.title}</strong>
+    <span>
+      {if @count == 0 { "No eels yet" } else { @count.with_noun("eel", "eels") }}
+    </span>
+  </p>
 }

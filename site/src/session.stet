@@ -5,6 +5,7 @@ import widgets/toasts
 import ./delta { Delta, step_seconds }
 import ./journey { Journey }
 import ./lens { Lens }
+import ./places { Headwater }
 import ./sluices { Sluice }
 
 pub table Pace | speed: F64 {
@@ -37,15 +38,25 @@ pub var unspent = 0.0
 pub fn pass_time(seconds: F64) -> F64 {
   passed = min(seconds * @pace.speed, most_steps_at_once * step_seconds)
   @unspent += passed
+  unreached = Headwater.all.filter(home => @world.shoal.arrived_at(home) == 0)
   while @unspent >= step_seconds {
     @world.step()
     if edit @followed is some(journey) { journey.keep_up(@world.shoal) }
     @unspent -= step_seconds
   }
 
+  announce_arrivals(unreached)
   @world.swing_gates(F32(seconds))
   track_eel(seconds)
   passed
+}
+
+fn announce_arrivals(unreached: [Headwater]) {
+  for home in unreached {
+    if @world.shoal.arrived_at(home) > 0 {
+      toasts.show("The first eel has reached {home.title}.", kind: :success)
+    }
+  }
 }
 
 pub fn toggle_pace(other: Pace) {

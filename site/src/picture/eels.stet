@@ -6,9 +6,13 @@ import shading {
   Quad, Rgb, Rgba, Vec2, abs, black, direction, exp, mix, random, rgb, saturate, sin, smoothstep,
   sqrt, vec2,
 }
+import ../chart
 import ../eel { Eel }
+import ../places { Headwater }
+import ../shoal { Shoal }
 import ./lighting { Lighting }
 
+const most_elvers = 70
 const length: F32 = 2.3
 const half_width: F32 = 0.1
 
@@ -41,6 +45,28 @@ fn figure(one: Eel, ahead: F32) -> Figure? {
     fade: if one.is_in_delta() { saturate(one.age) } else { 1.0 - since },
     phase: random(one.number) * 60.0,
     tint: if one.is_spent() { rgb(0.45, 0.36, 0.6) } else { silver },
+  }
+}
+
+// Eels that have arrived darken into elvers, and mill about in their pool. There's one for each
+// arrival, until the pool is crowded.
+pub fn elvers(all: Shoal, time: F32) -> List<Figure> {
+  Headwater.all.flat_map(home => {
+    List.filled_by(all.arrived_at(home).clamp(0, most_elvers), k => elver(home, k, time))
+  })
+}
+
+fn elver(home: Headwater, k: Int, time: F32) -> Figure {
+  seed = k * 3 + Int(home) * 1000
+  radius = 1.3 + sqrt(random(seed)) * 3.5
+  angle = random(seed + 1) * 60.0 + time * (0.7 + random(seed + 2) * 0.5) / radius
+  Figure {
+    head: chart.pool(home) + direction(angle) * (radius + sin(angle * 3.0 + F32(k)) * 0.25),
+    heading: direction(angle - 0.9 / radius).perpendicular(),
+    shown: 1.0,
+    fade: 0.8,
+    phase: F32(k),
+    tint: rgb(0.4, 1.0, 0.5),
   }
 }
 
@@ -86,7 +112,7 @@ pub fn draw_wakes(edit pass: RenderPass, all: gpu.Buffer<Figure>) {
   pass.draw_quads(
     all,
     :max,
-    one => Quad.stroke(one.head - one.heading * 1.3, one.head - one.heading * 0.5, 0.2),
+    one => Quad.stroke(one.head - one.heading * 2.2, one.head - one.heading * 1.4, 0.16),
     (pixel, one) => {
       nearness = smoothstep(0.5, 0.1, abs(pixel.uv.y - 0.5))
       (one.tint * (nearness * one.fade * smoothstep(0.7, 1.0, one.shown))).opaque()

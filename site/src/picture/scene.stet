@@ -33,13 +33,18 @@ pub fn draw(canvas: HTMLCanvasElement, world: Delta, shot: Shot) {
 
   light = Lighting(world.sky(), world.time + shot.ahead, camera.size.x / F32(width))
   cells = Survey(edit frame, world)
-  figures = gpu.Buffer.of(eels.figures(world.shoal.eels, F32(shot.ahead)))
+  figures = gpu.Buffer.of(
+    eels.figures(world.shoal.eels, F32(shot.ahead)) + eels.elvers(world.shoal, light.time)
+  )
   wakes = draw_wakes(edit frame, figures, F32(shot.passed))
+
+  // Wakes are too coarse to bear a close look, so they fade as the lens goes in.
+  wake_tint = rgb(0.05, 0.1, 0.15) * (camera.size.x / grid.size.x)
   scene = frame.render_to_texture(width, height, transparent, (edit pass) => {
     pass.camera = camera
     pass.fill(pixel => {
       at = pixel.position_2d()
-      surface.color(at, cells, light) + wakes.sample(at / grid.size).rgb() * rgb(0.05, 0.1, 0.15)
+      surface.color(at, cells, light) + wakes.sample(at / grid.size).rgb() * wake_tint
     })
 
     rungs.draw(edit pass, world.ladder.rungs, light)
