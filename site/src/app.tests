@@ -2,6 +2,7 @@ import shading { Vec2, direction, vec2 }
 import test_tabs { BrowserTab, TestColor, becomes_true, css, open_blank_tab, open_tab, wait }
 import ./chart
 import ./delta { Delta }
+import ./picture/egrets
 import ./places { Headwater }
 
 with test_tabs
@@ -232,6 +233,15 @@ test "the first arrival is announced, and elvers gather in the pool that they've
 fn elvers_seen(tab: BrowserTab, home: Headwater) -> Int {
   spots = List.filled_by(12, k => chart.pool(home) + direction(F32(k) * 0.52) * 3.6)
   spots.map(at => color_of(tab, at)).count(color => color.g > 100 and color.g > color.b)
+}
+
+test "egrets fly over at dusk" {
+  set_time_limit(3m)
+  tab = open_delta()
+  tab.press("p")
+  draw(tab)
+  birds = egrets.flocks(F32(twin().time))
+  expect birds.count(bird => color_of(tab, bird.at).r > 170) >= 7
 }
 
 test "a browser that has no GPU is told so" {

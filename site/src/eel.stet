@@ -183,12 +183,13 @@ fn Eel.drift(edit self, senses: Senses, seconds: F32, is_open: pure fn(Vec2) -> 
   @velocity = Vec2.zero()
 }
 
-// It follows the fresh water, shies from light and from the shallows, and wanders a little.
+// It follows the fresh water, shies from light, and wanders a little. Each eel keeps to its own
+// depth, which spreads a pulse across the channel.
 fn Eel.stroke(self, senses: Senses) -> Vec2 {
   whim = direction(noise(vec2(@boldness * 900.0, @age * 0.3)) * 14.0)
   wish = senses.toward_fresh * @urge()
     + senses.toward_dark * 3.0
-    + senses.toward_deep * (saturate(1.3 - senses.depth) * 3.0)
+    + senses.toward_deep * (saturate(1.2 + random(@number + 1) - senses.depth) * 2.5)
     + whim * 0.8
   wish.normalize_or_zero() * swimming_speed
 }

@@ -28,7 +28,7 @@ view TideTable() {
           x={second - 1}
           width="2"
           height="20"
-          opacity={(F64(then.daylight) * 0.3).round_to(2)}
+          opacity={(F64(then.daylight) * 0.42).round_to(2)}
         />
       }
     }

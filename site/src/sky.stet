@@ -19,7 +19,7 @@ pub data Sky { sea_level: F32, is_flooding: Bool, sun: F32, daylight: F32 }
 pub fn at(time: F64) -> Sky {
   tide = angle(time, tide_seconds)
   range = 0.42 + 0.05 * angle(time, fortnight_seconds).cos()
-  sun = angle(time + 10.0, day_seconds)
+  sun = angle(time + 11.5, day_seconds)
 
   // Glass eels come at the end of winter, when the nights are long.
   daylight = smoothstep(0.05, 0.75, sun.cos())
@@ -30,9 +30,9 @@ pub fn at(time: F64) -> Sky {
 pub fn Sky.light(self) -> F32 { mix(0.04, 0.7, @daylight) }
 
 pub fn Sky.description(self) -> Text {
-  hour = if @daylight > 0.75 {
+  hour = if @sun.cos() > 0.7 {
     "Day"
-  } else if @daylight < 0.05 {
+  } else if @sun.cos() < -0.1 {
     "Night"
   } else if @sun.sin() > 0.0 {
     "Dusk"

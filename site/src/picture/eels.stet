@@ -101,7 +101,7 @@ fn Figure.color_at(self, pixel: Fragment, light: Lighting) -> Rgba {
   gill = exp(-vec2(side, back - 0.36).length_squared() * 160.0) * ends
   eyes = light.coverage(vec2(abs(side) - 0.048, back - 0.13).length() - 0.03) * light.detail(9.0)
 
-  brightness = mix(0.45, 1.0, @shown) * (0.85 + flash * 1.6)
+  brightness = mix(0.45, 1.0, @shown) * (1.5 - light.night * 0.65 + flash * 1.6)
   glint =
     @tint * ((body * 0.06 + rim * 0.16 + spine * 0.3 + halo * 0.03 * light.night) * brightness)
   (glint + rgb(0.5, 0.06, 0.08) * gill).with_alpha(body * 0.2).mix(black.opaque(), eyes) * @fade

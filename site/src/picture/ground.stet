@@ -75,7 +75,7 @@ fn field(at: Vec2, light: Lighting) -> Rgb? {
   furrows =
     sin((if random(seed + 7) < 0.6 { inside.y } else { inside.x }) * 11.0) * light.detail(2.4)
   crop = crop_color(random(seed + 300)) * (0.82 + furrows * 0.08 + noise(at * 0.5) * 0.3)
-  rgb(0.03, 0.07, 0.04)
+  rgb(0.045, 0.1, 0.045)
     .mix(crop * mix(0.75, 1.0, smoothstep(0.1, 0.9, margin)), light.coverage(0.16 - margin))
 }
 

@@ -27,6 +27,12 @@ pub fn Lighting.on(self, at: Vec2) -> Rgb {
   @ambient * (0.72 + smoothstep(0.25, 0.7, clouds) * 0.36)
 }
 
+// Water takes the red out of the light, so it keeps its own color even at sunset.
+pub fn Lighting.under_water(self, at: Vec2) -> Rgb {
+  above = @on(at)
+  above.max(rgb(0, 0.8, 1.05) * above.r)
+}
+
 // How a surface of this color looks at a place, with this much lamplight on it.
 pub fn Lighting.shade(self, color: Rgb, at: Vec2, lamplight: F32) -> Rgb {
   @dim(color) * @on(at) + color * lamp_color * (lamplight * (0.35 + @night * 0.75))

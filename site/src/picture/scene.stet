@@ -10,6 +10,7 @@ import ../grid
 import ../journey { Journey }
 import ../lens { Lens }
 import ./eels { Figure }
+import ./egrets
 import ./gates
 import ./lanterns
 import ./lighting { Lighting }
@@ -17,6 +18,7 @@ import ./rungs
 import ./surface
 import ./survey { Survey }
 import ./trail
+import ./trees
 
 // `ahead` is how far the clock is past the world's last step, and `passed` is how far it has moved
 // since the last frame.
@@ -37,21 +39,16 @@ pub fn draw(canvas: HTMLCanvasElement, world: Delta, shot: Shot) {
     eels.figures(world.shoal.eels, F32(shot.ahead)) + eels.elvers(world.shoal, light.time)
   )
   wakes = draw_wakes(edit frame, figures, F32(shot.passed))
-
-  // Wakes are too coarse to bear a close look, so they fade as the lens goes in.
-  wake_tint = rgb(0.05, 0.1, 0.15) * (camera.size.x / grid.size.x)
   scene = frame.render_to_texture(width, height, transparent, (edit pass) => {
     pass.camera = camera
-    pass.fill(pixel => {
-      at = pixel.position_2d()
-      surface.color(at, cells, light) + wakes.sample(at / grid.size).rgb() * wake_tint
-    })
-
+    draw_land_and_water(edit pass, cells, wakes, light)
     rungs.draw(edit pass, world.ladder.rungs, light)
     eels.draw(edit pass, figures, light)
-    if shot.followed is some(journey) { trail.draw(edit pass, journey, F32(shot.ahead), light) }
     gates.draw(edit pass, world.gates.all, light)
+    trees.draw(edit pass, cells, light)
     lanterns.draw(edit pass, world.lamps.all, light)
+    if shot.followed is some(journey) { trail.draw(edit pass, journey, F32(shot.ahead), light) }
+    egrets.draw(edit pass, light)
   })
 
   glow = blur_highlights(edit frame, scene, camera)
@@ -59,6 +56,15 @@ pub fn draw(canvas: HTMLCanvasElement, world: Delta, shot: Shot) {
     uv = if is_turned { vec2(1.0 - pixel.uv.y, pixel.uv.x) } else { pixel.uv }
     develop(scene.sample(uv).rgb() + glow.sample(uv).rgb() * (0.1 + light.night * 0.5), uv)
   }))
+}
+
+fn draw_land_and_water(edit pass: RenderPass, cells: Survey, wakes: Texture, light: Lighting) {
+  // Wakes are too coarse to bear a close look, so they fade as the lens goes in.
+  wake_tint = rgb(0.05, 0.1, 0.15) * (pass.camera.size.x / grid.size.x)
+  pass.fill(pixel => {
+    at = pixel.position_2d()
+    surface.color(at, cells, light) + wakes.sample(at / grid.size).rgb() * wake_tint
+  })
 }
 
 // Wakes are kept on a picture of the whole map, so that they stay put when the view moves.

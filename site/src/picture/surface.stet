@@ -33,13 +33,16 @@ fn water(at: Vec2, spot: Spot, bottom: Rgb, light: Lighting) -> Rgb {
   fresh = sqrt(saturate(1.0 - spot.salt))
   body = sea_color.mix(fresh_color, smoothstep(0.1, 1.0, fresh + (streaks - 0.5) * fresh * 0.6))
   shallows = exp(spot.depth * -1.1)
-  tinted = (body * (0.75 + shallows * 1.6) + rgb(0.0, 0.05, 0.06) * shallows) * light.on(at)
-    * (1.0 - light.night * 0.35)
+  tinted = (body * (0.75 + shallows * 1.6) + rgb(0.0, 0.05, 0.06) * shallows)
+    * light.under_water(at) * (1.0 - light.night * 0.35)
   through = tinted.mix(bottom * rgb(0.55, 0.9, 0.85), exp(spot.depth * -3.2))
 
   running = smoothstep(0.2, 3.0, spot.current.length())
   foam = smoothstep(0.16, 0.05, spot.depth) * (0.3 + streaks)
-  shine = smoothstep(0.5, 0.85, streaks) * running * 0.09 + foam * 0.13 + swell(at, spot, light)
+  shine = smoothstep(0.5, 0.85, streaks) * running * 0.09
+    + foam * 0.13
+    + ripples(at, streaks, light) * (0.03 + shallows * 0.1)
+    + swell(at, spot, light)
   lamp = lamp_color * (spot.lamplight * (0.035 + streaks * 0.07 + shine * 0.8))
   through + lamp + light.glow * shine + rgb(0.004, 0.03, 0.026) * plume(at, spot, light.time)
 }
@@ -60,6 +63,13 @@ fn smeared_noise(at: Vec2, smear: Vec2) -> F32 {
   var sum: F32 = 0
   for k in -1..=1 { sum += noise((at + smear * F32(k)).rotate(vec2(1.3, 0.7))) }
   (sum / 3.0 - 0.5) * 1.5 + 0.5
+}
+
+// A net of fine bright lines, which only shows from close by. The streaks bend it as they pass.
+fn ripples(at: Vec2, streaks: F32, light: Lighting) -> F32 {
+  (bent, drift) = (at * 1.7 + vec2(streaks, streaks) * 0.8, vec2(0.3, 0.2) * light.time)
+  crossing = noise(bent + drift) - noise(bent.rotate(vec2(0.7, 1.1)) - drift)
+  (1.0 - abs(crossing)).powi(14) * light.detail(7.0)
 }
 
 // Waves roll in from the sea, and wavelets glint wherever the wind reaches.
