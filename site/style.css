@@ -4,7 +4,7 @@
 :root { --font-heading: "Iowan Old Style", Palatino, Georgia, serif; --radius: 0.6rem; }
 html, body { margin: 0; height: 100%; overflow: hidden; background: #050c18; }
 main { --glass: rgb(6 14 26 / 0.72); --edge: rgb(190 220 255 / 0.16); --gold: #eec27a; color: #e8f1f8; }
-canvas { position: fixed; inset: 0; width: 100%; height: 100%; touch-action: none; }
+canvas { position: fixed; inset: 0; width: 100%; height: 100%; touch-action: none; outline: none; }
 .no-gpu { position: fixed; inset: 40% 1rem auto; text-align: center; }
 
 /* Each marker is moved from the window's corner to its place, and then centered on it. */
@@ -30,7 +30,7 @@ canvas { position: fixed; inset: 0; width: 100%; height: 100%; touch-action: non
 .readouts h1 { margin: 0; font-size: 1.1rem; font-weight: 500; white-space: nowrap; }
 .conditions { color: #a9bfd2; font-size: 0.72rem; white-space: nowrap; }
 .tide { display: block; width: 100%; margin: 0.5rem 0; border-radius: 0.3rem; background: #0a1830; }
-.tide rect { fill: #ffe2a8; shape-rendering: crispEdges; }
+.tide rect { fill: #ffc04d; shape-rendering: crispEdges; }
 .tide polyline { fill: none; stroke: #8fc4e8; stroke-width: 0.7; }
 .tide circle { fill: white; }
 
@@ -66,3 +66,33 @@ canvas { position: fixed; inset: 0; width: 100%; height: 100%; touch-action: non
   text-shadow: 0 0 3px #031008, 0 0 6px #031008, 0 1px 10px #031008;
 }
 .pool strong { font: italic 500 1rem/1.2 var(--font-heading); color: white; }
+
+/* A very wide window crops the marsh at the bottom, so the bar moves up to clear Alder Mere. */
+@media (min-aspect-ratio: 17/10) and (min-width: 780px) {
+  .controls { top: 0.9rem; bottom: auto; }
+  .toasts { --toasts-inset: auto 0.9rem 0.9rem auto; }
+}
+
+@media (max-height: 480px) {
+  .readouts h1, .tide { display: none; }
+}
+
+@media (max-width: 480px) {
+  .sluice { padding: 0 0.45rem; }
+  .sluice span { display: none; }
+  .pool strong { font-size: 0.85rem; }
+}
+
+/* In a tall window the sea is at the bottom, so the panels lie along it. */
+@media (max-width: 700px) {
+  .controls { left: 0.5rem; right: 0.5rem; bottom: 0.5rem; }
+  .controls span, .readouts h1, .tide { display: none; }
+  .buttons { justify-content: space-between; gap: 0; }
+  .buttons button { flex: 1; min-width: 0; max-width: 2.6rem; padding: 0; }
+  .readouts { left: 0.5rem; right: 0.5rem; bottom: 5.9rem; width: auto; padding: 0.4rem 0.7rem; }
+  .conditions { text-align: center; }
+  .panel dl.ledger { display: flex; justify-content: space-between; gap: 0.4rem; }
+  .panel .ledger > div, .panel .ledger .total { display: block; margin: 0; border: 0; text-align: center; }
+  .ledger dt { font-size: 0.65rem; }
+  .eel-card { top: 0.5rem; left: 0.5rem; }
+}

@@ -57,7 +57,10 @@ view Page() {
     <canvas
       class="with-{touch.tool.name}"
       role="img"
-      aria-label="A river delta from above, where glass eels ride the flood tide upstream."
+      aria-label="A river delta from above, where glass eels ride the flood tide upstream. The arrow keys move the map."
+      tabindex="0"
+      autofocus
+      on.keydown={session.steer(event)}
       on.mount={@screen = element}
       on.pointerdown={touch.press(event)}
       on.pointermove={touch.move(event)}

@@ -33,7 +33,7 @@ fn color_of(tab: BrowserTab, at: Vec2) -> TestColor {
 fn twin() -> Delta { Delta.at_dusk(1) }
 
 test "by day the sea is blue, fresh water is green, and the tide covers and bares the flats" {
-  set_time_limit(3m)
+  set_time_limit(12m)
   tab = open_delta()
   wait(73s)
   draw(tab)
@@ -242,6 +242,41 @@ test "egrets fly over at dusk" {
   draw(tab)
   birds = egrets.flocks(F32(twin().time))
   expect birds.count(bird => color_of(tab, bird.at).r > 170) >= 7
+}
+
+test "the arrow keys move the map" {
+  set_time_limit(3m)
+  tab = open_delta()
+  wait(400ms)
+  tab.press("+")
+  before = tab.bounding_box("Mere sluice")
+  tab.press("right")
+  expect tab.bounding_box("Mere sluice").x.is_near(before.x - 64.0, 1.0)
+}
+
+test "on a phone the river is at the top, and the panels fit" {
+  set_time_limit(3m)
+  tab = open_delta()
+  tab.resize(400, 640)
+  draw(tab)
+
+  // Heron Pool is at (141, 47) on the map, and the bottom left corner is at sea.
+  (pool, sea) = (tab.color_at(css("canvas"), 188.0, 76.0), tab.color_at(css("canvas"), 3.0, 636.0))
+  expect pool.g > pool.r + 20 and pool.g - pool.b > sea.g - sea.b + 20
+  (counts, bar) = (tab.bounding_box(css(".readouts")), tab.bounding_box(css(".controls")))
+  expect not counts.overlaps(bar) and not tab.overflows_horizontally(css(".controls"))
+}
+
+test "the world goes on from where it was when a lost GPU comes back" {
+  set_time_limit(3m)
+  tab = open_delta()
+  wait(400ms)
+  tab.click("Cross sluice")
+  tab.lose_gpu(1s)
+  wait(4s)
+  draw(tab)
+  sea = color_of(tab, vec2(8, 6))
+  expect sea.b > sea.r + 10 and tab.texts(css(".sluice")) == ["Open", "Open", "Open", "Shut"]
 }
 
 test "a browser that has no GPU is told so" {

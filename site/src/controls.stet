@@ -24,7 +24,7 @@ const commands: List<Command<Action>> = [
 var listener = shortcuts.Listener()
 
 pub fn press(event: KeyEvent) {
-  if @listener.press(event, commands) is some(chosen) { run(chosen) } else { session.steer(event) }
+  if @listener.press(event, commands) is some(chosen) { run(chosen) }
 }
 
 fn run(chosen: Action) {

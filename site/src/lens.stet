@@ -9,8 +9,8 @@ const closest = 7.0
 
 // `width` and `height` are the window's, in pixels. At first it leans toward the headwaters.
 pub type Lens {
-  pub readonly width: F64 = 1600.0,
-  pub readonly height: F64 = 1000.0,
+  pub readonly width: F64 = 1.0,
+  pub readonly height: F64 = 1.0,
   zoom: Zoom = Zoom.new(1.0, 0.56, 0.47),
 }
 

@@ -34,7 +34,9 @@ view SluiceButton(gate: Gate) {
 view PoolLabel(home: Headwater) {
   live count = session.world.shoal.arrived_at(home)
 
-  (x, y) = session.lens.pixel_of(chart.pool(home) + vec2(0, chart.pool_radius + 4.5))
+  // It goes under the pool, or over it when the map is turned and the channels come from below.
+  away = if session.lens.is_turned() { vec2(0.8, 0) } else { vec2(0, 1) }
+  (x, y) = session.lens.pixel_of(chart.pool(home) + away * (chart.pool_radius + 3.5))
 
   <p class="pool" style.translate="{x.round_to(1)}px {y.round_to(1)}px">
     <strong>{home.title}</strong>

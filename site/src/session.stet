@@ -108,7 +108,11 @@ pub fn steer(event: KeyEvent) {
   if gestures.key(event, @lens.width, @lens.height) is some(motion) { move_lens(motion) }
 }
 
-pub fn fit_window(width: Int, height: Int) { @lens.resize(F64(width), F64(height)) }
+pub fn fit_window(width: Int, height: Int) {
+  if (F64(width), F64(height)) != (@lens.width, @lens.height) {
+    @lens.resize(F64(width), F64(height))
+  }
+}
 
 // ## Changing the delta
 
