@@ -83,6 +83,10 @@ test "a sluice's button swings its red gates out of the channel" {
   draw(tab)
   open = color_of(tab, leaf)
   expect open.r < open.b and tab.texts(css(".sluice")) == ["Open", "Open", "Shut", "Open"]
+
+  // A tap on the gates themselves does the same.
+  tap(tab, vec2(107, 25))
+  expect tab.texts(css(".sluice")) == ["Shut", "Open", "Shut", "Open"]
 }
 
 test "the ledger shows the census, and the tide's state is given in words" {

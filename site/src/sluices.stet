@@ -15,6 +15,13 @@ pub fn Sluice.middle(self) -> Vec2 { vec2(@x, @y) }
 
 pub fn Sluice.half_wall(self) -> Vec2 { vec2(@dx, @dy) }
 
+pub fn near(at: Vec2) -> Sluice? {
+  Sluice.all.first_where(sluice => {
+    (middle, half) = (sluice.middle(), sluice.half_wall())
+    grid.distance_to_line(at, middle - half, middle + half) < 1.5
+  })
+}
+
 // `swing` follows `is_open` from 0.0 to 1.0, for the picture. The water only goes by `is_open`.
 pub data Gate { sluice: Sluice, is_open: Bool, swing: F32 }
 

@@ -1,6 +1,7 @@
 // Turns the mouse and fingers on the map into what they mean.
 import extra/gestures
 import ./session
+import ./sluices
 
 pub table Tool | hint: Str {
   look         | "Eels ride the night floods. Tap one to follow it, or open a sluice."
@@ -35,7 +36,11 @@ pub fn lift(event: PointerEvent) {
 
   at = session.lens.place_at(event.x, event.y)
   match @tool {
-    :look => session.follow_eel_near(at, 4.0)
+    :look => if sluices.near(at) is some(sluice) {
+      session.toggle(sluice)
+    } else {
+      session.follow_eel_near(at, 4.0)
+    }
     :dig => session.dig(at, at)
     :lamp => session.toggle_lamp(at)
   }
