@@ -20,16 +20,21 @@ pub const outlets: List<Channel> = [
   channel(2.1, 3.2, [(96, 54), (95, 65), (86, 71), (80, 82), (63, 96)]),
 ]
 
-// The trunk, its north and south arms, the middle reach, a cross cut, and the leat from Alder Mere.
-// Heron Pool has no way out.
-pub const inner_channels: List<Channel> = [
+// The trunk, its north and south arms, and the middle reach.
+pub const arms: List<Channel> = [
   channel(3.4, 3.8, [(168, 14), (158, 20), (149, 23), (140, 23), (132, 30), (121, 33)]),
   channel(2.9, 3.0, [(121, 33), (111, 28), (100, 21), (88, 22), (78, 28)]),
   channel(3.0, 3.2, [(121, 33), (115, 42), (104, 46), (96, 54)]),
   channel(2.6, 2.8, [(96, 54), (86, 53), (76, 57), (66, 58)]),
+]
+
+// The cross cut, and the leat from Alder Mere. Heron Pool has no way out.
+const cuts: List<Channel> = [
   channel(1.7, 1.8, [(92, 21), (92, 32), (83, 41), (82, 48), (79, 56)]),
   channel(2.0, 2.1, [(138, 69), (128, 71), (118, 66), (107, 70), (95, 65)]),
 ]
+
+pub const channels: List<Channel> = arms + cuts + outlets
 
 // Where each outlet meets the sea.
 pub const mouths: List<Vec2> =

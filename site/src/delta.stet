@@ -36,7 +36,7 @@ pub fn Delta.new(seed: Int) -> Delta {
 // tides are lying in the mud ahead of it.
 pub fn Delta.at_dusk(seed: Int) -> Delta {
   var delta = Delta { ..Delta(seed), time: sky.tide_seconds / 4.0 }
-  for channel in chart.outlets + chart.inner_channels[..4] {
+  for channel in chart.outlets + chart.arms {
     for at in channel.course() {
       inland = chart.inland(at)
       if inland < 8.0 or inland > 85.0 or inland.floor_mod(21.0) < 12.0 { continue }

@@ -126,3 +126,31 @@ test "the sea can flood a delta that has been dug away entirely" {
   for y in 0..100 by 2 { delta.dig(vec2(0, F32(y)), vec2(160, F32(y))) }
   for _ in 0..40 { run_by_the_rules(edit delta) }
 }
+
+// Runs a dark delta under any tide at all, and returns how far its eels got, on average.
+fn climb_under(sea_level: fn(F32) -> F32) -> F32 {
+  (ground, unlit) = (Land(), Lamps())
+  var flow = Water(ground), all = Shoal()
+  for channel in chart.outlets {
+    for at in channel.course().filter(at => 12.0 < chart.inland(at) < 25.0) {
+      all.admit(at, sense(ground, flow, unlit, 0.0, at))
+    }
+  }
+
+  start = all.eels.sum(one => chart.inland(one.at))
+  for k in 0..70 * 30 {
+    flow.step(ground, sea_level(F32(k) / 30.0), F32(step_seconds))
+    _ = all.step(
+      F32(step_seconds),
+      at => sense(ground, flow, unlit, 0.0, at),
+      at => flow.can_swim_at(at),
+    )
+  }
+
+  (all.eels.sum(one => chart.inland(one.at)) - start) / F32(all.eels.size)
+}
+
+test "eels climb on a tide that keeps to no schedule, and get nowhere without one" {
+  expect climb_under(time => (time * 0.33 + (time * 0.11).sin() * 2.0).sin() * 0.45) > 25.0
+  expect climb_under(_ => 0.0) < 3.0
+}

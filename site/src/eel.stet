@@ -18,6 +18,7 @@ pub const endurance: F32 = 360.0
 // Where the water is deeper than this, the mud is out of reach.
 const deepest_dive: F32 = 2.5
 const memory_seconds: F32 = 0.8
+const faintest_trend: F32 = 0.004
 
 // The water and the light where an eel is. `salt` runs from 0.0 in a spring to 1.0 at sea. Each
 // `toward` is a direction, which is at most 1.0 long.
@@ -121,12 +122,19 @@ fn Eel.next_stage(self, senses: Senses) -> Stage {
 // Water that's running, and getting saltier, can only have come from the sea. That's how an eel
 // tells the flood from the ebb.
 pub fn Eel.doubt(self, senses: Senses) -> Doubt? {
+  // Until it's spent, only running water that's getting saltier can bring an eel out.
+  claim if result is none and not @is_spent() {
+    senses.current.length() >= least_current and @salt_trend(senses) > 0.0
+  }
+
   is_deep_enough = senses.depth >= least_depth
   is_dark_enough = senses.light <= glare and senses.light <= @light_tolerance()
   if not is_deep_enough { return :too_shallow }
-  is_running = senses.current.length() >= least_current * (1.6 - @boldness * 0.4)
+  is_running = senses.current.length() >= least_current * 1.4
   if not is_running and not @is_spent() { return :slack_water }
-  if @salt_trend(senses) * @urge() < 0.004 { return :wrong_salt }
+  trend = @salt_trend(senses)
+  is_right_salt = if @is_spent() { trend <= -faintest_trend } else { trend >= faintest_trend }
+  if not is_right_salt { return :wrong_salt }
   if not is_dark_enough { return :too_bright }
   none
 }

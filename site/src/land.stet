@@ -16,7 +16,7 @@ pub type Land { pub readonly bed: List<F32> }
 
 pub fn Land.new() -> Land {
   var land = Land { bed: List.filled_by(grid.cell_count, cell => plain(grid.center(cell))) }
-  for channel in chart.inner_channels + chart.outlets { land.carve_channel(channel) }
+  for channel in chart.channels { land.carve_channel(channel) }
   for home in Headwater.all { land.carve_pool(chart.pool(home)) }
   land
 }

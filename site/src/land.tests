@@ -2,7 +2,7 @@ import shading
 
 test "every channel is under water along its whole course, even at low tide" {
   land = Land()
-  for channel in chart.inner_channels + chart.outlets {
+  for channel in chart.channels {
     expect channel.course().filter(at => at.x < 158.0).all(at => land.height_at(at) < -1.2)
   }
 }
