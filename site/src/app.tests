@@ -218,6 +218,12 @@ test "a tap on an eel rings it, goes close and tells what it senses" {
 
   tab.click("Stop following")
   expect tab.count(css(".eel-card")) == 0
+
+  // Without the ring, its head still shows above the mud, just behind its snout.
+  draw(tab)
+  around = List.filled_by(8, k => vec2(320, 200) + direction(F32(k) * 0.785) * 2.0)
+  blues = around.map(at => tab.color_at(css("canvas"), F64(at.x), F64(at.y)).b)
+  expect (blues.max() else 0) > (blues.min() else 0) + 25
 }
 
 test "the first arrival is announced, and elvers gather in the pool that they've reached" {

@@ -66,8 +66,8 @@ fn field(at: Vec2, light: Lighting) -> Rgb? {
   row = floor(turned.y)
   along = turned.x + noise(vec2(turned.x * 0.7, row * 7.3)) * 0.8 + row * 0.37
   seed = (row * 57.0 + floor(along) + 900.0).to_int_clamped(0, 9999)
-  middle =
-    (vec2(turned.x + 0.5 - fract(along), row + 0.5) * field_size).rotate(direction(-field_angle))
+  place_in_row = floor(along) - row * 0.37
+  middle = (vec2(place_in_row, row + 0.5) * field_size).rotate(direction(-field_angle))
   if chart.inland(middle) < 32.0 + random(seed) * 45.0 { return none }
 
   inside = (vec2(0.5, 0.5) - vec2(fract(along) - 0.5, fract(turned.y) - 0.5).abs()) * field_size

@@ -3,7 +3,7 @@ import browser
 import gpu
 import graphics { Frame, RenderPass, Texture }
 import shading {
-  Camera2d, Rgb, Vec2, black, direction, exp, rgb, smoothstep, sqrt, transparent, vec2,
+  Camera2d, Rgb, Vec2, black, direction, exp, rgb, smoothstep, transparent, vec2,
 }
 import ../delta { Delta }
 import ../grid
