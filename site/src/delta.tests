@@ -154,3 +154,12 @@ test "eels climb on a tide that keeps to no schedule, and get nowhere without on
   expect climb_under(time => (time * 0.33 + (time * 0.11).sin() * 2.0).sin() * 0.45) > 25.0
   expect climb_under(_ => 0.0) < 3.0
 }
+
+test "most eels sit out a flood that comes by day" {
+  set_time_limit(2m)
+  var delta = Delta.at_dusk(1)
+  delta.run_for(74)
+  lower = delta.shoal.eels.filter(one => one.is_in_delta() and 10.0 < chart.inland(one.at) < 35.0)
+  expect lower.count(one => one.doubt(delta.senses_at(one.at)) == :too_bright) > lower.size / 2
+  expect lower.count(one => one.stage == :traveling) < lower.size / 4 and lower.size > 100
+}

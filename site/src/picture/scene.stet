@@ -2,9 +2,7 @@
 import browser
 import gpu
 import graphics { Frame, RenderPass, Texture }
-import shading {
-  Camera2d, Rgb, Vec2, black, direction, exp, rgb, smoothstep, transparent, vec2,
-}
+import shading { Camera2d, Rgb, Vec2, black, direction, exp, rgb, smoothstep, transparent, vec2 }
 import ../delta { Delta }
 import ../grid
 import ../journey { Journey }
