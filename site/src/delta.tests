@@ -163,3 +163,50 @@ test "most eels sit out a flood that comes by day" {
   expect lower.count(one => one.doubt(delta.senses_at(one.at)) == :too_bright) > lower.size / 2
   expect lower.count(one => one.stage == :traveling) < lower.size / 4 and lower.size > 100
 }
+
+// ## Keeping the delta moving
+
+// Runs on to minute 24 of the page, from `minute`. By then the old eels should have gone, and new
+// ones should have taken their places.
+fn expect_to_keep_moving(edit delta: Delta, minute: Int = 0) {
+  delta.run_for((12 - minute) * 60)
+  halfway = delta.shoal.census().entered
+  delta.run_for(12 * 60)
+  expect delta.shoal.eels.count(one => one.is_in_delta() and one.age > 12.0 * 60.0) <= 160
+  expect delta.shoal.census().entered - halfway >= 1200
+}
+
+test "left alone, the delta keeps moving, and thousands arrive" {
+  set_time_limit(5m)
+  var delta = Delta.at_dusk(1)
+  expect_to_keep_moving(edit delta)
+  expect delta.shoal.census().arrived >= 5000
+}
+
+test "a lamp on the trunk holds most eels back, and the delta keeps moving" {
+  set_time_limit(5m)
+  var delta = Delta.at_dusk(1)
+  expect delta.toggle_lamp(vec2(128, 27)) == :hung
+
+  // With no lamp, nearly 700 have arrived by now.
+  delta.run_for(5 * 60)
+  expect delta.shoal.arrived_at(:river) <= 167
+  expect_to_keep_moving(edit delta, minute: 5)
+}
+
+test "a lamp on each bank of the trunk lets no eel by, and the delta keeps moving" {
+  set_time_limit(5m)
+  var delta = Delta.at_dusk(1)
+  for at in [vec2(128, 27), vec2(130, 36)] { expect delta.toggle_lamp(at) == :hung }
+  delta.run_for(5 * 60)
+  expect delta.shoal.arrived_at(:river) == 0
+  expect_to_keep_moving(edit delta, minute: 5)
+}
+
+test "with the North sluice shut, or the South, or both, the delta keeps moving" {
+  set_time_limit(10m)
+  shut: List<Sluice> = each([:north], [:south], [:north, :south])
+  var delta = Delta.at_dusk(1)
+  for sluice in shut { delta.toggle(sluice) }
+  expect_to_keep_moving(edit delta)
+}

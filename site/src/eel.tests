@@ -88,3 +88,12 @@ test "a spent eel swims out of still water, toward the salt" {
   live(edit spent, still, 10, salting: 0.99)
   expect spent.stage == :traveling and spent.at.x < 7.0
 }
+
+test "a spent eel rises into a glare on its ebb, and one that isn't stays down on its flood" {
+  lit = Senses { ..dark_stream, light: 2.0 }
+  var spent = Eel { ..buried(), age: endurance + 1.0 }, climber = buried()
+  live(edit spent, Senses { ..lit, current: vec2(-2, 0) }, 3, salting: 0.95)
+  live(edit climber, lit, 3, salting: 1.03)
+  expect spent.stage == :traveling and spent.at.x < 6.0
+  expect climber.stage == :resting and climber.at == vec2(10, 10)
+}
