@@ -1,4 +1,5 @@
 import shading { vec2 }
+import ./places { Headwater }
 
 fn mean_inland(delta: Delta, first: Int) -> F32 {
   delta.shoal.eels[..first].sum(one => chart.inland(one.at)) / F32(first)
@@ -209,4 +210,80 @@ test "with the North sluice shut, or the South, or both, the delta keeps moving"
   var delta = Delta.at_dusk(1)
   for sluice in shut { delta.toggle(sluice) }
   expect_to_keep_moving(edit delta)
+}
+
+// The cells that no marsh or wall parts from the sea.
+fn seaways(delta: Delta) -> Set<Int> {
+  walls = Set.of(delta.gates.walls())
+  var frontier: List<Int> = [grid.cell_at(vec2(5, 50))]
+  var seen = Set.of(frontier)
+  while frontier.pop() is some(cell) {
+    for next in grid.cells_near(grid.center(cell), grid.center(cell), 1.0) {
+      if seen.has(next) or walls.has(next) or not delta.land.can_flood(next) { continue }
+      seen.add(next)
+      frontier.push(next)
+    }
+  }
+
+  seen
+}
+
+// A spent eel in every fifth cell that's below the mean sea. That leaves out the headwaters and
+// their shores, from which the way to the sea may lead through a pool.
+fn strew_spent_eels(delta: Delta) -> List<eel.Eel> {
+  var eels = List<eel.Eel>()
+  for cell in 0..grid.cell_count by 5 {
+    at = grid.center(cell + cell / grid.width % 5)
+    is_by_pool = at.x > 149.0 or Headwater.all.any(home => (at - chart.pool(home)).length() < 9.0)
+    is_under_water = delta.land.height_at(at) < 0.0 and grid.is_inner(grid.cell_at(at))
+    if is_under_water and chart.region(at) == :delta and not is_by_pool {
+      eels.push(eel.spent_at(cell, at, delta.senses_at(at)))
+    }
+  }
+
+  eels
+}
+
+// Runs the delta with some more eels in it. None may move faster than the water and its own tail.
+fn run_with(edit delta: Delta, edit eels: List<eel.Eel>, seconds: Int) {
+  for _ in 0..seconds * 30 {
+    delta.step()
+    for edit one in eels {
+      if not one.is_in_delta() { continue }
+      from = copy one.at
+      one.step(delta.senses_at(from), F32(step_seconds), at => delta.water.can_swim_at(at))
+      expect (one.at - from).length() < 0.31
+    }
+  }
+}
+
+test "from anywhere, a spent eel takes any way to the sea, and if there's none it waits for one" {
+  set_time_limit(20m)
+
+  // Each of these is one way to leave the four sluices, with up to fifteen lamps.
+  layout = each(0..16)
+  var delta = Delta.at_dusk(layout), chance = random.new(layout)
+  for sluice in Sluice.all {
+    if (layout >> Int(sluice)) % 2 == 1 { delta.toggle(sluice) }
+  }
+
+  banks = chart.channels.flat_map(channel => channel.course())
+  for _ in 0..layout { _ = delta.toggle_lamp(banks[chance.below(banks.size)]) }
+  delta.run_for(60 + chance.below(60))
+
+  var eels = strew_spent_eels(delta)
+  ways = seaways(delta)
+  has_way = eels.map(one => ways.has(grid.cell_at(one.at)))
+  expect has_way.count(it => it) > 400
+  run_with(edit delta, edit eels, 5 * 60)
+  for k, one in eels {
+    expect if has_way[k] { one.stage == :carried_out } else { one.is_in_delta() }
+  }
+
+  for gate in copy delta.gates.all {
+    if not gate.is_open { delta.toggle(gate.sluice) }
+  }
+
+  run_with(edit delta, edit eels, 3 * 60)
+  expect eels.all(one => one.stage == :carried_out)
 }

@@ -105,6 +105,14 @@ pub fn Eel.step(edit self, senses: Senses, seconds: F32, is_open: pure fn(Vec2) 
   @remember(senses, seconds)
 }
 
+// No light makes any difference to a spent eel: not to when it rises or dives, nor to where it goes.
+pub proof fn spent_eel_ignores_light(one: Eel, senses: Senses, light: F32, toward_dark: Vec2) {
+  spec relit = Senses { ..senses, light, toward_dark }
+
+  claim if one.is_spent() { one.next_stage(senses) == one.next_stage(relit) }
+  claim if one.is_spent() { identical(one.stroke(senses), one.stroke(relit)) }
+}
+
 // ## Choosing
 
 fn Eel.next_stage(self, senses: Senses) -> Stage {

@@ -13,6 +13,11 @@ fn buried(number: Int = 1, salt: F32 = 0.5) -> Eel {
   Eel { ..Eel(number, vec2(10, 10), Senses { ..dark_stream, salt }), stage: :resting }
 }
 
+// Other modules' tests use this, to spare themselves six minutes.
+pub fn spent_at(number: Int, at: Vec2, senses: Senses) -> Eel {
+  Eel { ..Eel(number, at, senses), stage: :resting, age: endurance + 1.0 }
+}
+
 test "it rises into a dark current that's getting saltier, even if the salt is only a trace" {
   salt: F32 = each(0.9, 0.5, 0.001)
   var eel = buried(salt: salt)
