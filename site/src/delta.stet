@@ -117,6 +117,7 @@ fn sense(ground: Land, flow: Water, lit: Lamps, daylight: F32, at: Vec2) -> Sens
     salt: flow.salt[cell],
     current: flow.current_in(cell),
     depth: flow.depth[cell],
+    swell: flow.deepening_in(cell) / F32(step_seconds),
     light: daylight + lamplight,
     toward_fresh: flow.toward_fresh(cell),
     toward_dark: if lamplight > 0.0 {

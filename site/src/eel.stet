@@ -6,7 +6,7 @@ import ./places { Headwater, Region }
 // The tide runs several times faster than this, so swimming is only good for steering.
 pub const swimming_speed: F32 = 0.6
 
-// No eel will rise into more light than this. Noon is about 0.7.
+// Until it's spent, no eel will rise into more light than this. Noon is about 0.7.
 pub const glare: F32 = 1.0
 
 pub const least_depth: F32 = 0.12
@@ -17,15 +17,19 @@ pub const endurance: F32 = 360.0
 
 // Where the water is deeper than this, the mud is out of reach.
 const deepest_dive: F32 = 2.5
+const shallows: F32 = 0.6
 const memory_seconds: F32 = 0.8
 const faintest_trend: F32 = 0.004
+const faintest_swell: F32 = 0.004
 
-// The water and the light where an eel is. `salt` runs from 0.0 in a spring to 1.0 at sea. Each
-// `toward` is a direction, which is at most 1.0 long.
+// The water and the light where an eel is. `salt` runs from 0.0 in a spring to 1.0 at sea.
+// `swell` is how fast the water there is getting deeper. Each `toward` is a direction, which is at
+// most 1.0 long.
 pub data Senses {
   salt: F32,
   current: Vec2,
   depth: F32,
+  swell: F32 = 0.0,
   light: F32,
   toward_fresh: Vec2 = Vec2.zero(),
   toward_dark: Vec2 = Vec2.zero(),
@@ -36,11 +40,11 @@ pub data Senses {
 pub type Stage = traveling | resting | arrived(Headwater) | carried_out
 
 // What keeps a buried eel in the mud.
-pub type Doubt = too_shallow | slack_water | wrong_salt | too_bright
+pub type Doubt = too_shallow | slack_water | wrong_salt | too_bright | no_ebb
 
 // `course` is the way that the current has lately carried it, and `usual_tang` is how the water has
 // lately tasted. `restlessness` builds up in the mud, and makes it less shy of light. `headway` is
-// near 1.0 while it's being carried toward the water that it wants, and near -1.0 while it isn't.
+// near 1.0 while it's being carried toward fresh water, and near -1.0 while it isn't.
 pub type Eel {
   pub readonly number: Int,
   pub readonly at: Vec2,
@@ -78,9 +82,9 @@ pub fn Eel.step(edit self, senses: Senses, seconds: F32, is_open: pure fn(Vec2) 
     @stage == (if (old self).doubt(senses) is none { Stage.traveling } else { :resting })
   }
 
-  // It never rises into a glare, or where there's too little water to swim in.
+  // It never rises where there's too little water to swim in, or, until it's spent, into a glare.
   claim if was == :resting and @stage != :resting {
-    senses.light <= glare and senses.depth >= least_depth
+    senses.depth >= least_depth and ((old self).is_spent() or senses.light <= glare)
   }
 
   // It's never put anywhere but in open water.
@@ -105,7 +109,7 @@ pub fn Eel.step(edit self, senses: Senses, seconds: F32, is_open: pure fn(Vec2) 
   @remember(senses, seconds)
 }
 
-// No light makes any difference to a spent eel: not to when it rises or dives, nor to where it goes.
+// Light makes no difference to when a spent eel rises or dives, or to where it steers.
 pub proof fn spent_eel_ignores_light(one: Eel, senses: Senses, light: F32, toward_dark: Vec2) {
   spec relit = Senses { ..senses, light, toward_dark }
 
@@ -135,29 +139,53 @@ pub fn Eel.doubt(self, senses: Senses) -> Doubt? {
     senses.current.length() >= least_current and @salt_trend(senses) > 0.0
   }
 
+  // Once it's spent, falling water that's slack or shallow brings it out, however it tastes.
+  claim if @is_spent() and senses.swell <= -faintest_swell and senses.depth >= least_depth {
+    result is none or (senses.current.length() >= least_current and senses.depth > shallows)
+  }
+
   is_deep_enough = senses.depth >= least_depth
-  is_dark_enough = senses.light <= glare and senses.light <= @light_tolerance()
   if not is_deep_enough { return :too_shallow }
   is_running = senses.current.length() >= least_current * 1.4
-  if not is_running and not @is_spent() { return :slack_water }
-  trend = @salt_trend(senses)
-  is_right_salt = if @is_spent() { trend <= -faintest_trend } else { trend >= faintest_trend }
-  if not is_right_salt { return :wrong_salt }
+  is_salting = @salt_trend(senses) >= faintest_trend
+  if @is_spent() {
+    // The water starts to fall while the last of the flood is still running in. It lets that go by,
+    // except in the shallows, which would be dry by then.
+    if is_running and is_salting and senses.depth > shallows { return :wrong_salt }
+    return if @feels_ebb(senses) { none } else { :no_ebb }
+  }
+
+  is_dark_enough = senses.light <= glare and senses.light <= @light_tolerance()
+  if not is_running { return :slack_water }
+  if not is_salting { return :wrong_salt }
   if not is_dark_enough { return :too_bright }
   none
 }
 
-// It dives when the current slackens or takes it the wrong way, when it's stranded, or when it's
-// caught in a light. A spent eel swims on through slack water, so no dead end holds it for good.
+// A climbing eel dives when the current slackens or takes it the wrong way, or when it's caught in
+// a light. A spent one swims for as long as the ebb lasts, however weakly that runs.
 fn Eel.wants_to_settle(self, senses: Senses) -> Bool {
   if senses.depth > deepest_dive or @seconds_in_stage < 0.5 { return false }
+  if senses.depth < least_depth { return true }
+  if @is_spent() { return not @feels_ebb(senses) }
 
   is_slack = senses.current.dot(@course) < least_current * 0.6
-  (is_slack and not @is_spent())
-    or @headway < -0.55
-    or senses.depth < least_depth
-    or senses.light > @light_tolerance() + 0.1
+  is_slack or @headway < -0.55 or senses.light > @light_tolerance() + 0.1
 }
+
+// Salt is a poor guide to the sea. A dead end can be saltier than the channel outside it, and below
+// a shut sluice there's no fresh water to taste. But falling water has to drain to the sea, so a
+// spent eel only goes by taste where the level is steady.
+fn Eel.feels_ebb(self, senses: Senses) -> Bool {
+  if senses.is_steady() { @salt_trend(senses) <= -faintest_trend } else { senses.swell < 0.0 }
+}
+
+// The sea is downstream while the water falls, and upstream while it rises.
+fn Senses.toward_sea(self) -> Vec2 {
+  if @is_steady() { -@toward_fresh } else { (@current * -@swell).normalize_or_zero() }
+}
+
+fn Senses.is_steady(self) -> Bool { @swell.abs() < faintest_swell }
 
 // This is above zero while the water is getting saltier.
 pub fn Eel.salt_trend(self, senses: Senses) -> F32 {
@@ -166,11 +194,6 @@ pub fn Eel.salt_trend(self, senses: Senses) -> F32 {
 
 // Taste goes by ratios, so a faint trace of fresh water at sea is as plain as one of salt upriver.
 fn tang(salt: F32) -> F32 { ln((salt + 0.00001) / (1.001 - salt)) }
-
-// This is 1.0 for an eel that's bound upstream, and -1.0 for one that has given up.
-fn Eel.urge(self) -> F32 {
-  if @is_spent() { -1.0 } else { 1.0 }
-}
 
 fn Eel.light_tolerance(self) -> F32 { 0.2 + @boldness * @boldness * 0.5 + @restlessness * 0.25 }
 
@@ -183,8 +206,7 @@ fn Eel.begin(edit self, stage: Stage, senses: Senses) {
 
 fn Eel.drift(edit self, senses: Senses, seconds: F32, is_open: pure fn(Vec2) -> Bool) {
   @course = @course.mix(senses.current.normalize_or_zero(), seconds * 1.5).normalize_or_zero()
-  @headway =
-    mix(@headway, senses.current.dot(senses.toward_fresh).clamp(-1.0, 1.0) * @urge(), seconds * 0.6)
+  @headway = mix(@headway, senses.current.dot(senses.toward_fresh).clamp(-1.0, 1.0), seconds * 0.6)
   @velocity = @velocity.mix(senses.current + @stroke(senses), saturate(seconds * 4.0))
 
   // If a bank is in the way, it slides along it.
@@ -199,12 +221,17 @@ fn Eel.drift(edit self, senses: Senses, seconds: F32, is_open: pure fn(Vec2) -> 
   @velocity = Vec2.zero()
 }
 
-// It follows the fresh water, shies from light, and wanders a little. Each eel keeps to its own
-// depth, which spreads a pulse across the channel.
+// It follows the fresh water and shies from light, or makes for the sea if it's spent, and it
+// wanders a little. Each eel keeps to its own depth, which spreads a pulse across the channel.
 fn Eel.stroke(self, senses: Senses) -> Vec2 {
   whim = direction(noise(vec2(@boldness * 900.0, @age * 0.3)) * 14.0)
-  wish = senses.toward_fresh * @urge()
-    + senses.toward_dark * 3.0
+  aim = if @is_spent() {
+    senses.toward_sea()
+  } else {
+    senses.toward_fresh + senses.toward_dark * 3.0
+  }
+
+  wish = aim
     + senses.toward_deep * (saturate(1.2 + random(@number + 1) - senses.depth) * 2.5)
     + whim * 0.8
   wish.normalize_or_zero() * swimming_speed

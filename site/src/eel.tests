@@ -102,3 +102,16 @@ test "a spent eel rises into a glare on its ebb, and one that isn't stays down o
   expect spent.stage == :traveling and spent.at.x < 6.0
   expect climber.stage == :resting and climber.at == vec2(10, 10)
 }
+
+test "a spent eel leaves a dead end on falling water, whatever the salt says, and sits out a rise" {
+  salting: F32 = each(0.99, 1.0, 1.01)
+  toward_fresh = each(vec2(1, 0), vec2(-1, 0), Vec2.zero())
+  falling = Senses { ..dark_stream, current: vec2(-0.1, 0), swell: -0.1, toward_fresh }
+  var spent = spent_at(1, vec2(10, 10), falling)
+  live(edit spent, falling, 10, salting: salting)
+  expect spent.stage == :traveling and spent.at.x < 6.0
+
+  rising = Senses { ..falling, current: vec2(0.1, 0), swell: 0.1 }
+  live(edit spent, rising, 3, salting: salting)
+  expect spent.stage == :resting and spent.doubt(rising) == :no_ebb
+}

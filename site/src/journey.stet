@@ -56,6 +56,7 @@ fn reason(doubt: Doubt?, is_spent: Bool) -> Str {
     } else {
       "The water isn't getting saltier."
     }
+    :no_ebb => "It's spent, and waiting for the ebb."
     :too_bright => "The tide is right, but it's too bright."
   }
 }

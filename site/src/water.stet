@@ -35,6 +35,7 @@ fn Flows.new(stride: Int) -> Flows {
 // `open_cells` lists the cells for which `is_open` is true, which are those that water moves in.
 pub type Water {
   pub readonly depth: List<F32>,
+  last_depth: List<F32>,
   pub readonly salt: List<F32>,
   spare_salt: List<F32>,
   pub readonly east: Flows = Flows(1),
@@ -48,7 +49,7 @@ pub type Water {
 pub fn Water.new(land: Land, walls: [Int] = []) -> Water {
   salt = List.filled_by(grid.cell_count, cell => usual_salt(grid.center(cell)))
   depth = land.bed.map(height => max(-height, 0.0))
-  var water = Water { depth, salt, spare_salt: salt }
+  var water = Water { depth, last_depth: depth, salt, spare_salt: salt }
   water.reshape(land, walls)
   water
 }
@@ -108,6 +109,11 @@ pub fn Water.current_in(self, cell: Int) -> Vec2 {
     * 0.5
 }
 
+// How much deeper a cell got in the last step. It's negative where the water is falling.
+pub fn Water.deepening_in(self, cell: Int) -> F32 {
+  if @is_open[cell] { @depth[cell] - @last_depth[cell] } else { 0.0 }
+}
+
 // The way to the fresher of the wet cells that touch this one.
 pub fn Water.toward_fresh(self, cell: Int) -> Vec2 {
   if not @is_open[cell] { return Vec2.zero() }
@@ -147,6 +153,7 @@ fn Water.flow(edit self, bed: [F32], seconds: F32) {
       - @east.volume[cell]
       + @south.volume[cell - width]
       - @south.volume[cell]
+    @last_depth[cell] = @depth[cell]
     @depth[cell] = max(@depth[cell] + gained, 0.0)
     @spare_salt[cell] = @mixed_salt(cell, seconds)
   }
