@@ -287,3 +287,14 @@ test "from anywhere, a spent eel takes any way to the sea, and if there's none i
   run_with(edit delta, edit eels, 3 * 60)
   expect eels.all(one => one.stage == :carried_out)
 }
+
+test "lamps that drive eels up the banks leave none there for good" {
+  set_time_limit(5m)
+  var delta = Delta.at_dusk(1)
+  for at in [vec2(84, 19), vec2(85, 28), vec2(85, 50), vec2(95, 60)] {
+    expect delta.toggle_lamp(at) == :hung
+  }
+
+  delta.run_for(24 * 60)
+  expect delta.shoal.eels.count(one => one.is_in_delta() and one.age > 18.0 * 60.0) == 0
+}
