@@ -212,6 +212,18 @@ test "with the North sluice shut, or the South, or both, the delta keeps moving"
   expect_to_keep_moving(edit delta)
 }
 
+// Each layout, from 0 to 15, is one way to leave the four sluices, with that many taps for lamps.
+fn laid_out(layout: Int) -> Delta {
+  var delta = Delta.at_dusk(layout), chance = random.new(layout)
+  for sluice in Sluice.all {
+    if (layout >> Int(sluice)) % 2 == 1 { delta.toggle(sluice) }
+  }
+
+  places = chart.channels.flat_map(channel => channel.course())
+  for _ in 0..layout { _ = delta.toggle_lamp(places[chance.below(places.size)]) }
+  delta
+}
+
 // The cells that no marsh or wall parts from the sea.
 fn seaways(delta: Delta) -> Set<Int> {
   walls = Set.of(delta.gates.walls())
@@ -259,17 +271,9 @@ fn run_with(edit delta: Delta, edit eels: List<eel.Eel>, seconds: Int) {
 
 test "from anywhere, a spent eel takes any way to the sea, and if there's none it waits for one" {
   set_time_limit(20m)
-
-  // Each of these is one way to leave the four sluices, with up to fifteen lamps.
   layout = each(0..16)
-  var delta = Delta.at_dusk(layout), chance = random.new(layout)
-  for sluice in Sluice.all {
-    if (layout >> Int(sluice)) % 2 == 1 { delta.toggle(sluice) }
-  }
-
-  banks = chart.channels.flat_map(channel => channel.course())
-  for _ in 0..layout { _ = delta.toggle_lamp(banks[chance.below(banks.size)]) }
-  delta.run_for(60 + chance.below(60))
+  var delta = laid_out(layout)
+  delta.run_for(60 + layout * 4)
 
   var eels = strew_spent_eels(delta)
   ways = seaways(delta)
@@ -297,4 +301,22 @@ test "lamps that drive eels up the banks leave none there for good" {
 
   delta.run_for(24 * 60)
   expect delta.shoal.eels.count(one => one.is_in_delta() and one.age > 18.0 * 60.0) == 0
+}
+
+test "wherever the highest tides leave an eel, even the lowest bring it water to rise into" {
+  set_time_limit(10m)
+  var delta = laid_out(3 * each(0..=5))
+  ways = seaways(delta)
+
+  // The tides are highest at 500 seconds, and lowest at 750.
+  delta.run_for(540)
+  var dry = delta.shoal.eels.filter(one => one.is_in_delta() and ways.has(grid.cell_at(one.at)))
+  expect dry.size > 500
+  delta.run_for(190)
+  for _ in 0..24 * 30 {
+    delta.step()
+    dry.retain(one => delta.senses_at(one.at).depth < eel.least_depth)
+  }
+
+  expect dry.map(one => one.at) == []
 }
