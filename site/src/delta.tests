@@ -144,7 +144,7 @@ fn climb_under(sea_level: fn(F32) -> F32) -> F32 {
     _ = all.step(
       F32(step_seconds),
       at => sense(ground, flow, unlit, 0.0, at),
-      at => flow.can_swim_at(at),
+      at => flow.room_at(at),
     )
   }
 
@@ -263,7 +263,7 @@ fn run_with(edit delta: Delta, edit eels: List<eel.Eel>, seconds: Int) {
     for edit one in eels {
       if not one.is_in_delta() { continue }
       from = copy one.at
-      one.step(delta.senses_at(from), F32(step_seconds), at => delta.water.can_swim_at(at))
+      one.step(delta.senses_at(from), F32(step_seconds), at => delta.water.room_at(at))
       expect (one.at - from).length() < 0.31
     }
   }
@@ -288,7 +288,7 @@ test "from anywhere, a spent eel takes any way to the sea, and if there's none i
     if not gate.is_open { delta.toggle(gate.sluice) }
   }
 
-  run_with(edit delta, edit eels, 3 * 60)
+  run_with(edit delta, edit eels, 5 * 60)
   expect eels.all(one => one.stage == :carried_out)
 }
 

@@ -12,6 +12,9 @@ pub const glare: F32 = 1.0
 pub const least_depth: F32 = 0.12
 pub const least_current: F32 = 0.25
 
+// Where one tide is this deep, even the lowest brings `least_depth`.
+const least_draft: F32 = 0.25
+
 // An eel that has been in the delta for this long gives up, and rides the ebb back out.
 pub const endurance: F32 = 360.0
 
@@ -70,8 +73,8 @@ pub fn Eel.is_in_delta(self) -> Bool { @stage is :traveling | :resting }
 
 pub fn Eel.is_spent(self) -> Bool { @age > endurance }
 
-// `is_open` says whether there's water to swim in at a place.
-pub fn Eel.step(edit self, senses: Senses, seconds: F32, is_open: pure fn(Vec2) -> Bool) {
+// `room_at` is the depth that there is to swim in at a place, which is 0.0 if it isn't open water.
+pub fn Eel.step(edit self, senses: Senses, seconds: F32, room_at: pure fn(Vec2) -> F32) {
   spec was = old @stage
 
   // Buried eels never drift, not even in the step in which they dig in or come out.
@@ -88,7 +91,13 @@ pub fn Eel.step(edit self, senses: Senses, seconds: F32, is_open: pure fn(Vec2) 
   }
 
   // It's never put anywhere but in open water.
-  claim identical(@at, old @at) or is_open(@at)
+  claim identical(@at, old @at) or room_at(@at) > 0.0
+
+  // Until it's spent, it doesn't go up into the shallows, where the tide could leave it for good.
+  claim identical(@at, old @at)
+    or (old self).is_spent()
+    or room_at(@at) >= least_draft
+    or room_at(@at) >= room_at(old @at)
 
   // A journey only ends where it should, and it stays ended.
   claim every home: Headwater {
@@ -103,7 +112,7 @@ pub fn Eel.step(edit self, senses: Senses, seconds: F32, is_open: pure fn(Vec2) 
   if next != @stage {
     @begin(next, senses)
   } else if @stage == :traveling {
-    @drift(senses, seconds, is_open)
+    @drift(senses, seconds, room_at)
   }
 
   @remember(senses, seconds)
@@ -204,21 +213,29 @@ fn Eel.begin(edit self, stage: Stage, senses: Senses) {
   if stage == :traveling { @course = senses.current.normalize_or_zero() }
 }
 
-fn Eel.drift(edit self, senses: Senses, seconds: F32, is_open: pure fn(Vec2) -> Bool) {
+fn Eel.drift(edit self, senses: Senses, seconds: F32, room_at: pure fn(Vec2) -> F32) {
   @course = @course.mix(senses.current.normalize_or_zero(), seconds * 1.5).normalize_or_zero()
   @headway = mix(@headway, senses.current.dot(senses.toward_fresh).clamp(-1.0, 1.0), seconds * 0.6)
   @velocity = @velocity.mix(senses.current + @stroke(senses), saturate(seconds * 4.0))
 
-  // If a bank is in the way, it slides along it.
+  // If a bank is in the way, it slides along it. If it's already in the shallows, it may go deeper.
+  needed = min(@draft(), room_at(@at))
   for free in [vec2(1, 1), vec2(1, 0), vec2(0, 1)] {
     ahead = @at + @velocity * free * seconds
-    if is_open(ahead) {
+    room = room_at(ahead)
+    if room > 0.0 and room >= needed {
       @at = ahead
       return
     }
   }
 
   @velocity = Vec2.zero()
+}
+
+// The depth that it likes to keep under it. A spent eel needs less, so that it can always go back
+// the way that it came.
+fn Eel.draft(self) -> F32 {
+  if @is_spent() { least_depth } else { least_draft + random(@number + 1) * 0.5 }
 }
 
 // It follows the fresh water and shies from light, or makes for the sea if it's spent, and it

@@ -4,7 +4,7 @@ import ./grid
 import ./land { Land }
 
 pub const most_lamps = 24
-pub const reach: F32 = 8.0
+pub const reach: F32 = 9.0
 
 // Right under a lamp, the light is well past what any eel will rise into.
 const strength: F32 = 2.0

@@ -69,7 +69,7 @@ pub fn Shoal.step(
   edit self,
   seconds: F32,
   sense: pure fn(Vec2) -> Senses,
-  is_open: pure fn(Vec2) -> Bool,
+  room_at: pure fn(Vec2) -> F32,
 ) -> List<Eel> {
   spec before = old @eels
 
@@ -89,7 +89,7 @@ pub fn Shoal.step(
   var settled = List<Eel>()
   for edit one in @eels {
     was = copy one.stage
-    one.step(sense(one.at), seconds, is_open)
+    one.step(sense(one.at), seconds, room_at)
     if one.stage == was { continue }
     match one.stage {
       :resting => settled.push(one)

@@ -101,6 +101,11 @@ pub fn Water.reshape(edit self, land: Land, walls: [Int]) {
 
 pub fn Water.can_swim_at(self, at: Vec2) -> Bool { @is_wet(grid.cell_at(at)) }
 
+// The depth that there is to swim in at a place.
+pub fn Water.room_at(self, at: Vec2) -> F32 {
+  if @can_swim_at(at) { @depth[grid.cell_at(at)] } else { 0.0 }
+}
+
 fn Water.is_wet(self, cell: Int) -> Bool { @is_open[cell] and @depth[cell] > 0.05 }
 
 pub fn Water.current_in(self, cell: Int) -> Vec2 {
