@@ -320,3 +320,25 @@ test "wherever the highest tides leave an eel, even the lowest bring it water to
 
   expect dry.map(one => one.at) == []
 }
+
+// ## How eels lie
+
+// The largest share of the numbers that are within a tenth of a cell of each other.
+fn thickest_stripe(numbers: [F32]) -> F32 {
+  counts = numbers.map(from => numbers.count(number => from <= number < from + 0.1))
+  F32(counts.max() else 0) / F32(numbers.size)
+}
+
+test "the eels that a lamp holds lie scattered round the edge of its light" {
+  set_time_limit(2m)
+  var delta = Delta.at_dusk(1)
+  expect delta.toggle_lamp(vec2(128, 27)) == :hung
+  delta.run_for(5 * 60)
+
+  lantern = delta.lamps.all[0].lantern
+  buried = delta.shoal.eels.filter(one => one.stage == :resting).map(one => one.at - lantern)
+  held = buried.filter(offset => offset.length() < lamps.reach)
+  expect held.count(offset => 4.0 < offset.length() < 7.5) > held.size * 8 / 10 > 400
+  expect thickest_stripe(held.map(offset => offset.x)) < 0.08
+  expect thickest_stripe(held.map(offset => offset.y)) < 0.08
+}
