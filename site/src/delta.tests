@@ -1,4 +1,4 @@
-import shading { vec2 }
+import shading { fract, vec2 }
 import ./places { Headwater }
 
 fn mean_inland(delta: Delta, first: Int) -> F32 {
@@ -341,4 +341,16 @@ test "the eels that a lamp holds lie scattered round the edge of its light" {
   expect held.count(offset => 4.0 < offset.length() < 7.5) > held.size * 8 / 10 > 400
   expect thickest_stripe(held.map(offset => offset.x)) < 0.08
   expect thickest_stripe(held.map(offset => offset.y)) < 0.08
+}
+
+test "whatever stops them, buried eels show no trace of the map's cells" {
+  set_time_limit(10m)
+  var delta = laid_out(each(0..16))
+  delta.run_for(3 * 60)
+
+  // If all the cells were laid on one, each tenth of it should have about a tenth of the eels.
+  buried = delta.shoal.eels.filter(one => one.stage == :resting)
+  expect buried.size > 400
+  expect thickest_stripe(buried.map(one => fract(one.at.x + 0.05))) < 0.16
+  expect thickest_stripe(buried.map(one => fract(one.at.y + 0.05))) < 0.16
 }
