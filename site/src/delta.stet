@@ -110,12 +110,14 @@ pub fn Delta.senses_at(self, at: Vec2) -> Senses {
   sense(@land, @water, @lamps, @sky().light(), at)
 }
 
+// The light and the current, which stop an eel, change smoothly from place to place. If they were
+// the same all over a cell, eels would dive in rows along its edges.
 fn sense(ground: Land, flow: Water, lit: Lamps, daylight: F32, at: Vec2) -> Senses {
   cell = grid.cell_at(at)
-  lamplight = lit.light[cell]
+  lamplight = grid.sample(lit.light, at)
   Senses {
     salt: flow.salt[cell],
-    current: flow.current_in(cell),
+    current: flow.current_at(at),
     depth: flow.depth[cell],
     swell: flow.deepening_in(cell) / F32(step_seconds),
     light: daylight + lamplight,

@@ -7,7 +7,7 @@ pub const most_lamps = 24
 pub const reach: F32 = 9.0
 
 // Right under a lamp, the light is well past what any eel will rise into.
-const strength: F32 = 2.0
+const strength: F32 = 3.0
 
 const arm_length: F32 = 2.2
 const firm_ground: F32 = 0.45

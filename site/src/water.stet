@@ -1,6 +1,6 @@
 // The water, which runs downhill from cell to cell and carries its salt with it. Only the open sea
 // is told how high the tide is, so the flood has to travel up the delta as a wave.
-import shading { Vec2, mix, smoothstep, vec2 }
+import shading { Vec2, abs, mix, smoothstep, vec2 }
 import ./chart
 import ./grid { width }
 import ./land { Land }
@@ -16,6 +16,9 @@ const top_speed: F32 = 6.0
 
 const mixing: F32 = 3.0
 const film: F32 = 0.01
+
+// In meters for each cell, which is about the slope of a steep bank.
+const shelving: F32 = 0.8
 
 // A cell that a spring holds near its own level, and keeps fresh. `grip` is a rate, per second.
 data Spring { cell: Int, level: F32, grip: F32 }
@@ -101,17 +104,32 @@ pub fn Water.reshape(edit self, land: Land, walls: [Int]) {
 
 pub fn Water.can_swim_at(self, at: Vec2) -> Bool { @is_wet(grid.cell_at(at)) }
 
-// The depth that there is to swim in at a place.
+// The depth that there is to swim in at a place. It's never more than the cell's, and it shelves
+// toward any shallower cell nearby, so that a bank has no sharp edge for eels to line up on.
 pub fn Water.room_at(self, at: Vec2) -> F32 {
-  if @can_swim_at(at) { @depth[grid.cell_at(at)] } else { 0.0 }
+  cell = grid.cell_at(at)
+  if not @is_wet(cell) { return 0.0 }
+
+  var room = @depth[cell]
+  offset = at - grid.center(cell)
+  for down in -1..=1 {
+    for across in -1..=1 {
+      near = cell + down * width + across
+      if not @is_open[near] or @depth[near] >= room { continue }
+      gap = (vec2(F32(across), F32(down)) - offset).map(abs) - vec2(0.5, 0.5)
+      room = min(room, @depth[near] + gap.max(Vec2.zero()).length() * shelving)
+    }
+  }
+
+  room
 }
 
 fn Water.is_wet(self, cell: Int) -> Bool { @is_open[cell] and @depth[cell] > 0.05 }
 
-pub fn Water.current_in(self, cell: Int) -> Vec2 {
-  if not @is_open[cell] { return Vec2.zero() }
-  vec2(@east.speed[cell - 1] + @east.speed[cell], @south.speed[cell - width] + @south.speed[cell])
-    * 0.5
+// Each speed belongs to a side of its cell, which is half a cell from the center.
+pub fn Water.current_at(self, at: Vec2) -> Vec2 {
+  if not @is_open[grid.cell_at(at)] { return Vec2.zero() }
+  vec2(grid.sample(@east.speed, at - vec2(0.5, 0)), grid.sample(@south.speed, at - vec2(0, 0.5)))
 }
 
 // How much deeper a cell got in the last step. It's negative where the water is falling.

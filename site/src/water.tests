@@ -10,7 +10,9 @@ fn watch(edit water: Water, ground: Land, at: Vec2, seconds: Int) -> List<(F32, 
   var readings = List<(F32, F32)>()
   for k in 0..seconds * 30 {
     water.step(ground, sky.at(F64(k) / 30.0).sea_level, tick)
-    if k % 30 == 0 { readings.push((water.current_in(cell).x, water.salt[cell])) }
+    if k % 30 == 0 {
+      readings.push((water.current_at(grid.center(cell)).x, water.salt[cell]))
+    }
   }
 
   readings
