@@ -30,3 +30,19 @@ test "a journey follows the nearest eel through a rest to its end, and says why"
   swim(edit all, edit followed, Senses { ..stream, salt: 0.6, region: :headwater(:alder_mere) })
   expect followed.story(stream) == "It has reached Alder Mere."
 }
+
+fn following(swimmer: Eel) -> Journey { Journey { slot: 0, swimmer, trail: [] } }
+
+test "a spent eel's story says that it's spent, and why it waits" {
+  spent = following(eel.spent_at(1, vec2(0, 0), stream))
+  expect spent.story(Senses { ..stream, depth: 0.1, swell: -0.1 })
+    == "Spent, and buried. There's too little water over it."
+  expect spent.story(Senses { ..stream, salt: 0.4, swell: 0.1, light: 2.0 })
+    == "Spent, and buried. It's waiting for the water to fall."
+  expect spent.story(Senses { ..stream, current: Vec2.zero() })
+    == "Spent, and buried. It's waiting for the water to fall."
+  expect spent.story(Senses { ..stream, salt: 0.6, swell: -0.1 })
+    == "Spent, and buried. The current still tastes of the flood."
+  expect spent.story(Senses { ..stream, swell: -0.1, light: 2.0 })
+    == "Spent, and buried. It's about to rise."
+}
