@@ -34,6 +34,8 @@ pub fn Journey.keep_up(edit self, all: Shoal) {
 
 // What the eel is doing, and why.
 pub fn Journey.story(self, senses: Senses) -> Text {
+  claim result.starts_with("Spent") == @swimmer.is_spent()
+
   match @swimmer.stage {
     :arrived(home) => "It has reached {home.title}."
     :carried_out => "Carried back to sea."
