@@ -36,29 +36,31 @@ pub fn Journey.keep_up(edit self, all: Shoal) {
 pub fn Journey.story(self, senses: Senses) -> Text {
   claim result.starts_with("Spent") == @swimmer.is_spent()
 
+  if @swimmer.is_spent() {
+    return match @swimmer.stage {
+      :arrived(home) => "Spent, but it has reached {home.title}."
+      :carried_out => "Spent, and carried back to sea."
+      :traveling => "Spent, and heading back to sea."
+      :resting => "Spent, and buried. {reason(@swimmer.doubt(senses), true)}"
+    }
+  }
+
   match @swimmer.stage {
     :arrived(home) => "It has reached {home.title}."
     :carried_out => "Carried back to sea."
-    :traveling => if @swimmer.is_spent() {
-      "Spent, and heading back to sea."
-    } else {
-      "Up, and riding the current."
-    }
-    :resting => "Buried. {reason(@swimmer.doubt(senses), @swimmer.is_spent())}"
+    :traveling => "Up, and riding the current."
+    :resting => "Buried. {reason(@swimmer.doubt(senses), false)}"
   }
 }
 
 fn reason(doubt: Doubt?, is_spent: Bool) -> Str {
   known = doubt else return "It's about to rise."
   match known {
-    :too_shallow => "There's no water over it."
+    :too_shallow => "There's too little water over it."
     :slack_water => "The water is too still."
-    :wrong_salt => if is_spent {
-      "It's spent, and waiting for the ebb."
-    } else {
-      "The water isn't getting saltier."
-    }
-    :no_ebb => "It's spent, and waiting for the ebb."
+    :wrong_salt if is_spent => "The current still tastes of the flood."
+    :wrong_salt => "The water isn't getting saltier."
     :too_bright => "The tide is right, but it's too bright."
+    :no_ebb => "It's waiting for the water to fall."
   }
 }
