@@ -112,6 +112,33 @@ test "the ledger shows the census, and the tide's state is given in words" {
 
 fn ledger(tab: BrowserTab) -> List<Text> { tab.texts(css(".ledger dd")) }
 
+test "with two sluices shut, the panel tells when the delta is full, and a card who is spent" {
+  set_time_limit(15m)
+  full = "The delta is full. No more eels can enter until some leave."
+  tab = open_delta()
+  tab.set_frame_rate(4)
+  wait(250ms)
+  tab.click("North sluice")
+  tab.click("South sluice")
+  wait(1m)
+  expect tab.texts(css(".full")) == [""] and eels_in_delta(tab) < 1600
+
+  wait(5m)
+  expect tab.is_visible(full) and eels_in_delta(tab) == 1600
+
+  // The eels in the trunk have been shut in from the start.
+  tap(tab, vec2(126, 31))
+  expect tab.texts(css(".story")) == ["Spent, and buried. It's waiting for the water to fall."]
+
+  // The others are on their way out.
+  wait(2m)
+  expect tab.texts(css(".full")) == [""] and eels_in_delta(tab) < 1600
+}
+
+fn eels_in_delta(tab: BrowserTab) -> Int {
+  ledger(tab)[..2].sum(count => count.replace(",", "").to_int() else panic("it isn't a count"))
+}
+
 test "the world can be paused, hurried and started over" {
   set_time_limit(3m)
   tab = open_delta()

@@ -46,6 +46,9 @@ fn tide_curve(skies: [sky.Sky]) -> Text {
 view Ledger() {
   live census = session.census
 
+  <p class="full" role="status">
+    if @census.is_full() { "The delta is full. No more eels can enter until some leave." }
+  </p>
   <dl class="ledger">
     <Line kind="traveling" label="Traveling" count={@census.traveling} of={@census.entered}/>
     <Line kind="resting" label="Resting" count={@census.resting} of={@census.entered}/>

@@ -9,6 +9,8 @@ pub const capacity = 1600
 // Where each eel that has ever entered is now.
 pub data Census { entered: Int, traveling: Int, resting: Int, arrived: Int, carried_out: Int }
 
+pub fn Census.is_full(self) -> Bool { @traveling + @resting >= capacity }
+
 // An eel keeps its place in `eels` for the whole of its journey. After that, a newcomer may have
 // it. `arrivals` has a count for each headwater.
 pub type Shoal {
@@ -49,6 +51,7 @@ pub fn Shoal.admit(edit self, at: Vec2, senses: Senses) {
   spec has_room = before.size < capacity or before.any(one => not one.is_in_delta())
 
   claim @entered == old @entered + (if has_room { 1 } else { 0 })
+  claim (@entered == old @entered) == (old self).census().is_full()
   claim @arrivals == old @arrivals and @carried_out == old @carried_out
 
   // A newcomer never takes the place of an eel that's still on its way.

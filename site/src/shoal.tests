@@ -33,9 +33,10 @@ test "a full delta turns eels away uncounted, until some have left" {
   var shoal = Shoal()
   admit_to_row(edit shoal, 3, 2)
   admit_to_row(edit shoal, 0, capacity)
-  expect shoal.census().entered == capacity
+  expect shoal.census().entered == capacity and shoal.census().is_full()
 
   _ = shoal.step(tick, sense, _ => 1.5)
+  expect not shoal.census().is_full()
   admit_to_row(edit shoal, 0, 5)
   expect shoal.census()
     == Census { entered: capacity + 2, traveling: capacity, resting: 0, arrived: 0, carried_out: 2 }
