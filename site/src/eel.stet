@@ -20,7 +20,10 @@ pub const endurance: F32 = 360.0
 
 // Where the water is deeper than this, the mud is out of reach.
 const deepest_dive: F32 = 2.5
+
+// Water that's no deeper than this can drain away before the flood has stopped running.
 const shallows: F32 = 0.6
+
 const memory_seconds: F32 = 0.8
 const faintest_trend: F32 = 0.004
 const faintest_swell: F32 = 0.004
@@ -159,7 +162,7 @@ pub fn Eel.doubt(self, senses: Senses) -> Doubt? {
   is_salting = @salt_trend(senses) >= faintest_trend
   if @is_spent() {
     // The water starts to fall while the last of the flood is still running in. It lets that go by,
-    // except in the shallows, which would be dry by then.
+    // if it can afford to wait.
     if is_running and is_salting and senses.depth > shallows { return :wrong_salt }
     return if @feels_ebb(senses) { none } else { :no_ebb }
   }
@@ -219,11 +222,10 @@ fn Eel.drift(edit self, senses: Senses, seconds: F32, room_at: pure fn(Vec2) -> 
   @velocity = @velocity.mix(senses.current + @stroke(senses), saturate(seconds * 4.0))
 
   // If a bank is in the way, it slides along it. If it's already in the shallows, it may go deeper.
-  needed = min(@draft(), room_at(@at))
   for free in [vec2(1, 1), vec2(1, 0), vec2(0, 1)] {
     ahead = @at + @velocity * free * seconds
     room = room_at(ahead)
-    if room > 0.0 and room >= needed {
+    if room > 0.0 and (room >= @draft() or room >= room_at(@at)) {
       @at = ahead
       return
     }

@@ -47,7 +47,9 @@ view Ledger() {
   live census = session.census
 
   <p class="full" role="status">
-    if @census.is_full() { "The delta is full. No more eels can enter until some leave." }
+    if @census.is_full() {
+      "The delta is full. No more eels can enter until some leave."
+    }
   </p>
   <dl class="ledger">
     <Line kind="traveling" label="Traveling" count={@census.traveling} of={@census.entered}/>
