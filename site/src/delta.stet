@@ -79,7 +79,7 @@ pub fn Delta.step(edit self) {
   settled = @shoal.step(
     F32(step_seconds),
     at => sense(@land, @water, @lamps, light, at),
-    at => @water.room_at(at),
+    (from, to) => @water.room_for_move(from, to),
   )
 
   @ladder.fade(F32(step_seconds))

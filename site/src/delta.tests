@@ -1,6 +1,11 @@
 import shading { fract, vec2 }
 import ./places { Headwater }
 
+// Other modules' tests use this, to have eels just where they want them.
+pub fn with_only(delta: Delta, eels: List<eel.Eel>) -> Delta {
+  Delta { ..delta, shoal: shoal.made_of(eels) }
+}
+
 fn mean_inland(delta: Delta, first: Int) -> F32 {
   delta.shoal.eels[..first].sum(one => chart.inland(one.at)) / F32(first)
 }
@@ -144,7 +149,7 @@ fn climb_under(sea_level: fn(F32) -> F32) -> F32 {
     _ = all.step(
       F32(step_seconds),
       at => sense(ground, flow, unlit, 0.0, at),
-      at => flow.room_at(at),
+      (from, to) => flow.room_for_move(from, to),
     )
   }
 
@@ -263,7 +268,11 @@ fn run_with(edit delta: Delta, edit eels: List<eel.Eel>, seconds: Int) {
     for edit one in eels {
       if not one.is_in_delta() { continue }
       from = copy one.at
-      one.step(delta.senses_at(from), F32(step_seconds), at => delta.water.room_at(at))
+      one.step(
+        delta.senses_at(from),
+        F32(step_seconds),
+        (here, there) => delta.water.room_for_move(here, there),
+      )
       expect (one.at - from).length() < 0.31
     }
   }

@@ -76,8 +76,9 @@ pub fn Eel.is_in_delta(self) -> Bool { @stage is :traveling | :resting }
 
 pub fn Eel.is_spent(self) -> Bool { @age > endurance }
 
-// `room_at` is the depth that there is to swim in at a place, which is 0.0 if it isn't open water.
-pub fn Eel.step(edit self, senses: Senses, seconds: F32, room_at: pure fn(Vec2) -> F32) {
+// `room` is the depth that there is to swim in at the end of a move from one place to another. It's
+// 0.0 if the way isn't open water.
+pub fn Eel.step(edit self, senses: Senses, seconds: F32, room: pure fn(Vec2, Vec2) -> F32) {
   spec was = old @stage
 
   // Buried eels never drift, not even in the step in which they dig in or come out.
@@ -93,14 +94,14 @@ pub fn Eel.step(edit self, senses: Senses, seconds: F32, room_at: pure fn(Vec2) 
     senses.depth >= least_depth and ((old self).is_spent() or senses.light <= glare)
   }
 
-  // It's never put anywhere but in open water.
-  claim identical(@at, old @at) or room_at(@at) > 0.0
+  // It never moves except by open water.
+  claim identical(@at, old @at) or room(old @at, @at) > 0.0
 
   // Until it's spent, it doesn't go up into the shallows, where the tide could leave it for good.
   claim identical(@at, old @at)
     or (old self).is_spent()
-    or room_at(@at) >= least_draft
-    or room_at(@at) >= room_at(old @at)
+    or room(old @at, @at) >= least_draft
+    or room(old @at, @at) >= room(old @at, old @at)
 
   // A journey only ends where it should, and it stays ended.
   claim every home: Headwater {
@@ -115,7 +116,7 @@ pub fn Eel.step(edit self, senses: Senses, seconds: F32, room_at: pure fn(Vec2) 
   if next != @stage {
     @begin(next, senses)
   } else if @stage == :traveling {
-    @drift(senses, seconds, room_at)
+    @drift(senses, seconds, room)
   }
 
   @remember(senses, seconds)
@@ -216,7 +217,7 @@ fn Eel.begin(edit self, stage: Stage, senses: Senses) {
   if stage == :traveling { @course = senses.current.normalize_or_zero() }
 }
 
-fn Eel.drift(edit self, senses: Senses, seconds: F32, room_at: pure fn(Vec2) -> F32) {
+fn Eel.drift(edit self, senses: Senses, seconds: F32, room: pure fn(Vec2, Vec2) -> F32) {
   @course = @course.mix(senses.current.normalize_or_zero(), seconds * 1.5).normalize_or_zero()
   @headway = mix(@headway, senses.current.dot(senses.toward_fresh).clamp(-1.0, 1.0), seconds * 0.6)
   @velocity = @velocity.mix(senses.current + @stroke(senses), saturate(seconds * 4.0))
@@ -224,8 +225,8 @@ fn Eel.drift(edit self, senses: Senses, seconds: F32, room_at: pure fn(Vec2) -> 
   // If a bank is in the way, it slides along it. If it's already in the shallows, it may go deeper.
   for free in [vec2(1, 1), vec2(1, 0), vec2(0, 1)] {
     ahead = @at + @velocity * free * seconds
-    room = room_at(ahead)
-    if room > 0.0 and (room >= @draft() or room >= room_at(@at)) {
+    depth = room(@at, ahead)
+    if depth > 0.0 and (depth >= @draft() or depth >= room(@at, @at)) {
       @at = ahead
       return
     }

@@ -5,7 +5,7 @@ const dark_stream = Senses { salt: 0.5, current: vec2(2, 0), depth: 1.5, light: 
 fn live(edit eel: Eel, senses: Senses, seconds: Int, salting: F32 = 1.0) {
   for k in 0..seconds * 30 {
     salt = senses.salt * salting.pow(F32(k) * tick)
-    eel.step(Senses { ..senses, salt }, tick, _ => 1.5)
+    eel.step(Senses { ..senses, salt }, tick, (_, _) => 1.5)
   }
 }
 

@@ -72,7 +72,7 @@ pub fn Shoal.step(
   edit self,
   seconds: F32,
   sense: pure fn(Vec2) -> Senses,
-  room_at: pure fn(Vec2) -> F32,
+  room: pure fn(Vec2, Vec2) -> F32,
 ) -> List<Eel> {
   spec before = old @eels
 
@@ -92,7 +92,7 @@ pub fn Shoal.step(
   var settled = List<Eel>()
   for edit one in @eels {
     was = copy one.stage
-    one.step(sense(one.at), seconds, room_at)
+    one.step(sense(one.at), seconds, room)
     if one.stage == was { continue }
     match one.stage {
       :resting => settled.push(one)

@@ -104,9 +104,23 @@ pub fn Water.reshape(edit self, land: Land, walls: [Int]) {
 
 pub fn Water.can_swim_at(self, at: Vec2) -> Bool { @is_wet(grid.cell_at(at)) }
 
+// The depth that there is to swim in at the end of a short move, or 0.0 if the way is blocked.
+pub fn Water.room_for_move(self, from: Vec2, to: Vec2) -> F32 {
+  if @has_way(grid.cell_at(from), grid.cell_at(to)) { @room_at(to) } else { 0.0 }
+}
+
+// Water only runs through the sides of cells. So there's no way between two that touch at a corner,
+// unless it's by a wet cell beside them.
+fn Water.has_way(self, from: Int, to: Int) -> Bool {
+  if from == to { return true }
+  (across, down) = (to % width - from % width, to / width - from / width)
+  if across.abs() > 1 or down.abs() > 1 { return false }
+  across == 0 or down == 0 or @is_wet(from + across) or @is_wet(to - across)
+}
+
 // The depth that there is to swim in at a place. It's never more than the cell's, and it shelves
 // toward any shallower cell nearby, so that a bank has no sharp edge for eels to line up on.
-pub fn Water.room_at(self, at: Vec2) -> F32 {
+fn Water.room_at(self, at: Vec2) -> F32 {
   cell = grid.cell_at(at)
   if not @is_wet(cell) { return 0.0 }
 

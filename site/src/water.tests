@@ -49,3 +49,17 @@ test "a wall across a channel stills the water behind it" {
   expect watch(edit walled, ground, leat, 24)[16..].all(((speed, _)) => speed.abs() < 0.1)
   expect not walled.can_swim_at(vec2(110.5, 69)) and open.can_swim_at(vec2(110.5, 69))
 }
+
+test "there's no way past the corner where two walls touch, or over one, however short the move" {
+  ground = Land()
+  (here, east, south) = (vec2(20.99, 50.99), vec2(21.01, 50.99), vec2(20.99, 51.01))
+  beyond = vec2(21.01, 51.01)
+  one_wall = Water(ground, [grid.cell_at(each(east, south))])
+  expect one_wall.room_for_move(here, beyond) > 1.0 and one_wall.room_for_move(beyond, here) > 1.0
+
+  both = Water(ground, [grid.cell_at(east), grid.cell_at(south)])
+  expect both.room_for_move(here, beyond) == 0.0 and both.room_for_move(beyond, here) == 0.0
+  expect both.room_for_move(here, east) == 0.0
+    and both.room_for_move(here, east + vec2(1, 0)) == 0.0
+  expect both.room_for_move(here, here) > 1.0 and both.room_for_move(east, here) > 1.0
+}
