@@ -117,6 +117,7 @@ fn sense(ground: Land, flow: Water, lit: Lamps, daylight: F32, at: Vec2) -> Sens
   lamplight = grid.sample(lit.light, at)
   Senses {
     salt: flow.salt[cell],
+    is_salting: flow.is_salting(cell),
     current: flow.current_at(at),
     depth: flow.depth[cell],
     swell: flow.deepening_in(cell) / F32(step_seconds),

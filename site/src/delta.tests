@@ -95,11 +95,15 @@ fn place(x: u8, y: u8) -> Vec2 { vec2(F32(x) * 0.7 - 10.0, F32(y) * 0.47 - 10.0)
 // Steps for a second, and checks the spec's rules after each step.
 fn run_by_the_rules(edit delta: Delta) {
   for _ in 0..30 {
-    before = copy delta.shoal.eels
+    (before, old_salt) = (copy delta.shoal.eels, copy delta.water.salt)
     delta.step()
     expect before.size <= delta.shoal.eels.size
     for k, one in before {
-      if one.stage == :resting { expect delta.shoal.eels[k].at == one.at }
+      (after, cell) = (delta.shoal.eels[k], grid.cell_at(one.at))
+      if one.stage == :resting { expect after.at == one.at }
+      if one.stage == :resting and after.stage == :traveling and not one.is_spent() {
+        expect delta.water.salt[cell] > old_salt[cell]
+      }
     }
 
     now = delta.shoal.census()

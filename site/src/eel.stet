@@ -29,10 +29,11 @@ const faintest_trend: F32 = 0.004
 const faintest_swell: F32 = 0.004
 
 // The water and the light where an eel is. `salt` runs from 0.0 in a spring to 1.0 at sea.
-// `swell` is how fast the water there is getting deeper. Each `toward` is a direction, which is at
-// most 1.0 long.
+// `is_salting` is whether the water there is getting saltier, and `swell` is how fast it's getting
+// deeper. Each `toward` is a direction, which is at most 1.0 long.
 pub data Senses {
   salt: F32,
+  is_salting: Bool = false,
   current: Vec2,
   depth: F32,
   swell: F32 = 0.0,
@@ -149,7 +150,7 @@ fn Eel.next_stage(self, senses: Senses) -> Stage {
 pub fn Eel.doubt(self, senses: Senses) -> Doubt? {
   // Until it's spent, only running water that's getting saltier can bring an eel out.
   claim if result is none and not @is_spent() {
-    senses.current.length() >= least_current and @salt_trend(senses) > 0.0
+    senses.current.length() >= least_current and senses.is_salting and @salt_trend(senses) > 0.0
   }
 
   // Once it's spent, falling water that's slack or shallow brings it out, however it tastes.
@@ -160,17 +161,20 @@ pub fn Eel.doubt(self, senses: Senses) -> Doubt? {
   is_deep_enough = senses.depth >= least_depth
   if not is_deep_enough { return :too_shallow }
   is_running = senses.current.length() >= least_current * 1.4
-  is_salting = @salt_trend(senses) >= faintest_trend
+  tastes_saltier = @salt_trend(senses) >= faintest_trend
   if @is_spent() {
     // The water starts to fall while the last of the flood is still running in. It lets that go by,
     // if it can afford to wait.
-    if is_running and is_salting and senses.depth > shallows { return :wrong_salt }
+    if is_running and tastes_saltier and senses.depth > shallows { return :wrong_salt }
     return if @feels_ebb(senses) { none } else { :no_ebb }
   }
 
   is_dark_enough = senses.light <= glare and senses.light <= @light_tolerance()
   if not is_running { return :slack_water }
-  if not is_salting { return :wrong_salt }
+
+  // Its taste lags. Just after the salt has peaked, or after it has come from fresher water, an ebb
+  // still tastes saltier than it's used to.
+  if not (tastes_saltier and senses.is_salting) { return :wrong_salt }
   if not is_dark_enough { return :too_bright }
   none
 }
@@ -200,7 +204,7 @@ fn Senses.toward_sea(self) -> Vec2 {
 
 fn Senses.is_steady(self) -> Bool { @swell.abs() < faintest_swell }
 
-// This is above zero while the water is getting saltier.
+// This is above zero while the water is saltier than the eel is used to.
 pub fn Eel.salt_trend(self, senses: Senses) -> F32 {
   (tang(senses.salt) - @usual_tang) / memory_seconds
 }

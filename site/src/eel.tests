@@ -1,11 +1,12 @@
 const tick: F32 = 1.0 / 30.0
 const dark_stream = Senses { salt: 0.5, current: vec2(2, 0), depth: 1.5, light: 0.05 }
+const flood = Senses { ..dark_stream, salt: 0.55, is_salting: true }
 
 // Keeps an eel in the same water for a while. Each second, the salt is multiplied by `salting`.
 fn live(edit eel: Eel, senses: Senses, seconds: Int, salting: F32 = 1.0) {
   for k in 0..seconds * 30 {
     salt = senses.salt * salting.pow(F32(k) * tick)
-    eel.step(Senses { ..senses, salt }, tick, (_, _) => 1.5)
+    eel.step(Senses { ..senses, salt, is_salting: salting > 1.0 }, tick, (_, _) => 1.5)
   }
 }
 
@@ -32,8 +33,13 @@ test "it stays put through an ebb, however hard that runs" {
   expect eel.stage == :resting and eel.at == vec2(10, 10)
 }
 
+test "it isn't fooled by an ebb that's saltier than the water that it has just come from" {
+  var eel = buried(salt: 0.3)
+  live(edit eel, Senses { ..dark_stream, current: vec2(-2, 0) }, 5, salting: 0.99)
+  expect eel.stage == :resting and eel.at == vec2(10, 10)
+}
+
 test "each thing that holds it back is named" {
-  flood = Senses { ..dark_stream, salt: 0.55 }
   expect buried().doubt(flood) is none
   expect buried().doubt(Senses { ..flood, depth: 0.05 }) == :too_shallow
   expect buried().doubt(Senses { ..flood, current: vec2(0.1, 0) }) == :slack_water
@@ -44,7 +50,7 @@ test "each thing that holds it back is named" {
 test "all of them rise in the dark, some at dusk, and only the boldest by day" {
   risers = [F32(0.1), 0.35, 0.6].map(light => {
     eels = List.filled_by(200, number => buried(number))
-    eels.count(eel => eel.doubt(Senses { ..dark_stream, salt: 0.55, light }) is none)
+    eels.count(eel => eel.doubt(Senses { ..flood, light }) is none)
   })
 
   expect risers[0] == 200 and 70 < risers[1] < 120 and 5 < risers[2] < 40
@@ -83,7 +89,7 @@ test "it steers toward fresh water, but a light counts for more" {
 
 test "a spent eel sits out the flood, and leaves on the ebb" {
   spent = Eel { ..buried(), age: endurance + 1.0 }
-  expect spent.doubt(Senses { ..dark_stream, salt: 0.55 }) == :wrong_salt
+  expect spent.doubt(flood) == :wrong_salt
   expect spent.doubt(Senses { ..dark_stream, salt: 0.45 }) is none
 }
 

@@ -40,7 +40,7 @@ pub type Water {
   pub readonly depth: List<F32>,
   last_depth: List<F32>,
   pub readonly salt: List<F32>,
-  spare_salt: List<F32>,
+  last_salt: List<F32>,
   pub readonly east: Flows = Flows(1),
   pub readonly south: Flows = Flows(width),
   is_open: List<Bool> = [],
@@ -52,7 +52,7 @@ pub type Water {
 pub fn Water.new(land: Land, walls: [Int] = []) -> Water {
   salt = List.filled_by(grid.cell_count, cell => usual_salt(grid.center(cell)))
   depth = land.bed.map(height => max(-height, 0.0))
-  var water = Water { depth, last_depth: depth, salt, spare_salt: salt }
+  var water = Water { depth, last_depth: depth, salt, last_salt: salt }
   water.reshape(land, walls)
   water
 }
@@ -95,7 +95,7 @@ pub fn Water.reshape(edit self, land: Land, walls: [Int]) {
     } else {
       @east.stop(cell)
       @south.stop(cell)
-      @spare_salt[cell] = @salt[cell]
+      @last_salt[cell] = @salt[cell]
     }
   }
 }
@@ -151,6 +151,11 @@ pub fn Water.deepening_in(self, cell: Int) -> F32 {
   if @is_open[cell] { @depth[cell] - @last_depth[cell] } else { 0.0 }
 }
 
+// Whether a cell got saltier in the last step.
+pub fn Water.is_salting(self, cell: Int) -> Bool {
+  @is_open[cell] and @salt[cell] > @last_salt[cell]
+}
+
 // The way to the fresher of the wet cells that touch this one.
 pub fn Water.toward_fresh(self, cell: Int) -> Vec2 {
   if not @is_open[cell] { return Vec2.zero() }
@@ -192,10 +197,11 @@ fn Water.flow(edit self, bed: [F32], seconds: F32) {
       - @south.volume[cell]
     @last_depth[cell] = @depth[cell]
     @depth[cell] = max(@depth[cell] + gained, 0.0)
-    @spare_salt[cell] = @mixed_salt(cell, seconds)
+    @last_salt[cell] = @mixed_salt(cell, seconds)
   }
 
-  swap(edit @salt, edit @spare_salt)
+  // Each blend needed its neighbors' old salt, so the new salt only takes its place now.
+  swap(edit @salt, edit @last_salt)
 }
 
 // The slope of the surface speeds the water up, and the bed slows it, most of all in the shallows.
