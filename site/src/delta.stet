@@ -69,9 +69,11 @@ pub fn Delta.swing_gates(edit self, seconds: F32) { @gates.swing(seconds) }
 
 // ## Passing time
 
-pub fn Delta.step(edit self) {
+pub fn Delta.step(edit self) { @step_under(sky.at(@time + step_seconds)) }
+
+// Only `step` knows the schedule, so this runs as well under any other tide.
+fn Delta.step_under(edit self, now: Sky) {
   @time += step_seconds
-  now = @sky()
   @water.step(@land, now.sea_level, F32(step_seconds))
   @admit_eels(now)
 

@@ -137,34 +137,6 @@ test "the sea can flood a delta that has been dug away entirely" {
   for _ in 0..40 { run_by_the_rules(edit delta) }
 }
 
-// Runs a dark delta under any tide at all, and returns how far its eels got, on average.
-fn climb_under(sea_level: fn(F32) -> F32) -> F32 {
-  (ground, unlit) = (Land(), Lamps())
-  var flow = Water(ground), all = Shoal()
-  for channel in chart.outlets {
-    for at in channel.course().filter(at => 12.0 < chart.inland(at) < 25.0) {
-      all.admit(at, sense(ground, flow, unlit, 0.0, at))
-    }
-  }
-
-  start = all.eels.sum(one => chart.inland(one.at))
-  for k in 0..70 * 30 {
-    flow.step(ground, sea_level(F32(k) / 30.0), F32(step_seconds))
-    _ = all.step(
-      F32(step_seconds),
-      at => sense(ground, flow, unlit, 0.0, at),
-      (from, to) => flow.room_for_move(from, to),
-    )
-  }
-
-  (all.eels.sum(one => chart.inland(one.at)) - start) / F32(all.eels.size)
-}
-
-test "eels climb on a tide that keeps to no schedule, and get nowhere without one" {
-  expect climb_under(time => (time * 0.33 + (time * 0.11).sin() * 2.0).sin() * 0.45) > 25.0
-  expect climb_under(_ => 0.0) < 3.0
-}
-
 test "most eels sit out a flood that comes by day" {
   set_time_limit(2m)
   var delta = Delta.at_dusk(1)
@@ -332,6 +304,84 @@ test "wherever the highest tides leave an eel, even the lowest bring it water to
   }
 
   expect dry.map(one => one.at) == []
+}
+
+// ## Tides that keep to no schedule
+
+fn wild_tide(time: F32) -> F32 { (time * 0.33 + (time * 0.11).sin() * 2.0).sin() * 0.45 }
+
+fn night(sea_level: F32, is_flooding: Bool) -> Sky {
+  Sky { sea_level, is_flooding, sun: 3.0, daylight: 0.0 }
+}
+
+// Runs a delta through one long night, under any tide at all.
+fn run_under(edit delta: Delta, seconds: Int, tide: fn(F32) -> F32) {
+  for k in 0..seconds * 30 {
+    (sea_level, next) = (tide(F32(k) / 30.0), tide(F32(k + 1) / 30.0))
+    delta.step_under(night(sea_level, next > sea_level))
+  }
+}
+
+// How far the eels in the outlets get under a tide, on average.
+fn climb_under(tide: fn(F32) -> F32) -> F32 {
+  var delta = Delta(1)
+  for channel in chart.outlets {
+    for at in channel.course().filter(at => 12.0 < chart.inland(at) < 25.0) {
+      delta.admit_near(at, 0.0)
+    }
+  }
+
+  (pulse, start) = (delta.shoal.eels.size, mean_inland(delta, delta.shoal.eels.size))
+  run_under(edit delta, 70, tide)
+  mean_inland(delta, pulse) - start
+}
+
+test "eels climb on a tide that keeps to no schedule, and get nowhere without one" {
+  expect climb_under(wild_tide) > 25.0
+  expect climb_under(_ => 0.0) < 3.0
+}
+
+// Spent eels wherever there's a way to the sea, and after them the climbers that were there at
+// dusk.
+fn strewn_delta() -> Delta {
+  delta = Delta.at_dusk(1)
+  ways = seaways(delta)
+  spent = strew_spent_eels(delta).filter(one => ways.has(grid.cell_at(one.at)))
+  with_only(delta, spent + delta.shoal.eels)
+}
+
+test "spent eels leave on a tide that keeps to no schedule, rising as the water over them falls" {
+  set_time_limit(2m)
+  var delta = strewn_delta()
+  spent = delta.shoal.eels.count(one => one.is_spent())
+  expect spent > 400
+
+  var rises = 0
+  for k in 0..4 * 60 * 30 {
+    (before, old_depth) = (copy delta.shoal.eels, copy delta.water.depth)
+
+    // With no flood to bring them, no newcomers take the places of those that leave.
+    delta.step_under(night(wild_tide(F32(k) / 30.0), false))
+    for slot, one in before {
+      if not one.is_spent() or one.stage != :resting { continue }
+      cell = grid.cell_at(one.at)
+      (depth, has_risen) = (delta.water.depth[cell], delta.shoal.eels[slot].stage == :traveling)
+      if has_risen { rises += 1 }
+      if depth > old_depth[cell] + 0.0002 { expect not has_risen }
+      if 0.12 <= depth < min(old_depth[cell] - 0.0002, 0.6) { expect has_risen }
+    }
+  }
+
+  expect rises > 1000
+  expect delta.shoal.eels[..spent].all(one => one.stage == :carried_out)
+}
+
+test "under the same tide and light, every eel does the same whatever the clock says" {
+  var delta = strewn_delta()
+  var later = Delta { ..delta, time: delta.time + each(6.0, 12.0, 52.0, 250.0) }
+  run_under(edit delta, 40, wild_tide)
+  run_under(edit later, 40, wild_tide)
+  expect later.shoal == delta.shoal and delta.shoal.census().arrived > 0
 }
 
 // ## How eels lie
