@@ -14,6 +14,7 @@ import ./sluices { Gates, Sluice }
 import ./water { Water }
 
 pub const step_seconds = 1.0 / 30.0
+const tick = F32(step_seconds)
 
 pub type Delta {
   pub readonly time: F64 = 0.0,
@@ -52,40 +53,94 @@ pub fn Delta.sky(self) -> Sky { sky.at(@time) }
 
 // ## What the viewer can do
 
+// None of these moves an eel, or changes one in any way.
+
 pub fn Delta.toggle(edit self, sluice: Sluice) {
+  claim identical(@shoal, old @shoal)
+
   @gates.toggle(sluice)
   @water.reshape(@land, @gates.walls())
 }
 
 pub fn Delta.dig(edit self, from: Vec2, to: Vec2) {
+  claim identical(@shoal, old @shoal)
+
   @land.dig(from, to)
   @water.reshape(@land, @gates.walls())
 }
 
-pub fn Delta.toggle_lamp(edit self, at: Vec2) -> Outcome { @lamps.toggle(at, @land) }
+pub fn Delta.toggle_lamp(edit self, at: Vec2) -> Outcome {
+  claim identical(@shoal, old @shoal)
+
+  @lamps.toggle(at, @land)
+}
 
 // The gates swing by the viewer's clock, so they answer even while the world is paused.
-pub fn Delta.swing_gates(edit self, seconds: F32) { @gates.swing(seconds) }
+pub fn Delta.swing_gates(edit self, seconds: F32) {
+  claim identical(@shoal, old @shoal)
+
+  @gates.swing(seconds)
+}
 
 // ## Passing time
 
-pub fn Delta.step(edit self) { @step_under(sky.at(@time + step_seconds)) }
+pub fn Delta.step(edit self) {
+  spec before = old @shoal.eels
+
+  // Each eel that's on its way takes one step, by the senses of its own place.
+  claim every k, one in before {
+    if one.is_in_delta() and @senses_at(one.at) returns senses {
+      identical(@shoal.eels[k], one.stepped(senses, tick, @water))
+    }
+  }
+
+  // Buried eels never drift.
+  claim every k, one in before {
+    if one.stage == :resting { identical(@shoal.eels[k].at, one.at) }
+  }
+
+  @step_under(sky.at(@time + step_seconds))
+}
 
 // Only `step` knows the schedule, so this runs as well under any other tide.
 fn Delta.step_under(edit self, now: Sky) {
+  spec before = old @shoal.eels
+
+  claim identical(@time, old @time + step_seconds) and @shoal.eels.size >= before.size
+
+  // Of the sky, only its light reaches an eel, other than through the water.
+  claim every k, one in before {
+    if one.is_in_delta() {
+      identical(
+        @shoal.eels[k],
+        one.stepped(sense(@land, @water, @lamps, now.light(), one.at), tick, @water),
+      )
+    }
+  }
+
   @time += step_seconds
-  @water.step(@land, now.sea_level, F32(step_seconds))
+  @water.step(@land, now.sea_level, tick)
   @admit_eels(now)
 
   light = now.light()
-  settled = @shoal.step(
-    F32(step_seconds),
-    at => sense(@land, @water, @lamps, light, at),
-    (from, to) => @water.room_for_move(from, to),
-  )
+  spec admitted = @shoal.eels
+  prove every k, one in before { not one.is_in_delta() or identical(admitted[k], one) }
+  settled = @shoal.step(tick, at => sense(@land, @water, @lamps, light, at), @water)
 
-  @ladder.fade(F32(step_seconds))
-  for one in settled { @ladder.mark(one.at, one.course, @land) }
+  prove every k, one in admitted {
+    identical(
+      @shoal.eels[k],
+      one.stepped(sense(@land, @water, @lamps, light, one.at), tick, @water),
+    )
+  }
+
+  spec moved = self
+  @ladder.fade(tick)
+  for one in settled {
+    invariant identical(self, Delta { ..moved, ladder: @ladder })
+
+    @ladder.mark(one.at, one.course, @land)
+  }
 }
 
 pub fn Delta.run_for(edit self, seconds: Int) {
@@ -94,8 +149,12 @@ pub fn Delta.run_for(edit self, seconds: Int) {
 
 // Each flood brings a new pulse of eels to the mouths of the river.
 fn Delta.admit_eels(edit self, now: Sky) {
+  claim @has_only_admitted_since(old self)
+
   if not now.is_flooding or not (-0.2 < now.sea_level < 0.1) { return }
   for mouth in chart.mouths {
+    invariant @has_only_admitted_since(old self)
+
     if @chance.chance(0.27) { @admit_near(mouth, 3.5) }
 
     // Some miss the channel, and have to find it by its scent before the ebb takes them.
@@ -104,8 +163,16 @@ fn Delta.admit_eels(edit self, now: Sky) {
 }
 
 fn Delta.admit_near(edit self, middle: Vec2, reach: F32) {
+  claim @has_only_admitted_since(old self)
+
   at = middle + direction(F32(@chance.float() * tau)) * (F32(@chance.float().sqrt()) * reach)
   if @water.can_swim_at(at) { @shoal.admit(at, @senses_at(at)) }
+}
+
+spec fn Delta.has_only_admitted_since(self, was: Delta) -> Bool {
+  identical(self, Delta { ..was, shoal: @shoal, chance: @chance })
+    and @shoal.eels.size >= was.shoal.eels.size
+    and every k, one in was.shoal.eels { not one.is_in_delta() or identical(@shoal.eels[k], one) }
 }
 
 pub fn Delta.senses_at(self, at: Vec2) -> Senses {
@@ -122,7 +189,7 @@ fn sense(ground: Land, flow: Water, lit: Lamps, daylight: F32, at: Vec2) -> Sens
     is_salting: flow.is_salting(cell),
     current: flow.current_at(at),
     depth: flow.depth[cell],
-    swell: flow.deepening_in(cell) / F32(step_seconds),
+    swell: flow.deepening_in(cell) / tick,
     light: daylight + lamplight,
     toward_fresh: flow.toward_fresh(cell),
     toward_dark: if lamplight > 0.0 {

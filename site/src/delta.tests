@@ -244,11 +244,7 @@ fn run_with(edit delta: Delta, edit eels: List<eel.Eel>, seconds: Int) {
     for edit one in eels {
       if not one.is_in_delta() { continue }
       from = copy one.at
-      one.step(
-        delta.senses_at(from),
-        F32(step_seconds),
-        (here, there) => delta.water.room_for_move(here, there),
-      )
+      one.step(delta.senses_at(from), tick, delta.water)
       expect (one.at - from).length() < 0.31
     }
   }

@@ -46,6 +46,13 @@ pub data Senses {
 
 pub type Stage = traveling | resting | arrived(Headwater) | carried_out
 
+// The banks and walls that an eel bumps into. They limit where it can swim, and not what it
+// chooses.
+pub trait Waterway {
+  // The depth that there is to swim in at the end of a short move, or 0.0 if the way is blocked.
+  room(self, from: Vec2, to: Vec2) -> F32
+}
+
 // What keeps a buried eel in the mud.
 pub type Doubt = too_shallow | slack_water | wrong_salt | too_bright | no_ebb
 
@@ -65,6 +72,8 @@ pub type Eel {
   headway: F32 = 0.0,
   usual_tang: F32,
 }
+  // Between steps the picture moves an eel on at its velocity, so a buried one must have none.
+  claim @stage != :resting or identical(@velocity, Vec2.zero())
 
 pub fn Eel.new(number: Int, at: Vec2, senses: Senses) -> Eel {
   claim result.stage == :traveling
@@ -77,9 +86,7 @@ pub fn Eel.is_in_delta(self) -> Bool { @stage is :traveling | :resting }
 
 pub fn Eel.is_spent(self) -> Bool { @age > endurance }
 
-// `room` is the depth that there is to swim in at the end of a move from one place to another. It's
-// 0.0 if the way isn't open water.
-pub fn Eel.step(edit self, senses: Senses, seconds: F32, room: pure fn(Vec2, Vec2) -> F32) {
+pub fn Eel.step<W: Waterway>(edit self, senses: Senses, seconds: F32, way: W) {
   spec was = old @stage
 
   // Buried eels never drift, not even in the step in which they dig in or come out.
@@ -96,13 +103,13 @@ pub fn Eel.step(edit self, senses: Senses, seconds: F32, room: pure fn(Vec2, Vec
   }
 
   // It never moves except by open water.
-  claim identical(@at, old @at) or room(old @at, @at) > 0.0
+  claim identical(@at, old @at) or way.room(old @at, @at) > 0.0
 
   // Until it's spent, it doesn't go up into the shallows, where the tide could leave it for good.
   claim identical(@at, old @at)
     or (old self).is_spent()
-    or room(old @at, @at) >= least_draft
-    or room(old @at, @at) >= room(old @at, old @at)
+    or way.room(old @at, @at) >= least_draft
+    or way.room(old @at, @at) >= way.room(old @at, old @at)
 
   // A journey only ends where it should, and it stays ended.
   claim every home: Headwater {
@@ -117,10 +124,17 @@ pub fn Eel.step(edit self, senses: Senses, seconds: F32, room: pure fn(Vec2, Vec
   if next != @stage {
     @begin(next, senses)
   } else if @stage == :traveling {
-    @drift(senses, seconds, room)
+    @drift(senses, seconds, way)
   }
 
   @remember(senses, seconds)
+}
+
+// The eel after a step, for claims to compare with.
+pub fn Eel.stepped<W: Waterway>(self, senses: Senses, seconds: F32, way: W) -> Eel {
+  var next = copy self
+  next.step(senses, seconds, way)
+  next
 }
 
 // Light makes no difference to when a spent eel rises or dives, or to where it steers.
@@ -221,7 +235,9 @@ fn Eel.begin(edit self, stage: Stage, senses: Senses) {
   if stage == :traveling { @course = senses.current.normalize_or_zero() }
 }
 
-fn Eel.drift(edit self, senses: Senses, seconds: F32, room: pure fn(Vec2, Vec2) -> F32) {
+fn Eel.drift<W: Waterway>(edit self, senses: Senses, seconds: F32, way: W) {
+  proved require @stage == :traveling
+
   @course = @course.mix(senses.current.normalize_or_zero(), seconds * 1.5).normalize_or_zero()
   @headway = mix(@headway, senses.current.dot(senses.toward_fresh).clamp(-1.0, 1.0), seconds * 0.6)
   @velocity = @velocity.mix(senses.current + @stroke(senses), saturate(seconds * 4.0))
@@ -229,8 +245,8 @@ fn Eel.drift(edit self, senses: Senses, seconds: F32, room: pure fn(Vec2, Vec2) 
   // If a bank is in the way, it slides along it. If it's already in the shallows, it may go deeper.
   for free in [vec2(1, 1), vec2(1, 0), vec2(0, 1)] {
     ahead = @at + @velocity * free * seconds
-    depth = room(@at, ahead)
-    if depth > 0.0 and (depth >= @draft() or depth >= room(@at, @at)) {
+    depth = way.room(@at, ahead)
+    if depth > 0.0 and (depth >= @draft() or depth >= way.room(@at, @at)) {
       @at = ahead
       return
     }
@@ -242,6 +258,8 @@ fn Eel.drift(edit self, senses: Senses, seconds: F32, room: pure fn(Vec2, Vec2) 
 // The depth that it likes to keep under it. A spent eel needs less, so that it can always go back
 // the way that it came.
 fn Eel.draft(self) -> F32 {
+  claim @is_spent() or result >= least_draft
+
   if @is_spent() { least_depth } else { least_draft + random(@number + 1) * 0.5 }
 }
 

@@ -2,11 +2,18 @@ const tick: F32 = 1.0 / 30.0
 const dark_stream = Senses { salt: 0.5, current: vec2(2, 0), depth: 1.5, light: 0.05 }
 const flood = Senses { ..dark_stream, salt: 0.55, is_salting: true }
 
+// Other modules' tests swim in this too.
+pub data OpenWater {}
+
+pub OpenWater is Waterway {
+  fn room(self, _from: Vec2, _to: Vec2) -> F32 { 1.5 }
+}
+
 // Keeps an eel in the same water for a while. Each second, the salt is multiplied by `salting`.
 fn live(edit eel: Eel, senses: Senses, seconds: Int, salting: F32 = 1.0) {
   for k in 0..seconds * 30 {
     salt = senses.salt * salting.pow(F32(k) * tick)
-    eel.step(Senses { ..senses, salt, is_salting: salting > 1.0 }, tick, (_, _) => 1.5)
+    eel.step(Senses { ..senses, salt, is_salting: salting > 1.0 }, tick, OpenWater {})
   }
 }
 

@@ -4,7 +4,7 @@ const stream = Senses { salt: 0.5, current: vec2(2, 0), depth: 1.5, light: 0.0 }
 
 fn swim(edit all: Shoal, edit followed: Journey, senses: Senses) {
   for _ in 0..90 {
-    _ = all.step(1.0 / 30.0, _ => senses, (_, _) => 1.5)
+    _ = all.step(1.0 / 30.0, _ => senses, eel.OpenWater {})
     followed.keep_up(all)
   }
 }

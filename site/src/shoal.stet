@@ -1,7 +1,7 @@
 // All of the eels, and the count of what became of them. Other modules can only change a Shoal
 // through these methods, so its rules hold whatever the water and the viewer do.
 import shading { Vec2 }
-import ./eel { Eel, Senses, Stage }
+import ./eel { Eel, Senses, Stage, Waterway }
 import ./places { Headwater }
 
 pub const capacity = 1600
@@ -55,6 +55,7 @@ pub fn Shoal.admit(edit self, at: Vec2, senses: Senses) {
   claim @arrivals == old @arrivals and @carried_out == old @carried_out
 
   // A newcomer never takes the place of an eel that's still on its way.
+  claim @eels.size >= before.size
   claim every k, one in before { not one.is_in_delta() or identical(@eels[k], one) }
 
   newcomer = Eel(@entered + 1, at, senses)
@@ -68,15 +69,20 @@ pub fn Shoal.admit(edit self, at: Vec2, senses: Senses) {
 }
 
 // Moves each eel on, by what `sense` gives for its own place. Returns those that have just dug in.
-pub fn Shoal.step(
+pub fn Shoal.step<W: Waterway>(
   edit self,
   seconds: F32,
   sense: pure fn(Vec2) -> Senses,
-  room: pure fn(Vec2, Vec2) -> F32,
+  way: W,
 ) -> List<Eel> {
   spec before = old @eels
 
   claim @eels.size == before.size and @entered == old @entered
+
+  // Each eel takes one step, by the senses of the place where it was, and by nothing else.
+  claim every k, one in before {
+    identical(@eels[k], one.stepped(sense(one.at), seconds, way))
+  }
 
   // Buried eels never drift.
   claim every k, one in before { one.stage != :resting or identical(@eels[k].at, one.at) }
@@ -92,7 +98,7 @@ pub fn Shoal.step(
   var settled = List<Eel>()
   for edit one in @eels {
     was = copy one.stage
-    one.step(sense(one.at), seconds, room)
+    one.step(sense(one.at), seconds, way)
     if one.stage == was { continue }
     match one.stage {
       :resting => settled.push(one)

@@ -21,7 +21,7 @@ fn admit_to_row(edit shoal: Shoal, row: Int, count: Int) {
 test "the census tells the four fates apart, and each rest is reported once" {
   var shoal = Shoal(), rests = 0
   for row in 0..4 { admit_to_row(edit shoal, row, row + 1) }
-  for _ in 0..60 { rests += shoal.step(tick, sense, (_, _) => 1.5).size }
+  for _ in 0..60 { rests += shoal.step(tick, sense, eel.OpenWater {}).size }
 
   expect shoal.census()
     == Census { entered: 10, traveling: 1, resting: 2, arrived: 3, carried_out: 4 }
@@ -35,7 +35,7 @@ test "a full delta turns eels away uncounted, until some have left" {
   admit_to_row(edit shoal, 0, capacity)
   expect shoal.census().entered == capacity and shoal.census().is_full()
 
-  _ = shoal.step(tick, sense, (_, _) => 1.5)
+  _ = shoal.step(tick, sense, eel.OpenWater {})
   expect not shoal.census().is_full()
   admit_to_row(edit shoal, 0, 5)
   expect shoal.census()

@@ -2,6 +2,7 @@
 // is told how high the tide is, so the flood has to travel up the delta as a wave.
 import shading { Vec2, abs, mix, smoothstep, vec2 }
 import ./chart
+import ./eel { Waterway }
 import ./grid { width }
 import ./land { Land }
 import ./places { Headwater }
@@ -104,9 +105,10 @@ pub fn Water.reshape(edit self, land: Land, walls: [Int]) {
 
 pub fn Water.can_swim_at(self, at: Vec2) -> Bool { @is_wet(grid.cell_at(at)) }
 
-// The depth that there is to swim in at the end of a short move, or 0.0 if the way is blocked.
-pub fn Water.room_for_move(self, from: Vec2, to: Vec2) -> F32 {
-  if @has_way(grid.cell_at(from), grid.cell_at(to)) { @room_at(to) } else { 0.0 }
+pub Water is Waterway {
+  fn room(self, from: Vec2, to: Vec2) -> F32 {
+    if @has_way(grid.cell_at(from), grid.cell_at(to)) { @room_at(to) } else { 0.0 }
+  }
 }
 
 // Water only runs through the sides of cells. So there's no way between two that touch at a corner,

@@ -55,11 +55,10 @@ test "there's no way past the corner where two walls touch, or over one, however
   (here, east, south) = (vec2(20.99, 50.99), vec2(21.01, 50.99), vec2(20.99, 51.01))
   beyond = vec2(21.01, 51.01)
   one_wall = Water(ground, [grid.cell_at(each(east, south))])
-  expect one_wall.room_for_move(here, beyond) > 1.0 and one_wall.room_for_move(beyond, here) > 1.0
+  expect one_wall.room(here, beyond) > 1.0 and one_wall.room(beyond, here) > 1.0
 
   both = Water(ground, [grid.cell_at(east), grid.cell_at(south)])
-  expect both.room_for_move(here, beyond) == 0.0 and both.room_for_move(beyond, here) == 0.0
-  expect both.room_for_move(here, east) == 0.0
-    and both.room_for_move(here, east + vec2(1, 0)) == 0.0
-  expect both.room_for_move(here, here) > 1.0 and both.room_for_move(east, here) > 1.0
+  expect both.room(here, beyond) == 0.0 and both.room(beyond, here) == 0.0
+  expect both.room(here, east) == 0.0 and both.room(here, east + vec2(1, 0)) == 0.0
+  expect both.room(here, here) > 1.0 and both.room(east, here) > 1.0
 }
