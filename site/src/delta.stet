@@ -94,6 +94,20 @@ pub fn Delta.step(edit self) {
     }
   }
 
+  // What it senses of the water rising, falling or getting saltier is what happened in its own
+  // cell.
+  claim every at: Vec2 {
+    if @senses_at(at) returns senses { @is_true_since(old self, senses, grid.cell_at(at)) }
+  }
+
+  // Until it's spent, it only rises if the water over it has just got saltier.
+  claim every k, one in before {
+    cell = grid.cell_at(one.at)
+    if one.stage == :resting and @shoal.eels[k].stage != :resting and not one.is_spent() {
+      @water.salt[cell] > (old @water).salt[cell]
+    }
+  }
+
   // Buried eels never drift.
   claim every k, one in before {
     if one.stage == :resting { identical(@shoal.eels[k].at, one.at) }
@@ -102,11 +116,21 @@ pub fn Delta.step(edit self) {
   @step_under(sky.at(@time + step_seconds))
 }
 
+spec fn Delta.is_true_since(self, was: Delta, senses: Senses, cell: Int) -> Bool {
+  require 0 <= cell < grid.cell_count
+
+  (salt, depth, is_open) = (@water.salt[cell], @water.depth[cell], @water.is_open[cell])
+  deepening = if is_open { depth - was.water.depth[cell] } else { 0.0 }
+  identical((senses.salt, senses.depth, senses.swell), (salt, depth, deepening / tick))
+    and senses.is_salting == (is_open and salt > was.water.salt[cell])
+}
+
 // Only `step` knows the schedule, so this runs as well under any other tide.
 fn Delta.step_under(edit self, now: Sky) {
   spec before = old @shoal.eels
 
   claim identical(@time, old @time + step_seconds) and @shoal.eels.size >= before.size
+  claim every cell in 0..grid.cell_count { @water.tells_change_since(old @water, cell) }
 
   // Of the sky, only its light reaches an eel, other than through the water.
   claim every k, one in before {

@@ -19,6 +19,7 @@ pub type Outcome = hung | taken_down | no_bank | none_left
 
 // `light` is what all of the lamps together shed on each cell.
 pub type Lamps { pub readonly all: List<Lamp> = [], pub readonly light: List<F32> }
+  claim @light.size == grid.cell_count
 
 pub fn Lamps.new() -> Lamps { Lamps { light: List.filled(grid.cell_count, F32(0)) } }
 

@@ -13,6 +13,7 @@ const cut_half_width: F32 = 1.8
 
 // `bed` is the height of each cell, in meters above the mean level of the sea.
 pub type Land { pub readonly bed: List<F32> }
+  claim @bed.size == grid.cell_count
 
 pub fn Land.new() -> Land {
   var land = Land { bed: List.filled_by(grid.cell_count, cell => plain(grid.center(cell))) }

@@ -44,11 +44,18 @@ pub type Water {
   last_salt: List<F32>,
   pub readonly east: Flows = Flows(1),
   pub readonly south: Flows = Flows(width),
-  is_open: List<Bool> = [],
+  pub readonly is_open: List<Bool> = List.filled(grid.cell_count, false),
   open_cells: List<Int> = [],
   sea_cells: List<Int> = sea_cells(),
   springs: List<Spring> = springs(),
 }
+  claim @depth.size == @last_depth.size == @is_open.size == grid.cell_count
+  claim @salt.size == @last_salt.size == grid.cell_count
+  claim every cell in 0..grid.cell_count { not @is_open[cell] or @open_cells.has(cell) }
+  claim every cell in @open_cells { 0 <= cell < grid.cell_count }
+  claim every later in 0..@open_cells.size {
+    every earlier in 0..later { @open_cells[earlier] < @open_cells[later] }
+  }
 
 pub fn Water.new(land: Land, walls: [Int] = []) -> Water {
   salt = List.filled_by(grid.cell_count, cell => usual_salt(grid.center(cell)))
@@ -175,6 +182,11 @@ fn Water.saltier_by(self, cell: Int, other: Int) -> F32 {
 
 // A step has to be at most a thirtieth of a second.
 pub fn Water.step(edit self, land: Land, sea_level: F32, seconds: F32) {
+  claim identical(@is_open, old @is_open)
+
+  // What an eel feels of a cell's changes is just what has happened to that cell in this step.
+  claim every cell in 0..grid.cell_count { @tells_change_since(old self, cell) }
+
   @flow(land.bed, seconds)
   for cell in @sea_cells {
     @depth[cell] = mix(@depth[cell], max(sea_level - land.bed[cell], 0.0), sea_grip * seconds)
@@ -188,11 +200,28 @@ pub fn Water.step(edit self, land: Land, sea_level: F32, seconds: F32) {
   }
 }
 
+pub spec fn Water.tells_change_since(self, was: Water, cell: Int) -> Bool {
+  require 0 <= cell < grid.cell_count
+
+  deepening = if @is_open[cell] { @depth[cell] - was.depth[cell] } else { 0.0 }
+  identical(@deepening_in(cell), deepening)
+    and @is_salting(cell) == (@is_open[cell] and @salt[cell] > was.salt[cell])
+}
+
 // Moves water between cells, and neither adds any nor takes any away.
 fn Water.flow(edit self, bed: [F32], seconds: F32) {
+  spec was = old self
+
+  claim identical(@is_open, was.is_open) and identical(@last_salt, was.salt)
+  claim every cell in @open_cells { identical(@last_depth[cell], was.depth[cell]) }
+
   @east.advance(@open_cells, @is_open, bed, @depth, seconds)
   @south.advance(@open_cells, @is_open, bed, @depth, seconds)
-  for cell in @open_cells {
+  for done, cell in @open_cells {
+    invariant every k, other in @open_cells {
+      identical(if k < done { @last_depth[other] } else { @depth[other] }, was.depth[other])
+    }
+
     gained = @east.volume[cell - 1]
       - @east.volume[cell]
       + @south.volume[cell - width]
