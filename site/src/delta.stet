@@ -225,3 +225,26 @@ fn sense(ground: Land, flow: Water, lit: Lamps, daylight: F32, at: Vec2) -> Sens
     region: chart.region(at),
   }
 }
+
+// Two deltas give an eel the same senses if they have the same daylight, and the same water, ground
+// and lamplight within two cells of it. So their clocks, their tides at sea and all the rest of
+// their water make no difference.
+pub proof fn senses_are_local(one: Delta, other: Delta, at: Vec2) {
+  require grid.is_on_map(at)
+  require identical(one.sky().daylight, other.sky().daylight)
+  require one.water.agrees_near(other.water, at)
+  require grid.agree_near(one.land.bed, other.land.bed, at)
+  require grid.agree_near(one.lamps.light, other.lamps.light, at)
+
+  claim if one.senses_at(at) returns here and other.senses_at(at) returns there {
+    identical(here, there)
+  }
+
+  water.only_nearby_water_is_felt(one.water, other.water, at)
+  grid.sample_is_local(one.lamps.light, other.lamps.light, at, at)
+  grid.slope_is_local(one.lamps.light, other.lamps.light, at)
+  grid.slope_is_local(one.land.bed, other.land.bed, at)
+  unfold Delta.senses_at
+  unfold sense
+  prove grid.is_nearby(grid.cell_at(at), at)
+}

@@ -145,6 +145,14 @@ pub proof fn spent_eel_ignores_light(one: Eel, senses: Senses, light: F32, towar
   claim if one.is_spent() { identical(one.stroke(senses), one.stroke(relit)) }
 }
 
+// Eels all enter at the same stage of a tide, so an eel's age would serve as a tide table. But
+// whether it's spent is all that its age has to say in when it rises. Its place has no say at all.
+pub proof fn rising_keeps_no_time(one: Eel, senses: Senses, age: F32, waited: F32, at: Vec2) {
+  spec other = Eel { ..one, age, seconds_in_stage: waited, at }
+
+  claim if (one.age > endurance) == (age > endurance) { one.doubt(senses) == other.doubt(senses) }
+}
+
 // ## Choosing
 
 fn Eel.next_stage(self, senses: Senses) -> Stage {

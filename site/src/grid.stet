@@ -20,6 +20,14 @@ pub fn is_inner(cell: Int) -> Bool {
   0 < cell % width < width - 1 and 0 < cell / width < height - 1
 }
 
+pub spec fn is_on_map(at: Vec2) -> Bool { 0.0 <= at.x <= 160.0 and 0.0 <= at.y <= 100.0 }
+
+// Whether a cell is at most two columns and two rows from the one that a place is in.
+pub spec fn is_nearby(cell: Int, at: Vec2) -> Bool {
+  (cell % width - cell_at(at) % width).abs() <= 2
+    and (cell / width - cell_at(at) / width).abs() <= 2
+}
+
 // The cells whose centers are within `reach` of the line from one place to another.
 pub fn cells_near(from: Vec2, to: Vec2, reach: F32) -> List<Int> {
   first = cell_at(from.min(to) - vec2(reach, reach))
@@ -57,4 +65,45 @@ pub fn slope(values: [F32], at: Vec2) -> Vec2 {
     sample(values, at + right) - sample(values, at - right),
     sample(values, at + down) - sample(values, at - down),
   )
+}
+
+// ## Proofs
+
+pub spec fn agree_near(values: [F32], others: [F32], at: Vec2) -> Bool {
+  values.size == others.size == cell_count and every cell in 0..cell_count {
+    not is_nearby(cell, at) or identical(values[cell], others[cell])
+  }
+}
+
+// A sample from about half a cell away only reads the cells that are nearby.
+pub proof fn sample_is_local(values: [F32], others: [F32], at: Vec2, spot: Vec2) {
+  require is_on_map(at), agree_near(values, others, at)
+  require at.x - 0.6 <= spot.x <= at.x + 0.6, at.y - 0.6 <= spot.y <= at.y + 0.6
+
+  claim identical(sample(values, spot), sample(others, spot))
+
+  corner = (spot - vec2(0.5, 0.5)).max(Vec2.zero()).min(size - vec2(1.001, 1.001))
+  (x, y) = (corner.x.to_int_clamped(0, width - 1), corner.y.to_int_clamped(0, height - 1))
+  prove 0.0 <= corner.x < 159.0
+  prove at.x - 1.2 <= corner.x <= at.x + 0.2
+  prove x <= width - 2
+  prove y <= height - 2
+  prove -2 <= x - at.x.to_int_clamped(0, width - 1) <= 1
+  prove -2 <= y - at.y.to_int_clamped(0, height - 1) <= 1
+  cell = cell_at(corner)
+  prove is_nearby(cell, at) and is_nearby(cell + 1, at)
+  prove is_nearby(cell + width, at) and is_nearby(cell + width + 1, at)
+}
+
+pub proof fn slope_is_local(values: [F32], others: [F32], at: Vec2) {
+  require is_on_map(at), agree_near(values, others, at)
+
+  claim if slope(values, at) returns mine and slope(others, at) returns theirs {
+    identical(mine, theirs)
+  }
+
+  sample_is_local(values, others, at, at + vec2(0.5, 0))
+  sample_is_local(values, others, at, at - vec2(0.5, 0))
+  sample_is_local(values, others, at, at + vec2(0, 0.5))
+  sample_is_local(values, others, at, at - vec2(0, 0.5))
 }

@@ -20,3 +20,11 @@ test "the hours are named in their order" {
     "Dawn, tide rising at the coast",
   ]
 }
+
+// The daylight is the one part of the sky that an eel senses.
+test "the daylight is the same from one day to the next, whatever the tide is doing" {
+  time = F64(each(0..104))
+  (today, tomorrow) = (at(time), at(time + day_seconds))
+  expect today.daylight.is_near(tomorrow.daylight, 0.0001)
+  expect today.is_flooding != tomorrow.is_flooding or today.sea_level != tomorrow.sea_level
+}

@@ -51,7 +51,9 @@ pub type Water {
 }
   claim @depth.size == @last_depth.size == @is_open.size == grid.cell_count
   claim @salt.size == @last_salt.size == grid.cell_count
-  claim every cell in 0..grid.cell_count { not @is_open[cell] or @open_cells.has(cell) }
+  claim every cell in 0..grid.cell_count {
+    not @is_open[cell] or (grid.is_inner(cell) and @open_cells.has(cell))
+  }
   claim every cell in @open_cells { 0 <= cell < grid.cell_count }
   claim every later in 0..@open_cells.size {
     every earlier in 0..later { @open_cells[earlier] < @open_cells[later] }
@@ -271,4 +273,33 @@ fn Water.salt_from(self, cell: Int, other: Int, inflow: F32, seconds: F32) -> F3
   if inflow == 0.0 { return 0.0 }
   share = max(inflow, 0.0) / max(@depth[cell], film) + mixing * seconds
   (@salt[other] - @salt[cell]) * min(share, 0.25)
+}
+
+// ## Proofs
+
+// Whether two waters are the same round a place, now and a step ago.
+pub spec fn Water.agrees_near(self, other: Water, at: Vec2) -> Bool {
+  grid.agree_near(@depth, other.depth, at)
+    and grid.agree_near(@last_depth, other.last_depth, at)
+    and grid.agree_near(@salt, other.salt, at)
+    and grid.agree_near(@last_salt, other.last_salt, at)
+    and grid.agree_near(@east.speed, other.east.speed, at)
+    and grid.agree_near(@south.speed, other.south.speed, at)
+    and every cell in 0..grid.cell_count {
+      not grid.is_nearby(cell, at) or @is_open[cell] == other.is_open[cell]
+    }
+}
+
+pub proof fn only_nearby_water_is_felt(one: Water, other: Water, at: Vec2) {
+  require grid.is_on_map(at), one.agrees_near(other, at)
+
+  spec cell = grid.cell_at(at)
+
+  claim identical(one.current_at(at), other.current_at(at))
+  claim identical(one.toward_fresh(cell), other.toward_fresh(cell))
+  claim identical(one.deepening_in(cell), other.deepening_in(cell))
+  claim one.is_salting(cell) == other.is_salting(cell)
+
+  grid.sample_is_local(one.east.speed, other.east.speed, at, at - vec2(0.5, 0))
+  grid.sample_is_local(one.south.speed, other.south.speed, at, at - vec2(0, 0.5))
 }
