@@ -26,6 +26,24 @@ pub type Delta {
   pub readonly lamps: Lamps = Lamps(),
   chance: random.Rng,
 }
+  // The water always knows where the marsh, the piers and the shut gates are.
+  claim every cell in 0..grid.cell_count { not (@water.is_open[cell] and @bars(cell)) }
+
+spec fn Delta.bars(self, cell: Int) -> Bool {
+  require 0 <= cell < grid.cell_count
+
+  @land.bed[cell] >= land.marsh_height or @gates.block(cell)
+}
+
+// Whether some cells have nothing but marsh, piers and shut gates beside them, so that no water can
+// run out. They may touch other water at a corner.
+spec fn Delta.shuts_in(self, pound: Set<Int>) -> Bool {
+  every cell in 0..grid.cell_count {
+    every next in 0..grid.cell_count {
+      if pound.has(cell) and grid.share_a_side(cell, next) { pound.has(next) or @bars(next) }
+    }
+  }
+}
 
 pub fn Delta.new(seed: Int) -> Delta {
   (ground, gates) = (Land(), Gates())
@@ -113,6 +131,22 @@ pub fn Delta.step(edit self) {
     if one.stage == :resting { identical(@shoal.eels[k].at, one.at) }
   }
 
+  // An eel only goes where water could run, so it neither jumps a wall nor cuts a dry corner.
+  claim every k, one in before {
+    if one.is_in_delta() {
+      @water.leads(grid.cell_at(one.at), grid.cell_at(@shoal.eels[k].at))
+    }
+  }
+
+  // No eel gets out of water that's shut in, whether through the gates or round them.
+  claim every pound: Set<Int> {
+    every k, one in before {
+      if (old self).shuts_in(pound) and one.is_in_delta() and pound.has(grid.cell_at(one.at)) {
+        pound.has(grid.cell_at(@shoal.eels[k].at))
+      }
+    }
+  }
+
   @step_under(sky.at(@time + step_seconds))
 }
 
@@ -130,6 +164,7 @@ fn Delta.step_under(edit self, now: Sky) {
   spec before = old @shoal.eels
 
   claim identical(@time, old @time + step_seconds) and @shoal.eels.size >= before.size
+  claim identical((@land, @gates, @lamps), old (@land, @gates, @lamps))
   claim every cell in 0..grid.cell_count { @water.tells_change_since(old @water, cell) }
 
   // Of the sky, only its light reaches an eel, other than through the water.

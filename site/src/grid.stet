@@ -20,6 +20,10 @@ pub fn is_inner(cell: Int) -> Bool {
   0 < cell % width < width - 1 and 0 < cell / width < height - 1
 }
 
+pub spec fn share_a_side(cell: Int, other: Int) -> Bool {
+  (cell % width - other % width).abs() + (cell / width - other / width).abs() == 1
+}
+
 pub spec fn is_on_map(at: Vec2) -> Bool { 0.0 <= at.x <= 160.0 and 0.0 <= at.y <= 100.0 }
 
 // Whether a cell is at most two columns and two rows from the one that a place is in.

@@ -42,6 +42,9 @@ pub fn Gates.toggle(edit self, sluice: Sluice) {
 }
 
 pub fn Gates.swing(edit self, seconds: F32) {
+  claim @all.size == old @all.size
+  claim every k, gate in old @all { identical(@all[k], Gate { ..gate, swing: @all[k].swing }) }
+
   for edit gate in @all {
     gate.swing = (gate.swing + seconds * if gate.is_open { 2.0 } else { -2.0 }).clamp(0.0, 1.0)
   }
@@ -50,10 +53,20 @@ pub fn Gates.swing(edit self, seconds: F32) {
 // The cells that piers and shut gates block. A wall is thick enough that no eel can slip between
 // two corners.
 pub fn Gates.walls(self) -> List<Int> {
-  @all.flat_map(gate => {
-    (middle, half) = (gate.sluice.middle(), gate.sluice.half_wall())
-    gap = if gate.is_open { gate.sluice.half_span + 0.5 } else { 0.0 }
-    grid.cells_near(middle - half, middle + half, 0.8)
-      .filter(cell => (grid.center(cell) - middle).length() >= gap)
-  })
+  claim every cell: Int { result.has(cell) == @block(cell) }
+
+  var cells = List<Int>()
+  for gate in @all { cells.extend(gate.sluice.wall(gate.is_open)) }
+  cells
+}
+
+pub spec fn Gates.block(self, cell: Int) -> Bool {
+  any gate in @all { gate.sluice.wall(gate.is_open).has(cell) }
+}
+
+fn Sluice.wall(self, is_open: Bool) -> List<Int> {
+  (middle, half) = (@middle(), @half_wall())
+  gap = if is_open { @half_span + 0.5 } else { 0.0 }
+  grid.cells_near(middle - half, middle + half, 0.8)
+    .filter(cell => (grid.center(cell) - middle).length() >= gap)
 }

@@ -60,6 +60,8 @@ pub type Water {
   }
 
 pub fn Water.new(land: Land, walls: [Int] = []) -> Water {
+  claim result.keeps_off(land, walls)
+
   salt = List.filled_by(grid.cell_count, cell => usual_salt(grid.center(cell)))
   depth = land.bed.map(height => max(-height, 0.0))
   var water = Water { depth, last_depth: depth, salt, last_salt: salt }
@@ -93,6 +95,8 @@ fn springs() -> List<Spring> {
 
 // Call this whenever the ground or the walls change. Nothing flows through a cell in `walls`.
 pub fn Water.reshape(edit self, land: Land, walls: [Int]) {
+  claim @keeps_off(land, walls)
+
   @is_open = List.filled_by(
     grid.cell_count,
     cell => land.can_flood(cell) and grid.is_inner(cell) and is_near_land(cell),
@@ -110,14 +114,33 @@ pub fn Water.reshape(edit self, land: Land, walls: [Int]) {
   }
 }
 
+pub spec fn Water.keeps_off(self, land: Land, walls: [Int]) -> Bool {
+  every cell in 0..grid.cell_count {
+    not @is_open[cell] or (land.can_flood(cell) and not walls.has(cell))
+  }
+}
+
 // ## What can be felt in it
 
 pub fn Water.can_swim_at(self, at: Vec2) -> Bool { @is_wet(grid.cell_at(at)) }
 
 pub Water is Waterway {
   fn room(self, from: Vec2, to: Vec2) -> F32 {
+    claim if result > 0.0 { @leads(grid.cell_at(from), grid.cell_at(to)) }
+
     if @has_way(grid.cell_at(from), grid.cell_at(to)) { @room_at(to) } else { 0.0 }
   }
+}
+
+// Whether open water leads from a cell to itself, to one beside it, or by way of one to the next.
+pub spec fn Water.leads(self, from: Int, to: Int) -> Bool {
+  from == to
+    or @opens(from, to)
+    or any by_way_of in 0..grid.cell_count { @opens(from, by_way_of) and @opens(by_way_of, to) }
+}
+
+spec fn Water.opens(self, from: Int, to: Int) -> Bool {
+  0 <= to < grid.cell_count and grid.share_a_side(from, to) and @is_open[to] and @depth[to] > 0.0
 }
 
 // Water only runs through the sides of cells. So there's no way between two that touch at a corner,
