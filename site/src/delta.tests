@@ -92,6 +92,15 @@ type Meddlings = List<Meddling> where it.size <= 8
 // Some of these are off the map.
 fn place(x: u8, y: u8) -> Vec2 { vec2(F32(x) * 0.7 - 10.0, F32(y) * 0.47 - 10.0) }
 
+// A rung that's too short to make out isn't a mark.
+fn has_fresh_mark(delta: Delta, at: Vec2) -> Bool {
+  delta.ladder.rungs.any(rung => {
+    is_fresh = rung.age == 0.0 and rung.wear >= 1.0
+    is_long_enough = (rung.to - rung.from).length() > 0.99
+    is_fresh and is_long_enough and grid.distance_to_line(at, rung.from, rung.to) <= 1.5
+  })
+}
+
 // Steps for a second, and checks the spec's rules after each step.
 fn run_by_the_rules(edit delta: Delta) {
   for _ in 0..30 {
@@ -101,6 +110,10 @@ fn run_by_the_rules(edit delta: Delta) {
     for k, one in before {
       (after, cell) = (delta.shoal.eels[k], grid.cell_at(one.at))
       if one.stage == :resting { expect after.at == one.at }
+      if one.stage != :resting and after.stage == :resting {
+        expect has_fresh_mark(delta, after.at)
+      }
+
       if one.stage == :resting and after.stage == :traveling and not one.is_spent() {
         expect delta.water.salt[cell] > old_salt[cell]
       }
@@ -128,6 +141,28 @@ test "the rules hold, and the water stays calm, whatever the viewer does" (meddl
 
     run_by_the_rules(edit delta)
   }
+}
+
+test "every rest leaves a mark, through ten minutes in which the viewer digs and works the sluices" {
+  set_time_limit(5m)
+  seed = each(1, 2)
+  var delta = Delta.at_dusk(seed), chance = random.new(seed), fresh_rests = 0
+  for second in 0..10 * 60 {
+    // The viewer goes where the eels are.
+    swimmers = delta.shoal.eels.filter(one => one.stage == :traveling)
+    if second % 7 == 0 { delta.toggle(Sluice.all[chance.below(4)]) }
+    if second % 11 == 0 and swimmers.size > 0 {
+      from = copy swimmers[chance.below(swimmers.size)].at
+      delta.dig(from, from + direction(F32(chance.float() * tau)) * 9.0)
+    }
+
+    run_by_the_rules(edit delta)
+    fresh_rests += delta.shoal.eels.count(one => {
+      one.stage == :resting and one.seconds_in_stage < 1.0
+    })
+  }
+
+  expect fresh_rests > 10_000
 }
 
 test "the sea can flood a delta that has been dug away entirely" {

@@ -1,12 +1,15 @@
 // The marks that resting eels leave. Each is a rung across the channel, and eels that rest side by
 // side share one, which is brighter for it.
 import math { pi }
-import shading { Vec2, direction, exp }
+import shading { Vec2, direction, exp, vec2 }
 import ./grid
 import ./land { Land }
 
 // Every resting place is within this distance of its rung.
 pub const reach: F32 = 1.5
+
+// A shorter rung than this would hardly show.
+const least_length: F32 = 1.0
 
 const fading_seconds: F32 = 45.0
 const faintest: F32 = 0.08
@@ -27,10 +30,19 @@ pub fn Ladder.mark(edit self, at: Vec2, course: Vec2, ground: Land) {
     @rungs[k].wear += 1.0
     @rungs[k].age = 0.0
   } else {
-    whole = rung_through(at, course, ground)
-    (from, to) = (@stop_short(at, whole.from), @stop_short(at, whole.to))
-    @rungs.push(Rung { from, to, wear: 1.0 })
+    @rungs.push(Rung { ..@new_rung(at, course, ground), wear: 1.0 })
   }
+}
+
+fn Ladder.new_rung(self, at: Vec2, course: Vec2, ground: Land) -> Rung {
+  // An eel that has only been in still water has no course.
+  across = if course.length() > 0.5 { course.perpendicular() } else { vec2(0, 1) }
+  whole = rung_through(at, across, ground)
+  (from, to) = (@stop_short(at, whole.from), @stop_short(at, whole.to))
+  if (to - from).length() >= least_length { return Rung { from, to } }
+
+  half = across.normalize_or_zero() * (least_length / 2.0)
+  Rung { from: at - half, to: at + half }
 }
 
 // Where channels meet, a new rung ends before it would cross an older one.
@@ -60,8 +72,7 @@ pub fn Ladder.fade(edit self, seconds: F32) {
 
 // In a channel, a rung takes the shortest way from bank to bank. In open water, it lies across the
 // eel's course.
-fn rung_through(at: Vec2, course: Vec2, ground: Land) -> Rung {
-  across = course.perpendicular()
+fn rung_through(at: Vec2, across: Vec2, ground: Land) -> Rung {
   var best = Rung { from: at - across * 1.2, to: at + across * 1.2 }, shortest: F32 = 10.0
   if ground.height_at(at) > waterline { return best }
 

@@ -1,5 +1,3 @@
-import shading { vec2 }
-
 // The cross cut runs from north to south here, and is about three cells wide.
 const in_the_cut: Vec2 = vec2(92.6, 27)
 
@@ -27,6 +25,18 @@ test "a rest anywhere on the map has a rung beside it" (places: List<(u8, u8)>) 
     at = vec2(F32(x), F32(y)) * grid.size / 256.0
     ladder.mark(at, direction(F32(x)), ground)
     expect ladder.rungs.any(rung => grid.distance_to_line(at, rung.from, rung.to) <= reach)
+  }
+}
+
+test "a rest leaves more than a dot, even at the water's edge or if the eel has no course" {
+  ground = Land()
+  course = each(Vec2.zero(), vec2(1, 0))
+  for cell in 0..grid.cell_count by 3 {
+    var ladder = Ladder()
+    ladder.mark(grid.center(cell), course, ground)
+    rung = ladder.rungs[0]
+    expect (rung.to - rung.from).length() > 0.99
+    expect grid.distance_to_line(grid.center(cell), rung.from, rung.to) < 0.01
   }
 }
 
