@@ -131,6 +131,9 @@ pub fn Delta.step(edit self) {
     if one.stage == :resting { identical(@shoal.eels[k].at, one.at) }
   }
 
+  // Every resting place leaves a mark.
+  claim @has_marked_rests_since(old self)
+
   // An eel only goes where water could run, so it neither jumps a wall nor cuts a dry corner.
   claim every k, one in before {
     if one.is_in_delta() {
@@ -159,6 +162,13 @@ spec fn Delta.is_true_since(self, was: Delta, senses: Senses, cell: Int) -> Bool
     and senses.is_salting == (is_open and salt > was.water.salt[cell])
 }
 
+spec fn Delta.has_marked_rests_since(self, was: Delta) -> Bool {
+  every k, one in @shoal.eels {
+    was_resting = k < was.shoal.eels.size and was.shoal.eels[k].stage == :resting
+    if one.stage == :resting and not was_resting { @ladder.has_marked(one.at) }
+  }
+}
+
 // Only `step` knows the schedule, so this runs as well under any other tide.
 fn Delta.step_under(edit self, now: Sky) {
   spec before = old @shoal.eels
@@ -166,6 +176,7 @@ fn Delta.step_under(edit self, now: Sky) {
   claim identical(@time, old @time + step_seconds) and @shoal.eels.size >= before.size
   claim identical((@land, @gates, @lamps), old (@land, @gates, @lamps))
   claim every cell in 0..grid.cell_count { @water.tells_change_since(old @water, cell) }
+  claim @has_marked_rests_since(old self)
 
   // Of the sky, only its light reaches an eel, other than through the water.
   claim every k, one in before {
@@ -195,7 +206,8 @@ fn Delta.step_under(edit self, now: Sky) {
 
   spec moved = self
   @ladder.fade(tick)
-  for one in settled {
+  for done, one in settled {
+    invariant every earlier in settled[..done] { @ladder.has_marked(earlier.at) }
     invariant identical(self, Delta { ..moved, ladder: @ladder })
 
     @ladder.mark(one.at, one.course, @land)
@@ -232,6 +244,9 @@ spec fn Delta.has_only_admitted_since(self, was: Delta) -> Bool {
   identical(self, Delta { ..was, shoal: @shoal, chance: @chance })
     and @shoal.eels.size >= was.shoal.eels.size
     and every k, one in was.shoal.eels { not one.is_in_delta() or identical(@shoal.eels[k], one) }
+    and every k, one in @shoal.eels {
+      one.stage == :traveling or (k < was.shoal.eels.size and identical(was.shoal.eels[k], one))
+    }
 }
 
 pub fn Delta.senses_at(self, at: Vec2) -> Senses {

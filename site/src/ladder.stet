@@ -21,16 +21,30 @@ const waterline: F32 = -0.5
 pub data Rung { from: Vec2, to: Vec2, wear: F32 = 0.0, age: F32 = 0.0 }
 
 pub type Ladder { pub readonly rungs: List<Rung> = [] }
+  claim every rung in @rungs { rung.wear >= 0.0 }
 
 pub fn Ladder.new() -> Ladder { Ladder {} }
 
+// Whether a rung beside a place has been laid or renewed since the ladder last faded.
+pub spec fn Ladder.has_marked(self, at: Vec2) -> Bool {
+  any rung in @rungs {
+    rung.age == 0.0 and rung.wear >= 1.0 and grid.distance_to_line(at, rung.from, rung.to) <= 1.5
+  }
+}
+
 // `course` is the way that the eel was going.
 pub fn Ladder.mark(edit self, at: Vec2, course: Vec2, ground: Land) {
+  claim @has_marked(at)
+  claim every place: Vec2 { not (old self).has_marked(place) or @has_marked(place) }
+
   if @rung_near(at, reach) is some(k) {
     @rungs[k].wear += 1.0
     @rungs[k].age = 0.0
   } else {
-    @rungs.push(Rung { ..@new_rung(at, course, ground), wear: 1.0 })
+    rung = @new_rung(at, course, ground)
+    is_beside = grid.distance_to_line(at, rung.from, rung.to) <= reach
+    if not is_beside { panic("a new rung misses its eel") }
+    @rungs.push(Rung { ..rung, wear: 1.0, age: 0.0 })
   }
 }
 

@@ -58,6 +58,11 @@ pub fn Shoal.admit(edit self, at: Vec2, senses: Senses) {
   claim @eels.size >= before.size
   claim every k, one in before { not one.is_in_delta() or identical(@eels[k], one) }
 
+  // It comes in swimming.
+  claim every k, one in @eels {
+    one.stage == :traveling or (k < before.size and identical(before[k], one))
+  }
+
   newcomer = Eel(@entered + 1, at, senses)
   if @eels.size < capacity {
     @eels.push(newcomer)
@@ -86,6 +91,13 @@ pub fn Shoal.step<W: Waterway>(
 
   // Buried eels never drift.
   claim every k, one in before { one.stage != :resting or identical(@eels[k].at, one.at) }
+
+  // Every new rest is reported.
+  claim every k, one in before {
+    if one.stage != :resting and @eels[k].stage == :resting {
+      any reported in result { identical(reported, @eels[k]) }
+    }
+  }
 
   // Each count goes up by just the number of eels whose journey has ended that way.
   claim @carried_out - old @carried_out
