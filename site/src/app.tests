@@ -2,6 +2,7 @@ import shading { Vec2, direction, vec2 }
 import test_tabs { BrowserTab, TestColor, becomes_true, css, open_blank_tab, open_tab, wait }
 import ./chart
 import ./delta { Delta }
+import ./journey { Journey }
 import ./picture/egrets
 import ./places { Headwater }
 
@@ -101,13 +102,17 @@ test "the ledger shows the census, and the tide's state is given in words" {
   var world = twin(), candidates = List<List<Text>>()
   world.run_for(22)
   for _ in 0..=30 {
-    now = world.shoal.census()
-    counts = [now.traveling, now.resting, now.arrived, now.carried_out, now.entered]
-    candidates.push(counts.map(count => count.with_commas()))
+    candidates.push(counts_of(world))
     world.step()
   }
 
   expect candidates.has(ledger(tab))
+}
+
+fn counts_of(world: Delta) -> List<Text> {
+  now = world.shoal.census()
+  counts = [now.traveling, now.resting, now.arrived, now.carried_out, now.entered]
+  counts.map(count => count.with_commas())
 }
 
 fn ledger(tab: BrowserTab) -> List<Text> { tab.texts(css(".ledger dd")) }
@@ -251,6 +256,40 @@ test "a tap on an eel rings it, goes close and tells what it senses" {
   around = List.filled_by(8, k => vec2(320, 200) + direction(F32(k) * 0.785) * 2.0)
   blues = around.map(at => tab.color_at(css("canvas"), F64(at.x), F64(at.y)).b)
   expect (blues.max() else 0) > (blues.min() else 0) + 25
+}
+
+test "through two tides, a card tells its own eel's story, and its salt never belies that" {
+  set_time_limit(3m)
+  var world = twin()
+  buried = world.shoal.eels.filter(one => one.stage == :resting and one.seconds_in_stage > 2.0)
+  start =
+    copy (buried.min_by(one => (one.at - vec2(88, 22)).length()) else panic("none is buried")).at
+  var followed = Journey.nearest(world.shoal, start, 0.1) else panic("no eel is there")
+
+  // The counts tell which step the page has got to.
+  var moments = List<(List<Text>, Text)>()
+  for _ in 0..50 * 30 {
+    world.step()
+    followed.keep_up(world.shoal)
+    moments.push((counts_of(world), followed.story(world.senses_at(followed.swimmer.at))))
+  }
+
+  tab = open_delta()
+  wait(200ms)
+  tap(tab, start)
+  expect tab.texts(css(".eel-card h2")) == ["Eel {followed.swimmer.number}"]
+
+  var told = Set<Text>()
+  for _ in 0..48 * 5 {
+    wait(200ms)
+    (story, salt) = (tab.texts(css(".story"))[0], tab.texts(css(".eel-card dd"))[0])
+    expect moments.has((ledger(tab), story))
+    if story.contains("isn't getting saltier") { expect not salt.ends_with("rising") }
+    if story.contains("is getting saltier") { expect salt.ends_with("rising") }
+    told.add(story)
+  }
+
+  expect told.size >= 4
 }
 
 test "the first arrival is announced, and elvers gather in the pool that they've reached" {

@@ -54,7 +54,7 @@ pub trait Waterway {
 }
 
 // What keeps a buried eel in the mud.
-pub type Doubt = too_shallow | slack_water | wrong_salt | too_bright | no_ebb
+pub type Doubt = too_shallow | slack_water | wrong_salt | faint_salt | too_bright | no_ebb
 
 // `course` is the way that the current has lately carried it, and `usual_tang` is how the water has
 // lately tasted. `restlessness` builds up in the mud, and makes it less shy of light. `headway` is
@@ -196,7 +196,8 @@ pub fn Eel.doubt(self, senses: Senses) -> Doubt? {
 
   // Its taste lags. Just after the salt has peaked, or after it has come from fresher water, an ebb
   // still tastes saltier than it's used to.
-  if not (tastes_saltier and senses.is_salting) { return :wrong_salt }
+  if not senses.is_salting { return :wrong_salt }
+  if not tastes_saltier { return :faint_salt }
   if not is_dark_enough { return :too_bright }
   none
 }

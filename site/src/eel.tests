@@ -50,7 +50,9 @@ test "each thing that holds it back is named" {
   expect buried().doubt(flood) is none
   expect buried().doubt(Senses { ..flood, depth: 0.05 }) == :too_shallow
   expect buried().doubt(Senses { ..flood, current: vec2(0.1, 0) }) == :slack_water
-  expect buried().doubt(Senses { ..flood, salt: 0.45 }) == :wrong_salt
+  expect buried().doubt(Senses { ..dark_stream, salt: 0.45 }) == :wrong_salt
+  expect buried().doubt(Senses { ..flood, is_salting: false }) == :wrong_salt
+  expect buried().doubt(Senses { ..flood, salt: 0.5001 }) == :faint_salt
   expect buried().doubt(Senses { ..flood, light: 1.2 }) == :too_bright
 }
 

@@ -49,7 +49,8 @@ view Sense(label: Str, share: F32, reading: Str) {
 }
 
 fn salt_reading(senses: Senses, trend: F32) -> Text {
-  "{(senses.salt * sea_salt).to_fixed(1)} g/L, {if trend > 0.0 { "rising" } else { "falling" }}"
+  change = if senses.is_salting { "rising" } else if trend < 0.0 { "falling" } else { "steady" }
+  "{(senses.salt * sea_salt).to_fixed(1)} g/L, {change}"
 }
 
 fn current_reading(senses: Senses) -> Str {

@@ -60,6 +60,7 @@ fn reason(doubt: Doubt?, is_spent: Bool) -> Str {
     :slack_water => "The water is too still."
     :wrong_salt if is_spent => "The current still tastes of the flood."
     :wrong_salt => "The water isn't getting saltier."
+    :faint_salt => "The water is getting saltier, but it can't taste that yet."
     :too_bright => "The tide is right, but it's too bright."
     :no_ebb => "It's waiting for the water to fall."
   }
