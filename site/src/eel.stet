@@ -74,6 +74,7 @@ pub type Eel {
 }
   // Between steps the picture moves an eel on at its velocity, so a buried one must have none.
   claim @stage != :resting or identical(@velocity, Vec2.zero())
+  claim 0.0 <= @boldness <= 1.0 and 0.0 <= @restlessness <= 1.0
 
 pub fn Eel.new(number: Int, at: Vec2, senses: Senses) -> Eel {
   claim result.stage == :traveling
@@ -172,7 +173,9 @@ fn Eel.next_stage(self, senses: Senses) -> Stage {
 pub fn Eel.doubt(self, senses: Senses) -> Doubt? {
   // Until it's spent, only running water that's getting saltier can bring an eel out.
   claim if result is none and not @is_spent() {
-    senses.current.length() >= least_current and senses.is_salting and @salt_trend(senses) > 0.0
+    senses.current.length() >= least_current
+      and senses.is_salting
+      and @salt_trend(senses.salt) > 0.0
   }
 
   // Once it's spent, falling water that's slack or shallow brings it out, however it tastes.
@@ -183,7 +186,7 @@ pub fn Eel.doubt(self, senses: Senses) -> Doubt? {
   is_deep_enough = senses.depth >= least_depth
   if not is_deep_enough { return :too_shallow }
   is_running = senses.current.length() >= least_current * 1.4
-  tastes_saltier = @salt_trend(senses) >= faintest_trend
+  tastes_saltier = @salt_trend(senses.salt) >= faintest_trend
   if @is_spent() {
     // The water starts to fall while the last of the flood is still running in. It lets that go by,
     // if it can afford to wait.
@@ -217,7 +220,7 @@ fn Eel.wants_to_settle(self, senses: Senses) -> Bool {
 // a shut sluice there's no fresh water to taste. But falling water has to drain to the sea, so a
 // spent eel only goes by taste where the level is steady.
 fn Eel.feels_ebb(self, senses: Senses) -> Bool {
-  if senses.is_steady() { @salt_trend(senses) <= -faintest_trend } else { senses.swell < 0.0 }
+  if senses.is_steady() { @salt_trend(senses.salt) <= -faintest_trend } else { senses.swell < 0.0 }
 }
 
 // The sea is downstream while the water falls, and upstream while it rises.
@@ -228,14 +231,16 @@ fn Senses.toward_sea(self) -> Vec2 {
 fn Senses.is_steady(self) -> Bool { @swell.abs() < faintest_swell }
 
 // This is above zero while the water is saltier than the eel is used to.
-pub fn Eel.salt_trend(self, senses: Senses) -> F32 {
-  (tang(senses.salt) - @usual_tang) / memory_seconds
-}
+pub fn Eel.salt_trend(self, salt: F32) -> F32 { (tang(salt) - @usual_tang) / memory_seconds }
 
 // Taste goes by ratios, so a faint trace of fresh water at sea is as plain as one of salt upriver.
 fn tang(salt: F32) -> F32 { ln((salt + 0.00001) / (1.001 - salt)) }
 
-fn Eel.light_tolerance(self) -> F32 { 0.2 + @boldness * @boldness * 0.5 + @restlessness * 0.25 }
+fn Eel.light_tolerance(self) -> F32 {
+  claim result >= 0.2
+
+  0.2 + @boldness * @boldness * 0.5 + @restlessness * 0.25
+}
 
 // ## Moving
 
@@ -291,6 +296,6 @@ fn Eel.stroke(self, senses: Senses) -> Vec2 {
 fn Eel.remember(edit self, senses: Senses, seconds: F32) {
   @age += seconds
   @seconds_in_stage += seconds
-  @usual_tang += @salt_trend(senses) * seconds
+  @usual_tang += @salt_trend(senses.salt) * seconds
   @restlessness = saturate(@restlessness + seconds / if @stage == :resting { 70.0 } else { -12.0 })
 }

@@ -24,7 +24,7 @@ pub view EelCard() {
         <Sense
           label="Salt"
           share={senses.salt}
-          reading={salt_reading(senses, swimmer.salt_trend(senses))}
+          reading={salt_reading(senses, swimmer.salt_trend(senses.salt))}
         />
         <Sense
           label="Current"

@@ -1,6 +1,6 @@
 // The one eel that the viewer is following, and the way that it has come since.
 import shading { Vec2 }
-import ./eel { Doubt, Eel, Senses }
+import ./eel { Doubt, Eel, Senses, Waterway }
 import ./shoal { Shoal }
 
 const longest_trail = 600
@@ -20,6 +20,12 @@ pub fn Journey.nearest(all: Shoal, at: Vec2, reach: F32) -> Journey? {
 
 // Call this after every step of the shoal.
 pub fn Journey.keep_up(edit self, all: Shoal) {
+  claim @slot == old @slot
+  claim identical(
+    @swimmer,
+    if (old @swimmer).is_in_delta() { all.eels[@slot] } else { old @swimmer },
+  )
+
   if not @swimmer.is_in_delta() { return }
 
   now = all.eels[@slot]
@@ -35,6 +41,9 @@ pub fn Journey.keep_up(edit self, all: Shoal) {
 // What the eel is doing, and why.
 pub fn Journey.story(self, senses: Senses) -> Text {
   claim result.starts_with("Spent") == @swimmer.is_spent()
+
+  // A buried eel's card gives a reason, which is true, and it's about to rise if none holds.
+  claim if @swimmer.stage == :resting { is_fair_reason(result, @swimmer, senses) }
 
   if @swimmer.is_spent() {
     return match @swimmer.stage {
@@ -64,4 +73,95 @@ fn reason(doubt: Doubt?, is_spent: Bool) -> Str {
     :too_bright => "The tide is right, but it's too bright."
     :no_ebb => "It's waiting for the water to fall."
   }
+}
+
+// ## What the reasons mean
+
+data NoWay {}
+
+NoWay is Waterway {
+  fn room(self, _from: Vec2, _to: Vec2) -> F32 { 0.0 }
+}
+
+// This goes by what the eel does in a step, and not by the doubt that the card is made from.
+spec fn rises(one: Eel, senses: Senses) -> Bool {
+  one.stepped(senses, 0.0, NoWay {}).stage == :traveling
+}
+
+spec fn is_fair_reason(story: Str, one: Eel, senses: Senses) -> Bool {
+  if story.ends_with("It's about to rise.") { return rises(one, senses) }
+  if rises(one, senses) { return false }
+
+  (is_spent, speed) = (one.age > eel.endurance, senses.current.length())
+  if story.ends_with("There's too little water over it.") {
+    not (senses.depth >= 0.12)
+  } else if story.ends_with("The water is too still.") {
+    not is_spent and not (speed >= 0.35)
+  } else if story.ends_with("The water isn't getting saltier.") {
+    not is_spent and not senses.is_salting
+  } else if story.ends_with("The water is getting saltier, but it can't taste that yet.") {
+    not is_spent and senses.is_salting and not (one.salt_trend(senses.salt) >= 0.004)
+  } else if story.ends_with("The tide is right, but it's too bright.") {
+    not is_spent and rises(one, Senses { ..senses, light: 0.2 })
+  } else if story.ends_with("The current still tastes of the flood.") {
+    is_spent and speed >= 0.35 and senses.depth > 0.6 and one.salt_trend(senses.salt) >= 0.004
+  } else if story.ends_with("It's waiting for the water to fall.") {
+    is_spent and rises(one, Senses { ..senses, swell: -0.004 })
+  } else {
+    false
+  }
+}
+
+// The thing that the card names is enough to keep the eel down, whatever else it may come to sense.
+pub proof fn reason_is_enough(followed: Journey, senses: Senses, other: Senses) {
+  require followed.swimmer.stage == :resting
+
+  spec story = followed.story(senses)
+  spec one = followed.swimmer
+
+  claim if story.ends_with("too little water over it.") {
+    not rises(one, Senses { ..other, depth: senses.depth })
+  }
+
+  claim if story.ends_with("too still.") {
+    not rises(one, Senses { ..other, current: senses.current })
+  }
+
+  claim if story.ends_with("isn't getting saltier.") {
+    not rises(one, Senses { ..other, is_salting: false })
+  }
+
+  claim if story.ends_with("can't taste that yet.") {
+    not rises(one, Senses { ..other, salt: senses.salt })
+  }
+
+  claim if story.ends_with("too bright.") {
+    not rises(one, Senses { ..other, light: senses.light })
+  }
+
+  claim if story.ends_with("tastes of the flood.") {
+    not rises(one, Senses {
+      ..other,
+      salt: senses.salt,
+      current: senses.current,
+      depth: senses.depth,
+    })
+  }
+
+  claim if story.ends_with("the water to fall.") {
+    not rises(one, Senses { ..other, salt: senses.salt, swell: senses.swell })
+  }
+
+  prove every felt: Senses { rises(one, felt) == (one.doubt(felt) is none) }
+  prove if story.ends_with("too little water over it.") { one.doubt(senses) == :too_shallow }
+  prove if story.ends_with("too still.") { one.doubt(senses) == :slack_water }
+  prove if story.ends_with("isn't getting saltier.") { not one.is_spent() }
+  prove if story.ends_with("can't taste that yet.") { one.doubt(senses) == :faint_salt }
+  prove if story.ends_with("too bright.") { one.doubt(senses) == :too_bright }
+  prove if story.ends_with("tastes of the flood.") {
+    one.doubt(senses) == :wrong_salt and one.is_spent()
+  }
+
+  prove if story.ends_with("the water to fall.") { one.doubt(senses) == :no_ebb }
+  unfold Eel.doubt
 }
