@@ -178,6 +178,16 @@ pub fn Eel.doubt(self, senses: Senses) -> Doubt? {
       and @salt_trend(senses.salt) > 0.0
   }
 
+  // A dark flood that it can taste always does.
+  claim if not @is_spent() and senses.depth >= 0.12 and senses.current.length() >= 0.35 {
+    if senses.is_salting and @salt_trend(senses.salt) >= 0.004 and senses.light <= 0.2 {
+      result is none
+    }
+  }
+
+  // Once it's spent, rising water never brings it out.
+  claim if @is_spent() and senses.swell >= faintest_swell { result is not none }
+
   // Once it's spent, falling water that's slack or shallow brings it out, however it tastes.
   claim if @is_spent() and senses.swell <= -faintest_swell and senses.depth >= least_depth {
     result is none or (senses.current.length() >= least_current and senses.depth > shallows)

@@ -130,3 +130,11 @@ test "a spent eel leaves a dead end on falling water, whatever the salt says, an
   live(edit spent, rising, 3, salting: salting)
   expect spent.stage == :resting and spent.doubt(rising) == :no_ebb
 }
+
+test "an eel is spent after six minutes, and no sooner" {
+  var eel = buried()
+  live(edit eel, dark_stream, 359)
+  expect not eel.is_spent()
+  live(edit eel, dark_stream, 2)
+  expect eel.is_spent()
+}
