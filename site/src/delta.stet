@@ -29,22 +29,6 @@ pub type Delta {
   // The water always knows where the marsh, the piers and the shut gates are.
   claim every cell in 0..grid.cell_count { not (@water.is_open[cell] and @bars(cell)) }
 
-spec fn Delta.bars(self, cell: Int) -> Bool {
-  require 0 <= cell < grid.cell_count
-
-  @land.bed[cell] >= land.marsh_height or @gates.block(cell)
-}
-
-// Whether some cells have nothing but marsh, piers and shut gates beside them, so that no water can
-// run out. They may touch other water at a corner.
-spec fn Delta.shuts_in(self, pound: Set<Int>) -> Bool {
-  every cell in 0..grid.cell_count {
-    every next in 0..grid.cell_count {
-      if pound.has(cell) and grid.share_a_side(cell, next) { pound.has(next) or @bars(next) }
-    }
-  }
-}
-
 pub fn Delta.new(seed: Int) -> Delta {
   (ground, gates) = (Land(), Gates())
   water = Water(ground, gates.walls())
@@ -112,8 +96,7 @@ pub fn Delta.step(edit self) {
     }
   }
 
-  // What it senses of the water rising, falling or getting saltier is what happened in its own
-  // cell.
+  // Its sense of the water rising, falling or getting saltier is what happened in its own cell.
   claim every at: Vec2 {
     if @senses_at(at) returns senses { @is_true_since(old self, senses, grid.cell_at(at)) }
   }
@@ -153,22 +136,6 @@ pub fn Delta.step(edit self) {
   @step_under(sky.at(@time + step_seconds))
 }
 
-spec fn Delta.is_true_since(self, was: Delta, senses: Senses, cell: Int) -> Bool {
-  require 0 <= cell < grid.cell_count
-
-  (salt, depth, is_open) = (@water.salt[cell], @water.depth[cell], @water.is_open[cell])
-  deepening = if is_open { depth - was.water.depth[cell] } else { 0.0 }
-  identical((senses.salt, senses.depth, senses.swell), (salt, depth, deepening / tick))
-    and senses.is_salting == (is_open and salt > was.water.salt[cell])
-}
-
-spec fn Delta.has_marked_rests_since(self, was: Delta) -> Bool {
-  every k, one in @shoal.eels {
-    was_resting = k < was.shoal.eels.size and was.shoal.eels[k].stage == :resting
-    if one.stage == :resting and not was_resting { @ladder.has_marked(one.at) }
-  }
-}
-
 // Only `step` knows the schedule, so this runs as well under any other tide.
 fn Delta.step_under(edit self, now: Sky) {
   spec before = old @shoal.eels
@@ -191,12 +158,11 @@ fn Delta.step_under(edit self, now: Sky) {
   @time += step_seconds
   @water.step(@land, now.sea_level, tick)
   @admit_eels(now)
-
-  light = now.light()
   spec admitted = @shoal.eels
   prove every k, one in before { not one.is_in_delta() or identical(admitted[k], one) }
-  settled = @shoal.step(tick, at => sense(@land, @water, @lamps, light, at), @water)
 
+  light = now.light()
+  settled = @shoal.step(tick, at => sense(@land, @water, @lamps, light, at), @water)
   prove every k, one in admitted {
     identical(
       @shoal.eels[k],
@@ -204,11 +170,9 @@ fn Delta.step_under(edit self, now: Sky) {
     )
   }
 
-  spec moved = self
   @ladder.fade(tick)
   for done, one in settled {
     invariant every earlier in settled[..done] { @ladder.has_marked(earlier.at) }
-    invariant identical(self, Delta { ..moved, ladder: @ladder })
 
     @ladder.mark(one.at, one.course, @land)
   }
@@ -224,8 +188,6 @@ fn Delta.admit_eels(edit self, now: Sky) {
 
   if not now.is_flooding or not (-0.2 < now.sea_level < 0.1) { return }
   for mouth in chart.mouths {
-    invariant @has_only_admitted_since(old self)
-
     if @chance.chance(0.27) { @admit_near(mouth, 3.5) }
 
     // Some miss the channel, and have to find it by its scent before the ebb takes them.
@@ -240,14 +202,7 @@ fn Delta.admit_near(edit self, middle: Vec2, reach: F32) {
   if @water.can_swim_at(at) { @shoal.admit(at, @senses_at(at)) }
 }
 
-spec fn Delta.has_only_admitted_since(self, was: Delta) -> Bool {
-  identical(self, Delta { ..was, shoal: @shoal, chance: @chance })
-    and @shoal.eels.size >= was.shoal.eels.size
-    and every k, one in was.shoal.eels { not one.is_in_delta() or identical(@shoal.eels[k], one) }
-    and every k, one in @shoal.eels {
-      one.stage == :traveling or (k < was.shoal.eels.size and identical(was.shoal.eels[k], one))
-    }
-}
+// ## What an eel senses
 
 pub fn Delta.senses_at(self, at: Vec2) -> Senses {
   sense(@land, @water, @lamps, @sky().light(), at)
@@ -297,4 +252,48 @@ pub proof fn senses_are_local(one: Delta, other: Delta, at: Vec2) {
   unfold Delta.senses_at
   unfold sense
   prove grid.is_nearby(grid.cell_at(at), at)
+}
+
+// ## What the claims mean
+
+spec fn Delta.bars(self, cell: Int) -> Bool {
+  require 0 <= cell < grid.cell_count
+
+  @land.bed[cell] >= land.marsh_height or @gates.block(cell)
+}
+
+// Whether some cells have nothing but marsh, piers and shut gates beside them, so that no water can
+// run out. They may touch other water at a corner.
+spec fn Delta.shuts_in(self, pound: Set<Int>) -> Bool {
+  every cell in 0..grid.cell_count {
+    every next in 0..grid.cell_count {
+      if pound.has(cell) and grid.share_a_side(cell, next) { pound.has(next) or @bars(next) }
+    }
+  }
+}
+
+// Whether senses report a cell's own salt and depth, and how those have changed since `was`.
+spec fn Delta.is_true_since(self, was: Delta, senses: Senses, cell: Int) -> Bool {
+  require 0 <= cell < grid.cell_count
+
+  (salt, depth, is_open) = (@water.salt[cell], @water.depth[cell], @water.is_open[cell])
+  deepening = if is_open { depth - was.water.depth[cell] } else { 0.0 }
+  identical((senses.salt, senses.depth, senses.swell), (salt, depth, deepening / tick))
+    and senses.is_salting == (is_open and salt > was.water.salt[cell])
+}
+
+spec fn Delta.has_marked_rests_since(self, was: Delta) -> Bool {
+  every k, one in @shoal.eels {
+    was_resting = k < was.shoal.eels.size and was.shoal.eels[k].stage == :resting
+    if one.stage == :resting and not was_resting { @ladder.has_marked(one.at) }
+  }
+}
+
+spec fn Delta.has_only_admitted_since(self, was: Delta) -> Bool {
+  identical(self, Delta { ..was, shoal: @shoal, chance: @chance })
+    and @shoal.eels.size >= was.shoal.eels.size
+    and every k, one in was.shoal.eels { not one.is_in_delta() or identical(@shoal.eels[k], one) }
+    and every k, one in @shoal.eels {
+      one.stage == :traveling or (k < was.shoal.eels.size and identical(was.shoal.eels[k], one))
+    }
 }
