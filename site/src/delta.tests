@@ -308,6 +308,16 @@ test "from anywhere, a spent eel takes any way to the sea, and if there's none i
   expect eels.all(one => one.stage == :carried_out)
 }
 
+test "a spent eel gets out of the nook that a cut leaves beside the Cross sluice" {
+  var delta = Delta.at_dusk(1)
+  delta.dig(vec2(107, 70), vec2(77, 13))
+  delta.run_for(24)
+  nook = vec2(88.9, 38.1)
+  var eels = List.filled_by(20, number => eel.spent_at(number, nook, delta.senses_at(nook)))
+  run_with(edit delta, edit eels, 3 * 60)
+  expect eels.count(one => one.stage == :carried_out) == 20
+}
+
 test "lamps that drive eels up the banks leave none there for good" {
   set_time_limit(5m)
   var delta = Delta.at_dusk(1)
