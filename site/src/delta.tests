@@ -240,14 +240,14 @@ fn laid_out(layout: Int) -> Delta {
   delta
 }
 
-// The cells that no marsh or wall parts from the sea.
-fn seaways(delta: Delta) -> Set<Int> {
+// The cells that no wall parts from the sea, and no ground that's as high as `highest`.
+fn seaways(delta: Delta, highest: F32 = land.marsh_height) -> Set<Int> {
   walls = Set.of(delta.gates.walls())
   var frontier: List<Int> = [grid.cell_at(vec2(5, 50))]
   var seen = Set.of(frontier)
   while frontier.pop() is some(cell) {
     for next in grid.cells_near(grid.center(cell), grid.center(cell), 1.0) {
-      if seen.has(next) or walls.has(next) or not delta.land.can_flood(next) { continue }
+      if seen.has(next) or walls.has(next) or delta.land.bed[next] >= highest { continue }
       seen.add(next)
       frontier.push(next)
     }
@@ -316,6 +316,37 @@ test "a spent eel gets out of the nook that a cut leaves beside the Cross sluice
   var eels = List.filled_by(20, number => eel.spent_at(number, nook, delta.senses_at(nook)))
   run_with(edit delta, edit eels, 3 * 60)
   expect eels.count(one => one.stage == :carried_out) == 20
+}
+
+test "however the ground is cut round a sluice, no spent eel with a way out is pinned to one spot" {
+  set_time_limit(10m)
+  seed = each(0..32)
+  sluice = Sluice.all[seed % 4]
+  var delta = with_only(laid_out(seed / 2), []), chance = random.new(seed)
+  for _ in 0..2 {
+    through = sluice.middle() + sluice.half_wall() * F32(chance.float() * 2.0 - 1.0)
+    along = direction(F32(chance.float() * tau)) * 12.0
+    delta.dig(through - along, through + along)
+  }
+
+  delta.run_for(24)
+  ways = seaways(delta, highest: -0.2)
+  var eels = grid.cells_near(sluice.middle(), sluice.middle(), 9.0)
+    .filter(cell => ways.has(cell))
+    .map(cell => eel.spent_at(cell, grid.center(cell), delta.senses_at(grid.center(cell))))
+  expect eels.size > 20
+
+  // They have two tides in which to get stuck, and four in which to get a cell away.
+  run_with(edit delta, edit eels, 48)
+  eels.retain(one => one.is_in_delta())
+  spots = Map.of(eels, one => (one.number, one.at))
+  for _ in 0..96 {
+    if eels.is_empty() { break }
+    run_with(edit delta, edit eels, 1)
+    eels.retain(one => one.is_in_delta() and (one.at - spots[one.number]).length() < 1.0)
+  }
+
+  expect eels.map(one => one.at) == []
 }
 
 test "lamps that drive eels up the banks leave none there for good" {

@@ -131,6 +131,15 @@ test "a spent eel leaves a dead end on falling water, whatever the salt says, an
   expect spent.stage == :resting and spent.doubt(rising) == :no_ebb
 }
 
+test "a spent eel gains on the sea, whichever way the deeper water lies" (number: u16, turn: u8) {
+  depth: F32 = each(0.15, 0.6, 1.5)
+  toward_deep = direction(F32(turn))
+  draining = Senses { ..dark_stream, current: vec2(-0.01, 0), swell: -0.1, depth, toward_deep }
+  var spent = spent_at(number, Vec2.zero(), draining)
+  live(edit spent, draining, 3 * 60)
+  expect spent.at.x < -1.0
+}
+
 test "an eel is spent after six minutes, and no sooner" {
   var eel = buried()
   live(edit eel, dark_stream, 359)
