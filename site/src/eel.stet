@@ -297,8 +297,10 @@ fn Eel.stroke(self, senses: Senses) -> Vec2 {
     senses.toward_fresh + senses.toward_dark * 3.0
   }
 
+  // The sea has to count for more with a spent eel than depth does, or any hollow could hold it.
+  love_of_depth: F32 = if @is_spent() { 0.7 } else { 2.5 }
   wish = aim
-    + senses.toward_deep * (saturate(1.2 + random(@number + 1) - senses.depth) * 2.5)
+    + senses.toward_deep * (saturate(1.2 + random(@number + 1) - senses.depth) * love_of_depth)
     + whim * 0.8
   wish.normalize_or_zero() * swimming_speed
 }
