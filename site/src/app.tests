@@ -230,6 +230,29 @@ test "a drag with the spade cuts through a field, and water runs in" {
   expect channel.g > channel.r * 2 and beside.g < beside.r * 2
 }
 
+test "a pinch with the spade in hand digs nothing, though one finger lifts before the other" {
+  set_time_limit(3m)
+  (tab, map) = (open_delta(), css("canvas"))
+  wait(200ms)
+  tab.press("p")
+  tab.press("2")
+  tab.finger_down(map, 200.0, 100.0, finger: 1)
+  tab.finger_down(map, 260.0, 100.0, finger: 2)
+  tab.finger_move(map, 280.0, 100.0, finger: 2)
+  tab.finger_up(finger: 2)
+  tab.finger_move(map, 199.0, 101.0, finger: 1)
+  tab.finger_up(finger: 1)
+  tab.press("0")
+  draw(tab)
+  after = color_of(tab, vec2(50, 25))
+
+  untouched = open_delta()
+  wait(200ms)
+  untouched.press("p")
+  draw(untouched)
+  expect after == color_of(untouched, vec2(50, 25))
+}
+
 test "a tap on an eel rings it, goes close and tells what it senses" {
   set_time_limit(3m)
   buried = twin().shoal.eels.filter(one => one.stage == :resting and one.seconds_in_stage > 2.0)
