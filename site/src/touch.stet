@@ -1,5 +1,6 @@
 // Turns the mouse and fingers on the map into what they mean.
 import extra/gestures
+import ./hand { Hand }
 import ./session
 import ./sluices
 
@@ -10,28 +11,26 @@ pub table Tool | hint: Str {
 }
 
 pub var tool = Tool.look
-var pointers = gestures.Pointers.new()
+var fingers = Hand()
 
 pub fn pick_up(other: Tool) { @tool = other }
 
-pub fn press(event: PointerEvent) {
-  if event.button == 0 { @pointers.press(event) }
-}
+pub fn press(event: PointerEvent) { @fingers.press(event) }
 
+// Two fingers move the map, whatever the tool.
 pub fn move(event: PointerEvent) {
-  motion = @pointers.move(event) else return
-
-  // Two fingers move the map, whatever the tool.
-  if @tool == :dig and motion.pointer_count == 1 {
-    from = session.lens.place_at(motion.x - motion.dx, motion.y - motion.dy)
-    session.dig(from, session.lens.place_at(motion.x, motion.y))
-  } else {
-    session.move_lens(motion)
+  gesture = @fingers.move(event) else return
+  match gesture {
+    :drag(motion) if @tool == :dig => {
+      from = session.lens.place_at(motion.x - motion.dx, motion.y - motion.dy)
+      session.dig(from, session.lens.place_at(motion.x, motion.y))
+    }
+    :drag(motion) | :pinch(motion) => session.move_lens(motion)
   }
 }
 
 pub fn lift(event: PointerEvent) {
-  is_tap = @pointers.lift(event)
+  is_tap = @fingers.lift(event)
   if not is_tap { return }
 
   at = session.lens.place_at(event.x, event.y)
@@ -46,7 +45,7 @@ pub fn lift(event: PointerEvent) {
   }
 }
 
-pub fn cancel(event: PointerEvent) { @pointers.cancel(event) }
+pub fn cancel(event: PointerEvent) { @fingers.cancel(event) }
 
 pub fn turn_wheel(event: PointerEvent) {
   event.prevent_default()

@@ -1,0 +1,23 @@
+// The mouse or the fingers that are on the map.
+import extra/gestures { Motion, Pointers }
+
+// Only a drag can work a tool.
+pub type Gesture = drag(Motion) | pinch(Motion)
+
+pub type Hand { pointers: Pointers = Pointers.new() }
+
+pub fn Hand.new() -> Hand { Hand {} }
+
+pub fn Hand.press(edit self, event: PointerEvent) {
+  if event.button == 0 { @pointers.press(event) }
+}
+
+pub fn Hand.move(edit self, event: PointerEvent) -> Gesture? {
+  motion = try @pointers.move(event)
+  if motion.pointer_count > 1 { :pinch(motion) } else { :drag(motion) }
+}
+
+// Returns whether it was a tap.
+pub fn Hand.lift(edit self, event: PointerEvent) -> Bool { @pointers.lift(event) }
+
+pub fn Hand.cancel(edit self, event: PointerEvent) { @pointers.cancel(event) }
