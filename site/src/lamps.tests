@@ -14,6 +14,15 @@ test "a lamp stands on the bank, hangs over the channel, and goes at a second ta
   expect lamps.all.is_empty() and lamps.light.all(light => light == 0.0)
 }
 
+test "of two lamps that face each other across the cross cut, a tap takes down the one it's on" {
+  ground = Land()
+  var lamps = Lamps()
+  for bank in [vec2(79, 42.5), vec2(86, 44.5)] { expect lamps.toggle(bank, ground) == :hung }
+  (first, second) = (copy lamps.all[0], copy lamps.all[1])
+  expect lamps.toggle(second.lantern, ground) == :taken_down
+  expect lamps.all == [first]
+}
+
 test "there's no bank far out at sea, or in the middle of the fields" {
   var lamps = Lamps()
   expect lamps.toggle(each(vec2(5, 80), vec2(125, 95), vec2(-50, 300)), Land()) == :no_bank
