@@ -1,4 +1,6 @@
+import random
 import shading { vec2 }
+import ./chart
 
 test "a lamp stands on the bank, hangs over the channel, and goes at a second tap" {
   ground = Land()
@@ -21,6 +23,29 @@ test "of two lamps that face each other across the cross cut, a tap takes down t
   (first, second) = (copy lamps.all[0], copy lamps.all[1])
   expect lamps.toggle(second.lantern, ground) == :taken_down
   expect lamps.all == [first]
+}
+
+test "however lamps are crowded, a tap on a flame or a post takes down that lamp and no other" {
+  ground = Land()
+  var chance = random.new(1), crowded = 0
+  for middle in chart.channels.flat_map(channel => channel.course()) {
+    var lamps = Lamps()
+    for _ in 0..8 {
+      offset = vec2(F32(chance.float()) - 0.5, F32(chance.float()) - 0.5) * 14.0
+      _ = lamps.toggle(middle + offset, ground)
+    }
+
+    if lamps.all.size > 2 { crowded += 1 }
+    for tapped in lamps.all {
+      for at in [tapped.lantern, tapped.post] {
+        var left = copy lamps
+        expect left.toggle(at, ground) == :taken_down
+        expect left.all == lamps.all.filter(lamp => lamp != tapped)
+      }
+    }
+  }
+
+  expect crowded > 100
 }
 
 test "there's no bank far out at sea, or in the middle of the fields" {
