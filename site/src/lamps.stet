@@ -36,10 +36,12 @@ pub fn Lamps.toggle(edit self, at: Vec2, ground: Land) -> Outcome {
   :hung
 }
 
+// Arms can cross, so of the lamps that are near, it picks by their flames and posts.
 fn Lamps.take_down_near(edit self, at: Vec2, distance: F32) -> Bool {
-  k = @all.find_where(lamp => grid.distance_to_line(at, lamp.post, lamp.lantern) < distance)
+  near = @all.filter(lamp => grid.distance_to_line(at, lamp.post, lamp.lantern) < distance)
+  chosen = near.min_by(lamp => min((lamp.lantern - at).length(), (lamp.post - at).length()))
     else return false
-  @all.remove(k)
+  @all.retain(lamp => lamp != chosen)
   @shed_light()
   true
 }
