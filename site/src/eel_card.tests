@@ -18,3 +18,22 @@ test "the card says that the salt is falling when it falls fastest over an eel t
   expect fastest * sea_salt * 30.0 > 1.0
   expect reading.cut_text(", ").1 == "falling"
 }
+
+test "every eel's card says what the salt in its cell has just done, even under shut gates" {
+  var world = Delta.at_dusk(1), told = Set<Text>()
+  world.toggle(:north)
+  world.toggle(:south)
+  for _ in 0..24 * 30 {
+    before = copy world.water.salt
+    world.step()
+    for one in world.shoal.eels.filter(one => one.is_in_delta()) {
+      (senses, cell) = (world.senses_at(one.at), grid.cell_at(one.at))
+      (was, now) = (before[cell], world.water.salt[cell])
+      word = if now > was { "rising" } else if now < was { "falling" } else { "steady" }
+      expect salt_reading(senses, one.salt_trend(senses.salt)).cut_text(", ").1 == word
+      told.add(word)
+    }
+  }
+
+  expect told.size == 3
+}
