@@ -96,7 +96,7 @@ pub fn Delta.step(edit self) {
     }
   }
 
-  // Its sense of the water rising, falling or getting saltier is what happened in its own cell.
+  // Its sense of the water and the salt rising or falling is what happened in its own cell.
   claim every at: Vec2 {
     if @senses_at(at) returns senses { @is_true_since(old self, senses, grid.cell_at(at)) }
   }
@@ -215,7 +215,7 @@ fn sense(ground: Land, flow: Water, lit: Lamps, daylight: F32, at: Vec2) -> Sens
   lamplight = grid.sample(lit.light, at)
   Senses {
     salt: flow.salt[cell],
-    is_salting: flow.is_salting(cell),
+    salt_change: flow.salt_change_in(cell),
     current: flow.current_at(at),
     depth: flow.depth[cell],
     swell: flow.deepening_in(cell) / tick,
@@ -279,7 +279,8 @@ spec fn Delta.is_true_since(self, was: Delta, senses: Senses, cell: Int) -> Bool
   (salt, depth, is_open) = (@water.salt[cell], @water.depth[cell], @water.is_open[cell])
   deepening = if is_open { depth - was.water.depth[cell] } else { 0.0 }
   identical((senses.salt, senses.depth, senses.swell), (salt, depth, deepening / tick))
-    and senses.is_salting == (is_open and salt > was.water.salt[cell])
+    and (senses.salt_change == :rising) == (is_open and salt > was.water.salt[cell])
+    and (senses.salt_change == :falling) == (is_open and salt < was.water.salt[cell])
 }
 
 spec fn Delta.has_marked_rests_since(self, was: Delta) -> Bool {

@@ -28,12 +28,14 @@ const memory_seconds: F32 = 0.8
 const faintest_trend: F32 = 0.004
 const faintest_swell: F32 = 0.004
 
+pub type Change = rising | steady | falling
+
 // The water and the light where an eel is. `salt` runs from 0.0 in a spring to 1.0 at sea.
-// `is_salting` is whether the water there is getting saltier, and `swell` is how fast it's getting
+// `salt_change` is which way that's going, and `swell` is how fast the water is getting
 // deeper. Each `toward` is a direction, which is at most 1.0 long.
 pub data Senses {
   salt: F32,
-  is_salting: Bool = false,
+  salt_change: Change = :steady,
   current: Vec2,
   depth: F32,
   swell: F32 = 0.0,
@@ -174,13 +176,13 @@ pub fn Eel.doubt(self, senses: Senses) -> Doubt? {
   // Until it's spent, only running water that's getting saltier can bring an eel out.
   claim if result is none and not @is_spent() {
     senses.current.length() >= least_current
-      and senses.is_salting
+      and senses.salt_change == :rising
       and @salt_trend(senses.salt) > 0.0
   }
 
   // A dark flood that it can taste always does.
   claim if not @is_spent() and senses.depth >= 0.12 and senses.current.length() >= 0.35 {
-    if senses.is_salting and @salt_trend(senses.salt) >= 0.004 and senses.light <= 0.2 {
+    if senses.salt_change == :rising and @salt_trend(senses.salt) >= 0.004 and senses.light <= 0.2 {
       result is none
     }
   }
@@ -209,7 +211,7 @@ pub fn Eel.doubt(self, senses: Senses) -> Doubt? {
 
   // Its taste lags. Just after the salt has peaked, or after it has come from fresher water, an ebb
   // still tastes saltier than it's used to.
-  if not senses.is_salting { return :wrong_salt }
+  if senses.salt_change != :rising { return :wrong_salt }
   if not tastes_saltier { return :faint_salt }
   if not is_dark_enough { return :too_bright }
   none

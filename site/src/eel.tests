@@ -1,6 +1,6 @@
 const tick: F32 = 1.0 / 30.0
 const dark_stream = Senses { salt: 0.5, current: vec2(2, 0), depth: 1.5, light: 0.05 }
-const flood = Senses { ..dark_stream, salt: 0.55, is_salting: true }
+const flood = Senses { ..dark_stream, salt: 0.55, salt_change: :rising }
 
 // Other modules' tests swim in this too.
 pub data OpenWater {}
@@ -13,7 +13,15 @@ pub OpenWater is Waterway {
 fn live(edit eel: Eel, senses: Senses, seconds: Int, salting: F32 = 1.0) {
   for k in 0..seconds * 30 {
     salt = senses.salt * salting.pow(F32(k) * tick)
-    eel.step(Senses { ..senses, salt, is_salting: salting > 1.0 }, tick, OpenWater {})
+    salt_change: Change = if salting > 1.0 {
+      :rising
+    } else if salting < 1.0 {
+      :falling
+    } else {
+      :steady
+    }
+
+    eel.step(Senses { ..senses, salt, salt_change }, tick, OpenWater {})
   }
 }
 
@@ -51,7 +59,7 @@ test "each thing that holds it back is named" {
   expect buried().doubt(Senses { ..flood, depth: 0.05 }) == :too_shallow
   expect buried().doubt(Senses { ..flood, current: vec2(0.1, 0) }) == :slack_water
   expect buried().doubt(Senses { ..dark_stream, salt: 0.45 }) == :wrong_salt
-  expect buried().doubt(Senses { ..flood, is_salting: false }) == :wrong_salt
+  expect buried().doubt(Senses { ..flood, salt_change: :steady }) == :wrong_salt
   expect buried().doubt(Senses { ..flood, salt: 0.5001 }) == :faint_salt
   expect buried().doubt(Senses { ..flood, light: 1.2 }) == :too_bright
 }

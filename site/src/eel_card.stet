@@ -21,11 +21,7 @@ pub view EelCard() {
     <p class="story">{followed.story(senses)}</p>
     if swimmer.is_in_delta() {
       <dl>
-        <Sense
-          label="Salt"
-          share={senses.salt}
-          reading={salt_reading(senses, swimmer.salt_trend(senses.salt))}
-        />
+        <Sense label="Salt" share={senses.salt} reading={salt_reading(senses)}/>
         <Sense
           label="Current"
           share={senses.current.length() / 4.0}
@@ -48,9 +44,8 @@ view Sense(label: Str, share: F32, reading: Str) {
   </div>
 }
 
-fn salt_reading(senses: Senses, trend: F32) -> Text {
-  change = if senses.is_salting { "rising" } else if trend < 0.0 { "falling" } else { "steady" }
-  "{(senses.salt * sea_salt).to_fixed(1)} g/L, {change}"
+fn salt_reading(senses: Senses) -> Text {
+  "{(senses.salt * sea_salt).to_fixed(1)} g/L, {senses.salt_change.name}"
 }
 
 fn current_reading(senses: Senses) -> Str {

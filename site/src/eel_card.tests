@@ -9,9 +9,7 @@ test "the card says that the salt is falling when it falls fastest over an eel t
     for one in world.shoal.eels.filter(one => one.is_in_delta()) {
       senses = world.senses_at(one.at)
       (fall, trend) = (before[grid.cell_at(one.at)] - senses.salt, one.salt_trend(senses.salt))
-      if trend >= 0.0 and fall > fastest {
-        (fastest, reading) = (fall, salt_reading(senses, trend))
-      }
+      if trend >= 0.0 and fall > fastest { (fastest, reading) = (fall, salt_reading(senses)) }
     }
   }
 
@@ -30,7 +28,7 @@ test "every eel's card says what the salt in its cell has just done, even under 
       (senses, cell) = (world.senses_at(one.at), grid.cell_at(one.at))
       (was, now) = (before[cell], world.water.salt[cell])
       word = if now > was { "rising" } else if now < was { "falling" } else { "steady" }
-      expect salt_reading(senses, one.salt_trend(senses.salt)).cut_text(", ").1 == word
+      expect salt_reading(senses).cut_text(", ").1 == word
       told.add(word)
     }
   }

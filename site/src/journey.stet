@@ -98,9 +98,9 @@ spec fn is_fair_reason(story: Str, one: Eel, senses: Senses) -> Bool {
   } else if story.ends_with("The water is too still.") {
     not is_spent and not (speed >= 0.35)
   } else if story.ends_with("The water isn't getting saltier.") {
-    not is_spent and not senses.is_salting
+    not is_spent and senses.salt_change != :rising
   } else if story.ends_with("The water is getting saltier, but it can't taste that yet.") {
-    not is_spent and senses.is_salting and not (one.salt_trend(senses.salt) >= 0.004)
+    not is_spent and senses.salt_change == :rising and not (one.salt_trend(senses.salt) >= 0.004)
   } else if story.ends_with("The tide is right, but it's too bright.") {
     not is_spent and rises(one, Senses { ..senses, light: 0.2 })
   } else if story.ends_with("The current still tastes of the flood.") {
@@ -127,8 +127,8 @@ pub proof fn reason_is_enough(followed: Journey, senses: Senses, other: Senses) 
     not rises(one, Senses { ..other, current: senses.current })
   }
 
-  claim if story.ends_with("isn't getting saltier.") {
-    not rises(one, Senses { ..other, is_salting: false })
+  claim if story.ends_with("isn't getting saltier.") and other.salt_change != :rising {
+    not rises(one, other)
   }
 
   claim if story.ends_with("can't taste that yet.") {

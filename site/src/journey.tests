@@ -23,16 +23,16 @@ test "a journey follows the nearest eel through a rest to its end, and says why"
   swim(edit all, edit followed, slack)
   expect followed.story(slack) == "Buried. The water is too still."
   expect followed.story(stream) == "Buried. The water isn't getting saltier."
-  expect followed.story(Senses { ..stream, is_salting: true })
+  expect followed.story(Senses { ..stream, salt_change: :rising })
     == "Buried. The water is getting saltier, but it can't taste that yet."
-  expect followed.story(Senses { ..stream, salt: 0.6, is_salting: true, light: 2.0 })
+  expect followed.story(Senses { ..stream, salt: 0.6, salt_change: :rising, light: 2.0 })
     == "Buried. The tide is right, but it's too bright."
   expect followed.trail.count(step => step.is_rest) == 1
 
   swim(edit all, edit followed, Senses {
     ..stream,
     salt: 0.6,
-    is_salting: true,
+    salt_change: :rising,
     region: :headwater(:alder_mere),
   })
 

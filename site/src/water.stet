@@ -2,7 +2,7 @@
 // is told how high the tide is, so the flood has to travel up the delta as a wave.
 import shading { Vec2, abs, mix, smoothstep, vec2 }
 import ./chart
-import ./eel { Waterway }
+import ./eel { Change, Waterway }
 import ./grid { width }
 import ./land { Land }
 import ./places { Headwater }
@@ -185,9 +185,11 @@ pub fn Water.deepening_in(self, cell: Int) -> F32 {
   if @is_open[cell] { @depth[cell] - @last_depth[cell] } else { 0.0 }
 }
 
-// Whether a cell got saltier in the last step.
-pub fn Water.is_salting(self, cell: Int) -> Bool {
-  @is_open[cell] and @salt[cell] > @last_salt[cell]
+// Which way a cell's salt went in the last step.
+pub fn Water.salt_change_in(self, cell: Int) -> Change {
+  if not @is_open[cell] { return :steady }
+  (now, before) = (@salt[cell], @last_salt[cell])
+  if now > before { :rising } else if now < before { :falling } else { :steady }
 }
 
 // The way to the fresher of the wet cells that touch this one.
@@ -230,7 +232,8 @@ pub spec fn Water.tells_change_since(self, was: Water, cell: Int) -> Bool {
 
   deepening = if @is_open[cell] { @depth[cell] - was.depth[cell] } else { 0.0 }
   identical(@deepening_in(cell), deepening)
-    and @is_salting(cell) == (@is_open[cell] and @salt[cell] > was.salt[cell])
+    and (@salt_change_in(cell) == :rising) == (@is_open[cell] and @salt[cell] > was.salt[cell])
+    and (@salt_change_in(cell) == :falling) == (@is_open[cell] and @salt[cell] < was.salt[cell])
 }
 
 // Moves water between cells, and neither adds any nor takes any away.
@@ -321,7 +324,7 @@ pub proof fn only_nearby_water_is_felt(one: Water, other: Water, at: Vec2) {
   claim identical(one.current_at(at), other.current_at(at))
   claim identical(one.toward_fresh(cell), other.toward_fresh(cell))
   claim identical(one.deepening_in(cell), other.deepening_in(cell))
-  claim one.is_salting(cell) == other.is_salting(cell)
+  claim one.salt_change_in(cell) == other.salt_change_in(cell)
 
   grid.sample_is_local(one.east.speed, other.east.speed, at, at - vec2(0.5, 0))
   grid.sample_is_local(one.south.speed, other.south.speed, at, at - vec2(0, 0.5))
