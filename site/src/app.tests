@@ -163,6 +163,30 @@ test "the world can be paused, hurried and started over" {
   expect tab.is_visible("Dusk, tide rising at the coast")
 }
 
+// Colors from all over the Upper River's pool, which no eel has reached at first.
+fn pool_colors(tab: BrowserTab) -> List<TestColor> {
+  List.filled_by(12, k => color_of(tab, chart.pool(:river) + direction(F32(k) * 0.52) * 3.0))
+}
+
+test "starting over while paused leaves no wakes in the pool where the elvers were" {
+  set_time_limit(5m)
+  tab = open_delta()
+  tab.press("p")
+  draw(tab)
+  found = pool_colors(tab)
+
+  tab.press("p")
+  wait(25s)
+  draw(tab)
+  expect pool_colors(tab) != found
+
+  tab.press("p")
+  tab.click("Start over")
+  tab.click("Yes, start over")
+  draw(tab)
+  expect pool_colors(tab) == found
+}
+
 test "zooming and dragging move the picture and its buttons together" {
   set_time_limit(3m)
   tab = open_delta()
