@@ -163,28 +163,36 @@ test "the world can be paused, hurried and started over" {
   expect tab.is_visible("Dusk, tide rising at the coast")
 }
 
-// Colors from all over the Upper River's pool, which no eel has reached at first.
-fn pool_colors(tab: BrowserTab) -> List<TestColor> {
-  List.filled_by(12, k => color_of(tab, chart.pool(:river) + direction(F32(k) * 0.52) * 3.0))
+// Colors from the top of the delta, which no eel has reached at first: all round the Upper River's
+// pool, and down from there past Heron Pool to the Mere sluice.
+fn upland_colors(tab: BrowserTab) -> List<TestColor> {
+  pool = List.filled_by(12, k => chart.pool(:river) + direction(F32(k) * 0.52) * 3.0)
+  below: List<Vec2> = [vec2(146, 31), vec2(144, 36), vec2(141, 47), vec2(112.5, 68.6)]
+  (pool + below).map(at => color_of(tab, at))
 }
 
-test "starting over while paused leaves no wakes in the pool where the elvers were" {
+test "starting over leaves no trace of wakes, cuts, lamps or sluices, even while paused" {
   set_time_limit(5m)
   tab = open_delta()
   tab.press("p")
   draw(tab)
-  found = pool_colors(tab)
+  found = upland_colors(tab)
 
   tab.press("p")
   wait(25s)
+  tab.click("Mere sluice")
+  tab.press("3")
+  tap(tab, vec2(146, 31))
+  tab.press("2")
+  tap(tab, vec2(144, 36))
   draw(tab)
-  expect pool_colors(tab) != found
+  expect upland_colors(tab) != found
 
   tab.press("p")
   tab.click("Start over")
   tab.click("Yes, start over")
   draw(tab)
-  expect pool_colors(tab) == found
+  expect upland_colors(tab) == found
 }
 
 test "zooming and dragging move the picture and its buttons together" {
