@@ -33,7 +33,7 @@ task find_gpu {
 task play {
   run while @has_gpu == true and @screen is some(canvas)
 
-  var last_frame = await Window.next_frame()
+  var last_frame = await Window.next_frame(), starts_drawn = session.fresh_starts
   loop {
     now = await Window.next_frame()
     seconds = min((now - last_frame) / 1000.0, longest_gap_seconds)
@@ -48,7 +48,10 @@ task play {
       followed: session.followed,
       ahead: session.unspent,
       passed,
+      is_new_world: session.fresh_starts != starts_drawn,
     })
+
+    starts_drawn = session.fresh_starts
   }
 }
 

@@ -190,6 +190,9 @@ test "starting over leaves no trace of wakes, cuts, lamps or sluices, even while
 
   tab.press("p")
   tab.click("Start over")
+
+  // A real browser draws every frame, and that includes the new world's first.
+  tab.set_gpu_drawing(true)
   tab.click("Yes, start over")
   draw(tab)
   expect upland_colors(tab) == found

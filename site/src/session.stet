@@ -19,6 +19,7 @@ const most_steps_at_once = 8.0
 
 pub var pace = Pace.natural
 pub var world = Delta.at_dusk(1)
+pub var fresh_starts = 0
 pub var lens = Lens()
 pub var followed: Journey? = none
 pub live gates = @world.gates.all
@@ -66,6 +67,7 @@ pub fn toggle_pace(other: Pace) {
 pub fn start_over() {
   let_go()
   @world = Delta.at_dusk(Random.below(1_000_000))
+  @fresh_starts += 1
 }
 
 // ## Looking around

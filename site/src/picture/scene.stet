@@ -19,8 +19,8 @@ import ./trail
 import ./trees
 
 // `ahead` is how far the clock is past the world's last step, and `passed` is how far it has moved
-// since the last frame.
-pub data Shot { lens: Lens, followed: Journey?, ahead: F64, passed: F64 }
+// since the last frame. If `is_new_world`, that frame showed some other world.
+pub data Shot { lens: Lens, followed: Journey?, ahead: F64, passed: F64, is_new_world: Bool }
 
 pub fn draw(canvas: HTMLCanvasElement, world: Delta, shot: Shot) {
   var frame = Frame.new(canvas)
@@ -36,7 +36,7 @@ pub fn draw(canvas: HTMLCanvasElement, world: Delta, shot: Shot) {
   figures = gpu.Buffer.of(
     eels.figures(world.shoal.eels, F32(shot.ahead)) + eels.elvers(world.shoal, light.time)
   )
-  wakes = draw_wakes(edit frame, figures, F32(shot.passed))
+  wakes = draw_wakes(edit frame, figures, shot)
   scene = frame.render_to_texture(width, height, transparent, (edit pass) => {
     pass.camera = camera
     draw_land_and_water(edit pass, cells, wakes, light)
@@ -66,8 +66,8 @@ fn draw_land_and_water(edit pass: RenderPass, cells: Survey, wakes: Texture, lig
 }
 
 // Wakes are kept on a picture of the whole map, so that they stay put when the view moves.
-fn draw_wakes(edit frame: Frame, figures: gpu.Buffer<Figure>, passed: F32) -> Texture {
-  kept = exp(passed * -0.9)
+fn draw_wakes(edit frame: Frame, figures: gpu.Buffer<Figure>, shot: Shot) -> Texture {
+  kept: F32 = if shot.is_new_world { 0.0 } else { exp(F32(shot.passed) * -0.9) }
   frame.render_to_persistent_texture(0, grid.width * 8, grid.height * 8, (edit pass, before) => {
     pass.camera = Camera2d { top_left: Vec2.zero(), size: grid.size }
     pass.fill(pixel => before.load(pixel.column(), pixel.row()).rgb() * kept)
