@@ -388,6 +388,22 @@ test "the arrow keys move the map" {
   expect tab.bounding_box("Mere sluice").x.is_near(before.x - 64.0, 1.0)
 }
 
+test "a key that's held down switches its control on once, and not on and off" {
+  set_time_limit(3m)
+  (key, control) = each(("p", "Pause"), ("h", "Hurry"), ("f", "Follow an eel"))
+  tab = open_delta()
+  wait(400ms)
+  tab.key_down(key)
+  for _ in 0..3 {
+    tab.key_repeat(key)
+    expect tab.attribute(control, "aria-pressed") == "true"
+  }
+
+  tab.key_up(key)
+  tab.press(key)
+  expect tab.attribute(control, "aria-pressed") == "false"
+}
+
 test "on a phone the river is at the top, and the panels fit" {
   set_time_limit(3m)
   tab = open_delta()
