@@ -24,6 +24,7 @@ const commands: List<Command<Action>> = [
 var listener = shortcuts.Listener()
 
 pub fn press(event: KeyEvent) {
+  if event.repeat { return }
   if @listener.press(event, commands) is some(chosen) { run(chosen) }
 }
 
