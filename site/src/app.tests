@@ -388,6 +388,26 @@ test "the arrow keys move the map" {
   expect tab.bounding_box("Mere sluice").x.is_near(before.x - 64.0, 1.0)
 }
 
+// The ring starts in the middle of the window, at (80, 50), and here each arrow moves it two cells.
+fn press_times(tab: BrowserTab, key: Str, times: Int) {
+  for _ in 0..times { tab.press(key) }
+}
+
+test "with keys alone, the viewer cuts a channel through a field" {
+  set_time_limit(3m)
+  tab = open_delta()
+  wait(200ms)
+  tab.press("2")
+  press_times(tab, "down", 3)
+  press_times(tab, "right", 19)
+  press_times(tab, "up", 7)
+  press_times(tab, "shift+right", 6)
+  wait(3s)
+  draw(tab)
+  (channel, passed_over) = (color_of(tab, vec2(125, 42)), color_of(tab, vec2(110, 56)))
+  expect channel.g > channel.r * 2 and passed_over.g < passed_over.r * 2
+}
+
 test "a key that's held down switches its control on once, and not on and off" {
   set_time_limit(3m)
   (key, control) = each(("p", "Pause"), ("h", "Hurry"), ("f", "Follow an eel"))
