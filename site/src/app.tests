@@ -408,6 +408,38 @@ test "with keys alone, the viewer cuts a channel through a field" {
   expect channel.g > channel.r * 2 and passed_over.g < passed_over.r * 2
 }
 
+test "each tool does the same by Enter as by a tap, in a wide window or a tall one" {
+  set_time_limit(10m)
+  tool = each("Dig", "Lamp")
+
+  // Either way, the keys and the pixel lead to a bank of the north arm.
+  (width, height, lefts, rights, ups) = each((640, 400, 0, 9, 12), (400, 640, 12, 0, 9))
+  (x, y) = (F64(width / 2 + (rights - lefts) * 8), F64(height / 2 - ups * 8))
+  var colors = List<TestColor>()
+  for way in ["neither", "pointer", "keys"] {
+    tab = open_delta()
+    tab.press("p")
+    tab.resize(width, height)
+    wait(400ms)
+    tab.press_in(tool, "enter")
+    if way == "pointer" { tap(tab, vec2(F32(x), F32(y)) / 4.0) }
+    if way == "keys" {
+      press_times(tab, "left", lefts)
+      press_times(tab, "right", rights)
+      press_times(tab, "up", ups)
+      tab.press("enter")
+    }
+
+    // This puts the ring away.
+    tab.press("1")
+    draw(tab)
+    colors.push(tab.color_at(css("canvas"), x, y))
+    tab.close()
+  }
+
+  expect colors[1] != colors[0] and colors[2] == colors[1]
+}
+
 test "a key that's held down switches its control on once, and not on and off" {
   set_time_limit(3m)
   (key, control) = each(("p", "Pause"), ("h", "Hurry"), ("f", "Follow an eel"))
