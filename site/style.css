@@ -53,6 +53,11 @@ canvas { position: fixed; inset: 0; width: 100%; height: 100%; touch-action: non
 .buttons [aria-pressed="true"] { color: #06101e; background: #c9e4f6; }
 .buttons hr { width: 1px; height: 1.4rem; margin: 0 0.3rem; border: 0; background: var(--edge); }
 .controls .hint { padding: 0.15rem 0.5rem 0.35rem; color: #a9bfd2; font-size: 0.75rem; text-align: center; }
+.controls .keys { padding-top: 0; }
+.ring {
+  position: fixed; width: 1.2rem; height: 1.2rem; translate: -50% -50%; pointer-events: none;
+  border: 2px solid white; border-radius: 50%; box-shadow: 0 0 0 2px #050c18;
+}
 .with-look { cursor: grab; }
 .with-lamp, .with-dig { cursor: crosshair; }
 .toasts { --toasts-inset: 0.9rem 0.9rem auto auto; }
@@ -74,6 +79,10 @@ canvas { position: fixed; inset: 0; width: 100%; height: 100%; touch-action: non
   .toasts { --toasts-inset: auto 0.9rem 0.9rem auto; }
 }
 
+@media (hover: none) {
+  .controls .keys { display: none; }
+}
+
 @media (max-height: 480px) {
   .readouts h1, .tide { display: none; }
 }
@@ -87,7 +96,7 @@ canvas { position: fixed; inset: 0; width: 100%; height: 100%; touch-action: non
 /* In a tall window the sea is at the bottom, so the panels lie along it. */
 @media (max-width: 700px) {
   .controls { left: 0.5rem; right: 0.5rem; bottom: 0.5rem; }
-  .controls span, .readouts h1, .tide { display: none; }
+  .controls span, .controls .keys, .readouts h1, .tide { display: none; }
   .buttons { justify-content: space-between; gap: 0; }
   .buttons button { flex: 1; min-width: 0; max-width: 2.6rem; padding: 0; }
   .readouts { left: 0.5rem; right: 0.5rem; bottom: 5.9rem; width: auto; padding: 0.4rem 0.7rem; }

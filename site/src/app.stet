@@ -58,12 +58,13 @@ task play {
 view Page() {
   <main class="dark" on.keydown={controls.press(event)}>
     <canvas
+      id="map"
       class="with-{touch.tool.name}"
       role="img"
-      aria-label="A river delta from above, where glass eels ride the flood tide upstream. The arrow keys move the map."
+      aria-label="A river delta from above, where glass eels ride the flood tide upstream. The arrow keys move the map, or with Dig or Lamp a ring, and Enter uses the tool there."
       tabindex="0"
       autofocus
-      on.keydown={session.steer(event)}
+      on.keydown={touch.press_key(event)}
       on.mount={@screen = element}
       on.pointerdown={touch.press(event)}
       on.pointermove={touch.move(event)}
@@ -76,6 +77,9 @@ view Page() {
       <Readouts/>
       <EelCard/>
       <Controls/>
+      if touch.ring is some((x, y)) {
+        <div class="ring" style.left="{x * 100.0}%" style.top="{y * 100.0}%"></div>
+      }
     }
     if @has_gpu == false { <p class="no-gpu">"This page needs WebGPU."</p> }
   </main>

@@ -440,6 +440,28 @@ test "each tool does the same by Enter as by a tap, in a wide window or a tall o
   expect colors[1] != colors[0] and colors[2] == colors[1]
 }
 
+test "the ring shows before Enter does anything, pushes the map at the edge, and goes at a tap" {
+  set_time_limit(3m)
+  tab = open_delta()
+  wait(400ms)
+  tab.press("+")
+  tab.press("3")
+  expect tab.count(css(".ring")) == 0
+  tab.press("enter")
+  expect tab.count(css(".ring")) == 1
+
+  before = tab.bounding_box("Mere sluice")
+  press_times(tab, "right", 39)
+  expect tab.bounding_box("Mere sluice").x.is_near(before.x, 0.5)
+  press_times(tab, "right", 3)
+  ring = tab.bounding_box(css(".ring"))
+  expect (ring.x + ring.width / 2.0).is_near(632.0, 0.5)
+  expect tab.bounding_box("Mere sluice").x.is_near(before.x - 24.0, 0.5)
+
+  tap(tab, vec2(8, 6))
+  expect tab.count(css(".ring")) == 0
+}
+
 test "a key that's held down switches its control on once, and not on and off" {
   set_time_limit(3m)
   (key, control) = each(("p", "Pause"), ("h", "Hurry"), ("f", "Follow an eel"))

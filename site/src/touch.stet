@@ -1,5 +1,6 @@
-// Turns the mouse and fingers on the map into what they mean.
-import extra/gestures
+// Turns the mouse, fingers and keys on the map into what they mean.
+import shading { Vec2 }
+import extra/gestures { Motion }
 import ./hand { Hand }
 import ./session
 import ./sluices
@@ -13,9 +14,20 @@ pub table Tool | hint: Str {
 pub var tool = Tool.look
 var fingers = Hand()
 
-pub fn pick_up(other: Tool) { @tool = other }
+// Where the keys are pointing the tool, as shares of the window's width and height.
+pub var ring: (F64, F64)? = none
 
-pub fn press(event: PointerEvent) { @fingers.press(event) }
+// The map takes the focus, so that the keys can go straight on to use the tool.
+pub fn pick_up(other: Tool) {
+  @tool = other
+  if other == :look { @ring = none }
+  Window.focus("map")
+}
+
+pub fn press(event: PointerEvent) {
+  @ring = none
+  @fingers.press(event)
+}
 
 // Two fingers move the map, whatever the tool.
 pub fn move(event: PointerEvent) {
@@ -30,10 +42,10 @@ pub fn move(event: PointerEvent) {
 }
 
 pub fn lift(event: PointerEvent) {
-  is_tap = @fingers.lift(event)
-  if not is_tap { return }
+  if @fingers.lift(event) { tap(session.lens.place_at(event.x, event.y)) }
+}
 
-  at = session.lens.place_at(event.x, event.y)
+fn tap(at: Vec2) {
   match @tool {
     :look => if sluices.near(at) is some(sluice) {
       session.toggle(sluice)
@@ -50,4 +62,44 @@ pub fn cancel(event: PointerEvent) { @fingers.cancel(event) }
 pub fn turn_wheel(event: PointerEvent) {
   event.prevent_default()
   session.move_lens(gestures.wheel(event, always_zooms: true))
+}
+
+// ## Keys
+
+// With the spade or a lamp in hand, the arrows move a ring and Enter taps there.
+pub fn press_key(event: KeyEvent) {
+  if @tool == :look or event.ctrl or event.alt or event.meta { return session.steer(event) }
+  match event.key {
+    "ArrowLeft" => move_ring(-1.0, 0.0, event.shift)
+    "ArrowRight" => move_ring(1.0, 0.0, event.shift)
+    "ArrowUp" => move_ring(0.0, -1.0, event.shift)
+    "ArrowDown" => move_ring(0.0, 1.0, event.shift)
+    "Enter" => if @ring is none { @ring = middle } else if not event.repeat { tap(under_ring()) }
+    else => session.steer(event)
+  }
+}
+
+const middle = (0.5, 0.5)
+
+// The ring crosses the longer side of the window in this many steps, and keeps one from its edges.
+const ring_steps = 80.0
+
+// At an edge of the window, it's the map that moves.
+fn move_ring(across: F64, down: F64, is_dragging: Bool) {
+  (from, shares) = (under_ring(), @ring else middle)
+  (width, height) = (session.lens.width, session.lens.height)
+  step = max(width, height) / ring_steps
+  (wanted_x, wanted_y) = (shares.0 * width + across * step, shares.1 * height + down * step)
+  (x, y) = (min(max(wanted_x, step), width - step), min(max(wanted_y, step), height - step))
+  @ring = (x / width, y / height)
+  if (x, y) != (wanted_x, wanted_y) {
+    session.move_lens(Motion { x, y, dx: x - wanted_x, dy: y - wanted_y })
+  }
+
+  if is_dragging and @tool == :dig { session.dig(from, under_ring()) }
+}
+
+fn under_ring() -> Vec2 {
+  (x, y) = @ring else middle
+  session.lens.place_at(x * session.lens.width, y * session.lens.height)
 }
