@@ -52,12 +52,7 @@ action ask_to_start_over() {
 pub view Controls() {
   <footer class="panel controls">
     <p class="hint">{touch.tool.hint}</p>
-    if touch.tool != :look {
-      <p class="hint keys">
-        "Or aim with the arrow keys, and press Enter."
-        if touch.tool == :dig { " Hold Shift to dig as you go." }
-      </p>
-    }
+    <p class="hint keys">{touch.keys_hint(touch.tool)}</p>
     <div class="buttons">
       <Control does={:pick_up(:look)} icon={icons.eye} is_on={touch.tool == :look}/>
       <Control does={:pick_up(:dig)} icon={icons.shovel} is_on={touch.tool == :dig}/>

@@ -11,6 +11,12 @@ pub table Tool | hint: Str {
   lamp         | "Tap a bank to hang a lamp or take it down. Eels shun its light."
 }
 
+pub table keys_hint(held: Tool) -> Str {
+  :look => "The arrow keys move the map, and F follows the eel in the middle."
+  :dig  => "Or aim with the arrow keys, and dig with Enter or by holding Shift."
+  :lamp => "Or aim with the arrow keys, and press Enter."
+}
+
 pub var tool = Tool.look
 var fingers = Hand()
 
