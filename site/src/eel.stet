@@ -102,7 +102,7 @@ pub fn Eel.step<W: Waterway>(edit self, senses: Senses, seconds: F32, way: W) {
 
   // It never rises where there's too little water to swim in, or, until it's spent, into a glare.
   claim if was == :resting and @stage != :resting {
-    senses.depth >= least_depth and ((old self).is_spent() or senses.light <= glare)
+    senses.depth >= 0.12 and ((old self).is_spent() or senses.light <= 1.0)
   }
 
   // It never moves except by open water.
@@ -111,7 +111,7 @@ pub fn Eel.step<W: Waterway>(edit self, senses: Senses, seconds: F32, way: W) {
   // Until it's spent, it doesn't go up into the shallows, where the tide could leave it for good.
   claim identical(@at, old @at)
     or (old self).is_spent()
-    or way.room(old @at, @at) >= least_draft
+    or way.room(old @at, @at) >= 0.25
     or way.room(old @at, @at) >= way.room(old @at, old @at)
 
   // A journey only ends where it should, and it stays ended.
@@ -175,7 +175,7 @@ fn Eel.next_stage(self, senses: Senses) -> Stage {
 pub fn Eel.doubt(self, senses: Senses) -> Doubt? {
   // Until it's spent, only running water that's getting saltier can bring an eel out.
   claim if result is none and not @is_spent() {
-    senses.current.length() >= least_current
+    senses.current.length() >= 0.25
       and senses.salt_change == :rising
       and @salt_trend(senses.salt) > 0.0
   }
@@ -188,11 +188,11 @@ pub fn Eel.doubt(self, senses: Senses) -> Doubt? {
   }
 
   // Once it's spent, rising water never brings it out.
-  claim if @is_spent() and senses.swell >= faintest_swell { result is not none }
+  claim if @is_spent() and senses.swell >= 0.004 { result is not none }
 
   // Once it's spent, falling water that's slack or shallow brings it out, however it tastes.
-  claim if @is_spent() and senses.swell <= -faintest_swell and senses.depth >= least_depth {
-    result is none or (senses.current.length() >= least_current and senses.depth > shallows)
+  claim if @is_spent() and senses.swell <= -0.004 and senses.depth >= 0.12 {
+    result is none or (senses.current.length() >= 0.25 and senses.depth > 0.6)
   }
 
   is_deep_enough = senses.depth >= least_depth

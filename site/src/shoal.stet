@@ -48,7 +48,7 @@ pub fn Shoal.census(self) -> Census {
 // Lets one eel in from the sea, unless the delta is full.
 pub fn Shoal.admit(edit self, at: Vec2, senses: Senses) {
   spec before = old @eels
-  spec has_room = before.size < capacity or before.any(one => not one.is_in_delta())
+  spec has_room = before.size < 1600 or before.any(one => not one.is_in_delta())
 
   claim @entered == old @entered + (if has_room { 1 } else { 0 })
   claim (@entered == old @entered) == (old self).census().is_full()
