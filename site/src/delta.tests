@@ -228,6 +228,38 @@ test "with the North sluice shut, or the South, or both, the delta keeps moving"
   expect_to_keep_moving(edit delta)
 }
 
+fn older_than(delta: Delta, minutes: F32) -> Int {
+  delta.shoal.eels.count(one => one.is_in_delta() and one.age > minutes * 60.0)
+}
+
+// Runs on to minute 60 of the page, from `minute`.
+fn expect_to_drain(edit delta: Delta, minute: Int = 0) {
+  delta.run_for((48 - minute) * 60)
+  earlier = delta.shoal.census().entered
+  delta.run_for(12 * 60)
+  expect older_than(delta, 30.0) <= 20
+  expect delta.shoal.census().entered - earlier >= 2200
+}
+
+test "the delta drains with a long lake dug off its northmost outlet" {
+  set_time_limit(15m)
+  rows: List<F32> = each([4.0, 7.0, 10.0], [2.0, 4.0, 6.0, 8.0, 10.0, 12.0])
+  var delta = Delta.at_dusk(1)
+  delta.dig(vec2(57, 16), vec2(57, 4))
+  for y in rows { delta.dig(vec2(57, y), vec2(157, y)) }
+  expect_to_drain(edit delta)
+}
+
+test "the delta drains by a narrow way round a shut sluice" {
+  set_time_limit(10m)
+  var delta = Delta.at_dusk(1)
+  delta.toggle(:north)
+  delta.toggle(:south)
+  delta.dig(vec2(116, 7), vec2(106, 29))
+  delta.dig(vec2(108, 17), vec2(112, 33))
+  expect_to_drain(edit delta)
+}
+
 // Each layout, from 0 to 15, is one way to leave the four sluices, with that many taps for lamps.
 fn laid_out(layout: Int) -> Delta {
   var delta = Delta.at_dusk(layout), chance = random.new(layout)
