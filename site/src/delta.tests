@@ -381,6 +381,65 @@ test "however the ground is cut round a sluice, no spent eel with a way out is p
   expect eels.map(one => one.at) == []
 }
 
+fn between(edit chance: random.Rng, low: F32, high: F32) -> F32 {
+  low + F32(chance.float()) * (high - low)
+}
+
+// A layout of lamps and sluices, with a lake, a winding channel and a cut by a sluice. Other
+// modules' tests use this too.
+pub fn dug_about(seed: Int) -> Delta {
+  var delta = laid_out(seed % 16), chance = random.new(seed)
+  places = chart.channels.flat_map(channel => channel.course())
+
+  shore = places[chance.below(places.size)]
+  along = direction(between(edit chance, 0.0, 6.3))
+  (length, gap) = (between(edit chance, 20.0, 100.0), between(edit chance, 2.0, 4.2))
+  for row in 0..2 + chance.below(5) {
+    from = shore + along.perpendicular() * (F32(row) * gap)
+    delta.dig(from, from + along * length)
+  }
+
+  var bend = copy places[chance.below(places.size)], heading = between(edit chance, 0.0, 6.3)
+  for _ in 0..chance.below(8) {
+    heading += between(edit chance, -1.3, 1.3)
+    next = bend + direction(heading) * between(edit chance, 4.0, 25.0)
+    delta.dig(bend, next)
+    bend = next
+  }
+
+  sluice = Sluice.all[chance.below(4)]
+  through = sluice.middle() + sluice.half_wall() * between(edit chance, -1.4, 1.4)
+  half = direction(between(edit chance, 0.0, 6.3)) * between(edit chance, 2.0, 14.0)
+  delta.dig(through - half, through + half)
+  delta
+}
+
+// Strews spent eels wherever there's a way out, and gives them a quarter of an hour to take it. The
+// flood may wash one over a lip, and leave it with none.
+fn expect_ways_out_to_be_taken(take delta: Delta) {
+  delta.run_for(48)
+  ways = seaways(delta, highest: 0.0)
+  var eels = strew_spent_eels(delta).filter(one => ways.has(grid.cell_at(one.at)))
+  strewn = eels.size
+  expect strewn > 400
+
+  var carried_out = 0
+  for _ in 0..15 * 6 {
+    if eels.is_empty() { break }
+    run_with(edit delta, edit eels, 10)
+    carried_out += eels.count(one => one.stage == :carried_out)
+    eels.retain(one => one.is_in_delta())
+  }
+
+  expect eels.map(one => one.at).filter(at => ways.has(grid.cell_at(at))) == []
+  expect carried_out > strewn * 9 / 10
+}
+
+test "whatever is dug, and however the lamps and sluices are left, spent eels take any way out" {
+  set_time_limit(20m)
+  expect_ways_out_to_be_taken(dug_about(each(0..24)))
+}
+
 test "lamps that drive eels up the banks leave none there for good" {
   set_time_limit(5m)
   var delta = Delta.at_dusk(1)
