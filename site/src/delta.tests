@@ -272,14 +272,18 @@ fn laid_out(layout: Int) -> Delta {
   delta
 }
 
-// The cells that no wall parts from the sea, and no ground that's as high as `highest`.
-fn seaways(delta: Delta, highest: F32 = land.marsh_height) -> Set<Int> {
+// The cells that no wall parts from the sea, and no ground that's as high as `highest`. Other
+// modules' tests use this too.
+pub fn seaways(delta: Delta, highest: F32 = land.marsh_height) -> Set<Int> {
   walls = Set.of(delta.gates.walls())
   var frontier: List<Int> = [grid.cell_at(vec2(5, 50))]
   var seen = Set.of(frontier)
   while frontier.pop() is some(cell) {
     for next in grid.cells_near(grid.center(cell), grid.center(cell), 1.0) {
       if seen.has(next) or walls.has(next) or delta.land.bed[next] >= highest { continue }
+
+      // The map's rim holds no water, however it's dug.
+      if not grid.is_inner(next) { continue }
       seen.add(next)
       frontier.push(next)
     }

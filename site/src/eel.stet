@@ -32,7 +32,8 @@ pub type Change = rising | steady | falling
 
 // The water and the light where an eel is. `salt` runs from 0.0 in a spring to 1.0 at sea.
 // `salt_change` is which way that's going, and `swell` is how fast the water is getting
-// deeper. Each `toward` is a direction, which is at most 1.0 long.
+// deeper. Each `toward` is a direction, which is at most 1.0 long. So is `sea_smell`, which is
+// the way that the smell of the open sea gets stronger, or none where there isn't any.
 pub data Senses {
   salt: F32,
   salt_change: Change = :steady,
@@ -43,6 +44,7 @@ pub data Senses {
   toward_fresh: Vec2 = Vec2.zero(),
   toward_dark: Vec2 = Vec2.zero(),
   toward_deep: Vec2 = Vec2.zero(),
+  sea_smell: Vec2? = none,
   region: Region = :delta,
 }
 

@@ -6,6 +6,7 @@ import ./eel { Change, Waterway }
 import ./grid { width }
 import ./land { Land }
 import ./places { Headwater }
+import ./smell { Smell }
 
 // These two are chosen for the picture's pace. A wave takes about ten seconds to cross the map.
 const gravity: F32 = 105.0
@@ -45,6 +46,7 @@ pub type Water {
   pub readonly east: Flows = Flows(1),
   pub readonly south: Flows = Flows(width),
   pub readonly is_open: List<Bool> = List.filled(grid.cell_count, false),
+  pub readonly smell: Smell = Smell.absent(),
   open_cells: List<Int> = [],
   sea_cells: List<Int> = sea_cells(),
   springs: List<Spring> = springs(),
@@ -112,6 +114,8 @@ pub fn Water.reshape(edit self, land: Land, walls: [Int]) {
       @last_salt[cell] = @salt[cell]
     }
   }
+
+  @smell = Smell(land, @is_open)
 }
 
 pub spec fn Water.keeps_off(self, land: Land, walls: [Int]) -> Bool {
