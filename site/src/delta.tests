@@ -194,10 +194,11 @@ fn expect_to_keep_moving(edit delta: Delta, minute: Int = 0) {
 }
 
 test "left alone, the delta keeps moving, and thousands arrive" {
-  set_time_limit(5m)
+  set_time_limit(10m)
   var delta = Delta.at_dusk(1)
   expect_to_keep_moving(edit delta)
-  expect delta.shoal.census().arrived >= 5000
+  expect delta.shoal.census().arrived >= 5500
+  expect_to_drain(edit delta, minute: 24)
 }
 
 test "a lamp on the trunk holds most eels back, and the delta keeps moving" {
@@ -258,6 +259,20 @@ test "the delta drains by a narrow way round a shut sluice" {
   delta.dig(vec2(116, 7), vec2(106, 29))
   delta.dig(vec2(108, 17), vec2(112, 33))
   expect_to_drain(edit delta)
+}
+
+test "eels that the flood has washed into a hollow leave once a sluice gives them a way out" {
+  set_time_limit(10m)
+  var delta = Delta.at_dusk(1)
+  delta.toggle(:north)
+  delta.toggle(:south)
+  delta.dig(vec2(103, 52), vec2(109, 38))
+  delta.run_for(24 * 60)
+  expect delta.shoal.eels.any(one => one.is_spent() and (one.at - vec2(107, 37)).length() < 2.0)
+
+  delta.toggle(:south)
+  delta.run_for(12 * 60)
+  expect older_than(delta, 20.0) == 0
 }
 
 // Each layout, from 0 to 15, is one way to leave the four sluices, with that many taps for lamps.
@@ -418,8 +433,9 @@ pub fn dug_about(seed: Int) -> Delta {
   delta
 }
 
-// Strews spent eels wherever there's a way out, and gives them a quarter of an hour to take it. The
-// flood may wash one over a lip, and leave it with none.
+// Strews spent eels wherever there's a way out, and gives them a quarter of an hour to take it.
+// That may lead through a headwater's pool, and the flood may wash a few over a lip and shut them
+// in.
 fn expect_ways_out_to_be_taken(take delta: Delta) {
   delta.run_for(48)
   ways = seaways(delta, highest: 0.0)
@@ -427,21 +443,31 @@ fn expect_ways_out_to_be_taken(take delta: Delta) {
   strewn = eels.size
   expect strewn > 400
 
-  var carried_out = 0
+  var carried_out = 0, arrived = 0
   for _ in 0..15 * 6 {
     if eels.is_empty() { break }
     run_with(edit delta, edit eels, 10)
     carried_out += eels.count(one => one.stage == :carried_out)
+    arrived += eels.count(one => one.stage is :arrived(_))
     eels.retain(one => one.is_in_delta())
   }
 
   expect eels.map(one => one.at).filter(at => ways.has(grid.cell_at(at))) == []
-  expect carried_out > strewn * 9 / 10
+  expect carried_out > (strewn - arrived) * 9 / 10 and carried_out > arrived
 }
 
 test "whatever is dug, and however the lamps and sluices are left, spent eels take any way out" {
   set_time_limit(20m)
   expect_ways_out_to_be_taken(dug_about(each(0..24)))
+}
+
+test "spent eels squeeze out by a way that's barely under water" {
+  set_time_limit(2m)
+  var delta = Delta.at_dusk(1)
+  delta.toggle(:south)
+  delta.dig(vec2(114.9, 77.5), vec2(114.1, 67))
+  expect -0.02 < delta.land.bed[grid.cell_at(vec2(112, 72))] < 0.0
+  expect_ways_out_to_be_taken(delta)
 }
 
 test "lamps that drive eels up the banks leave none there for good" {

@@ -12,6 +12,9 @@ pub const glare: F32 = 1.0
 pub const least_depth: F32 = 0.12
 pub const least_current: F32 = 0.25
 
+// Ground that has no more water than this on it counts as dry.
+pub const dry_depth: F32 = 0.05
+
 // Where one tide is this deep, even the lowest brings `least_depth`.
 const least_draft: F32 = 0.25
 
@@ -220,9 +223,11 @@ pub fn Eel.doubt(self, senses: Senses) -> Doubt? {
 }
 
 // A climbing eel dives when the current slackens or takes it the wrong way, or when it's caught in
-// a light. A spent one swims for as long as the ebb lasts, however weakly that runs.
+// a light. A spent one swims for as long as the ebb lasts, however weakly that runs, and after that
+// for as long as it can follow the smell of the sea.
 fn Eel.wants_to_settle(self, senses: Senses) -> Bool {
   if senses.depth > deepest_dive or @seconds_in_stage < 0.5 { return false }
+  if @is_spent() and senses.can_follow_smell() { return false }
   if senses.depth < least_depth { return true }
   if @is_spent() { return not @feels_ebb(senses) }
 
@@ -230,15 +235,26 @@ fn Eel.wants_to_settle(self, senses: Senses) -> Bool {
   is_slack or @headway < -0.55 or senses.light > @light_tolerance() + 0.1
 }
 
-// Salt is a poor guide to the sea. A dead end can be saltier than the channel outside it, and below
-// a shut sluice there's no fresh water to taste. But falling water has to drain to the sea, so a
-// spent eel only goes by taste where the level is steady.
+// In dug water the current can run seaward while the level rises, and inland while it falls. So
+// only a flood that's too strong to swim against puts an eel off the smell. That has to be getting
+// saltier too: where it's the ebb that brings the salt, an eel that dived might never rise again.
+fn Senses.can_follow_smell(self) -> Bool {
+  seaward = @sea_smell else return false
+  is_swept_back = @current.dot(seaward) <= -swimming_speed and @salt_change == :rising
+  @depth > dry_depth and not is_swept_back
+}
+
+// Salt is a poor guide to the ebb. A dead end can be saltier than the channel outside it, and below
+// a shut sluice there's no fresh water to taste. So a spent eel only goes by taste where the level
+// is steady.
 fn Eel.feels_ebb(self, senses: Senses) -> Bool {
   if senses.is_steady() { @salt_trend(senses.salt) <= -faintest_trend } else { senses.swell < 0.0 }
 }
 
-// The sea is downstream while the water falls, and upstream while it rises.
+// With no smell to go by, it takes the sea to be downstream while the water falls, and upstream
+// while it rises.
 fn Senses.toward_sea(self) -> Vec2 {
+  if @sea_smell is some(seaward) { return seaward }
   if @is_steady() { -@toward_fresh } else { (@current * -@swell).normalize_or_zero() }
 }
 
@@ -269,6 +285,10 @@ fn Eel.drift<W: Waterway>(edit self, senses: Senses, seconds: F32, way: W) {
   @course = @course.mix(senses.current.normalize_or_zero(), seconds * 1.5).normalize_or_zero()
   @headway = mix(@headway, senses.current.dot(senses.toward_fresh).clamp(-1.0, 1.0), seconds * 0.6)
   @velocity = @velocity.mix(senses.current + @stroke(senses), saturate(seconds * 4.0))
+  if @is_spent() and @squeeze_seaward(senses, seconds, way) is some(ahead) {
+    @at = ahead
+    return
+  }
 
   // If a bank is in the way, it slides along it. If it's already in the shallows, it may go deeper.
   for free in [vec2(1, 1), vec2(1, 0), vec2(0, 1)] {
@@ -281,6 +301,16 @@ fn Eel.drift<W: Waterway>(edit self, senses: Senses, seconds: F32, way: W) {
   }
 
   @velocity = Vec2.zero()
+}
+
+// A way out may have next to no water in it while the tide runs out. So where it would run aground,
+// a spent eel goes on straight along the smell, through any water at all.
+fn Eel.squeeze_seaward<W: Waterway>(self, senses: Senses, seconds: F32, way: W) -> Vec2? {
+  seaward = try senses.sea_smell
+  speed = @velocity.dot(seaward)
+  if speed <= 0.0 or way.room(@at, @at + @velocity * seconds) >= least_depth { return none }
+  ahead = @at + seaward * (speed * seconds)
+  if way.room(@at, ahead) > 0.0 { ahead } else { none }
 }
 
 // The depth that it likes to keep under it. A spent eel needs less, so that it can always go back

@@ -176,7 +176,7 @@ fn Water.room_at(self, at: Vec2) -> F32 {
   room
 }
 
-fn Water.is_wet(self, cell: Int) -> Bool { @is_open[cell] and @depth[cell] > 0.05 }
+fn Water.is_wet(self, cell: Int) -> Bool { @is_open[cell] and @depth[cell] > eel.dry_depth }
 
 // Each speed belongs to a side of its cell, which is half a cell from the center.
 pub fn Water.current_at(self, at: Vec2) -> Vec2 {
