@@ -470,6 +470,22 @@ test "spent eels squeeze out by a way that's barely under water" {
   expect_ways_out_to_be_taken(delta)
 }
 
+// The river stands higher than Heron Pool, so it pours down this cut faster than an eel can swim.
+test "spent eels don't swim for good against a stream, where their only way out is up it" {
+  set_time_limit(3m)
+  var delta = Delta.at_dusk(1)
+  for sluice in [Sluice.north, :south] { delta.toggle(sluice) }
+  bends: List<Vec2> = [vec2(141, 47), vec2(158, 36.2), vec2(158, 2), vec2(20, 50)]
+  for k in 1..bends.size { delta.dig(bends[k - 1], bends[k]) }
+  delta.run_for(48)
+
+  stream = vec2(152, 40)
+  expect seaways(delta, highest: 0.0).has(grid.cell_at(stream))
+  var eels = List.filled_by(20, number => eel.spent_at(number, stream, delta.senses_at(stream)))
+  run_with(edit delta, edit eels, 6 * 60)
+  expect eels.count(one => one.is_in_delta()) == 0
+}
+
 test "lamps that drive eels up the banks leave none there for good" {
   set_time_limit(5m)
   var delta = Delta.at_dusk(1)
