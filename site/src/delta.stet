@@ -227,7 +227,7 @@ fn sense(ground: Land, flow: Water, lit: Lamps, daylight: F32, at: Vec2) -> Sens
       Vec2.zero()
     },
     toward_deep: -grid.slope(ground.bed, at).normalize_or_zero(),
-    sea_smell: flow.smell.toward_sea(cell),
+    sea_smell: flow.smell.whiff_in(cell),
     region: chart.region(at),
   }
 }

@@ -21,6 +21,10 @@ const least_draft: F32 = 0.25
 // An eel that has been in the delta for this long gives up, and rides the ebb back out.
 pub const endurance: F32 = 360.0
 
+// A spent eel that has got no nearer the sea for this long swims with the current for as long
+// again, since the smell may lead up a stream that's too fast for it.
+const patience: F32 = 60.0
+
 // Where the water is deeper than this, the mud is out of reach.
 const deepest_dive: F32 = 2.5
 
@@ -33,10 +37,12 @@ const faintest_swell: F32 = 0.004
 
 pub type Change = rising | steady | falling
 
+// The smell of the open sea, and the way that it gets stronger.
+pub data Whiff { faintness: Int, seaward: Vec2 }
+
 // The water and the light where an eel is. `salt` runs from 0.0 in a spring to 1.0 at sea.
 // `salt_change` is which way that's going, and `swell` is how fast the water is getting
-// deeper. Each `toward` is a direction, which is at most 1.0 long. So is `sea_smell`, which is
-// the way that the smell of the open sea gets stronger, or none where there isn't any.
+// deeper. Each `toward` is a direction, which is at most 1.0 long.
 pub data Senses {
   salt: F32,
   salt_change: Change = :steady,
@@ -47,7 +53,7 @@ pub data Senses {
   toward_fresh: Vec2 = Vec2.zero(),
   toward_dark: Vec2 = Vec2.zero(),
   toward_deep: Vec2 = Vec2.zero(),
-  sea_smell: Vec2? = none,
+  sea_smell: Whiff? = none,
   region: Region = :delta,
 }
 
@@ -65,7 +71,9 @@ pub type Doubt = too_shallow | slack_water | wrong_salt | faint_salt | too_brigh
 
 // `course` is the way that the current has lately carried it, and `usual_tang` is how the water has
 // lately tasted. `restlessness` builds up in the mud, and makes it less shy of light. `headway` is
-// near 1.0 while it's being carried toward fresh water, and near -1.0 while it isn't.
+// near 1.0 while it's being carried toward fresh water, and near -1.0 while it isn't. Once
+// it's spent, `seconds_thwarted` is how long it has smelled nothing stronger than
+// `least_faintness`.
 pub type Eel {
   pub readonly number: Int,
   pub readonly at: Vec2,
@@ -78,6 +86,8 @@ pub type Eel {
   restlessness: F32 = 0.0,
   headway: F32 = 0.0,
   usual_tang: F32,
+  least_faintness: Int? = none,
+  seconds_thwarted: F32 = 0.0,
 }
   // Between steps the picture moves an eel on at its velocity, so a buried one must have none.
   claim @stage != :resting or identical(@velocity, Vec2.zero())
@@ -227,7 +237,7 @@ pub fn Eel.doubt(self, senses: Senses) -> Doubt? {
 // for as long as it can follow the smell of the sea.
 fn Eel.wants_to_settle(self, senses: Senses) -> Bool {
   if senses.depth > deepest_dive or @seconds_in_stage < 0.5 { return false }
-  if @is_spent() and senses.can_follow_smell() { return false }
+  if @can_follow_smell(senses) { return false }
   if senses.depth < least_depth { return true }
   if @is_spent() { return not @feels_ebb(senses) }
 
@@ -235,13 +245,20 @@ fn Eel.wants_to_settle(self, senses: Senses) -> Bool {
   is_slack or @headway < -0.55 or senses.light > @light_tolerance() + 0.1
 }
 
+// The way that the smell of the sea draws it. Only a spent eel heeds that.
+fn Eel.lure(self, senses: Senses) -> Vec2? {
+  if @is_spent() and not @has_given_up() { senses.sea_smell?.seaward } else { none }
+}
+
+fn Eel.has_given_up(self) -> Bool { @seconds_thwarted >= patience }
+
 // In dug water the current can run seaward while the level rises, and inland while it falls. So
 // only a flood that's too strong to swim against puts an eel off the smell. That has to be getting
 // saltier too: where it's the ebb that brings the salt, an eel that dived might never rise again.
-fn Senses.can_follow_smell(self) -> Bool {
-  seaward = @sea_smell else return false
-  is_swept_back = @current.dot(seaward) <= -swimming_speed and @salt_change == :rising
-  @depth > dry_depth and not is_swept_back
+fn Eel.can_follow_smell(self, senses: Senses) -> Bool {
+  seaward = @lure(senses) else return false
+  is_swept_back = senses.current.dot(seaward) <= -swimming_speed and senses.salt_change == :rising
+  senses.depth > dry_depth and not is_swept_back
 }
 
 // Salt is a poor guide to the ebb. A dead end can be saltier than the channel outside it, and below
@@ -254,7 +271,6 @@ fn Eel.feels_ebb(self, senses: Senses) -> Bool {
 // With no smell to go by, it takes the sea to be downstream while the water falls, and upstream
 // while it rises.
 fn Senses.toward_sea(self) -> Vec2 {
-  if @sea_smell is some(seaward) { return seaward }
   if @is_steady() { -@toward_fresh } else { (@current * -@swell).normalize_or_zero() }
 }
 
@@ -285,7 +301,7 @@ fn Eel.drift<W: Waterway>(edit self, senses: Senses, seconds: F32, way: W) {
   @course = @course.mix(senses.current.normalize_or_zero(), seconds * 1.5).normalize_or_zero()
   @headway = mix(@headway, senses.current.dot(senses.toward_fresh).clamp(-1.0, 1.0), seconds * 0.6)
   @velocity = @velocity.mix(senses.current + @stroke(senses), saturate(seconds * 4.0))
-  if @is_spent() and @squeeze_seaward(senses, seconds, way) is some(ahead) {
+  if @squeeze_seaward(senses, seconds, way) is some(ahead) {
     @at = ahead
     return
   }
@@ -306,7 +322,7 @@ fn Eel.drift<W: Waterway>(edit self, senses: Senses, seconds: F32, way: W) {
 // A way out may have next to no water in it while the tide runs out. So where it would run aground,
 // a spent eel goes on straight along the smell, through any water at all.
 fn Eel.squeeze_seaward<W: Waterway>(self, senses: Senses, seconds: F32, way: W) -> Vec2? {
-  seaward = try senses.sea_smell
+  seaward = try @lure(senses)
   speed = @velocity.dot(seaward)
   if speed <= 0.0 or way.room(@at, @at + @velocity * seconds) >= least_depth { return none }
   ahead = @at + seaward * (speed * seconds)
@@ -325,10 +341,12 @@ fn Eel.draft(self) -> F32 {
 // wanders a little. Each eel keeps to its own depth, which spreads a pulse across the channel.
 fn Eel.stroke(self, senses: Senses) -> Vec2 {
   whim = direction(noise(vec2(@boldness * 900.0, @age * 0.3)) * 14.0)
-  aim = if @is_spent() {
-    senses.toward_sea()
-  } else {
+  aim = if not @is_spent() {
     senses.toward_fresh + senses.toward_dark * 3.0
+  } else if @has_given_up() {
+    senses.current.normalize_or_zero()
+  } else {
+    @lure(senses) else senses.toward_sea()
   }
 
   // The sea has to count for more with a spent eel than depth does, or any hollow could hold it.
@@ -340,8 +358,17 @@ fn Eel.stroke(self, senses: Senses) -> Vec2 {
 }
 
 fn Eel.remember(edit self, senses: Senses, seconds: F32) {
+  if @is_spent() { @remember_smell(senses.sea_smell?.faintness, seconds) }
   @age += seconds
   @seconds_in_stage += seconds
   @usual_tang += @salt_trend(senses.salt) * seconds
   @restlessness = saturate(@restlessness + seconds / if @stage == :resting { 70.0 } else { -12.0 })
+}
+
+fn Eel.remember_smell(edit self, faintness: Int?, seconds: F32) {
+  @seconds_thwarted += seconds
+  is_thwarted = faintness is some(now) and @least_faintness is some(least) and now >= least
+  if not is_thwarted or @seconds_thwarted >= patience * 2.0 {
+    (@least_faintness, @seconds_thwarted) = (faintness, 0.0)
+  }
 }

@@ -160,17 +160,37 @@ test "an eel is spent after six minutes, and no sooner" {
 
 const westward: Vec2 = vec2(-1, 0)
 
+// Other modules' tests smell this too.
+pub const from_west = Whiff { faintness: 500, seaward: westward }
+
 test "a spent eel follows the smell at its own speed, though the falling water runs the other way" {
-  inward = Senses { ..dark_stream, current: vec2(0.1, 0), swell: -0.1, sea_smell: westward }
+  inward = Senses { ..dark_stream, current: vec2(0.1, 0), swell: -0.1, sea_smell: from_west }
   var spent = spent_at(each(0..20), Vec2.zero(), inward)
   live(edit spent, inward, 60)
   expect -60.0 * (0.6 - 0.1) < spent.at.x < -15.0
 }
 
+test "a spent eel that gets no nearer the sea for a minute swims downstream, then tries again" {
+  stream = Senses { ..dark_stream, current: vec2(0.6, 0), swell: -0.1, sea_smell: from_west }
+  is_gaining = each(false, true)
+  var spent = spent_at(1, Vec2.zero(), stream), is_downstream = List<Bool>()
+  for minute in 0..3 {
+    from = copy spent.at.x
+    for second in 0..60 {
+      faintness = if is_gaining { 500 - minute * 60 - second } else { 500 }
+      live(edit spent, Senses { ..stream, sea_smell: Whiff { ..from_west, faintness } }, 1)
+    }
+
+    is_downstream.push(spent.at.x - from > 60.0 * 0.6)
+  }
+
+  expect is_downstream == [false, not is_gaining, false]
+}
+
 test "a spent eel that smells the sea only dives from a salty flood that it can't swim against" {
   (current, salting, stage): (F32, F32, Stage) =
     each((0.7, 1.01, :resting), (0.5, 1.01, :traveling), (0.7, 0.99, :traveling))
-  falling = Senses { ..dark_stream, current: westward, swell: -0.1, sea_smell: westward }
+  falling = Senses { ..dark_stream, current: westward, swell: -0.1, sea_smell: from_west }
   var spent = spent_at(1, Vec2.zero(), falling)
   live(edit spent, falling, 1)
   live(edit spent, Senses { ..falling, current: vec2(current, 0), swell: 0.1 }, 3, salting: salting)
@@ -180,7 +200,7 @@ test "a spent eel that smells the sea only dives from a salty flood that it can'
 test "eels that aren't spent, and are alike in all but the smell, rise, dive and steer alike" {
   var plain = buried(each(0..20)), stages = List<Stage>()
   var scented = copy plain
-  sea_smell = each(westward, -westward, vec2(0, 1))
+  sea_smell = Whiff { faintness: 500, seaward: each(westward, -westward, vec2(0, 1)) }
   for senses in [dark_stream, Senses { ..dark_stream, current: Vec2.zero() }] {
     live(edit plain, senses, 3, salting: 1.03)
     live(edit scented, Senses { ..senses, sea_smell }, 3, salting: 1.03)

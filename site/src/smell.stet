@@ -1,7 +1,8 @@
 // The smell of the open sea, which spreads from cell to cell and gets fainter as it goes. It only
 // depends on the ground and the walls, so it has nothing to tell of the tide.
-import shading { Vec2, vec2 }
+import shading { vec2 }
 import ./chart
+import ./eel { Whiff }
 import ./grid { width }
 import ./land { Land }
 
@@ -63,10 +64,9 @@ fn fading_in(land: Land, cell: Int) -> Int {
 
 pub fn Smell.reaches(self, cell: Int) -> Bool { @faintness[cell] is not none }
 
-// The way in which the smell gets stronger, if there's any in the cell.
-pub fn Smell.toward_sea(self, cell: Int) -> Vec2? {
-  if not @reaches(cell) { return none }
-  vec2(@pull(cell, 1), @pull(cell, width)).normalize_or_zero()
+pub fn Smell.whiff_in(self, cell: Int) -> Whiff? {
+  faintness = try @faintness[cell]
+  Whiff { faintness, seaward: vec2(@pull(cell, 1), @pull(cell, width)).normalize_or_zero() }
 }
 
 // Along a row or a column, only the stronger side pulls, so two ways out can't cancel each other.

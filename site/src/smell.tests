@@ -1,3 +1,4 @@
+import shading { Vec2 }
 import ./delta { Delta }
 import ./sluices
 
@@ -36,7 +37,7 @@ test "the smell is the same at every stage of the tide" {
 
 // The cells beside this one that the smell points toward.
 fn leads_to(smell: Smell, cell: Int) -> List<Int> {
-  way = smell.toward_sea(cell) else return []
+  way = smell.whiff_in(cell)?.seaward else return []
   sides = [cell - 1, cell + 1, cell - width, cell + width]
   sides.filter(next => (grid.center(next) - grid.center(cell)).dot(way) > 0.0)
 }
