@@ -133,11 +133,17 @@ test "with two sluices shut, the panel tells when the delta is full, and a card 
 
   // The eels in the trunk have been shut in from the start.
   tap(tab, vec2(126, 31))
-  expect tab.texts(css(".story")) == ["Spent, and buried. It's waiting for the water to fall."]
+  expect tab.texts(css(".story"))
+    == ["Spent, and buried. It can't smell the sea. It's waiting for the water to fall."]
 
   // The others are on their way out.
   wait(2m)
   expect tab.texts(css(".full")) == [""] and eels_in_delta(tab) < 1600
+
+  // Following the eel has moved the map, so this goes by the keys.
+  tab.press_in("North sluice", "enter")
+  wait(250ms)
+  expect tab.texts(css(".story"))[0].contains("It can smell the sea.")
 }
 
 fn eels_in_delta(tab: BrowserTab) -> Int {

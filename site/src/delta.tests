@@ -229,7 +229,8 @@ test "with the North sluice shut, or the South, or both, the delta keeps moving"
   expect_to_keep_moving(edit delta)
 }
 
-fn older_than(delta: Delta, minutes: F32) -> Int {
+// Other modules' tests use this too.
+pub fn older_than(delta: Delta, minutes: F32) -> Int {
   delta.shoal.eels.count(one => one.is_in_delta() and one.age > minutes * 60.0)
 }
 

@@ -246,7 +246,7 @@ fn Eel.wants_to_settle(self, senses: Senses) -> Bool {
 }
 
 // The way that the smell of the sea draws it. Only a spent eel heeds that.
-fn Eel.lure(self, senses: Senses) -> Vec2? {
+pub fn Eel.lure(self, senses: Senses) -> Vec2? {
   if @is_spent() and not @has_given_up() { senses.sea_smell?.seaward } else { none }
 }
 

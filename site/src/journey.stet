@@ -46,11 +46,18 @@ pub fn Journey.story(self, senses: Senses) -> Text {
   claim if @swimmer.stage == :resting { is_fair_reason(result, @swimmer, senses) }
 
   if @swimmer.is_spent() {
+    smell = if senses.sea_smell is none {
+      "It can't smell the sea."
+    } else {
+      "It can smell the sea."
+    }
+
     return match @swimmer.stage {
       :arrived(home) => "Spent, but it has reached {home.title}."
       :carried_out => "Spent, and carried back to sea."
-      :traveling => "Spent, and heading back to sea."
-      :resting => "Spent, and buried. {reason(@swimmer.doubt(senses), true)}"
+      :traveling if @swimmer.lure(senses) is none => "Spent, and swimming. {smell}"
+      :traveling => "Spent, and heading back to sea. {smell}"
+      :resting => "Spent, and buried. {smell} {reason(@swimmer.doubt(senses), true)}"
     }
   }
 

@@ -1,4 +1,6 @@
 import shading { vec2 }
+import ./delta { Delta }
+import ./sluices { Sluice }
 
 const stream = Senses { salt: 0.5, current: vec2(2, 0), depth: 1.5, light: 0.0 }
 
@@ -44,13 +46,66 @@ fn following(swimmer: Eel) -> Journey { Journey { slot: 0, swimmer, trail: [] } 
 test "a spent eel's story says that it's spent, and why it waits" {
   spent = following(eel.spent_at(1, vec2(0, 0), stream))
   expect spent.story(Senses { ..stream, depth: 0.1, swell: -0.1 })
-    == "Spent, and buried. There's too little water over it."
+    == "Spent, and buried. It can't smell the sea. There's too little water over it."
   expect spent.story(Senses { ..stream, salt: 0.4, swell: 0.1, light: 2.0 })
-    == "Spent, and buried. It's waiting for the water to fall."
+    == "Spent, and buried. It can't smell the sea. It's waiting for the water to fall."
   expect spent.story(Senses { ..stream, current: Vec2.zero() })
-    == "Spent, and buried. It's waiting for the water to fall."
+    == "Spent, and buried. It can't smell the sea. It's waiting for the water to fall."
   expect spent.story(Senses { ..stream, salt: 0.6, swell: -0.1 })
-    == "Spent, and buried. The current still tastes of the flood."
+    == "Spent, and buried. It can't smell the sea. The current still tastes of the flood."
   expect spent.story(Senses { ..stream, swell: -0.1, light: 2.0 })
-    == "Spent, and buried. It's about to rise."
+    == "Spent, and buried. It can't smell the sea. It's about to rise."
+}
+
+test "a spent eel's story says whether it can smell the sea, and only then that it's heading there" {
+  falling = Senses { ..stream, swell: -0.1 }
+  scented = Senses { ..falling, sea_smell: eel.from_west }
+  var spent = eel.spent_at(1, vec2(0, 0), stream)
+  expect following(spent).story(scented)
+    == "Spent, and buried. It can smell the sea. It's about to rise."
+
+  spent.step(falling, 1.0 / 30.0, eel.OpenWater {})
+  expect following(spent).story(scented) == "Spent, and heading back to sea. It can smell the sea."
+  expect following(spent).story(falling) == "Spent, and swimming. It can't smell the sea."
+
+  // The smell gets no stronger, so it gives up for a while.
+  for _ in 0..70 * 30 { spent.step(scented, 1.0 / 30.0, eel.OpenWater {}) }
+  expect following(spent).story(scented) == "Spent, and swimming. It can smell the sea."
+}
+
+// The stories of the spent eels that are in some part of a delta.
+fn spent_stories(world: Delta, is_there: fn(Vec2) -> Bool) -> List<Text> {
+  spent = world.shoal.eels.filter(one => one.is_in_delta() and one.is_spent() and is_there(one.at))
+  spent.map(one => following(one).story(world.senses_at(one.at)))
+}
+
+fn is_in_trunk(at: Vec2) -> Bool { at.x > 115.0 and at.y < 40.0 }
+
+test "spent eels above two shut sluices can't smell the sea until those open, and then they leave" {
+  set_time_limit(10m)
+  var world = Delta.at_dusk(1)
+  for sluice in [Sluice.north, :south] { world.toggle(sluice) }
+  world.run_for(12 * 60)
+  trunk = spent_stories(world, is_in_trunk)
+  expect trunk.size > 20
+  expect trunk.all(story => story.contains("can't smell the sea") and not story.contains("heading"))
+
+  // Spent eels come down the outlets in pulses, so this watches for a while.
+  var below = List<Text>()
+  for _ in 0..12 * 60 {
+    below.append(spent_stories(world, at => at.x < 96.0))
+    world.run_for(1)
+  }
+
+  expect below.size > 1000 and below.all(story => story.contains("can smell the sea"))
+
+  for sluice in [Sluice.north, :south] { world.toggle(sluice) }
+  expect spent_stories(world, is_in_trunk).size == trunk.size
+  for _ in 0..60 {
+    expect spent_stories(world, is_in_trunk).all(story => story.contains("can smell the sea"))
+    world.run_for(1)
+  }
+
+  world.run_for(11 * 60)
+  expect delta.older_than(world, 20.0) == 0
 }
