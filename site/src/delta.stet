@@ -11,6 +11,7 @@ import ./land { Land }
 import ./shoal { Shoal }
 import ./sky { Sky }
 import ./sluices { Gates, Sluice }
+import ./smell
 import ./water { Water }
 
 pub const step_seconds = 1.0 / 30.0
@@ -28,6 +29,11 @@ pub type Delta {
 }
   // The water always knows where the marsh, the piers and the shut gates are.
   claim every cell in 0..grid.cell_count { not (@water.is_open[cell] and @bars(cell)) }
+  claim every cell in 0..grid.cell_count {
+    if @is_seaway(cell) { @water.is_open[cell] }
+  }
+  // Its smell of the sea is never out of date.
+  claim @water.smell.fits(@land, @water.is_open)
 
 pub fn Delta.new(seed: Int) -> Delta {
   (ground, gates) = (Land(), Gates())
@@ -134,6 +140,11 @@ pub fn Delta.step(edit self) {
   }
 
   @step_under(sky.at(@time + step_seconds))
+  prove every k, one in before {
+    if one.stage == :resting and @shoal.eels[k].stage != :resting and not one.is_spent() {
+      if @senses_at(one.at) returns senses { senses.salt_change == :rising }
+    }
+  }
 }
 
 // Only `step` knows the schedule, so this runs as well under any other tide.
@@ -205,6 +216,8 @@ fn Delta.admit_near(edit self, middle: Vec2, reach: F32) {
 // ## What an eel senses
 
 pub fn Delta.senses_at(self, at: Vec2) -> Senses {
+  claim (result.sea_smell is not none) == @water.smell.reaches(grid.cell_at(at))
+
   sense(@land, @water, @lamps, @sky().light(), at)
 }
 
@@ -232,13 +245,14 @@ fn sense(ground: Land, flow: Water, lit: Lamps, daylight: F32, at: Vec2) -> Sens
   }
 }
 
-// Two deltas give an eel the same senses if they have the same daylight, and the same water, ground
-// and lamplight within two cells of it. So their clocks, their tides at sea and all the rest of
-// their water make no difference.
+// Two deltas give an eel the same senses if they have the same daylight, and the same water, smell,
+// ground and lamplight within two cells of it. So their clocks, their tides at sea and all the rest
+// of their water make no difference.
 pub proof fn senses_are_local(one: Delta, other: Delta, at: Vec2) {
   require grid.is_on_map(at)
   require identical(one.sky().daylight, other.sky().daylight)
   require one.water.agrees_near(other.water, at)
+  require one.water.smell.agrees_near(other.water.smell, at)
   require grid.agree_near(one.land.bed, other.land.bed, at)
   require grid.agree_near(one.lamps.light, other.lamps.light, at)
 
@@ -247,6 +261,7 @@ pub proof fn senses_are_local(one: Delta, other: Delta, at: Vec2) {
   }
 
   water.only_nearby_water_is_felt(one.water, other.water, at)
+  smell.only_nearby_smell_is_felt(one.water.smell, other.water.smell, at)
   grid.sample_is_local(one.lamps.light, other.lamps.light, at, at)
   grid.slope_is_local(one.lamps.light, other.lamps.light, at)
   grid.slope_is_local(one.land.bed, other.land.bed, at)
@@ -255,7 +270,43 @@ pub proof fn senses_are_local(one: Delta, other: Delta, at: Vec2) {
   prove grid.is_nearby(grid.cell_at(at), at)
 }
 
+// The sea can be smelled all along a way out, which is listed here from the sea inward.
+pub proof fn way_out_is_smelled(delta: Delta, way: [Int]) {
+  require every cell in way { 0 <= cell < grid.cell_count and delta.is_seaway(cell) }
+  require way.size > 0, smell.is_sea(way[0])
+  require every k in 1..way.size { grid.share_a_side(way[k - 1], way[k]) }
+
+  claim every cell in way { delta.water.smell.reaches(cell) }
+
+  if way.size > 1 { way_out_is_smelled(delta, way[..way.size - 1]) }
+}
+
+// It can't be smelled anywhere that marsh, piers and shut gates part from it.
+pub proof fn shut_in_water_has_no_smell(delta: Delta, pound: Set<Int>, cell: Int) {
+  require delta.shuts_in(pound), 0 <= cell < grid.cell_count, pound.has(cell)
+  require every inside in 0..grid.cell_count { not (pound.has(inside) and smell.is_sea(inside)) }
+
+  claim not delta.water.smell.reaches(cell)
+  decreases delta.water.smell.faintness_in(cell)
+
+  // If there were any, there would be more next door, and so on without end.
+  scent = delta.water.smell
+  if not scent.reaches(cell) { return }
+  prove every next in 0..grid.cell_count {
+    if scent.feeds(next, cell) { false }
+  } by {
+    prove pound.has(next)
+    shut_in_water_has_no_smell(delta, pound, next)
+  }
+}
+
 // ## What the claims mean
+
+spec fn Delta.is_seaway(self, cell: Int) -> Bool {
+  require 0 <= cell < grid.cell_count
+
+  water.is_simulated(cell) and @land.bed[cell] < 0.0 and not @gates.block(cell)
+}
 
 spec fn Delta.bars(self, cell: Int) -> Bool {
   require 0 <= cell < grid.cell_count

@@ -163,6 +163,33 @@ pub proof fn spent_eel_ignores_light(one: Eel, senses: Senses, light: F32, towar
   claim if one.is_spent() { identical(one.stroke(senses), one.stroke(relit)) }
 }
 
+// The smell of the sea makes no difference to an eel until it's spent, and none ever to its rising.
+pub proof fn only_spent_eel_heeds_smell<W: Waterway>(
+  one: Eel,
+  senses: Senses,
+  sea_smell: Whiff?,
+  seconds: F32,
+  way: W,
+) {
+  spec scented = Senses { ..senses, sea_smell }
+
+  claim one.doubt(senses) == one.doubt(scented)
+  claim if not one.is_spent() and one.stepped(senses, seconds, way) returns plain {
+    if one.stepped(scented, seconds, way) returns other { identical(plain, other) }
+  }
+
+  prove if not one.is_spent() { one.next_stage(senses) == one.next_stage(scented) }
+
+  unfold Eel.stepped
+  unfold Eel.step
+  unfold Eel.drift
+  unfold Eel.begin
+  unfold Eel.squeeze_seaward
+  unfold Eel.remember
+  unfold Eel.stroke
+  unfold Eel.lure
+}
+
 // Eels all enter at the same stage of a tide, so an eel's age would serve as a tide table. But
 // whether it's spent is all that its age has to say in when it rises. Its place has no say at all.
 pub proof fn rising_keeps_no_time(one: Eel, senses: Senses, age: F32, waited: F32, at: Vec2) {
@@ -246,11 +273,11 @@ fn Eel.wants_to_settle(self, senses: Senses) -> Bool {
 }
 
 // The way that the smell of the sea draws it. Only a spent eel heeds that.
-pub fn Eel.lure(self, senses: Senses) -> Vec2? {
+fn Eel.lure(self, senses: Senses) -> Vec2? {
   if @is_spent() and not @has_given_up() { senses.sea_smell?.seaward } else { none }
 }
 
-fn Eel.has_given_up(self) -> Bool { @seconds_thwarted >= patience }
+pub fn Eel.has_given_up(self) -> Bool { @seconds_thwarted >= patience }
 
 // In dug water the current can run seaward while the level rises, and inland while it falls. So
 // only a flood that's too strong to swim against puts an eel off the smell. That has to be getting
@@ -303,10 +330,15 @@ fn Eel.drift<W: Waterway>(edit self, senses: Senses, seconds: F32, way: W) {
   @velocity = @velocity.mix(senses.current + @stroke(senses), saturate(seconds * 4.0))
   if @squeeze_seaward(senses, seconds, way) is some(ahead) {
     @at = ahead
-    return
+  } else {
+    @glide(seconds, way)
   }
+}
 
-  // If a bank is in the way, it slides along it. If it's already in the shallows, it may go deeper.
+// If a bank is in the way, it slides along it. If it's already in the shallows, it may go deeper.
+fn Eel.glide<W: Waterway>(edit self, seconds: F32, way: W) {
+  proved require @stage == :traveling
+
   for free in [vec2(1, 1), vec2(1, 0), vec2(0, 1)] {
     ahead = @at + @velocity * free * seconds
     depth = way.room(@at, ahead)

@@ -42,22 +42,26 @@ pub fn Journey.keep_up(edit self, all: Shoal) {
 pub fn Journey.story(self, senses: Senses) -> Text {
   claim result.starts_with("Spent") == @swimmer.is_spent()
 
+  // A spent eel's card says whether it can smell the sea, and only then that it's heading there.
+  claim if @swimmer.is_spent() and @swimmer.is_in_delta() {
+    tells_of_smell(result, senses.sea_smell is not none)
+  }
+
   // A buried eel's card gives a reason, which is true, and it's about to rise if none holds.
   claim if @swimmer.stage == :resting { is_fair_reason(result, @swimmer, senses) }
 
   if @swimmer.is_spent() {
-    smell = if senses.sea_smell is none {
-      "It can't smell the sea."
-    } else {
-      "It can smell the sea."
-    }
-
+    smells_sea = senses.sea_smell is not none
     return match @swimmer.stage {
       :arrived(home) => "Spent, but it has reached {home.title}."
       :carried_out => "Spent, and carried back to sea."
-      :traveling if @swimmer.lure(senses) is none => "Spent, and swimming. {smell}"
-      :traveling => "Spent, and heading back to sea. {smell}"
-      :resting => "Spent, and buried. {smell} {reason(@swimmer.doubt(senses), true)}"
+      :traveling if not smells_sea => "Spent, and swimming. It can't smell the sea."
+      :traveling if @swimmer.has_given_up() => "Spent, and swimming. It can smell the sea."
+      :traveling => "Spent, and heading back to sea. It can smell the sea."
+      :resting if smells_sea =>
+        "Spent, and buried. It can smell the sea. {reason(@swimmer.doubt(senses), true)}"
+      :resting =>
+        "Spent, and buried. It can't smell the sea. {reason(@swimmer.doubt(senses), true)}"
     }
   }
 
@@ -88,6 +92,17 @@ data NoWay {}
 
 NoWay is Waterway {
   fn room(self, _from: Vec2, _to: Vec2) -> F32 { 0.0 }
+}
+
+spec fn tells_of_smell(story: Str, smells_sea: Bool) -> Bool {
+  if smells_sea {
+    story == "Spent, and heading back to sea. It can smell the sea."
+      or story == "Spent, and swimming. It can smell the sea."
+      or story.starts_with("Spent, and buried. It can smell the sea. ")
+  } else {
+    story == "Spent, and swimming. It can't smell the sea."
+      or story.starts_with("Spent, and buried. It can't smell the sea. ")
+  }
 }
 
 // This goes by what the eel does in a step, and not by the doubt that the card is made from.
@@ -160,15 +175,27 @@ pub proof fn reason_is_enough(followed: Journey, senses: Senses, other: Senses) 
   }
 
   prove every felt: Senses { rises(one, felt) == (one.doubt(felt) is none) }
-  prove if story.ends_with("too little water over it.") { one.doubt(senses) == :too_shallow }
-  prove if story.ends_with("too still.") { one.doubt(senses) == :slack_water }
-  prove if story.ends_with("isn't getting saltier.") { not one.is_spent() }
-  prove if story.ends_with("can't taste that yet.") { one.doubt(senses) == :faint_salt }
-  prove if story.ends_with("too bright.") { one.doubt(senses) == :too_bright }
-  prove if story.ends_with("tastes of the flood.") {
-    one.doubt(senses) == :wrong_salt and one.is_spent()
-  }
-
-  prove if story.ends_with("the water to fall.") { one.doubt(senses) == :no_ebb }
+  prove story.ends_with(reason(one.doubt(senses), one.is_spent()))
+  ending_tells_doubt(story, one.doubt(senses), one.is_spent())
   unfold Eel.doubt
+}
+
+proof fn ending_tells_doubt(story: Str, doubt: Doubt?, is_spent: Bool) {
+  require story.ends_with(reason(doubt, is_spent))
+
+  claim if story.ends_with("too little water over it.") { doubt == :too_shallow }
+  claim if story.ends_with("too still.") { doubt == :slack_water }
+  claim if story.ends_with("isn't getting saltier.") { doubt == :wrong_salt and not is_spent }
+  claim if story.ends_with("can't taste that yet.") { doubt == :faint_salt }
+  claim if story.ends_with("too bright.") { doubt == :too_bright }
+  claim if story.ends_with("tastes of the flood.") { doubt == :wrong_salt and is_spent }
+  claim if story.ends_with("the water to fall.") { doubt == :no_ebb }
+
+  // Two endings of one story have the same letters, counting back from its end.
+  said = reason(doubt, is_spent)
+  prove every back in 1..=said.size { story[story.size - back] == said[said.size - back] }
+  prove story[story.size - 2] == said[said.size - 2]
+    and story[story.size - 4] == said[said.size - 4]
+  prove story[story.size - 3] == said[said.size - 3]
+    and story[story.size - 5] == said[said.size - 5]
 }

@@ -1,6 +1,6 @@
 // The smell of the open sea, which spreads from cell to cell and gets fainter as it goes. It only
 // depends on the ground and the walls, so it has nothing to tell of the tide.
-import shading { vec2 }
+import shading { Vec2, vec2 }
 import ./chart
 import ./eel { Whiff }
 import ./grid { width }
@@ -22,27 +22,45 @@ pub fn Smell.absent() -> Smell { Smell {} }
 
 // Spreads the smell through the cells that are open to water, from wherever it's strongest first.
 pub fn Smell.new(land: Land, is_open: [Bool]) -> Smell {
+  proved require is_open.size == grid.cell_count
+  proved require every cell in 0..grid.cell_count { not is_open[cell] or grid.is_inner(cell) }
+  claim result.fits(land, is_open)
+
   var smell = Smell.absent(), wafts = Heap<Waft>()
   for cell in 0..grid.cell_count {
-    if is_open[cell] and is_sea(cell) {
-      smell.faintness[cell] = 0
-      wafts.push(Waft { faintness: 0, cell }, is_stronger)
+    invariant smell.is_spreading(land, is_open, wafts.items(), none)
+    invariant every done in 0..grid.cell_count {
+      smell.reaches(done) == (done < cell and is_open[done] and is_sea(done))
     }
+
+    if is_open[cell] and is_sea(cell) { smell.enter(Waft { faintness: 0, cell }, edit wafts) }
   }
 
   while wafts.pop(is_stronger) is some(Waft { faintness, cell }) {
-    for next in [cell - 1, cell + 1, cell - width, cell + width] {
+    invariant smell.is_spreading(land, is_open, wafts.items(), none) and smell.fills_sea(is_open)
+
+    sides = [cell - 1, cell + 1, cell - width, cell + width]
+    for done, next in sides {
+      invariant smell.is_spreading(land, is_open, wafts.items(), cell) and smell.fills_sea(is_open)
+      invariant smell.faintness[cell] == faintness
+      invariant every k in 0..done {
+        if is_open[sides[k]] and land.bed[cell] < 0.25 { smell.reaches(sides[k]) }
+      }
+
       if smell.reaches(next) or not is_open[next] or is_over_lip(land, cell, next) { continue }
-      fainter = faintness + fading_in(land, next)
-      smell.faintness[next] = fainter
-      wafts.push(Waft { faintness: fainter, cell: next }, is_stronger)
+      smell.enter(Waft { faintness: faintness + fading_in(land, next), cell: next }, edit wafts)
     }
   }
 
   smell
 }
 
-fn is_sea(cell: Int) -> Bool { chart.region(grid.center(cell)) == :open_sea }
+fn Smell.enter(edit self, waft: Waft, edit wafts: Heap<Waft>) {
+  @faintness[waft.cell] = waft.faintness
+  wafts.push(waft, is_stronger)
+}
+
+pub fn is_sea(cell: Int) -> Bool { chart.region(grid.center(cell)) == :open_sea }
 
 // The smell climbs any bank, but it mustn't lure an eel over one that could strand it.
 fn is_over_lip(land: Land, from: Int, to: Int) -> Bool {
@@ -53,6 +71,8 @@ fn is_over_lip(land: Land, from: Int, to: Int) -> Bool {
 // headwater's pool if it can. One cell above the mean sea takes more from it than all of those
 // below could, so no short cut over the flats ever smells better than a way out.
 fn fading_in(land: Land, cell: Int) -> Int {
+  claim result > 0
+
   bed = land.bed[cell]
   if bed >= 0.0 {
     return 100_000_000 * (bed * bed * 1000.0 + 1.0).to_int_clamped(1, 1000)
@@ -78,4 +98,94 @@ fn Smell.pull(self, cell: Int, stride: Int) -> F32 {
 fn Smell.gain(self, from: Int, to: Int) -> Int {
   (some(here), some(there)) = (@faintness[from], @faintness[to]) else return 0
   max(here - there, 0)
+}
+
+// ## Proofs
+
+// Whether the smell fills the open water that leads to the sea, and no other.
+pub spec fn Smell.fits(self, land: Land, is_open: [Bool]) -> Bool {
+  @is_spreading(land, is_open, [], none) and @fills_sea(is_open)
+}
+
+spec fn Smell.fills_sea(self, is_open: [Bool]) -> Bool {
+  is_open.size == grid.cell_count and every cell in 0..grid.cell_count {
+    if is_open[cell] and is_sea(cell) { @reaches(cell) }
+  }
+}
+
+// The smell has spread from every cell that it's in, except for the `wafts` and the one in hand.
+spec fn Smell.is_spreading(
+  self,
+  land: Land,
+  is_open: [Bool],
+  wafts: [Waft],
+  in_hand: Int?,
+) -> Bool {
+  is_open.size == grid.cell_count
+    and every waft in wafts {
+      0 <= waft.cell < grid.cell_count and @faintness[waft.cell] == waft.faintness
+    }
+    and every cell in 0..grid.cell_count {
+      if @reaches(cell) { is_open[cell] and @has_source(cell) }
+    }
+    and every cell in 0..grid.cell_count {
+      if @faintness[cell] is some(faintness) and in_hand != cell {
+        wafts.has(Waft { faintness, cell }) or @has_spread_from(cell, land, is_open)
+      }
+    }
+}
+
+// Short of the sea there's always a stronger smell next door, so there's no false peak to hold an
+// eel.
+spec fn Smell.has_source(self, cell: Int) -> Bool {
+  require 0 <= cell < grid.cell_count
+
+  @faintness_in(cell) >= 0
+    and (is_sea(cell) or any next in 0..grid.cell_count { @feeds(next, cell) })
+}
+
+pub spec fn Smell.feeds(self, from: Int, to: Int) -> Bool {
+  require 0 <= from < grid.cell_count, 0 <= to < grid.cell_count
+
+  grid.share_a_side(to, from) and @reaches(from) and @faintness_in(from) < @faintness_in(to)
+}
+
+pub spec fn Smell.faintness_in(self, cell: Int) -> Int {
+  require 0 <= cell < grid.cell_count
+
+  @faintness[cell] else 0
+}
+
+spec fn Smell.has_spread_from(self, cell: Int, land: Land, is_open: [Bool]) -> Bool {
+  require 0 <= cell < grid.cell_count, is_open.size == grid.cell_count
+
+  every next in 0..grid.cell_count {
+    if grid.share_a_side(cell, next) and is_open[next] and land.bed[cell] < 0.25 { @reaches(next) }
+  }
+}
+
+pub spec fn Smell.agrees_near(self, other: Smell, at: Vec2) -> Bool {
+  every cell in 0..grid.cell_count {
+    not grid.is_nearby(cell, at) or @faintness[cell] == other.faintness[cell]
+  }
+}
+
+pub proof fn only_nearby_smell_is_felt(one: Smell, other: Smell, at: Vec2) {
+  require grid.is_on_map(at), one.agrees_near(other, at)
+  require if one.reaches(grid.cell_at(at)) { grid.is_inner(grid.cell_at(at)) }
+
+  spec cell = grid.cell_at(at)
+
+  claim if one.whiff_in(cell) returns mine and other.whiff_in(cell) returns theirs {
+    identical(mine, theirs)
+  }
+
+  prove grid.is_nearby(cell, at)
+  prove every next in [cell - width, cell + width] {
+    if 0 <= next < grid.cell_count { grid.is_nearby(next, at) }
+  }
+
+  unfold Smell.whiff_in
+  unfold Smell.pull
+  unfold Smell.gain
 }

@@ -62,7 +62,7 @@ pub type Water {
   }
 
 pub fn Water.new(land: Land, walls: [Int] = []) -> Water {
-  claim result.keeps_off(land, walls)
+  claim result.is_shaped_by(land, walls) and result.smell.fits(land, result.is_open)
 
   salt = List.filled_by(grid.cell_count, cell => usual_salt(grid.center(cell)))
   depth = land.bed.map(height => max(-height, 0.0))
@@ -79,6 +79,8 @@ fn usual_salt(at: Vec2) -> F32 {
 
 // Farther out than this, the sea is only scenery.
 fn is_near_land(cell: Int) -> Bool { chart.inland(grid.center(cell)) > -15.0 }
+
+pub fn is_simulated(cell: Int) -> Bool { grid.is_inner(cell) and is_near_land(cell) }
 
 fn sea_cells() -> List<Int> {
   List
@@ -97,12 +99,9 @@ fn springs() -> List<Spring> {
 
 // Call this whenever the ground or the walls change. Nothing flows through a cell in `walls`.
 pub fn Water.reshape(edit self, land: Land, walls: [Int]) {
-  claim @keeps_off(land, walls)
+  claim @is_shaped_by(land, walls) and @smell.fits(land, @is_open)
 
-  @is_open = List.filled_by(
-    grid.cell_count,
-    cell => land.can_flood(cell) and grid.is_inner(cell) and is_near_land(cell),
-  )
+  @is_open = List.filled_by(grid.cell_count, cell => land.can_flood(cell) and is_simulated(cell))
   for cell in walls { @is_open[cell] = false }
   @open_cells.clear()
   for cell, is_open in @is_open {
@@ -118,9 +117,9 @@ pub fn Water.reshape(edit self, land: Land, walls: [Int]) {
   @smell = Smell(land, @is_open)
 }
 
-pub spec fn Water.keeps_off(self, land: Land, walls: [Int]) -> Bool {
+pub spec fn Water.is_shaped_by(self, land: Land, walls: [Int]) -> Bool {
   every cell in 0..grid.cell_count {
-    not @is_open[cell] or (land.can_flood(cell) and not walls.has(cell))
+    @is_open[cell] == (land.can_flood(cell) and is_simulated(cell) and not walls.has(cell))
   }
 }
 
@@ -213,7 +212,7 @@ fn Water.saltier_by(self, cell: Int, other: Int) -> F32 {
 
 // A step has to be at most a thirtieth of a second.
 pub fn Water.step(edit self, land: Land, sea_level: F32, seconds: F32) {
-  claim identical(@is_open, old @is_open)
+  claim identical((@is_open, @smell), old (@is_open, @smell))
 
   // What an eel feels of a cell's changes is just what has happened to that cell in this step.
   claim every cell in 0..grid.cell_count { @tells_change_since(old self, cell) }
@@ -244,7 +243,7 @@ pub spec fn Water.tells_change_since(self, was: Water, cell: Int) -> Bool {
 fn Water.flow(edit self, bed: [F32], seconds: F32) {
   spec was = old self
 
-  claim identical(@is_open, was.is_open) and identical(@last_salt, was.salt)
+  claim identical((@is_open, @smell), (was.is_open, was.smell)) and identical(@last_salt, was.salt)
   claim every cell in @open_cells { identical(@last_depth[cell], was.depth[cell]) }
 
   @east.advance(@open_cells, @is_open, bed, @depth, seconds)
