@@ -295,7 +295,6 @@ pub proof fn shut_in_water_has_no_smell(delta: Delta, pound: Set<Int>, cell: Int
   prove every next in 0..grid.cell_count {
     if scent.feeds(next, cell) { false }
   } by {
-    prove pound.has(next)
     shut_in_water_has_no_smell(delta, pound, next)
   }
 }

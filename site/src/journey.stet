@@ -175,7 +175,6 @@ pub proof fn reason_is_enough(followed: Journey, senses: Senses, other: Senses) 
   }
 
   prove every felt: Senses { rises(one, felt) == (one.doubt(felt) is none) }
-  prove story.ends_with(reason(one.doubt(senses), one.is_spent()))
   ending_tells_doubt(story, one.doubt(senses), one.is_spent())
   unfold Eel.doubt
 }
@@ -193,9 +192,6 @@ proof fn ending_tells_doubt(story: Str, doubt: Doubt?, is_spent: Bool) {
 
   // Two endings of one story have the same letters, counting back from its end.
   said = reason(doubt, is_spent)
-  prove every back in 1..=said.size { story[story.size - back] == said[said.size - back] }
-  prove story[story.size - 2] == said[said.size - 2]
-    and story[story.size - 4] == said[said.size - 4]
   prove story[story.size - 3] == said[said.size - 3]
     and story[story.size - 5] == said[said.size - 5]
 }

@@ -29,9 +29,6 @@ pub fn Smell.new(land: Land, is_open: [Bool]) -> Smell {
   var smell = Smell.absent(), wafts = Heap<Waft>()
   for cell in 0..grid.cell_count {
     invariant smell.is_spreading(land, is_open, wafts.items(), none)
-    invariant every done in 0..grid.cell_count {
-      smell.reaches(done) == (done < cell and is_open[done] and is_sea(done))
-    }
 
     if is_open[cell] and is_sea(cell) { smell.enter(Waft { faintness: 0, cell }, edit wafts) }
   }
@@ -178,11 +175,6 @@ pub proof fn only_nearby_smell_is_felt(one: Smell, other: Smell, at: Vec2) {
 
   claim if one.whiff_in(cell) returns mine and other.whiff_in(cell) returns theirs {
     identical(mine, theirs)
-  }
-
-  prove grid.is_nearby(cell, at)
-  prove every next in [cell - width, cell + width] {
-    if 0 <= next < grid.cell_count { grid.is_nearby(next, at) }
   }
 
   unfold Smell.whiff_in
