@@ -261,12 +261,12 @@ pub fn Eel.doubt(self, senses: Senses) -> Doubt? {
 
 // A climbing eel dives when the current slackens or takes it the wrong way, or when it's caught in
 // a light. A spent one swims for as long as the ebb lasts, however weakly that runs, and after that
-// for as long as it can follow the smell of the sea.
+// for as long as it can follow the smell of the sea, or has given up and is going with the current.
 fn Eel.wants_to_settle(self, senses: Senses) -> Bool {
   if senses.depth > deepest_dive or @seconds_in_stage < 0.5 { return false }
   if @can_follow_smell(senses) { return false }
   if senses.depth < least_depth { return true }
-  if @is_spent() { return not @feels_ebb(senses) }
+  if @is_spent() { return not @feels_ebb(senses) and not @has_given_up() }
 
   is_slack = senses.current.dot(@course) < least_current * 0.6
   is_slack or @headway < -0.55 or senses.light > @light_tolerance() + 0.1

@@ -187,6 +187,14 @@ test "a spent eel that gets no nearer the sea for a minute swims downstream, the
   expect is_downstream == [false, not is_gaining, false]
 }
 
+test "a spent eel that has given up goes with the current whether the water rises or falls" {
+  stream = Senses { ..dark_stream, current: vec2(0.6, 0), swell: -0.1, sea_smell: from_west }
+  var spent = spent_at(1, Vec2.zero(), stream)
+  live(edit spent, stream, 70)
+  live(edit spent, Senses { ..stream, swell: 0.1 }, 10, salting: 1.01)
+  expect spent.stage == :traveling and spent.seconds_in_stage > 75.0
+}
+
 test "a spent eel that smells the sea only dives from a salty flood that it can't swim against" {
   (current, salting, stage): (F32, F32, Stage) =
     each((0.7, 1.01, :resting), (0.5, 1.01, :traveling), (0.7, 0.99, :traveling))
