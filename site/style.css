@@ -66,6 +66,7 @@ canvas { position: fixed; inset: 0; width: 100%; height: 100%; touch-action: non
 .eel-card header { display: flex; justify-content: space-between; align-items: center; }
 .eel-card h2 { margin: 0; font-size: 1.1rem; font-weight: 500; color: #ffb3bd; }
 .eel-card .story { min-height: 2lh; margin-bottom: 0.3rem; }
+.eel-card .story.spent { min-height: 3lh; }
 
 .pool {
   display: grid; margin: 0; text-align: center; font-size: 0.72rem; line-height: 1.25; color: #c9f3da;

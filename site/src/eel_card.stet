@@ -18,7 +18,7 @@ pub view EelCard() {
         <Icon name={icons.x}/>
       </button>
     </header>
-    <p class="story">{followed.story(senses)}</p>
+    <p class="story" class.spent={swimmer.is_spent()}>{followed.story(senses)}</p>
     if swimmer.is_in_delta() {
       <dl>
         <Sense label="Salt" share={senses.salt} reading={salt_reading(senses)}/>
