@@ -71,9 +71,8 @@ pub type Doubt = too_shallow | slack_water | wrong_salt | faint_salt | too_brigh
 
 // `course` is the way that the current has lately carried it, and `usual_tang` is how the water has
 // lately tasted. `restlessness` builds up in the mud, and makes it less shy of light. `headway` is
-// near 1.0 while it's being carried toward fresh water, and near -1.0 while it isn't. Once
-// it's spent, `seconds_thwarted` is how long it has smelled nothing stronger than
-// `least_faintness`.
+// near 1.0 while it's being carried toward fresh water, and near -1.0 while it isn't. Once it's
+// spent, `seconds_thwarted` is how long it has smelled nothing stronger than `least_faintness`.
 pub type Eel {
   pub readonly number: Int,
   pub readonly at: Vec2,
@@ -261,12 +260,12 @@ pub fn Eel.doubt(self, senses: Senses) -> Doubt? {
 
 // A climbing eel dives when the current slackens or takes it the wrong way, or when it's caught in
 // a light. A spent one swims for as long as the ebb lasts, however weakly that runs, and after that
-// for as long as it can follow the smell of the sea, or has given up and is going with the current.
+// for as long as it can follow the smell of the sea, or is out of patience with that.
 fn Eel.wants_to_settle(self, senses: Senses) -> Bool {
   if senses.depth > deepest_dive or @seconds_in_stage < 0.5 { return false }
   if @can_follow_smell(senses) { return false }
   if senses.depth < least_depth { return true }
-  if @is_spent() { return not @feels_ebb(senses) and not @has_given_up() }
+  if @is_spent() { return not @feels_ebb(senses) and not @is_out_of_patience() }
 
   is_slack = senses.current.dot(@course) < least_current * 0.6
   is_slack or @headway < -0.55 or senses.light > @light_tolerance() + 0.1
@@ -274,10 +273,10 @@ fn Eel.wants_to_settle(self, senses: Senses) -> Bool {
 
 // The way that the smell of the sea draws it. Only a spent eel heeds that.
 fn Eel.lure(self, senses: Senses) -> Vec2? {
-  if @is_spent() and not @has_given_up() { senses.sea_smell?.seaward } else { none }
+  if @is_spent() and not @is_out_of_patience() { senses.sea_smell?.seaward } else { none }
 }
 
-pub fn Eel.has_given_up(self) -> Bool { @seconds_thwarted >= patience }
+pub fn Eel.is_out_of_patience(self) -> Bool { @seconds_thwarted >= patience }
 
 // In dug water the current can run seaward while the level rises, and inland while it falls. So
 // only a flood that's too strong to swim against puts an eel off the smell. That has to be getting
@@ -375,7 +374,7 @@ fn Eel.stroke(self, senses: Senses) -> Vec2 {
   whim = direction(noise(vec2(@boldness * 900.0, @age * 0.3)) * 14.0)
   aim = if not @is_spent() {
     senses.toward_fresh + senses.toward_dark * 3.0
-  } else if @has_given_up() {
+  } else if @is_out_of_patience() {
     senses.current.normalize_or_zero()
   } else {
     @lure(senses) else senses.toward_sea()

@@ -187,7 +187,7 @@ test "a spent eel that gets no nearer the sea for a minute swims downstream, the
   expect is_downstream == [false, not is_gaining, false]
 }
 
-test "a spent eel that has given up goes with the current whether the water rises or falls" {
+test "a spent eel that's out of patience goes with the current whether the water rises or falls" {
   stream = Senses { ..dark_stream, current: vec2(0.6, 0), swell: -0.1, sea_smell: from_west }
   var spent = spent_at(1, Vec2.zero(), stream)
   live(edit spent, stream, 70)

@@ -56,7 +56,7 @@ pub fn Journey.story(self, senses: Senses) -> Text {
       :arrived(home) => "Spent, but it has reached {home.title}."
       :carried_out => "Spent, and carried back to sea."
       :traveling if not smells_sea => "Spent, and swimming. It can't smell the sea."
-      :traveling if @swimmer.has_given_up() => "Spent, and swimming. It can smell the sea."
+      :traveling if @swimmer.is_out_of_patience() => "Spent, and swimming. It can smell the sea."
       :traveling => "Spent, and heading back to sea. It can smell the sea."
       :resting if smells_sea =>
         "Spent, and buried. It can smell the sea. {reason(@swimmer.doubt(senses), true)}"

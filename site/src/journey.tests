@@ -68,7 +68,7 @@ test "a spent eel's story says whether it can smell the sea, and only then that 
   expect following(spent).story(scented) == "Spent, and heading back to sea. It can smell the sea."
   expect following(spent).story(falling) == "Spent, and swimming. It can't smell the sea."
 
-  // The smell gets no stronger, so it gives up for a while.
+  // The smell gets no stronger, so it runs out of patience.
   for _ in 0..70 * 30 { spent.step(scented, 1.0 / 30.0, eel.OpenWater {}) }
   expect following(spent).story(scented) == "Spent, and swimming. It can smell the sea."
 }
