@@ -1,5 +1,5 @@
 // The smell of the open sea, which spreads from cell to cell and gets fainter as it goes. It only
-// depends on the ground and the walls, so it has nothing to tell of the tide.
+// depends on the ground, walls and stakes, so it has nothing to tell of the tide.
 import shading { Vec2, vec2 }
 import ./chart
 import ./eel { Whiff }
@@ -10,8 +10,11 @@ import ./land { Land }
 const highest_lip: F32 = 0.25
 
 // `faintness` is 0 at sea, and none in a cell that the smell doesn't reach.
-pub type Smell { faintness: List<Int?> = List.filled(grid.cell_count, none) }
-  claim @faintness.size == grid.cell_count
+pub type Smell {
+  faintness: List<Int?> = List.filled(grid.cell_count, none),
+  is_staked: List<Bool> = List.filled(grid.cell_count, false),
+}
+  claim @faintness.size == @is_staked.size == grid.cell_count
 
 // Where the smell has got to, and has yet to spread from.
 data Waft { faintness: Int, cell: Int }
@@ -21,12 +24,12 @@ fn is_stronger(one: Waft, other: Waft) -> Bool { one.faintness < other.faintness
 pub fn Smell.absent() -> Smell { Smell {} }
 
 // Spreads the smell through the cells that are open to water, from wherever it's strongest first.
-pub fn Smell.new(land: Land, is_open: [Bool]) -> Smell {
-  proved require is_open.size == grid.cell_count
+pub fn Smell.new(land: Land, is_open: [Bool], is_staked: [Bool]) -> Smell {
+  proved require is_open.size == is_staked.size == grid.cell_count
   proved require every cell in 0..grid.cell_count { not is_open[cell] or grid.is_inner(cell) }
   claim result.fits(land, is_open)
 
-  var smell = Smell.absent(), wafts = Heap<Waft>()
+  var smell = Smell { is_staked }, wafts = Heap<Waft>()
   for cell in 0..grid.cell_count {
     invariant smell.is_spreading(land, is_open, wafts.items(), none)
 
@@ -45,6 +48,7 @@ pub fn Smell.new(land: Land, is_open: [Bool]) -> Smell {
       }
 
       if smell.reaches(next) or not is_open[next] or is_over_lip(land, cell, next) { continue }
+      if smell.is_fenced(next, cell) { continue }
       smell.enter(Waft { faintness: faintness + fading_in(land, next), cell: next }, edit wafts)
     }
   }
@@ -63,6 +67,9 @@ pub fn is_sea(cell: Int) -> Bool { chart.region(grid.center(cell)) == :open_sea 
 fn is_over_lip(land: Land, from: Int, to: Int) -> Bool {
   land.bed[from] >= highest_lip and land.bed[to] < land.bed[from]
 }
+
+// No eel gets in past stakes, so the smell mustn't lure one there.
+fn Smell.is_fenced(self, from: Int, to: Int) -> Bool { @is_staked[to] and not @is_staked[from] }
 
 // Deep water carries the smell best, so it leads down the middle of a channel, and round a
 // headwater's pool if it can. One cell above the mean sea takes more from it than all of those
@@ -94,7 +101,7 @@ fn Smell.pull(self, cell: Int, stride: Int) -> F32 {
 
 fn Smell.gain(self, from: Int, to: Int) -> Int {
   (some(here), some(there)) = (@faintness[from], @faintness[to]) else return 0
-  max(here - there, 0)
+  if @is_fenced(from, to) { 0 } else { max(here - there, 0) }
 }
 
 // ## Proofs

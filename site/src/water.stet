@@ -38,6 +38,7 @@ fn Flows.new(stride: Int) -> Flows {
 }
 
 // `open_cells` lists the cells for which `is_open` is true, which are those that water moves in.
+// It passes stakes freely, and eels only pass them on the way out.
 pub type Water {
   pub readonly depth: List<F32>,
   last_depth: List<F32>,
@@ -46,12 +47,13 @@ pub type Water {
   pub readonly east: Flows = Flows(1),
   pub readonly south: Flows = Flows(width),
   pub readonly is_open: List<Bool> = List.filled(grid.cell_count, false),
+  pub readonly is_staked: List<Bool> = List.filled(grid.cell_count, false),
   pub readonly smell: Smell = Smell.absent(),
   open_cells: List<Int> = [],
   sea_cells: List<Int> = sea_cells(),
   springs: List<Spring> = springs(),
 }
-  claim @depth.size == @last_depth.size == @is_open.size == grid.cell_count
+  claim @depth.size == @last_depth.size == @is_open.size == @is_staked.size == grid.cell_count
   claim @salt.size == @last_salt.size == grid.cell_count
   claim every cell in 0..grid.cell_count {
     not @is_open[cell] or (grid.is_inner(cell) and @open_cells.has(cell))
@@ -97,12 +99,14 @@ fn springs() -> List<Spring> {
   })
 }
 
-// Call this whenever the ground or the walls change. Nothing flows through a cell in `walls`.
-pub fn Water.reshape(edit self, land: Land, walls: [Int]) {
+// Call this whenever the ground, walls or stakes change. Nothing flows through a cell in `walls`.
+pub fn Water.reshape(edit self, land: Land, walls: [Int], stakes: [Int] = []) {
   claim @is_shaped_by(land, walls) and @smell.fits(land, @is_open)
 
   @is_open = List.filled_by(grid.cell_count, cell => land.can_flood(cell) and is_simulated(cell))
   for cell in walls { @is_open[cell] = false }
+  @is_staked.fill(false)
+  for cell in stakes { @is_staked[cell] = true }
   @open_cells.clear()
   for cell, is_open in @is_open {
     if is_open {
@@ -114,7 +118,7 @@ pub fn Water.reshape(edit self, land: Land, walls: [Int]) {
     }
   }
 
-  @smell = Smell(land, @is_open)
+  @smell = Smell(land, @is_open, @is_staked)
 }
 
 pub spec fn Water.is_shaped_by(self, land: Land, walls: [Int]) -> Bool {
@@ -125,7 +129,11 @@ pub spec fn Water.is_shaped_by(self, land: Land, walls: [Int]) -> Bool {
 
 // ## What can be felt in it
 
-pub fn Water.can_swim_at(self, at: Vec2) -> Bool { @is_wet(grid.cell_at(at)) }
+// Whether an eel from the sea could be at a place.
+pub fn Water.can_swim_at(self, at: Vec2) -> Bool {
+  cell = grid.cell_at(at)
+  @is_wet(cell) and not @is_staked[cell]
+}
 
 pub Water is Waterway {
   fn room(self, from: Vec2, to: Vec2) -> F32 {
@@ -151,9 +159,13 @@ spec fn Water.opens(self, from: Int, to: Int) -> Bool {
 fn Water.has_way(self, from: Int, to: Int) -> Bool {
   if from == to { return true }
   (across, down) = (to % width - from % width, to / width - from / width)
-  if across.abs() > 1 or down.abs() > 1 { return false }
-  across == 0 or down == 0 or @is_wet(from + across) or @is_wet(to - across)
+  if across.abs() > 1 or down.abs() > 1 or @is_fenced(from, to) { return false }
+  across == 0 or down == 0 or @can_pass(from, from + across) or @can_pass(from, to - across)
 }
+
+fn Water.can_pass(self, from: Int, to: Int) -> Bool { @is_wet(to) and not @is_fenced(from, to) }
+
+fn Water.is_fenced(self, from: Int, to: Int) -> Bool { @is_staked[to] and not @is_staked[from] }
 
 // The depth that there is to swim in at a place. It's never more than the cell's, and it shelves
 // toward any shallower cell nearby, so that a bank has no sharp edge for eels to line up on.

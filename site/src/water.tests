@@ -62,3 +62,38 @@ test "there's no way past the corner where two walls touch, or over one, however
   expect both.room(here, east) == 0.0 and both.room(here, east + vec2(1, 0)) == 0.0
   expect both.room(here, here) > 1.0 and both.room(east, here) > 1.0
 }
+
+test "stakes let an eel out and along, but not in, nor across their corner" {
+  ground = Land()
+  (here, east, south) = (vec2(20.99, 50.99), vec2(21.01, 50.99), vec2(20.99, 51.01))
+  var water = Water(ground)
+  water.reshape(ground, [], [grid.cell_at(east), grid.cell_at(south)])
+  expect water.room(here, east) == 0.0 and water.room(here, vec2(21.01, 51.01)) == 0.0
+  expect water.room(east, here) > 1.0 and water.room(east, south) > 1.0
+  expect water.can_swim_at(here) and not water.can_swim_at(east)
+}
+
+test "the tide passes stakes as if they weren't there, and the smell passes in but not out" {
+  ground = Land()
+  (fence, leat) = (grid.cells_near(vec2(110, 63), vec2(111, 75), 1.0), vec2(118, 66))
+  var open = Water(ground), staked = Water(ground)
+  staked.reshape(ground, [], fence)
+  expect watch(edit staked, ground, leat, 24) == watch(edit open, ground, leat, 24)
+  expect staked.smell.reaches(grid.cell_at(vec2(110.5, 69)))
+  expect open.smell.reaches(grid.cell_at(leat)) and not staked.smell.reaches(grid.cell_at(leat))
+}
+
+test "the smell leads round stakes, and never into them" {
+  ground = Land()
+  var water = Water(ground)
+  fence = grid.cells_near(north_arm, north_arm, 1.2)
+  water.reshape(ground, [], fence)
+  for cell in grid.cells_near(north_arm, north_arm, 2.5).filter(cell => not fence.has(cell)) {
+    way = water.smell.whiff_in(cell)?.seaward else panic("there's no smell")
+    sides = [
+      cell + Int(way.x.sign().to_int_clamped()),
+      cell + way.y.sign().to_int_clamped() * width,
+    ]
+    expect way.length() > 0.9 and not sides.any(side => fence.has(side))
+  }
+}
