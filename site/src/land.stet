@@ -3,6 +3,7 @@ import shading { Vec2, mix, noise, smoothstep, vec2 }
 import ./chart { Channel }
 import ./grid
 import ./places { Headwater }
+import ./sluices { Sluice }
 
 // No tide reaches ground that's this high.
 pub const marsh_height: F32 = 0.85
@@ -10,6 +11,9 @@ pub const marsh_height: F32 = 0.85
 const channel_depth: F32 = 1.8
 const cut_depth: F32 = 1.6
 const cut_half_width: F32 = 1.8
+
+// A cut is this wide where its sides meet the marsh, so one stroke along it fills it.
+const bank_half_width: F32 = 3.0
 
 // `bed` is the height of each cell, in meters above the mean level of the sea.
 pub type Land { pub readonly bed: List<F32> }
@@ -32,6 +36,30 @@ pub fn Land.dig(edit self, from: Vec2, to: Vec2) {
     distance = grid.distance_to_line(grid.center(cell), from, to)
     @lower(cell, cross_section(distance, cut_half_width, cut_depth, 0.9))
   }
+}
+
+// Raises a straight length of bank, to just `marsh_height`. Filling never lowers the ground.
+pub fn Land.fill(edit self, from: Vec2, to: Vec2) {
+  for cell in grid.cells_near(from, to, bank_half_width) {
+    if @can_flood(cell) and not is_spared(cell) { @bed[cell] = marsh_height }
+  }
+}
+
+// What filling leaves alone.
+pub type Spared = open_sea | pool(Headwater) | sluice(Sluice)
+
+// The one that a tap is on, if any.
+pub fn spared_at(at: Vec2) -> Spared? {
+  if sluices.near(at) is some(sluice) { :sluice(sluice) } else { spared_water_at(at) }
+}
+
+fn is_spared(cell: Int) -> Bool {
+  sluices.footings.has(cell) or spared_water_at(grid.center(cell)) is not none
+}
+
+fn spared_water_at(at: Vec2) -> Spared? {
+  if chart.region(at) == :open_sea { return :open_sea }
+  :pool(try Headwater.all.first_where(home => (at - chart.pool(home)).length() < pool_radius(at)))
 }
 
 // The ground before any channel is cut. It shelves up from the sea, through banks of mud, to marsh.
@@ -58,10 +86,12 @@ fn Land.carve_channel(edit self, channel: Channel) {
 fn Land.carve_pool(edit self, middle: Vec2) {
   for cell in grid.cells_near(middle, middle, chart.pool_radius + 8.0) {
     at = grid.center(cell)
-    radius = chart.pool_radius + noise(at * 0.2) * 3.0
-    @lower(cell, cross_section((at - middle).length(), radius, channel_depth, 0.5))
+    @lower(cell, cross_section((at - middle).length(), pool_radius(at), channel_depth, 0.5))
   }
 }
+
+// A pool's shore is ragged.
+fn pool_radius(at: Vec2) -> F32 { chart.pool_radius + noise(at * 0.2) * 3.0 }
 
 fn Land.lower(edit self, cell: Int, height: F32) { @bed[cell] = min(@bed[cell], height) }
 
