@@ -12,13 +12,20 @@ import ./shoal { Shoal }
 import ./sky { Sky }
 import ./sluices { Gates, Sluice }
 import ./smell
+import ./stakes
 import ./water { Water }
 
 pub const step_seconds = 1.0 / 30.0
 const tick = F32(step_seconds)
 
+// Ground that's no longer needed rises once in this many steps.
+const steps_between_rises = 15
+
+// `plan` is the ground as the viewer has left it. `land` is the same, except where it's staked,
+// and waiting for eels to leave before it rises.
 pub type Delta {
   pub readonly time: F64 = 0.0,
+  pub readonly plan: Land,
   pub readonly land: Land,
   pub readonly water: Water,
   pub readonly shoal: Shoal,
@@ -38,7 +45,7 @@ pub type Delta {
 pub fn Delta.new(seed: Int) -> Delta {
   (ground, gates) = (Land(), Gates())
   water = Water(ground, gates.walls())
-  Delta { land: ground, water, gates, shoal: Shoal(), chance: random.new(seed) }
+  Delta { plan: ground, land: ground, water, gates, shoal: Shoal(), chance: random.new(seed) }
 }
 
 // The delta as the viewer finds it. The night's first flood is coming in, and the pulses of earlier
@@ -66,15 +73,25 @@ pub fn Delta.sky(self) -> Sky { sky.at(@time) }
 pub fn Delta.toggle(edit self, sluice: Sluice) {
   claim identical(@shoal, old @shoal)
 
-  @gates.toggle(sluice)
-  @water.reshape(@land, @gates.walls())
+  var gates = @gates
+  gates.toggle(sluice)
+  @rework(@plan, gates)
 }
 
 pub fn Delta.dig(edit self, from: Vec2, to: Vec2) {
   claim identical(@shoal, old @shoal)
 
-  @land.dig(from, to)
-  @water.reshape(@land, @gates.walls())
+  var plan = @plan
+  plan.dig(from, to)
+  @rework(plan, @gates)
+}
+
+pub fn Delta.fill(edit self, from: Vec2, to: Vec2) {
+  claim identical(@shoal, old @shoal)
+
+  var plan = @plan
+  plan.fill(from, to)
+  @rework(plan, @gates)
 }
 
 pub fn Delta.toggle_lamp(edit self, at: Vec2) -> Outcome {
@@ -90,7 +107,38 @@ pub fn Delta.swing_gates(edit self, seconds: F32) {
   @gates.swing(seconds)
 }
 
+// Ground falls at once. All that's to rise is staked first, so that the smell of the sea shows each
+// eel a way off that won't lead it back in.
+fn Delta.rework(edit self, take plan: Land, take gates: Gates) {
+  (@plan, @gates) = (plan, gates)
+  marked = @land.lower_to(@plan)
+  @water.reshape(@land, @gates.walls(), marked)
+  @raise_ground()
+}
+
+// Raises the staked ground that no eel needs.
+fn Delta.raise_ground(edit self) {
+  if @water.stakes.is_empty() { return }
+  is_needed = stakes.needed(@land, @water, @shoal.eels)
+  rising = @water.stakes.filter(cell => not is_needed[cell])
+  if rising.is_empty() { return }
+
+  for cell in rising {
+    @water.displace(cell, @land.bed[cell], @plan.bed[cell])
+    @land.raise_to(@plan, cell)
+  }
+
+  @water.reshape(@land, @gates.walls(), @water.stakes.filter(cell => is_needed[cell]))
+  @ladder.cover(@land)
+}
+
 // ## Passing time
+
+// Moves the water and the eels on by a step, and now and then the ground that's waiting for them.
+pub fn Delta.advance(edit self) {
+  @step()
+  if (@time / step_seconds).round().to_int_clamped() % steps_between_rises == 0 { @raise_ground() }
+}
 
 pub fn Delta.step(edit self) {
   spec before = old @shoal.eels
@@ -190,7 +238,7 @@ fn Delta.step_under(edit self, now: Sky) {
 }
 
 pub fn Delta.run_for(edit self, seconds: Int) {
-  for _ in 0..seconds * 30 { @step() }
+  for _ in 0..seconds * 30 { @advance() }
 }
 
 // Each flood brings a new pulse of eels to the mouths of the river.

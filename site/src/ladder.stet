@@ -84,6 +84,31 @@ pub fn Ladder.fade(edit self, seconds: F32) {
   @rungs.retain(rung => rung.wear > faintest)
 }
 
+// Call this when ground has risen. Only the parts of a rung that water can still reach are left.
+pub fn Ladder.cover(edit self, ground: Land) {
+  @rungs = @rungs.flat_map(rung => rung.uncovered(ground))
+}
+
+fn Rung.uncovered(self, ground: Land) -> List<Rung> {
+  var pieces = List<Rung>(), first = 0
+  for k in 0..=last_mark + 1 {
+    if k <= last_mark and ground.can_flood(grid.cell_at(@at_mark(k))) { continue }
+    if first == 0 and k > last_mark { return [self] }
+    if F32(k - 1 - first) * (@to - @from).length() >= least_length * F32(last_mark) {
+      pieces.push(Rung { ..self, from: @at_mark(first), to: @at_mark(k - 1) })
+    }
+
+    first = k + 1
+  }
+
+  pieces
+}
+
+// A rung is looked at in this many equal parts, which are at most half a cell long.
+const last_mark = 20
+
+fn Rung.at_mark(self, k: Int) -> Vec2 { @from.mix(@to, F32(k) / F32(last_mark)) }
+
 // In a channel, a rung takes the shortest way from bank to bank. In open water, it lies across the
 // eel's course.
 fn rung_through(at: Vec2, across: Vec2, ground: Land) -> Rung {

@@ -48,3 +48,17 @@ test "a single rest's mark outlasts several tides, and then goes" {
   ladder.fade(20.0)
   expect ladder.rungs.is_empty()
 }
+
+test "a bank covers the part of a rung that's under it, and leaves other rungs as they were" {
+  var ground = Land()
+  (crossed, covered, clear) = (
+    Rung { from: vec2(20, 35), to: vec2(30, 35), wear: 3.0 },
+    Rung { from: vec2(24, 36), to: vec2(26, 36), wear: 1.0 },
+    Rung { from: vec2(20, 37), to: vec2(21.7, 37), wear: 2.0 },
+  )
+  var ladder = Ladder { rungs: [crossed, covered, clear] }
+  ground.fill(vec2(25, 30), vec2(25, 40))
+  ladder.cover(ground)
+  expect ladder.rungs
+    == [Rung { ..crossed, to: vec2(21.5, 35) }, Rung { ..crossed, from: vec2(28, 35) }, clear]
+}

@@ -45,6 +45,18 @@ pub fn Land.fill(edit self, from: Vec2, to: Vec2) {
   }
 }
 
+// Lowers whatever is higher than in a plan, and returns the cells that are lower.
+pub fn Land.lower_to(edit self, plan: Land) -> List<Int> {
+  var lower = List<Int>()
+  for cell in 0..grid.cell_count {
+    if @bed[cell] < plan.bed[cell] { lower.push(cell) } else { @bed[cell] = plan.bed[cell] }
+  }
+
+  lower
+}
+
+pub fn Land.raise_to(edit self, plan: Land, cell: Int) { @bed[cell] = plan.bed[cell] }
+
 // What filling leaves alone.
 pub type Spared = open_sea | pool(Headwater) | sluice(Sluice)
 

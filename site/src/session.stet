@@ -41,7 +41,7 @@ pub fn pass_time(seconds: F64) -> F64 {
   @unspent += passed
   unreached = Headwater.all.filter(home => @world.shoal.arrived_at(home) == 0)
   while @unspent >= step_seconds {
-    @world.step()
+    @world.advance()
     if edit @followed is some(journey) { journey.keep_up(@world.shoal) }
     @unspent -= step_seconds
   }

@@ -9,12 +9,18 @@ import ./land { Land }
 // The lowest tides leave too little water to swim over ground that's this high.
 const highest_lip: F32 = 0.25
 
-// `faintness` is 0 at sea, and none in a cell that the smell doesn't reach.
+// Eels only ever smell the sea. But a trace that spreads in the same way from all of the water
+// that's outside the stakes shows the shortest way off waiting ground.
+pub type Source = sea | open_water
+
+// `faintness` is 0 at sea, and none in a cell that the smell doesn't reach. `came_from` is the cell
+// that it spread from, or else the cell itself.
 pub type Smell {
   faintness: List<Int?> = List.filled(grid.cell_count, none),
+  pub readonly came_from: List<Int> = List.filled_by(grid.cell_count, cell => cell),
   is_staked: List<Bool> = List.filled(grid.cell_count, false),
 }
-  claim @faintness.size == @is_staked.size == grid.cell_count
+  claim @faintness.size == @came_from.size == @is_staked.size == grid.cell_count
 
 // Where the smell has got to, and has yet to spread from.
 data Waft { faintness: Int, cell: Int }
@@ -24,7 +30,7 @@ fn is_stronger(one: Waft, other: Waft) -> Bool { one.faintness < other.faintness
 pub fn Smell.absent() -> Smell { Smell {} }
 
 // Spreads the smell through the cells that are open to water, from wherever it's strongest first.
-pub fn Smell.new(land: Land, is_open: [Bool], is_staked: [Bool]) -> Smell {
+pub fn Smell.new(land: Land, is_open: [Bool], is_staked: [Bool], source: Source = :sea) -> Smell {
   proved require is_open.size == is_staked.size == grid.cell_count
   proved require every cell in 0..grid.cell_count { not is_open[cell] or grid.is_inner(cell) }
   claim result.fits(land, is_open)
@@ -33,7 +39,9 @@ pub fn Smell.new(land: Land, is_open: [Bool], is_staked: [Bool]) -> Smell {
   for cell in 0..grid.cell_count {
     invariant smell.is_spreading(land, is_open, wafts.items(), none)
 
-    if is_open[cell] and is_sea(cell) { smell.enter(Waft { faintness: 0, cell }, edit wafts) }
+    if not is_open[cell] or is_staked[cell] or not source.is_in(land, cell) { continue }
+    faintness = if source == :sea { 0 } else { fading_over(land.bed[cell]) }
+    smell.enter(Waft { faintness, cell }, cell, edit wafts)
   }
 
   while wafts.pop(is_stronger) is some(Waft { faintness, cell }) {
@@ -49,16 +57,21 @@ pub fn Smell.new(land: Land, is_open: [Bool], is_staked: [Bool]) -> Smell {
 
       if smell.reaches(next) or not is_open[next] or is_over_lip(land, cell, next) { continue }
       if smell.is_fenced(next, cell) { continue }
-      smell.enter(Waft { faintness: faintness + fading_in(land, next), cell: next }, edit wafts)
+      smell.enter(Waft { faintness: faintness + fading_in(land, next), cell: next }, cell, edit wafts)
     }
   }
 
   smell
 }
 
-fn Smell.enter(edit self, waft: Waft, edit wafts: Heap<Waft>) {
+fn Smell.enter(edit self, waft: Waft, from: Int, edit wafts: Heap<Waft>) {
   @faintness[waft.cell] = waft.faintness
+  @came_from[waft.cell] = from
   wafts.push(waft, is_stronger)
+}
+
+fn Source.is_in(self, land: Land, cell: Int) -> Bool {
+  if self == :sea { is_sea(cell) } else { land.bed[cell] < highest_lip }
 }
 
 pub fn is_sea(cell: Int) -> Bool { chart.region(grid.center(cell)) == :open_sea }
@@ -78,11 +91,17 @@ fn fading_in(land: Land, cell: Int) -> Int {
   claim result > 0
 
   bed = land.bed[cell]
+  if bed < 0.0 and chart.region(grid.center(cell)) is :headwater(_) { return 2000 }
+  fading_over(bed)
+}
+
+fn fading_over(bed: F32) -> Int {
+  claim result > 0
+
   if bed >= 0.0 {
     return 100_000_000 * (bed * bed * 1000.0 + 1.0).to_int_clamped(1, 1000)
   }
 
-  if chart.region(grid.center(cell)) is :headwater(_) { return 2000 }
   (16.0 / (0.02 - bed)).to_int_clamped(1, 800)
 }
 

@@ -38,7 +38,7 @@ fn Flows.new(stride: Int) -> Flows {
 }
 
 // `open_cells` lists the cells for which `is_open` is true, which are those that water moves in.
-// It passes stakes freely, and eels only pass them on the way out.
+// `stakes` does the same for `is_staked`. Water passes those freely, and eels only on the way out.
 pub type Water {
   pub readonly depth: List<F32>,
   last_depth: List<F32>,
@@ -49,6 +49,7 @@ pub type Water {
   pub readonly is_open: List<Bool> = List.filled(grid.cell_count, false),
   pub readonly is_staked: List<Bool> = List.filled(grid.cell_count, false),
   pub readonly smell: Smell = Smell.absent(),
+  pub readonly stakes: List<Int> = [],
   open_cells: List<Int> = [],
   sea_cells: List<Int> = sea_cells(),
   springs: List<Spring> = springs(),
@@ -105,6 +106,7 @@ pub fn Water.reshape(edit self, land: Land, walls: [Int], stakes: [Int] = []) {
 
   @is_open = List.filled_by(grid.cell_count, cell => land.can_flood(cell) and is_simulated(cell))
   for cell in walls { @is_open[cell] = false }
+  @stakes = stakes
   @is_staked.fill(false)
   for cell in stakes { @is_staked[cell] = true }
   @open_cells.clear()
@@ -119,6 +121,11 @@ pub fn Water.reshape(edit self, land: Land, walls: [Int], stakes: [Int] = []) {
   }
 
   @smell = Smell(land, @is_open, @is_staked)
+}
+
+// Call this as the bed of a cell rises. The water that was in its place is gone.
+pub fn Water.displace(edit self, cell: Int, from: F32, to: F32) {
+  @depth[cell] = if to < land.marsh_height { max(@depth[cell] - (to - from), 0.0) } else { 0.0 }
 }
 
 pub spec fn Water.is_shaped_by(self, land: Land, walls: [Int]) -> Bool {

@@ -1,0 +1,52 @@
+// Which staked ground has to go on waiting, for the eels that are on it.
+import ./eel { Eel }
+import ./grid { width }
+import ./land { Land }
+import ./smell { Smell }
+import ./water { Water }
+
+// Says of each cell whether an eel is on it, or needs it as a way off. That's the way to the sea,
+// or for an eel that can't smell that, to the nearest open water.
+pub fn needed(land: Land, water: Water, eels: [Eel]) -> List<Bool> {
+  starts = footholds(water, eels)
+  var is_needed = ways_off(water.smell, water.is_staked, starts)
+  scentless = starts.filter(cell => not water.smell.reaches(cell))
+  if scentless.is_empty() { return is_needed }
+
+  nearest = Smell(land, water.is_open, water.is_staked, source: :open_water)
+  for cell, is_on_way in ways_off(nearest, water.is_staked, scentless) {
+    if is_on_way { is_needed[cell] = true }
+  }
+
+  is_needed
+}
+
+// The staked cells that eels are in. No smell gets under shut gates, so the way off for an eel
+// that's caught there starts beside it.
+fn footholds(water: Water, eels: [Eel]) -> List<Int> {
+  var cells = List<Int>()
+  for one in eels {
+    cell = grid.cell_at(one.at)
+    if not one.is_in_delta() or not water.is_staked[cell] { continue }
+    cells.push(cell)
+    if not water.is_open[cell] {
+      cells.extend([cell - 1, cell + 1, cell - width, cell + width])
+    }
+  }
+
+  cells
+}
+
+// Traces a smell back from each start, until it's past the stakes or joins an earlier way.
+fn ways_off(smell: Smell, is_staked: [Bool], starts: [Int]) -> List<Bool> {
+  var is_on_way = List.filled(grid.cell_count, false)
+  for start in starts {
+    var cell = start
+    while is_staked[cell] and not is_on_way[cell] {
+      is_on_way[cell] = true
+      cell = smell.came_from[cell]
+    }
+  }
+
+  is_on_way
+}
