@@ -6,7 +6,7 @@ import ./chart
 import ./eel { Senses }
 import ./grid
 import ./ladder { Ladder }
-import ./lamps { Lamps, Outcome }
+import ./lamps { Lamp, Lamps, Outcome }
 import ./land { Land }
 import ./shoal { Shoal }
 import ./sky { Sky }
@@ -42,6 +42,9 @@ pub type Delta {
   // Its smell of the sea is never out of date.
   claim @water.smell.fits(@land, @water.is_open)
 
+// All that the viewer can change. It says nothing of the eels, nor of what ground waits for them.
+pub data Works { ground: Land, lamps: List<Lamp>, open_sluices: List<Sluice> }
+
 pub fn Delta.new(seed: Int) -> Delta {
   (ground, gates) = (Land(), Gates())
   water = Water(ground, gates.walls())
@@ -65,6 +68,10 @@ pub fn Delta.at_dusk(seed: Int) -> Delta {
 }
 
 pub fn Delta.sky(self) -> Sky { sky.at(@time) }
+
+pub fn Delta.works(self) -> Works {
+  Works { ground: @plan, lamps: @lamps.all, open_sluices: @gates.open_sluices() }
+}
 
 // ## What the viewer can do
 
@@ -98,6 +105,16 @@ pub fn Delta.toggle_lamp(edit self, at: Vec2) -> Outcome {
   claim identical(@shoal, old @shoal)
 
   @lamps.toggle(at, @land)
+}
+
+// Puts the ground, the lamps and the sluices back as they once were.
+pub fn Delta.restore(edit self, works: Works) {
+  claim identical(@shoal, old @shoal)
+
+  @lamps = Lamps(works.lamps)
+  var gates = @gates
+  gates.open_only(works.open_sluices)
+  @rework(works.ground, gates)
 }
 
 // The gates swing by the viewer's clock, so they answer even while the world is paused.

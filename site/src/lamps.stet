@@ -21,7 +21,11 @@ pub type Outcome = hung | taken_down | no_bank | none_left
 pub type Lamps { pub readonly all: List<Lamp> = [], pub readonly light: List<F32> }
   claim @light.size == grid.cell_count
 
-pub fn Lamps.new() -> Lamps { Lamps { light: List.filled(grid.cell_count, F32(0)) } }
+pub fn Lamps.new(all: [Lamp] = []) -> Lamps {
+  var lamps = Lamps { all, light: List.filled(grid.cell_count, F32(0)) }
+  lamps.shed_light()
+  lamps
+}
 
 // Takes down the lamp at a place, or else hangs one from the nearest bank.
 pub fn Lamps.toggle(edit self, at: Vec2, ground: Land) -> Outcome {

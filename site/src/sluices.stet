@@ -44,6 +44,14 @@ pub fn Gates.toggle(edit self, sluice: Sluice) {
   gate.is_open = not gate.is_open
 }
 
+pub fn Gates.open_sluices(self) -> List<Sluice> {
+  @all.filter(gate => gate.is_open).map(gate => gate.sluice)
+}
+
+pub fn Gates.open_only(edit self, open: [Sluice]) {
+  for edit gate in @all { gate.is_open = open.has(gate.sluice) }
+}
+
 pub fn Gates.swing(edit self, seconds: F32) {
   claim @all.size == old @all.size
   claim every k, gate in old @all { identical(@all[k], Gate { ..gate, swing: @all[k].swing }) }

@@ -68,3 +68,47 @@ test "with the trunk dammed, a cut takes the eels to Heron Pool" {
   world.run_for(24 * 60)
   expect world.shoal.arrived_at(:heron_pool) >= 1200
 }
+
+// ## Taking work back
+
+test "an undone cut lets its eels out and no others in, and is back at once when it's redone" {
+  set_time_limit(5m)
+  var world = Delta.at_dusk(1)
+  first = world.works()
+  dig_to_heron_pool(edit world)
+  cut = world.works()
+  world.run_for(6 * 60)
+
+  before = copy world
+  world.restore(first)
+  expect world.shoal == before.shoal and world.time == before.time
+  expect 15 < eels_inside(world).size < 60
+
+  run_watching_stakes(edit world, 12 * 60)
+  expect world.land == Land() and world.water.stakes.is_empty()
+  expect world.shoal.arrived_at(:heron_pool) <= before.shoal.arrived_at(:heron_pool) + 30
+  world.run_for(12 * 60)
+  expect delta.older_than(world, 15.0) <= 10
+
+  world.restore(cut)
+  expect world.land == before.land
+}
+
+test "a long lake that's undone row by row drains its eels, and leaves no trace" {
+  set_time_limit(10m)
+  var world = Delta.at_dusk(1)
+  var steps: List<delta.Works> = [world.works()]
+  world.dig(vec2(57, 16), vec2(57, 4))
+  for y in 2..=12 by 2 {
+    steps.push(world.works())
+    world.dig(vec2(57, F32(y)), vec2(157, F32(y)))
+  }
+
+  world.run_for(12 * 60)
+  for step in reverse steps { world.restore(step) }
+  expect eels_inside(world).size > 10
+  run_watching_stakes(edit world, 12 * 60)
+  expect world.land == Land() and world.water.stakes.is_empty()
+  world.run_for(12 * 60)
+  expect delta.older_than(world, 15.0) <= 10
+}
