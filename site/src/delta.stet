@@ -101,6 +101,19 @@ pub fn Delta.fill(edit self, from: Vec2, to: Vec2) {
   @rework(plan, @gates)
 }
 
+// Call this when a drag ends, with the ground that it began on. A bank that's drawn bit by bit can
+// close on an eel's seaward side before it gets to the eel. If so, it's laid again all at once.
+pub fn Delta.finish_stroke(edit self, before: Land) {
+  claim identical(@shoal, old @shoal)
+
+  cut_off = stakes.cut_off(@water, @shoal.eels)
+  if cut_off == 0 { return }
+  var relaid = self
+  relaid.rework(before, @gates)
+  relaid.rework(@plan, @gates)
+  if stakes.cut_off(relaid.water, @shoal.eels) < cut_off { self = relaid }
+}
+
 pub fn Delta.toggle_lamp(edit self, at: Vec2) -> Outcome {
   claim identical(@shoal, old @shoal)
 

@@ -21,6 +21,14 @@ pub fn needed(land: Land, water: Water, eels: [Eel]) -> List<Bool> {
   is_needed
 }
 
+// How many eels are inside the stakes, and can't smell the sea.
+pub fn cut_off(water: Water, eels: [Eel]) -> Int {
+  eels.count(one => {
+    cell = grid.cell_at(one.at)
+    one.is_in_delta() and water.is_staked[cell] and not water.smell.reaches(cell)
+  })
+}
+
 // The staked cells that eels are in. No smell gets under shut gates, so the way off for an eel
 // that's caught there starts beside it.
 fn footholds(water: Water, eels: [Eel]) -> List<Int> {

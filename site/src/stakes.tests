@@ -1,10 +1,14 @@
-import shading { Vec2, vec2 }
+import random
+import shading { Vec2, direction, vec2 }
 import ./chart
 import ./delta { Delta }
+import ./sluices
 
 fn dam_trunk(edit world: Delta) { world.fill(vec2(126, 24), vec2(132, 38)) }
 
 fn dig_to_heron_pool(edit world: Delta) { world.dig(vec2(115, 42), vec2(138, 47)) }
+
+fn every_cell() -> List<Int> { List.filled_by(grid.cell_count, cell => cell) }
 
 fn is_inside(world: Delta, one: Eel) -> Bool {
   one.is_in_delta() and world.water.is_staked[grid.cell_at(one.at)]
@@ -42,9 +46,7 @@ test "a dam across the trunk waits for the eels in its way, and then stops the r
   expect eels_inside(world).all(one => smells_sea(world, one.at))
 
   // Most of it has risen, and is dry. The rest is as it was.
-  marked = List
-    .filled_by(grid.cell_count, cell => cell)
-    .filter(cell => world.plan.bed[cell] != before.land.bed[cell])
+  marked = every_cell().filter(cell => world.plan.bed[cell] != before.land.bed[cell])
   expect 0 < world.water.stakes.size < marked.size / 2
   for cell in marked {
     now = (world.land.bed[cell], world.water.depth[cell])
@@ -111,4 +113,100 @@ test "a long lake that's undone row by row drains its eels, and leaves no trace"
   expect world.land == Land() and world.water.stakes.is_empty()
   world.run_for(12 * 60)
   expect delta.older_than(world, 15.0) <= 10
+}
+
+// ## Ways off
+
+fn drag(edit world: Delta, from: Vec2, to: Vec2) {
+  for k in 0..20 {
+    world.fill(from.mix(to, F32(k) / 20.0), from.mix(to, F32(k + 1) / 20.0))
+  }
+}
+
+test "a bank that's dragged through a crowd leaves each eel its way to the sea, as one stroke does" {
+  set_time_limit(5m)
+  var running = Delta.at_dusk(1), chance = random.new(1), mended = 0
+  running.run_for(60)
+  for _ in 0..60 {
+    running.run_for(1)
+    eels = running.shoal.eels.filter(one => one.is_in_delta())
+    middle = eels[chance.below(eels.size)].at
+    half = direction(F32(chance.float()) * 6.3) * 10.0
+    var dragged = copy running, struck = copy running
+    struck.fill(middle - half, middle + half)
+    drag(edit dragged, middle - half, middle + half)
+    if cut_off(dragged.water, eels) > 0 { mended += 1 }
+
+    dragged.finish_stroke(running.plan)
+    expect cut_off(dragged.water, eels) == 0 and cut_off(struck.water, eels) == 0
+    expect dragged.plan == struck.plan and dragged.shoal == running.shoal
+    expect every_cell().all(cell => dragged.land.bed[cell] >= running.land.bed[cell])
+  }
+
+  expect mended > 1
+}
+
+// A delta with one eel in it, which is spent.
+fn with_eel_at(world: Delta, at: Vec2) -> Delta {
+  delta.with_only(world, [eel.spent_at(1, at, world.senses_at(at))])
+}
+
+test "an eel at the back of a dam keeps a narrow way to the front, which closes behind it" {
+  var world = with_eel_at(Delta.at_dusk(1), vec2(130.5, 29.5))
+  dam_trunk(edit world)
+  way = world.water.stakes.map(grid.center)
+  expect 5 <= way.size <= 9 and way.all(at => at.x < 131.0) and way.any(at => at.x < 127.0)
+
+  for _ in 0..120 * 30 {
+    if eels_inside(world).is_empty() { break }
+    world.advance()
+  }
+
+  expect world.shoal.eels[0].at.x < 127.0
+  world.run_for(1)
+  expect world.water.stakes.is_empty() and world.land == world.plan
+}
+
+test "an eel that can't smell the sea keeps a way to the nearest open water" {
+  (x, low, high): (F32, F32, F32) = each((123.5, 121.0, 124.0), (126.5, 126.0, 129.0))
+  var world = with_eel_at(Delta.at_dusk(1), vec2(x, 69.9))
+  world.fill(vec2(125, 62), vec2(125, 78))
+  expect not smells_sea(world, vec2(x, 69.9)) and 2 <= world.water.stakes.size <= 3
+  expect world.water.stakes.all(cell => low < grid.center(cell).x < high)
+}
+
+test "where there's no other water, just the eel's own cell waits, until it's dug a way out" {
+  set_time_limit(2m)
+  var world = Delta.at_dusk(1)
+  (first, pond) = (world.works(), vec2(57.5, 5.5))
+  world.dig(pond, pond)
+  world = with_eel_at(world, pond)
+  world.restore(first)
+  world.run_for(10)
+  expect world.water.stakes == [grid.cell_at(pond)]
+
+  world.dig(pond + vec2(0, 1), vec2(57, 16))
+  expect world.water.stakes == [grid.cell_at(pond)]
+  world.run_for(90)
+  expect world.water.stakes.is_empty()
+  expect not world.shoal.eels.any(one => one.number == 1 and one.is_in_delta())
+}
+
+test "an eel's way doesn't lead into a gateway that the same stroke walls up" {
+  above = vec2(108.5, 26.5)
+  var world = with_eel_at(Delta.at_dusk(1), above)
+  world.fill(vec2(103.6, 30.4), vec2(110.4, 20))
+  expect eels_inside(world).size == 1 and smells_sea(world, above)
+}
+
+test "an eel that's caught under shut gates keeps a way off from beside them" {
+  var world = Delta.at_dusk(1)
+  (gates, edge) = (sluices.Sluice.mere, vec2(111.5, 65.5))
+  world.fill(gates.middle() - gates.half_wall(), gates.middle() + gates.half_wall())
+  walled_in = world.works()
+  world.dig(vec2(106, 67), vec2(117, 64.5))
+  world = with_eel_at(world, edge)
+  world.restore(walled_in)
+  expect not world.water.is_open[grid.cell_at(edge)] and eels_inside(world).size == 1
+  expect smells_sea(world, edge - vec2(1, 0))
 }
