@@ -210,3 +210,102 @@ test "an eel that's caught under shut gates keeps a way off from beside them" {
   expect not world.water.is_open[grid.cell_at(edge)] and eels_inside(world).size == 1
   expect smells_sea(world, edge - vec2(1, 0))
 }
+
+// ## Whatever the viewer does
+
+// Whether an eel could get from a cell to water that a plan doesn't raise, without crossing ground
+// that's as high as `highest`.
+fn has_way_off(world: Delta, plan: Land, start: Int, highest: F32) -> Bool {
+  var frontier: List<Int> = [start], seen = Set.of([start])
+  while frontier.pop() is some(cell) {
+    for next in [cell - 1, cell + 1, cell - width, cell + width] {
+      if seen.has(next) or not world.water.is_open[next] { continue }
+      if world.land.bed[next] >= highest { continue }
+      if world.land.bed[next] >= plan.bed[next] { return true }
+      seen.add(next)
+      frontier.push(next)
+    }
+  }
+
+  false
+}
+
+// Does one thing in a delta with eels and in one with none, near where the eels are.
+fn meddle(edit worlds: List<Delta>, edit chance: random.Rng, near: Vec2, past: [delta.Works]) {
+  from = near + direction(F32(chance.float()) * 6.3) * F32(chance.float() * 9.0)
+  to = from + direction(F32(chance.float()) * 6.3) * F32(chance.float() * 16.0)
+  (kind, sluice, works) = (chance.below(10), chance.below(4), past[chance.below(past.size)])
+  for edit world in worlds {
+    match kind {
+      0..=2 => world.dig(from, to)
+      3..=5 => world.fill(from, to)
+      6 => world.toggle(sluices.Sluice.all[sluice])
+      else => world.restore(works)
+    }
+  }
+}
+
+test "whatever is dug, filled or undone, eels keep their ground and a way off, and leave no trace" {
+  set_time_limit(10m)
+  seed = each(0..12)
+  var worlds: List<Delta> = [Delta.at_dusk(seed), Delta(seed)], chance = random.new(seed)
+  worlds[0].run_for(45)
+  near = copy worlds[0].shoal.eels[chance.below(300)].at
+  var past: List<delta.Works> = [worlds[0].works()], waited = 0
+  for _ in 0..30 {
+    before = copy worlds[0]
+    meddle(edit worlds, edit chance, near, past)
+    (world, empty) = (worlds[0], worlds[1])
+    expect world.shoal == before.shoal and world.works() == empty.works()
+    expect empty.water.stakes.is_empty()
+    for cell, bed in world.land.bed {
+      expect if world.water.is_staked[cell] {
+        bed < empty.land.bed[cell] and bed == before.land.bed[cell]
+      } else {
+        bed == empty.land.bed[cell]
+      }
+
+      if bed >= land.marsh_height { expect world.water.depth[cell] == 0.0 }
+    }
+
+    for cell in Set.of(world.shoal.eels.filter(Eel.is_in_delta).map(one => grid.cell_at(one.at))) {
+      expect world.land.bed[cell] <= before.land.bed[cell]
+      if not world.water.is_staked[cell] or world.gates.walls() != before.gates.walls() { continue }
+      waited += 1
+      if has_way_off(before, world.plan, cell, 0.25) {
+        expect has_way_off(world, world.plan, cell, land.marsh_height)
+      }
+    }
+
+    past.push(world.works())
+    run_watching_stakes(edit worlds[0], chance.below(4))
+  }
+
+  expect waited > 20
+}
+
+test "spent eels find their way off any bank, and then its stakes go" {
+  set_time_limit(10m)
+  seed = each(0..12)
+  var world = delta.dug_about(seed), chance = random.new(seed)
+  world.run_for(48)
+  places = chart.channels.flat_map(channel => channel.course()).filter(at => at.x < 135.0)
+  ways = delta.seaways(world, highest: -0.5)
+  reached = places.filter(at => ways.has(grid.cell_at(at)) and chart.inland(at) > 10.0)
+  middle = reached[chance.below(reached.size)]
+  half = direction(F32(chance.float()) * 6.3) * 12.0
+  cells = grid.cells_near(middle - half, middle + half, 3.0).filter(cell => ways.has(cell))
+  world = delta.with_only(
+    world,
+    cells.map(cell => eel.spent_at(cell, grid.center(cell), world.senses_at(grid.center(cell)))),
+  )
+
+  world.fill(middle - half, middle + half)
+  expect eels_inside(world).size > 10
+  for _ in 0..10 * 6 {
+    if world.water.stakes.is_empty() { break }
+    run_watching_stakes(edit world, 10)
+  }
+
+  expect eels_inside(world).map(one => one.at) == [] and world.land == world.plan
+}
