@@ -41,7 +41,7 @@ canvas { position: fixed; inset: 0; width: 100%; height: 100%; touch-action: non
   background: linear-gradient(currentColor, currentColor) no-repeat bottom left;
 }
 .panel dt { color: #c3d3e0; font-weight: 400; }
-.panel .full:not(:empty) { margin-bottom: 0.4rem; color: var(--gold); font-size: 0.75rem; line-height: 1.3; }
+.panel :is(.full, .staked):not(:empty) { margin-bottom: 0.4rem; color: var(--gold); font-size: 0.75rem; line-height: 1.3; }
 .ledger .traveling { color: #d5ecff; }
 .ledger .resting { color: var(--gold); }
 .ledger .arrived { color: #8fe3b4; }
@@ -59,7 +59,7 @@ canvas { position: fixed; inset: 0; width: 100%; height: 100%; touch-action: non
   border: 2px solid white; border-radius: 50%; box-shadow: 0 0 0 2px #050c18;
 }
 .with-look { cursor: grab; }
-.with-lamp, .with-dig { cursor: crosshair; }
+.with-lamp, .with-dig, .with-fill { cursor: crosshair; }
 .toasts { --toasts-inset: 0.9rem 0.9rem auto auto; }
 
 .eel-card { top: 0.9rem; left: 0.9rem; width: 15.5rem; padding-top: 0.5rem; }
@@ -101,7 +101,7 @@ canvas { position: fixed; inset: 0; width: 100%; height: 100%; touch-action: non
   .buttons { justify-content: space-between; gap: 0; }
   .buttons button { flex: 1; min-width: 0; max-width: 2.6rem; padding: 0; }
   .readouts { left: 0.5rem; right: 0.5rem; bottom: 5.9rem; width: auto; padding: 0.4rem 0.7rem; }
-  .conditions, .full { text-align: center; }
+  .conditions, .full, .staked { text-align: center; }
   .panel dl.ledger { display: flex; justify-content: space-between; gap: 0.4rem; }
   .panel .ledger > div, .panel .ledger .total { display: block; margin: 0; border: 0; text-align: center; }
   .ledger dt { font-size: 0.65rem; }

@@ -61,7 +61,7 @@ view Page() {
       id="map"
       class="with-{touch.tool.name}"
       role="img"
-      aria-label="A river delta from above, where glass eels ride the flood tide upstream. The arrow keys move the map, or with Dig or Lamp a ring, and Enter uses the tool there."
+      aria-label="A river delta from above, where glass eels ride the flood tide upstream. The arrow keys move the map, or with Dig, Lamp or Fill a ring, and Enter uses the tool there."
       tabindex="0"
       autofocus
       on.keydown={touch.press_key(event)}

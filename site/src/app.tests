@@ -2,8 +2,10 @@ import shading { Vec2, direction, vec2 }
 import test_tabs { BrowserTab, TestColor, becomes_true, css, open_blank_tab, open_tab, wait }
 import ./chart
 import ./delta { Delta }
+import ./grid
 import ./journey { Journey }
 import ./picture/egrets
+import ./picture/posts
 import ./places { Headwater }
 
 with test_tabs
@@ -513,4 +515,113 @@ test "a browser that has no GPU is told so" {
   tab = open_tab("/")
   wait(1s)
   expect tab.is_visible("This page needs WebGPU.")
+}
+
+// ## Filling
+
+fn open_paused() -> BrowserTab {
+  tab = open_delta()
+  wait(200ms)
+  tab.press("p")
+  tab
+}
+
+fn drag(tab: BrowserTab, from: Vec2, to: Vec2, moves: Int = 1) {
+  tab.point_at(css("canvas"), F64(from.x) * 4.0, F64(from.y) * 4.0)
+  tab.pointer_down()
+  for k in 1..=moves {
+    at = from.mix(to, F32(k) / F32(moves))
+    tab.point_at(css("canvas"), F64(at.x) * 4.0, F64(at.y) * 4.0)
+  }
+
+  tab.pointer_up()
+}
+
+fn is_earth(color: TestColor) -> Bool { color.r > color.g * 4 / 3 and color.g > color.b }
+
+fn is_water(color: TestColor) -> Bool { color.b > color.r and color.g > color.r }
+
+const stakes_notice = "Stakes ring ground that's waiting for eels. It rises once they've swum out."
+
+fn dam_trunk(tab: BrowserTab) {
+  tab.press("4")
+  drag(tab, vec2(126, 24), vec2(132, 38))
+}
+
+test "a drag of Fill raises fresh earth at once, with stakes round the eels, and says what they mean" {
+  set_time_limit(3m)
+  tab = open_paused()
+  draw(tab)
+  (counts, bank) = (ledger(tab), vec2(130, 34))
+  expect is_water(color_of(tab, bank)) and not tab.is_visible(stakes_notice)
+
+  dam_trunk(tab)
+  draw(tab)
+  expect is_earth(color_of(tab, bank)) and tab.is_visible(stakes_notice) and ledger(tab) == counts
+
+  var world = twin()
+  world.fill(vec2(126, 24), vec2(132, 38))
+  stakes = posts.places(world.water).map(at => color_of(tab, at))
+  expect stakes.size > 10 and stakes.all(color => color.r > 170 and color.r > color.b)
+}
+
+test "the stakes and their notice go once the eels have left, and the dam is whole" {
+  set_time_limit(10m)
+  tab = open_delta()
+  tab.set_frame_rate(4)
+  wait(250ms)
+  dam_trunk(tab)
+  expect tab.is_visible(stakes_notice)
+  expect becomes_true(12m, () => not tab.is_visible(stakes_notice))
+  expect becomes_true(2m, () => tab.texts(css(".conditions"))[0].starts_with("Day"))
+  draw(tab)
+  expect [vec2(128, 29), vec2(129, 31), vec2(130, 33)].all(at => is_earth(color_of(tab, at)))
+}
+
+test "no rung shows on a bank" {
+  set_time_limit(3m)
+  rung = twin().ladder.rungs.max_by(rung => if rung.from.x > 95.0 { rung.wear } else { 0.0 })
+    else panic("no eel has rested")
+  var world = twin()
+  world.fill(rung.from, rung.to)
+  banked = List
+    .filled_by(21, k => rung.from.mix(rung.to, F32(k) / 20.0))
+    .filter(at => world.water.stakes.all(cell => (grid.center(cell) - at).length() > 1.5))
+
+  tab = open_paused()
+  tab.press("4")
+  drag(tab, rung.from, rung.to)
+  draw(tab)
+  expect banked.size > 0 and banked.all(at => is_earth(color_of(tab, at)))
+}
+
+test "a tap of Fill on the open sea, a pool or a sluice says why nothing happened" {
+  set_time_limit(3m)
+  tab = open_paused()
+  tab.click("Fill")
+  taps: List<(Vec2, Text)> = [
+    (vec2(5, 8), "The open sea can't be filled."),
+    (vec2(141, 47), "Heron Pool is a headwater, and its pool can't be filled."),
+    (vec2(107, 25), "North sluice stands here, and its piers and gates can't be filled."),
+  ]
+  for (at, why) in taps {
+    tap(tab, at)
+    expect tab.is_visible(why)
+    wait(6s)
+  }
+}
+
+test "with keys alone, the viewer dams a channel, by Shift or by Enter" {
+  set_time_limit(3m)
+  tab = open_paused()
+  tab.press("4")
+  press_times(tab, "right", 22)
+  press_times(tab, "down", 6)
+  press_times(tab, "shift+down", 7)
+  press_times(tab, "left", 3)
+  press_times(tab, "up", 5)
+  tab.press("enter")
+  draw(tab)
+  expect is_earth(color_of(tab, vec2(124, 69))) and is_earth(color_of(tab, vec2(118, 66)))
+  expect is_water(color_of(tab, vec2(130, 70.5)))
 }

@@ -13,6 +13,7 @@ const commands: List<Command<Action>> = [
   Command { id: :pick_up(:look), label: "Look", keys: "1" },
   Command { id: :pick_up(:dig), label: "Dig", keys: "2" },
   Command { id: :pick_up(:lamp), label: "Lamp", keys: "3" },
+  Command { id: :pick_up(:fill), label: "Fill", keys: "4" },
   Command { id: :follow, label: "Follow an eel", keys: "f" },
   Command { id: :pause, label: "Pause", keys: "p" },
   Command { id: :hurry, label: "Hurry", keys: "h" },
@@ -57,6 +58,7 @@ pub view Controls() {
       <Control does={:pick_up(:look)} icon={icons.eye} is_on={touch.tool == :look}/>
       <Control does={:pick_up(:dig)} icon={icons.shovel} is_on={touch.tool == :dig}/>
       <Control does={:pick_up(:lamp)} icon={icons.lamp_ceiling} is_on={touch.tool == :lamp}/>
+      <Control does={:pick_up(:fill)} icon={icons.mountain} is_on={touch.tool == :fill}/>
       <hr/>
       <Control does={:follow} icon={icons.locate_fixed} is_on={session.followed is not none}/>
       <Control does={:pause} icon={icons.pause} is_on={session.pace == :paused}/>

@@ -45,6 +45,9 @@ pub fn Land.fill(edit self, from: Vec2, to: Vec2) {
   }
 }
 
+// Ground that's at just this height has been filled, and not dug since.
+pub fn is_bank(height: F32) -> Bool { (height - marsh_height).abs() < 0.000001 }
+
 // Lowers whatever is higher than in a plan, and returns the cells that are lower.
 pub fn Land.lower_to(edit self, plan: Land) -> List<Int> {
   var lower = List<Int>()

@@ -24,6 +24,7 @@ test "Heron Pool has marsh all around it" {
 
 test "a bank is as wide as a cut and as high as the marsh, and the spade goes through it" {
   (first, from, to) = (Land(), vec2(110, 6), vec2(140, 8))
+  expect not first.bed.any(is_bank)
   var land = copy first
   land.dig(from, to)
   land.fill(from, to)
@@ -33,8 +34,7 @@ test "a bank is as wide as a cut and as high as the marsh, and the spade goes th
 
   land.fill(vec2(20.5, 30), vec2(20.5, 40))
   across = List.filled_by(10, k => land.bed[grid.cell_at(vec2(F32(k) + 16.0, 35))])
-  expect across.map(height => height == marsh_height)
-    == [false, true, true, true, true, true, true, true, false, false]
+  expect across.map(is_bank) == [false, true, true, true, true, true, true, true, false, false]
 
   land.dig(vec2(15, 35), vec2(26, 35))
   expect List.filled_by(10, k => land.height_at(vec2(F32(k) + 16.0, 35))).all(bed => bed < -1.5)

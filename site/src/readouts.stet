@@ -6,6 +6,11 @@ pub view Readouts() {
   <header class="panel readouts">
     <h1>"Riding the Flood Tide"</h1>
     <TideTable/>
+    <p class="staked" role="status">
+      if session.has_stakes {
+        "Stakes ring ground that's waiting for eels. It rises once they've swum out."
+      }
+    </p>
     <Ledger/>
   </header>
 }

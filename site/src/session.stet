@@ -4,6 +4,7 @@ import extra/gestures { Motion }
 import widgets/toasts
 import ./delta { Delta, step_seconds }
 import ./journey { Journey }
+import ./land
 import ./lens { Lens }
 import ./places { Headwater }
 import ./sluices { Sluice }
@@ -24,6 +25,7 @@ pub var lens = Lens()
 pub var followed: Journey? = none
 pub live gates = @world.gates.all
 pub live census = @world.shoal.census()
+pub live has_stakes = not @world.water.stakes.is_empty()
 
 // The world's time, in steps that are coarse enough to spare the page a redraw on most frames.
 pub live clock = (@world.time * 10.0).floor() / 10.0
@@ -129,3 +131,14 @@ pub fn toggle_lamp(at: Vec2) {
 }
 
 pub fn dig(from: Vec2, to: Vec2) { @world.dig(from, to) }
+
+pub fn fill(from: Vec2, to: Vec2) { @world.fill(from, to) }
+
+pub fn fill_at(at: Vec2) {
+  spared = land.spared_at(at) else return fill(at, at)
+  toasts.show(match spared {
+    :open_sea => "The open sea can't be filled."
+    :pool(home) => "{home.title} is a headwater, and its pool can't be filled."
+    :sluice(sluice) => "{sluice.title} stands here, and its piers and gates can't be filled."
+  })
+}

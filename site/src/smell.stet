@@ -57,7 +57,11 @@ pub fn Smell.new(land: Land, is_open: [Bool], is_staked: [Bool], source: Source 
 
       if smell.reaches(next) or not is_open[next] or is_over_lip(land, cell, next) { continue }
       if smell.is_fenced(next, cell) { continue }
-      smell.enter(Waft { faintness: faintness + fading_in(land, next), cell: next }, cell, edit wafts)
+      smell.enter(
+        Waft { faintness: faintness + fading_in(land, next), cell: next },
+        cell,
+        edit wafts,
+      )
     }
   }
 

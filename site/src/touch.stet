@@ -9,12 +9,14 @@ pub table Tool | hint: Str {
   look         | "Eels ride the night floods. Tap one to follow it, or open a sluice."
   dig          | "Drag to cut a channel. Can you bring the tide to Heron Pool?"
   lamp         | "Tap a bank to hang a lamp or take it down. Eels shun its light."
+  fill         | "Drag to raise a bank. One stroke across a channel dams it."
 }
 
 pub table keys_hint(held: Tool) -> Str {
   :look => "The arrow keys move the map, and F follows the eel in the middle."
   :dig  => "Or aim with the arrow keys, and dig with Enter or by holding Shift."
   :lamp => "Or aim with the arrow keys, and press Enter."
+  :fill => "Or aim with the arrow keys, and fill with Enter or by holding Shift."
 }
 
 pub var tool = Tool.look
@@ -39,11 +41,19 @@ pub fn press(event: PointerEvent) {
 pub fn move(event: PointerEvent) {
   gesture = @fingers.move(event) else return
   match gesture {
-    :drag(motion) if @tool == :dig => {
+    :drag(motion) if @tool is :dig | :fill => {
       from = session.lens.place_at(motion.x - motion.dx, motion.y - motion.dy)
-      session.dig(from, session.lens.place_at(motion.x, motion.y))
+      draw(from, session.lens.place_at(motion.x, motion.y))
     }
     :drag(motion) | :pinch(motion) => session.move_lens(motion)
+  }
+}
+
+fn draw(from: Vec2, to: Vec2) {
+  match @tool {
+    :dig => session.dig(from, to)
+    :fill => session.fill(from, to)
+    :look | :lamp => {}
   }
 }
 
@@ -60,6 +70,7 @@ fn tap(at: Vec2) {
     }
     :dig => session.dig(at, at)
     :lamp => session.toggle_lamp(at)
+    :fill => session.fill_at(at)
   }
 }
 
@@ -72,7 +83,7 @@ pub fn turn_wheel(event: PointerEvent) {
 
 // ## Keys
 
-// With the spade or a lamp in hand, the arrows move a ring and Enter taps there.
+// With any tool but Look, the arrows move a ring and Enter taps there.
 pub fn press_key(event: KeyEvent) {
   if @tool == :look or event.ctrl or event.alt or event.meta { return session.steer(event) }
   match event.key {
@@ -102,7 +113,7 @@ fn move_ring(across: F64, down: F64, is_dragging: Bool) {
     session.move_lens(Motion { x, y, dx: x - wanted_x, dy: y - wanted_y })
   }
 
-  if is_dragging and @tool == :dig { session.dig(from, under_ring()) }
+  if is_dragging { draw(from, under_ring()) }
 }
 
 fn under_ring() -> Vec2 {

@@ -1,4 +1,5 @@
-// The colors of the ground, before it's lit: rippled mud, salt marsh, and fields farther inland.
+// The colors of the ground, before it's lit: rippled mud, salt marsh, fields farther inland, and
+// the fresh earth of a bank.
 import shading {
   Rgb, Vec2, abs, direction, floor, fract, mix, noise, random, rgb, sin, smoothstep, vec2,
 }
@@ -14,6 +15,23 @@ pub fn lumps(at: Vec2) -> F32 {
 }
 
 pub fn color(at: Vec2, spot: Spot, light: Lighting) -> Rgb {
+  wild = wild_color(at, spot, light)
+  if spot.earth < 0.1 { return wild }
+  wild.mix(
+    earth(at, spot, light),
+    smoothstep(0.25, 0.4, spot.earth + (noise(at * 2.0) - 0.5) * 0.25),
+  )
+}
+
+// Red clods, which are paler along the crest and lit on their sunward sides.
+fn earth(at: Vec2, spot: Spot, light: Lighting) -> Rgb {
+  clods = lumps(at * 1.6)
+  relief = clods - lumps((at + light.toward_light * 0.15) * 1.6)
+  rgb(0.13, 0.06, 0.03).mix(rgb(0.36, 0.19, 0.09), smoothstep(0.35, 1.0, spot.earth))
+    * (0.65 + clods * 0.6 + relief * 1.6 - spot.slope.dot(light.toward_light) * 0.2)
+}
+
+fn wild_color(at: Vec2, spot: Spot, light: Lighting) -> Rgb {
   tufts = lumps(at * 1.1)
   facing = 1.0 - spot.slope.dot(light.toward_light) * 0.45
   growth = light.coverage((0.66 - spot.bed + (0.5 - tufts) * 0.45) * 1.5)

@@ -5,15 +5,20 @@ import shading { Quad, Rgb, Vec2, exp, noise, rgb, smoothstep }
 import ../grid
 import ../ladder { Rung }
 import ./lighting { Lighting }
+import ./survey { Survey }
 
 const gold: Rgb = rgb(1.0, 0.64, 0.2)
 
-pub fn draw(edit pass: RenderPass, all: [Rung], light: Lighting) {
+// A rung that's laid beside a bank may overhang it, and that part doesn't show.
+pub fn draw(edit pass: RenderPass, all: [Rung], cells: Survey, light: Lighting) {
   pass.draw_quads(
     gpu.Buffer.of(all),
     :add,
     rung => Quad.stroke(rung.from, rung.to, 0.7),
-    (pixel, rung) => (gold * brightness(rung, pixel.position_2d(), light)).opaque(),
+    (pixel, rung) => {
+      at = pixel.position_2d()
+      (gold * (brightness(rung, at, light) * smoothstep(0.8, 0.5, cells.at(at).bed))).opaque()
+    },
   )
 }
 

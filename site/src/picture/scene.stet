@@ -12,6 +12,7 @@ import ./egrets
 import ./gates
 import ./lanterns
 import ./lighting { Lighting }
+import ./posts
 import ./rungs
 import ./surface
 import ./survey { Survey }
@@ -40,8 +41,9 @@ pub fn draw(canvas: HTMLCanvasElement, world: Delta, shot: Shot) {
   scene = frame.render_to_texture(width, height, transparent, (edit pass) => {
     pass.camera = camera
     draw_land_and_water(edit pass, cells, wakes, light)
-    rungs.draw(edit pass, world.ladder.rungs, light)
+    rungs.draw(edit pass, world.ladder.rungs, cells, light)
     eels.draw(edit pass, figures, light)
+    posts.draw(edit pass, world.water, light)
     gates.draw(edit pass, world.gates.all, light)
     trees.draw(edit pass, cells, light)
     lanterns.draw(edit pass, world.lamps.all, light)
@@ -61,7 +63,7 @@ fn draw_land_and_water(edit pass: RenderPass, cells: Survey, wakes: Texture, lig
   wake_tint = rgb(0.05, 0.1, 0.15) * (pass.camera.size.x / grid.size.x)
   pass.fill(pixel => {
     at = pixel.position_2d()
-    surface.color(at, cells, light) + wakes.sample(at / grid.size).rgb() * wake_tint
+    surface.color(at, cells, wakes.sample(at / grid.size).rgb() * wake_tint, light)
   })
 }
 

@@ -10,16 +10,20 @@ import ./survey { Spot, Survey }
 const sea_color: Rgb = rgb(0.006, 0.045, 0.12)
 const fresh_color: Rgb = rgb(0.016, 0.115, 0.085)
 
-pub fn color(at: Vec2, cells: Survey, light: Lighting) -> Rgb {
+pub fn color(at: Vec2, cells: Survey, wake: Rgb, light: Lighting) -> Rgb {
   // A little noise makes the banks and the waterline ragged.
   ragged = vec2(noise(at * 0.8), noise(at * 0.8 + vec2(5, 8))) - vec2(0.5, 0.5)
   spot = cells.at(at + ragged * 0.55)
   depth = spot.depth - 0.05 + sin(light.time * 1.7 + ragged.x * 9.0) * 0.008
   shore = light.shade(ground.color(at, spot, light), at, spot.lamplight)
     + wet_sheen(spot, ragged.y, light)
-  if depth <= 0.0 { return shore }
+
+  // A wake outlasts the water that has been filled from under it.
+  glimmer = wake * smoothstep(0.8, 0.5, spot.bed)
+  if depth <= 0.0 { return shore + glimmer }
 
   shore.mix(water(at, spot, shore, light), smoothstep(0.0, 0.02 + light.pixel * 0.5, depth))
+    + glimmer
 }
 
 // Mud that the tide has just left shines with the sky.

@@ -1,14 +1,24 @@
-// The simulation's cells as two small textures, which a shader can read smoothly at any place.
+// The simulation's cells as three small textures, which a shader can read smoothly at any place.
 import gpu
 import graphics { Frame, Texture }
-import shading { Rgb, Rgba, Vec2, rgb, rgba, transparent, vec2 }
+import shading { Rgb, Rgba, Vec2, gray, rgb, rgba, transparent, vec2 }
 import ../delta { Delta }
 import ../grid { height, width }
+import ../land
 
-pub type Survey { levels: Texture, motion: Texture }
+pub type Survey { levels: Texture, motion: Texture, banks: Texture }
 
 // `depth` is negative above the waterline, so that the shore is where it passes through zero.
-pub data Spot { bed: F32, depth: F32, salt: F32, lamplight: F32, current: Vec2, slope: Vec2 }
+// `earth` is 1.0 on a bank that the viewer has raised, and 0.0 away from one.
+pub data Spot {
+  bed: F32,
+  depth: F32,
+  salt: F32,
+  lamplight: F32,
+  current: Vec2,
+  slope: Vec2,
+  earth: F32,
+}
 
 pub fn Survey.new(edit frame: Frame, world: Delta) -> Survey {
   bed = gpu.Buffer.of(world.land.bed)
@@ -29,7 +39,11 @@ pub fn Survey.new(edit frame: Frame, world: Delta) -> Survey {
     })
   })
 
-  Survey { levels, motion }
+  banks = frame.render_to_texture(width, height, transparent, (edit pass) => {
+    pass.fill(pixel => gray(earth_in(bed.items(), pixel.column(), pixel.row())))
+  })
+
+  Survey { levels, motion, banks }
 }
 
 fn cell(x: Int, y: Int) -> Int { y.clamp(1, height - 2) * width + x.clamp(1, width - 2) }
@@ -61,6 +75,17 @@ fn motion_in(bed: [F32], east: [F32], south: [F32], x: Size, y: Size) -> Rgba {
   rgba(current.x, current.y, across * 0.5, down * 0.5)
 }
 
+// It's blurred, so that a bank's edge doesn't show the corners of the cells.
+fn earth_in(bed: [F32], x: Size, y: Size) -> F32 {
+  var sum: F32 = 0.0
+  for k in 0..9 {
+    weight: F32 = if k == 4 { 0.36 } else if k % 2 == 1 { 0.12 } else { 0.04 }
+    if land.is_bank(bed[cell(x + k % 3 - 1, y + k / 3 - 1)]) { sum += weight }
+  }
+
+  sum
+}
+
 pub fn Survey.at(self, at: Vec2) -> Spot {
   (levels, motion) = (sample_smoothly(@levels, at), @motion.sample(at / grid.size))
   Spot {
@@ -70,6 +95,7 @@ pub fn Survey.at(self, at: Vec2) -> Spot {
     lamplight: levels.a,
     current: motion.rg(),
     slope: motion.ba(),
+    earth: @banks.sample(at / grid.size).r,
   }
 }
 
