@@ -65,6 +65,8 @@ view Page() {
       tabindex="0"
       autofocus
       on.keydown={touch.press_key(event)}
+      on.keyup={touch.lift_key(event)}
+      on.blur={session.end_step()}
       on.mount={@screen = element}
       on.pointerdown={touch.press(event)}
       on.pointermove={touch.move(event)}

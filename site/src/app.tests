@@ -625,3 +625,130 @@ test "with keys alone, the viewer dams a channel, by Shift or by Enter" {
   expect is_earth(color_of(tab, vec2(124, 69))) and is_earth(color_of(tab, vec2(118, 66)))
   expect is_water(color_of(tab, vec2(130, 70.5)))
 }
+
+// ## Undoing
+
+// Undoes until there's nothing left to undo, and returns how many steps that took.
+fn undo_all(tab: BrowserTab) -> Int {
+  var steps = 0
+  while not tab.is_disabled("Undo") {
+    tab.press("ctrl+z")
+    steps += 1
+  }
+
+  steps
+}
+
+fn is_flame(color: TestColor) -> Bool { color.r > 230 and color.r >= color.b }
+
+fn lantern_for(bank: Vec2) -> Vec2 {
+  var world = twin()
+  _ = world.toggle_lamp(bank)
+  world.lamps.all[0].lantern
+}
+
+test "Undo takes back a sluice, a lamp and a whole drag in turn, and Redo lasts until new work" {
+  set_time_limit(5m)
+
+  // (128, 27) is a corner of four cells, from which rounding could pick either of two banks.
+  bank = vec2(128.25, 27)
+  (along_cut, lantern) = ([vec2(111, 6), vec2(125, 7), vec2(139, 8)], lantern_for(bank))
+  tab = open_paused()
+  draw(tab)
+  (counts, field) = (ledger(tab), along_cut.map(at => color_of(tab, at)))
+  expect tab.is_disabled("Undo") and tab.is_disabled("Redo")
+
+  tab.press("2")
+  drag(tab, vec2(110, 6), vec2(140, 8), moves: 30)
+  tab.press("3")
+  tap(tab, bank)
+  tab.click("North sluice")
+  expect tab.texts(css(".sluice")) == ["Shut", "Open", "Shut", "Shut"] and tab.is_disabled("Redo")
+
+  tab.click("Undo")
+  draw(tab)
+  expect tab.texts(css(".sluice")) == ["Open", "Open", "Shut", "Shut"]
+  expect is_flame(color_of(tab, lantern))
+
+  tab.click("Undo")
+  draw(tab)
+  cut = along_cut.map(at => color_of(tab, at))
+  expect not is_flame(color_of(tab, lantern)) and cut.all(color => not field.has(color))
+
+  tab.click("Undo")
+  draw(tab)
+  expect along_cut.map(at => color_of(tab, at)) == field and tab.is_disabled("Undo")
+
+  // The keys still work, though the button that had the focus is disabled.
+  tab.press("ctrl+shift+z")
+  draw(tab)
+  expect along_cut.map(at => color_of(tab, at)) == cut
+  tab.press("ctrl+y")
+  draw(tab)
+  expect is_flame(color_of(tab, lantern)) and not tab.is_disabled("Redo")
+
+  tab.click("Mere sluice")
+  expect tab.is_disabled("Redo") and tab.texts(css(".sluice")) == ["Open", "Open", "Shut", "Open"]
+  expect ledger(tab) == counts
+}
+
+test "what changes nothing isn't a step, and doesn't clear Redo" {
+  set_time_limit(3m)
+  tab = open_paused()
+  tab.click("Mere sluice")
+  tab.click("Undo")
+  tab.press("4")
+  for at in [vec2(80, 5), vec2(141, 47), vec2(5, 8)] { tap(tab, at) }
+  drag(tab, vec2(3, 5), vec2(8, 20), moves: 3)
+  tab.press("2")
+  drag(tab, vec2(3, 5), vec2(8, 20), moves: 3)
+  tab.press("3")
+  tap(tab, vec2(8, 6))
+  expect tab.is_disabled("Undo") and not tab.is_disabled("Redo")
+}
+
+test "each drag, tap, and run of arrows with Shift held is one step" {
+  set_time_limit(3m)
+  tab = open_paused()
+  tab.press(each("2", "4"))
+  drag(tab, vec2(57, 10), vec2(57, 22), moves: 8)
+  drag(tab, vec2(47, 12), vec2(47, 26), moves: 8)
+  tap(tab, vec2(66, 31))
+  expect undo_all(tab) == 3
+
+  for _ in 0..2 {
+    tab.key_down("shift")
+    press_times(tab, "right", 4)
+    tab.key_up("shift")
+  }
+
+  expect undo_all(tab) == 2
+}
+
+test "Undo in the middle of a drag takes back what there is of it, and the rest is another step" {
+  set_time_limit(3m)
+  tab = open_paused()
+  tab.press("2")
+  tab.finger_down(css("canvas"), 440.0, 24.0)
+  tab.finger_move(css("canvas"), 480.0, 24.0)
+  tab.press("meta+z")
+  expect tab.is_disabled("Undo") and not tab.is_disabled("Redo")
+  for x in [520.0, 560.0] { tab.finger_move(css("canvas"), x, 24.0) }
+  tab.finger_up()
+  expect tab.is_disabled("Redo") and undo_all(tab) == 1
+}
+
+test "a sluice still opens and shuts after a stroke of Fill over it" {
+  set_time_limit(3m)
+  tab = open_paused()
+  tab.press("4")
+  drag(tab, vec2(110.4, 20), vec2(103.6, 30.4))
+  tab.press("1")
+  tap(tab, vec2(107, 25))
+  wait(600ms)
+  draw(tab)
+  leaf = color_of(tab, vec2(106.6, 26))
+  expect tab.texts(css(".sluice"))[0] == "Shut" and leaf.r > leaf.b
+  tab.click("North sluice")
+  expect tab.texts(css(".sluice"))[0] == "Open" and undo_all(tab) == 3
+}

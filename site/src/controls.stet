@@ -7,13 +7,16 @@ import widgets/tooltips
 import ./session
 import ./touch { Tool }
 
-type Action = pick_up(Tool) | follow | pause | hurry | zoom_in | zoom_out | start_over
+type Action = pick_up(Tool) | undo | redo | follow | pause | hurry | zoom_in | zoom_out | start_over
 
 const commands: List<Command<Action>> = [
   Command { id: :pick_up(:look), label: "Look", keys: "1" },
   Command { id: :pick_up(:dig), label: "Dig", keys: "2" },
   Command { id: :pick_up(:lamp), label: "Lamp", keys: "3" },
   Command { id: :pick_up(:fill), label: "Fill", keys: "4" },
+  Command { id: :undo, label: "Undo", keys: "mod+z" },
+  Command { id: :redo, label: "Redo", keys: "mod+shift+z" },
+  Command { id: :redo, label: "Redo", keys: "mod+y" },
   Command { id: :follow, label: "Follow an eel", keys: "f" },
   Command { id: :pause, label: "Pause", keys: "p" },
   Command { id: :hurry, label: "Hurry", keys: "h" },
@@ -32,6 +35,8 @@ pub fn press(event: KeyEvent) {
 fn run(chosen: Action) {
   match chosen {
     :pick_up(tool) => touch.pick_up(tool)
+    :undo => session.undo_step()
+    :redo => session.redo_step()
     :follow => session.toggle_following()
     :pause => session.toggle_pace(:paused)
     :hurry => session.toggle_pace(:hurried)
@@ -59,6 +64,8 @@ pub view Controls() {
       <Control does={:pick_up(:dig)} icon={icons.shovel} is_on={touch.tool == :dig}/>
       <Control does={:pick_up(:lamp)} icon={icons.lamp_ceiling} is_on={touch.tool == :lamp}/>
       <Control does={:pick_up(:fill)} icon={icons.mountain} is_on={touch.tool == :fill}/>
+      <Control does={:undo} icon={icons.undo_2} is_disabled={not session.can_undo}/>
+      <Control does={:redo} icon={icons.redo_2} is_disabled={not session.can_redo}/>
       <hr/>
       <Control does={:follow} icon={icons.locate_fixed} is_on={session.followed is not none}/>
       <Control does={:pause} icon={icons.pause} is_on={session.pace == :paused}/>
@@ -73,7 +80,7 @@ pub view Controls() {
   <dialog.ConfirmDialog/>
 }
 
-view Control(does: Action, icon: Drawing, is_on: Bool? = none) {
+view Control(does: Action, icon: Drawing, is_on: Bool? = none, is_disabled: Bool = false) {
   command = commands.first_where(one => one.id == does) else return
   is_tool = does is :pick_up(_)
 
@@ -82,11 +89,17 @@ view Control(does: Action, icon: Drawing, is_on: Bool? = none) {
     class.icon={not is_tool}
     aria-label={command.label}
     aria-pressed={is_on}
+    disabled={is_disabled}
     data-tip={command.label}
-    data-tip-keys={command.keys.upper_ascii()}
+    data-tip-keys={key_caps(command.keys)}
     on.click={run(does)}
   >
     <Icon name={icon}/>
     if is_tool { <span>{command.label}</span> }
   </button>
+}
+
+// A shortcut's `mod` is Ctrl, though ⌘ works as well.
+fn key_caps(keys: Str) -> Text {
+  keys.upper_ascii().replace("MOD", "Ctrl").replace("SHIFT", "Shift")
 }

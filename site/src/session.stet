@@ -1,9 +1,11 @@
 // What the page remembers: the delta, and how it's being watched.
 import shading { Vec2 }
 import extra/gestures { Motion }
+import extra/undo
 import widgets/toasts
-import ./delta { Delta, step_seconds }
+import ./delta { Delta, Works, step_seconds }
 import ./journey { Journey }
+import ./lamps { Outcome }
 import ./land
 import ./lens { Lens }
 import ./places { Headwater }
@@ -70,6 +72,8 @@ pub fn start_over() {
   let_go()
   @world = Delta.at_dusk(Random.below(1_000_000))
   @fresh_starts += 1
+  @step_start = none
+  @history.clear()
 }
 
 // ## Looking around
@@ -120,25 +124,70 @@ pub fn fit_window(width: Int, height: Int) {
 
 // ## Changing the delta
 
-pub fn toggle(sluice: Sluice) { @world.toggle(sluice) }
+var history = undo.History<Works>.new()
+pub live can_undo = @history.can_undo()
+pub live can_redo = @history.can_redo()
+
+// The works as they were before the step that's under way. It's none until that changes something.
+var step_start: Works? = none
+
+// Makes a change, as part of the step that's under way.
+fn work(change: fn(edit Delta)) {
+  if @step_start is not none { return change(edit @world) }
+  before = @world.works()
+  change(edit @world)
+  if @world.works() == before { return }
+  @history.record(before)
+  @step_start = before
+}
+
+// Call this when a drag or a run of arrows ends, and before anything else is done.
+pub fn end_step() {
+  before = @step_start.take() else return
+  @world.finish_stroke(before.ground)
+}
+
+fn take_step(change: fn(edit Delta)) {
+  end_step()
+  work(change)
+  end_step()
+}
+
+pub fn toggle(sluice: Sluice) { take_step((edit delta) => delta.toggle(sluice)) }
 
 pub fn toggle_lamp(at: Vec2) {
-  match @world.toggle_lamp(at) {
+  var outcome = Outcome.hung
+  take_step((edit delta) => outcome = delta.toggle_lamp(at))
+  match outcome {
     :no_bank => toasts.show("A lamp needs a bank to stand on. Try nearer to a channel.")
     :none_left => toasts.show("Every lamp is in use. Tap one to take it down.")
     :hung | :taken_down => {}
   }
 }
 
-pub fn dig(from: Vec2, to: Vec2) { @world.dig(from, to) }
+pub fn dig(from: Vec2, to: Vec2) { work((edit delta) => delta.dig(from, to)) }
 
-pub fn fill(from: Vec2, to: Vec2) { @world.fill(from, to) }
+pub fn fill(from: Vec2, to: Vec2) { work((edit delta) => delta.fill(from, to)) }
+
+pub fn dig_at(at: Vec2) { take_step((edit delta) => delta.dig(at, at)) }
 
 pub fn fill_at(at: Vec2) {
-  spared = land.spared_at(at) else return fill(at, at)
+  spared = land.spared_at(at) else return take_step((edit delta) => delta.fill(at, at))
   toasts.show(match spared {
     :open_sea => "The open sea can't be filled."
     :pool(home) => "{home.title} is a headwater, and its pool can't be filled."
     :sluice(sluice) => "{sluice.title} stands here, and its piers and gates can't be filled."
   })
+}
+
+pub fn undo_step() {
+  end_step()
+  var works = @world.works()
+  if @history.undo(edit works) { @world.restore(works) }
+}
+
+pub fn redo_step() {
+  end_step()
+  var works = @world.works()
+  if @history.redo(edit works) { @world.restore(works) }
 }

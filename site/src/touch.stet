@@ -27,12 +27,14 @@ pub var ring: (F64, F64)? = none
 
 // The map takes the focus, so that the keys can go straight on to use the tool.
 pub fn pick_up(other: Tool) {
+  if other != @tool { session.end_step() }
   @tool = other
   if other == :look { @ring = none }
   Window.focus("map")
 }
 
 pub fn press(event: PointerEvent) {
+  session.end_step()
   @ring = none
   @fingers.press(event)
 }
@@ -58,6 +60,7 @@ fn draw(from: Vec2, to: Vec2) {
 }
 
 pub fn lift(event: PointerEvent) {
+  session.end_step()
   if @fingers.lift(event) { tap(session.lens.place_at(event.x, event.y)) }
 }
 
@@ -68,13 +71,16 @@ fn tap(at: Vec2) {
     } else {
       session.follow_eel_near(at, 4.0)
     }
-    :dig => session.dig(at, at)
+    :dig => session.dig_at(at)
     :lamp => session.toggle_lamp(at)
     :fill => session.fill_at(at)
   }
 }
 
-pub fn cancel(event: PointerEvent) { @fingers.cancel(event) }
+pub fn cancel(event: PointerEvent) {
+  session.end_step()
+  @fingers.cancel(event)
+}
 
 pub fn turn_wheel(event: PointerEvent) {
   event.prevent_default()
@@ -96,6 +102,11 @@ pub fn press_key(event: KeyEvent) {
   }
 }
 
+// A run of arrows is one step, for as long as Shift is held.
+pub fn lift_key(event: KeyEvent) {
+  if @ring is not none and not event.shift { session.end_step() }
+}
+
 const middle = (0.5, 0.5)
 
 // The ring crosses the longer side of the window in this many steps, and keeps one from its edges.
@@ -113,7 +124,7 @@ fn move_ring(across: F64, down: F64, is_dragging: Bool) {
     session.move_lens(Motion { x, y, dx: x - wanted_x, dy: y - wanted_y })
   }
 
-  if is_dragging { draw(from, under_ring()) }
+  if is_dragging { draw(from, under_ring()) } else { session.end_step() }
 }
 
 fn under_ring() -> Vec2 {
