@@ -49,7 +49,7 @@ fn run(chosen: Action) {
 action ask_to_start_over() {
   skip if running
 
-  detail = "The delta goes back to how you found it."
+  detail = "The delta goes back to how you found it. Your kept work is cleared, and so is Undo."
   if await dialog.confirm("Start over?", detail: detail, accept: "Yes, start over") {
     session.start_over()
   }

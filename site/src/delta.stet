@@ -31,7 +31,7 @@ pub type Delta {
   pub readonly shoal: Shoal,
   pub readonly ladder: Ladder = Ladder(),
   pub readonly gates: Gates,
-  pub readonly lamps: Lamps = Lamps(),
+  pub readonly lamps: Lamps,
   chance: random.Rng,
 }
   // The water always knows where the marsh, the piers and the shut gates are.
@@ -45,16 +45,28 @@ pub type Delta {
 // All that the viewer can change. It says nothing of the eels, nor of what ground waits for them.
 pub data Works { ground: Land, lamps: List<Lamp>, open_sluices: List<Sluice> }
 
-pub fn Delta.new(seed: Int) -> Delta {
-  (ground, gates) = (Land(), Gates())
-  water = Water(ground, gates.walls())
-  Delta { plan: ground, land: ground, water, gates, shoal: Shoal(), chance: random.new(seed) }
+pub fn Works.at_first() -> Works {
+  Works { ground: Land(), lamps: [], open_sluices: sluices.open_at_first }
+}
+
+pub fn Delta.new(seed: Int, kept: Works? = none) -> Delta {
+  works = kept else Works.at_first()
+  (ground, gates) = (works.ground, Gates(works.open_sluices))
+  Delta {
+    plan: ground,
+    land: ground,
+    water: Water(ground, gates.walls()),
+    gates,
+    lamps: Lamps(works.lamps),
+    shoal: Shoal(),
+    chance: random.new(seed),
+  }
 }
 
 // The delta as the viewer finds it. The night's first flood is coming in, and the pulses of earlier
 // tides are lying in the mud ahead of it.
-pub fn Delta.at_dusk(seed: Int) -> Delta {
-  var delta = Delta { ..Delta(seed), time: sky.tide_seconds / 4.0 }
+pub fn Delta.at_dusk(seed: Int, kept: Works? = none) -> Delta {
+  var delta = Delta { ..Delta(seed, kept), time: sky.tide_seconds / 4.0 }
   for channel in chart.outlets + chart.arms {
     for at in channel.course() {
       inland = chart.inland(at)

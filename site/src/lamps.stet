@@ -15,6 +15,11 @@ const low_water: F32 = -0.5
 
 pub data Lamp { post: Vec2, lantern: Vec2 }
 
+pub fn Lamp.could_stand(self) -> Bool {
+  is_on_map = 0.0 <= @post.x <= grid.size.x and 0.0 <= @post.y <= grid.size.y
+  is_on_map and (@lantern - @post).length() <= arm_length * 1.01
+}
+
 pub type Outcome = hung | taken_down | no_bank | none_left
 
 // `light` is what all of the lamps together shed on each cell.

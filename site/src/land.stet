@@ -26,6 +26,13 @@ pub fn Land.new() -> Land {
   land
 }
 
+// It's none unless every height is between the deepest sea and the highest marsh. Water that was
+// much deeper wouldn't stay calm.
+pub fn Land.of(take bed: List<F32>) -> Land? {
+  if bed.size != grid.cell_count or not bed.all(height => -3.5 <= height <= 1.5) { return none }
+  Land { bed }
+}
+
 pub fn Land.height_at(self, at: Vec2) -> F32 { grid.sample(@bed, at) }
 
 pub fn Land.can_flood(self, cell: Int) -> Bool { @bed[cell] < marsh_height }

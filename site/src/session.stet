@@ -5,6 +5,7 @@ import extra/undo
 import widgets/toasts
 import ./delta { Delta, Works, step_seconds }
 import ./journey { Journey }
+import ./keeping
 import ./lamps { Outcome }
 import ./land
 import ./lens { Lens }
@@ -21,7 +22,7 @@ pub table Pace | speed: F64 {
 const most_steps_at_once = 8.0
 
 pub var pace = Pace.natural
-pub var world = Delta.at_dusk(1)
+pub var world = Delta.at_dusk(1, kept_works())
 pub var fresh_starts = 0
 pub var lens = Lens()
 pub var followed: Journey? = none
@@ -74,6 +75,7 @@ pub fn start_over() {
   @fresh_starts += 1
   @step_start = none
   @history.clear()
+  store(none)
 }
 
 // ## Looking around
@@ -145,6 +147,7 @@ fn work(change: fn(edit Delta)) {
 pub fn end_step() {
   before = @step_start.take() else return
   @world.finish_stroke(before.ground)
+  keep_works()
 }
 
 fn take_step(change: fn(edit Delta)) {
@@ -183,11 +186,45 @@ pub fn fill_at(at: Vec2) {
 pub fn undo_step() {
   end_step()
   var works = @world.works()
-  if @history.undo(edit works) { @world.restore(works) }
+  if @history.undo(edit works) { restore(works) }
 }
 
 pub fn redo_step() {
   end_step()
   var works = @world.works()
-  if @history.redo(edit works) { @world.restore(works) }
+  if @history.redo(edit works) { restore(works) }
+}
+
+fn restore(works: Works) {
+  @world.restore(works)
+  keep_works()
+}
+
+// ## Keeping the works
+
+// A tab only reads this as it opens, so it keeps its own delta whatever other tabs do.
+const works_key = "works"
+
+var has_failed_to_keep = false
+
+fn kept_works() -> Works? { keeping.from_text(try Storage.get(:local, works_key)) }
+
+fn keep_works() { store(keeping.to_text(@world.works())) }
+
+fn store(text: Str?) {
+  if Storage.set(:local, works_key, text) or @has_failed_to_keep { return }
+  @has_failed_to_keep = true
+  toasts.show(
+    "This browser can't save your work, so a reload will lose it.",
+    kind: :warning,
+    duration: 10s,
+  )
+}
+
+// The page may be closed in the middle of a stroke.
+task keep_last_stroke {
+  loop {
+    await Window.wait_for(["pagehide"])
+    end_step()
+  }
 }

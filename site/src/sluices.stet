@@ -1,4 +1,5 @@
 // The gates that the viewer can open and shut.
+import json { Json }
 import shading { Vec2, vec2 }
 import ./grid
 
@@ -10,6 +11,8 @@ pub table Sluice | title: Str     | x: F32 | y: F32 | dx: F32 | dy: F32 | half_s
   cross          | "Cross sluice" | 88.0   | 36.4   | 3.5     | 3.5     | 2.0
   mere           | "Mere sluice"  | 112.5  | 67.6   | 2.2     | 5.2     | 2.3
 }
+
+pub Sluice is Json
 
 pub fn Sluice.middle(self) -> Vec2 { vec2(@x, @y) }
 
@@ -28,12 +31,14 @@ pub const footings: List<Int> = Sluice.all.flat_map(sluice => sluice.wall(false)
 // `swing` follows `is_open` from 0.0 to 1.0, for the picture. The water only goes by `is_open`.
 pub data Gate { sluice: Sluice, is_open: Bool, swing: F32 }
 
+pub const open_at_first: List<Sluice> = [:north, :south]
+
 pub type Gates { pub readonly all: List<Gate> }
 
-pub fn Gates.new() -> Gates {
+pub fn Gates.new(open: [Sluice] = open_at_first) -> Gates {
   Gates {
     all: Sluice.all.map(sluice => {
-      is_open = sluice is :north | :south
+      is_open = open.has(sluice)
       Gate { sluice, is_open, swing: if is_open { 1.0 } else { 0.0 } }
     }),
   }
