@@ -80,6 +80,12 @@ canvas { position: fixed; inset: 0; width: 100%; height: 100%; touch-action: non
   .toasts { --toasts-inset: auto 0.9rem 0.9rem auto; }
 }
 
+/* The tools' names would push the bar under the counts, or under an eel's card. */
+@media (max-width: 880px) {
+  .controls span { display: none; }
+  .buttons button { padding-inline: 0.5rem; }
+}
+
 @media (hover: none) {
   .controls .keys { display: none; }
 }
@@ -97,10 +103,10 @@ canvas { position: fixed; inset: 0; width: 100%; height: 100%; touch-action: non
 /* In a tall window the sea is at the bottom, so the panels lie along it. */
 @media (max-width: 700px) {
   .controls { left: 0.5rem; right: 0.5rem; bottom: 0.5rem; }
-  .controls span, .controls .keys, .readouts h1, .tide { display: none; }
+  .controls .keys, .readouts h1, .tide { display: none; }
   .buttons { justify-content: space-between; gap: 0; }
   .buttons button { flex: 1; min-width: 0; max-width: 2.6rem; padding: 0; }
-  .readouts { left: 0.5rem; right: 0.5rem; bottom: 5.9rem; width: auto; padding: 0.4rem 0.7rem; }
+  .readouts { left: 0.5rem; right: 0.5rem; bottom: 6.2rem; width: auto; padding: 0.4rem 0.7rem; }
   .conditions, .full, .staked { text-align: center; }
   .panel dl.ledger { display: flex; justify-content: space-between; gap: 0.4rem; }
   .panel .ledger > div, .panel .ledger .total { display: block; margin: 0; border: 0; text-align: center; }

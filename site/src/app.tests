@@ -500,6 +500,50 @@ test "on a phone the river is at the top, and the panels fit" {
   expect not counts.overlaps(bar) and not tab.overflows_horizontally(css(".controls"))
 }
 
+test "every button is in view, and no panel covers another, with stakes up and an eel's card out" {
+  set_time_limit(5m)
+  tab = open_paused()
+  dam_trunk(tab)
+  labels = [
+    "Look", "Dig", "Lamp", "Fill", "Undo", "Redo", "Follow an eel", "Pause", "Hurry", "Zoom in",
+    "Zoom out", "Start over", "Stop following",
+  ]
+  sizes = [(390, 760), (960, 600), (320, 640), (701, 600), (844, 390), (881, 600), (881, 500)]
+  tab.press("f")
+  for (width, height) in sizes {
+    tab.resize(width, height)
+    wait(400ms)
+    for tool in ["1", "2", "3", "4"] {
+      tab.press(tool)
+      [counts, bar, card] = [".readouts", ".controls", ".eel-card"].map(
+        name => tab.bounding_box(css(name))
+      ) else panic("there are three")
+      expect not counts.overlaps(bar) and not card.overlaps(bar) and not card.overlaps(counts)
+    }
+
+    expect tab.is_visible(stakes_notice) and not tab.overflows_horizontally(css(".controls"))
+    for label in labels {
+      box = tab.bounding_box(label)
+      expect 0.0 <= box.x <= F64(width) - box.width and 0.0 <= box.y <= F64(height) - box.height
+      expect box.width >= if width < 390 { 22.0 } else { 24.0 }
+    }
+  }
+}
+
+test "no panel covers a sluice's button, on a phone or in a small window" {
+  set_time_limit(3m)
+  tab = open_paused()
+  dam_trunk(tab)
+  (width, height) = each((390, 760), (960, 600))
+  tab.resize(width, height)
+  wait(400ms)
+  for name in ["North sluice", "South sluice", "Cross sluice", "Mere sluice"] {
+    box = tab.bounding_box(name)
+    expect 0.0 <= box.x <= F64(width) - box.width and 0.0 <= box.y <= F64(height) - box.height
+    expect [".readouts", ".controls"].all(panel => not tab.bounding_box(css(panel)).overlaps(box))
+  }
+}
+
 test "the world goes on from where it was when a lost GPU comes back" {
   set_time_limit(3m)
   tab = open_delta()
@@ -542,7 +586,7 @@ fn is_earth(color: TestColor) -> Bool { color.r > color.g * 4 / 3 and color.g > 
 
 fn is_water(color: TestColor) -> Bool { color.b > color.r and color.g > color.r }
 
-const stakes_notice = "Stakes ring ground that's waiting for eels. It rises once they've swum out."
+const stakes_notice = "Stakes ring ground that will rise once its eels have left."
 
 fn dam_trunk(tab: BrowserTab) {
   tab.press("4")

@@ -8,7 +8,7 @@ pub view Readouts() {
     <TideTable/>
     <p class="staked" role="status">
       if session.has_stakes {
-        "Stakes ring ground that's waiting for eels. It rises once they've swum out."
+        "Stakes ring ground that will rise once its eels have left."
       }
     </p>
     <Ledger/>
