@@ -170,7 +170,12 @@ fn Delta.raise_ground(edit self) {
     @land.raise_to(@plan, cell)
   }
 
-  @water.reshape(@land, @gates.walls(), @water.stakes.filter(cell => is_needed[cell]))
+  if rising.any(cell => @plan.can_flood(cell)) {
+    @water.reshape(@land, @gates.walls(), @water.stakes.filter(cell => is_needed[cell]))
+  } else {
+    @water.shut_off(rising)
+  }
+
   @ladder.cover(@land)
 }
 

@@ -7,9 +7,7 @@ pub view Readouts() {
     <h1>"Riding the Flood Tide"</h1>
     <TideTable/>
     <p class="staked" role="status">
-      if session.has_stakes {
-        "Stakes ring ground that will rise once its eels have left."
-      }
+      if session.has_stakes { "Stakes ring ground that will rise once its eels have left." }
     </p>
     <Ledger/>
   </header>

@@ -5,6 +5,7 @@ import ./chart
 import ./eel { Whiff }
 import ./grid { width }
 import ./land { Land }
+import ./places { Region }
 
 // The lowest tides leave too little water to swim over ground that's this high.
 const highest_lip: F32 = 0.25
@@ -74,11 +75,20 @@ fn Smell.enter(edit self, waft: Waft, from: Int, edit wafts: Heap<Waft>) {
   wafts.push(waft, is_stronger)
 }
 
+// Takes the smell out of a staked cell that has been filled, and that it hadn't spread on from.
+pub fn Smell.leave(edit self, cell: Int) {
+  (@faintness[cell], @came_from[cell], @is_staked[cell]) = (none, cell, false)
+}
+
 fn Source.is_in(self, land: Land, cell: Int) -> Bool {
   if self == :sea { is_sea(cell) } else { land.bed[cell] < highest_lip }
 }
 
-pub fn is_sea(cell: Int) -> Bool { chart.region(grid.center(cell)) == :open_sea }
+// The smell spreads again at each move of a stroke, so these are worked out ahead.
+const regions: List<Region> =
+  List.filled_by(grid.cell_count, cell => chart.region(grid.center(cell)))
+
+pub fn is_sea(cell: Int) -> Bool { regions[cell] is :open_sea }
 
 // The smell climbs any bank, but it mustn't lure an eel over one that could strand it.
 fn is_over_lip(land: Land, from: Int, to: Int) -> Bool {
@@ -95,7 +105,7 @@ fn fading_in(land: Land, cell: Int) -> Int {
   claim result > 0
 
   bed = land.bed[cell]
-  if bed < 0.0 and chart.region(grid.center(cell)) is :headwater(_) { return 2000 }
+  if bed < 0.0 and regions[cell] is :headwater(_) { return 2000 }
   fading_over(bed)
 }
 

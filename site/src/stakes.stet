@@ -8,17 +8,16 @@ import ./water { Water }
 // Says of each cell whether an eel is on it, or needs it as a way off. That's the way to the sea,
 // or for an eel that can't smell that, to the nearest open water.
 pub fn needed(land: Land, water: Water, eels: [Eel]) -> List<Bool> {
-  starts = footholds(water, eels)
-  var is_needed = ways_off(water.smell, water.is_staked, starts)
+  var starts = footholds(water, eels)
   scentless = starts.filter(cell => not water.smell.reaches(cell))
-  if scentless.is_empty() { return is_needed }
-
-  nearest = Smell(land, water.is_open, water.is_staked, source: :open_water)
-  for cell, is_on_way in ways_off(nearest, water.is_staked, scentless) {
-    if is_on_way { is_needed[cell] = true }
+  if not scentless.is_empty() {
+    nearest = Smell(land, open_by_stakes(water), water.is_staked, source: :open_water)
+    is_on_way = ways_off(nearest, water.is_staked, scentless)
+    starts.extend(water.stakes.filter(cell => is_on_way[cell]))
   }
 
-  is_needed
+  // If one of those ways crosses the smell, it goes on to the sea.
+  ways_off(water.smell, water.is_staked, starts)
 }
 
 // How many eels are inside the stakes, and can't smell the sea.
@@ -43,6 +42,19 @@ fn footholds(water: Water, eels: [Eel]) -> List<Int> {
   }
 
   cells
+}
+
+// Says of each cell whether it's open, and staked or beside one that is. No way off goes farther.
+fn open_by_stakes(water: Water) -> List<Bool> {
+  var is_near = List.filled(grid.cell_count, false)
+  for cell in water.stakes {
+    if not water.is_open[cell] { continue }
+    for next in [cell, cell - 1, cell + 1, cell - width, cell + width] {
+      is_near[next] = water.is_open[next]
+    }
+  }
+
+  is_near
 }
 
 // Traces a smell back from each start, until it's past the stakes or joins an earlier way.

@@ -277,6 +277,13 @@ test "whatever is dug, filled or undone, eels keep their ground and a way off, a
       }
     }
 
+    // The quick way of shutting filled cells leaves the water just as the slow way would.
+    var reshaped = copy world.water
+    reshaped.reshape(world.land, world.gates.walls(), world.water.stakes)
+    expect reshaped.is_open == world.water.is_open and reshaped.is_staked == world.water.is_staked
+    expect every_cell()
+      .all(cell => reshaped.smell.whiff_in(cell) == world.water.smell.whiff_in(cell))
+
     past.push(world.works())
     run_watching_stakes(edit worlds[0], chance.below(4))
   }

@@ -109,18 +109,33 @@ pub fn Water.reshape(edit self, land: Land, walls: [Int], stakes: [Int] = []) {
   @stakes = stakes
   @is_staked.fill(false)
   for cell in stakes { @is_staked[cell] = true }
+  for cell in @open_cells {
+    if @is_open[cell] { continue }
+    @east.stop(cell)
+    @south.stop(cell)
+    @last_salt[cell] = @salt[cell]
+  }
+
   @open_cells.clear()
   for cell, is_open in @is_open {
-    if is_open {
-      @open_cells.push(cell)
-    } else {
-      @east.stop(cell)
-      @south.stop(cell)
-      @last_salt[cell] = @salt[cell]
-    }
+    if is_open { @open_cells.push(cell) }
   }
 
   @smell = Smell(land, @is_open, @is_staked)
+}
+
+// This does the same as `reshape`, if all that has changed is that some staked cells have become
+// marsh, and the smell hadn't spread from those to any others. It's many times quicker.
+pub fn Water.shut_off(edit self, cells: [Int]) {
+  for cell in cells {
+    (@is_open[cell], @is_staked[cell], @last_salt[cell]) = (false, false, @salt[cell])
+    @east.stop(cell)
+    @south.stop(cell)
+    @smell.leave(cell)
+  }
+
+  @open_cells.retain(cell => @is_open[cell])
+  @stakes.retain(cell => @is_staked[cell])
 }
 
 // Call this as the bed of a cell rises. The water that was in its place is gone.
