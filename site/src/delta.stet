@@ -121,8 +121,7 @@ pub fn Delta.finish_stroke(edit self, before: Land) {
   cut_off = stakes.cut_off(@water, @shoal.eels)
   if cut_off == 0 { return }
   var relaid = self
-  relaid.rework(before, @gates)
-  relaid.rework(@plan, @gates)
+  relaid.rework(@plan, @gates, reopened: before)
   if stakes.cut_off(relaid.water, @shoal.eels) < cut_off { self = relaid }
 }
 
@@ -151,8 +150,9 @@ pub fn Delta.swing_gates(edit self, seconds: F32) {
 
 // Ground falls at once. All that's to rise is staked first, so that the smell of the sea shows each
 // eel a way off that won't lead it back in.
-fn Delta.rework(edit self, take plan: Land, take gates: Gates) {
+fn Delta.rework(edit self, take plan: Land, take gates: Gates, reopened: Land? = none) {
   (@plan, @gates) = (plan, gates)
+  if reopened is some(before) { @land.reopen(before) }
   marked = @land.lower_to(@plan)
   @water.reshape(@land, @gates.walls(), marked)
   @raise_ground()

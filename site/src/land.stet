@@ -65,6 +65,13 @@ pub fn Land.lower_to(edit self, plan: Land) -> List<Int> {
   lower
 }
 
+// Takes down any bank that has been raised since the ground was as in `before`.
+pub fn Land.reopen(edit self, before: Land) {
+  for cell in 0..grid.cell_count {
+    if not @can_flood(cell) and before.can_flood(cell) { @bed[cell] = before.bed[cell] }
+  }
+}
+
 pub fn Land.raise_to(edit self, plan: Land, cell: Int) { @bed[cell] = plan.bed[cell] }
 
 // What filling leaves alone.
