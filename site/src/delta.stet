@@ -35,12 +35,17 @@ pub type Delta {
   chance: random.Rng,
 }
   // The water always knows where the marsh, the piers and the shut gates are.
-  claim every cell in 0..grid.cell_count { not (@water.is_open[cell] and @bars(cell)) }
   claim every cell in 0..grid.cell_count {
-    if @is_seaway(cell) { @water.is_open[cell] }
+    @water.is_open[cell]
+      == (water.is_simulated(cell) and @land.can_flood(cell) and not @gates.block(cell))
+  }
+  // Stakes stand on just the ground that has yet to rise. All the rest is exactly as in the plan.
+  claim every cell in 0..grid.cell_count {
+    (bed, planned) = (@land.bed[cell], @plan.bed[cell])
+    if @water.is_staked[cell] { bed < planned } else { identical(bed, planned) }
   }
   // Its smell of the sea is never out of date.
-  claim @water.smell.fits(@land, @water.is_open)
+  claim @water.smell.fits(@land, @water.is_open, :sea)
 
 // All that the viewer can change. It says nothing of the eels, nor of what ground waits for them.
 pub data Works { ground: Land, lamps: List<Lamp>, open_sluices: List<Sluice> }
@@ -150,7 +155,7 @@ pub fn Delta.swing_gates(edit self, seconds: F32) {
 
 // Ground falls at once. All that's to rise is staked first, so that the smell of the sea shows each
 // eel a way off that won't lead it back in.
-fn Delta.rework(edit self, take plan: Land, take gates: Gates, reopened: Land? = none) {
+fn Delta.rework(edit self, take plan: Land, take gates: Gates, reopened: read Land? = none) {
   (@plan, @gates) = (plan, gates)
   if reopened is some(before) { @land.reopen(before) }
   marked = @land.lower_to(@plan)
@@ -165,15 +170,16 @@ fn Delta.raise_ground(edit self) {
   rising = @water.stakes.filter(cell => not is_needed[cell])
   if rising.is_empty() { return }
 
-  for cell in rising {
-    @water.displace(cell, @land.bed[cell], @plan.bed[cell])
-    @land.raise_to(@plan, cell)
-  }
-
+  @water.displace(rising, @land, @plan)
+  @land.raise_to(@plan, rising)
+  spec (old_land, was) = (old @land, old @water)
   if rising.any(cell => @plan.can_flood(cell)) {
     @water.reshape(@land, @gates.walls(), @water.stakes.filter(cell => is_needed[cell]))
   } else {
     @water.shut_off(rising)
+    proof smell.still_fits(
+      @water.smell, was.smell, rising, @land, old_land, @water.is_open, was.is_open,
+    )
   }
 
   @ladder.cover(@land)
@@ -368,8 +374,13 @@ pub proof fn senses_are_local(one: Delta, other: Delta, at: Vec2) {
 // The sea can be smelled all along a way out, which is listed here from the sea inward.
 pub proof fn way_out_is_smelled(delta: Delta, way: [Int]) {
   require every cell in way { 0 <= cell < grid.cell_count and delta.is_seaway(cell) }
-  require way.size > 0, smell.is_sea(way[0])
+  require way.size > 0, smell.is_sea(way[0]), not delta.water.is_staked[way[0]]
   require every k in 1..way.size { grid.share_a_side(way[k - 1], way[k]) }
+
+  // An eel that takes it may leave stakes behind, but never has to get in past them.
+  require every k in 1..way.size {
+    not delta.water.is_staked[way[k - 1]] or delta.water.is_staked[way[k]]
+  }
 
   claim every cell in way { delta.water.smell.reaches(cell) }
 

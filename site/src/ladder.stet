@@ -90,6 +90,8 @@ pub fn Ladder.cover(edit self, ground: Land) {
 }
 
 fn Rung.uncovered(self, ground: Land) -> List<Rung> {
+  claim every piece in result { identical(piece.wear, @wear) }
+
   var pieces = List<Rung>(), first = 0
   for k in 0..=last_mark + 1 {
     if k <= last_mark and ground.can_flood(grid.cell_at(@at_mark(k))) { continue }

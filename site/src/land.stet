@@ -47,6 +47,11 @@ pub fn Land.dig(edit self, from: Vec2, to: Vec2) {
 
 // Raises a straight length of bank, to just `marsh_height`. Filling never lowers the ground.
 pub fn Land.fill(edit self, from: Vec2, to: Vec2) {
+  claim every cell in 0..grid.cell_count {
+    identical(@bed[cell], old @bed[cell])
+      or (old @bed[cell] < @bed[cell] and @bed[cell] == marsh_height and not is_spared(cell))
+  }
+
   for cell in grid.cells_near(from, to, bank_half_width) {
     if @can_flood(cell) and not is_spared(cell) { @bed[cell] = marsh_height }
   }
@@ -57,6 +62,13 @@ pub fn is_bank(height: F32) -> Bool { (height - marsh_height).abs() < 0.000001 }
 
 // Lowers whatever is higher than in a plan, and returns the cells that are lower.
 pub fn Land.lower_to(edit self, plan: Land) -> List<Int> {
+  claim every cell in result { 0 <= cell < grid.cell_count }
+  claim every cell in 0..grid.cell_count {
+    is_lower = old @bed[cell] < plan.bed[cell]
+    result.has(cell) == is_lower
+      and identical(@bed[cell], if is_lower { old @bed[cell] } else { plan.bed[cell] })
+  }
+
   var lower = List<Int>()
   for cell in 0..grid.cell_count {
     if @bed[cell] < plan.bed[cell] { lower.push(cell) } else { @bed[cell] = plan.bed[cell] }
@@ -67,12 +79,22 @@ pub fn Land.lower_to(edit self, plan: Land) -> List<Int> {
 
 // Takes down any bank that has been raised since the ground was as in `before`.
 pub fn Land.reopen(edit self, before: Land) {
+  claim every cell in 0..grid.cell_count {
+    identical(@bed[cell], old @bed[cell]) or (not (old self).can_flood(cell) and @can_flood(cell))
+  }
+
   for cell in 0..grid.cell_count {
     if not @can_flood(cell) and before.can_flood(cell) { @bed[cell] = before.bed[cell] }
   }
 }
 
-pub fn Land.raise_to(edit self, plan: Land, cell: Int) { @bed[cell] = plan.bed[cell] }
+pub fn Land.raise_to(edit self, plan: Land, cells: [Int]) {
+  claim every cell in 0..grid.cell_count {
+    identical(@bed[cell], if cells.has(cell) { plan.bed[cell] } else { old @bed[cell] })
+  }
+
+  for cell in cells { @bed[cell] = plan.bed[cell] }
+}
 
 // What filling leaves alone.
 pub type Spared = open_sea | pool(Headwater) | sluice(Sluice)

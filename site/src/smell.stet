@@ -19,9 +19,10 @@ pub type Source = sea | open_water
 pub type Smell {
   faintness: List<Int?> = List.filled(grid.cell_count, none),
   pub readonly came_from: List<Int> = List.filled_by(grid.cell_count, cell => cell),
-  is_staked: List<Bool> = List.filled(grid.cell_count, false),
+  pub readonly is_staked: List<Bool> = List.filled(grid.cell_count, false),
 }
   claim @faintness.size == @came_from.size == @is_staked.size == grid.cell_count
+  claim every from in @came_from { 0 <= from < grid.cell_count }
 
 // Where the smell has got to, and has yet to spread from.
 data Waft { faintness: Int, cell: Int }
@@ -34,11 +35,13 @@ pub fn Smell.absent() -> Smell { Smell {} }
 pub fn Smell.new(land: Land, is_open: [Bool], is_staked: [Bool], source: Source = :sea) -> Smell {
   proved require is_open.size == is_staked.size == grid.cell_count
   proved require every cell in 0..grid.cell_count { not is_open[cell] or grid.is_inner(cell) }
-  claim result.fits(land, is_open)
+  claim result.fits(land, is_open, source) and result.is_staked == is_staked
 
   var smell = Smell { is_staked }, wafts = Heap<Waft>()
   for cell in 0..grid.cell_count {
-    invariant smell.is_spreading(land, is_open, wafts.items(), none)
+    invariant smell.is_spreading(land, is_open, source, wafts.items(), none)
+    invariant smell.fills(land, is_open, source, cell) and smell.is_staked == is_staked
+    invariant every later in cell..grid.cell_count { not smell.reaches(later) }
 
     if not is_open[cell] or is_staked[cell] or not source.is_in(land, cell) { continue }
     faintness = if source == :sea { 0 } else { fading_over(land.bed[cell]) }
@@ -46,23 +49,24 @@ pub fn Smell.new(land: Land, is_open: [Bool], is_staked: [Bool], source: Source 
   }
 
   while wafts.pop(is_stronger) is some(Waft { faintness, cell }) {
-    invariant smell.is_spreading(land, is_open, wafts.items(), none) and smell.fills_sea(is_open)
+    invariant smell.is_spreading(land, is_open, source, wafts.items(), none)
+    invariant smell.fills(land, is_open, source, grid.cell_count) and smell.is_staked == is_staked
 
     sides = [cell - 1, cell + 1, cell - width, cell + width]
     for done, next in sides {
-      invariant smell.is_spreading(land, is_open, wafts.items(), cell) and smell.fills_sea(is_open)
+      invariant smell.is_spreading(land, is_open, source, wafts.items(), cell)
+      invariant smell.fills(land, is_open, source, grid.cell_count) and smell.is_staked == is_staked
       invariant smell.faintness[cell] == faintness
       invariant every k in 0..done {
-        if is_open[sides[k]] and land.bed[cell] < 0.25 { smell.reaches(sides[k]) }
+        if is_open[sides[k]] and land.bed[cell] < 0.25 and not smell.is_fenced(sides[k], cell) {
+          smell.reaches(sides[k])
+        }
       }
 
       if smell.reaches(next) or not is_open[next] or is_over_lip(land, cell, next) { continue }
       if smell.is_fenced(next, cell) { continue }
-      smell.enter(
-        Waft { faintness: faintness + fading_in(land, next), cell: next },
-        cell,
-        edit wafts,
-      )
+      fainter = faintness + fading_in(land, next)
+      smell.enter(Waft { faintness: fainter, cell: next }, cell, edit wafts)
     }
   }
 
@@ -70,14 +74,22 @@ pub fn Smell.new(land: Land, is_open: [Bool], is_staked: [Bool], source: Source 
 }
 
 fn Smell.enter(edit self, waft: Waft, from: Int, edit wafts: Heap<Waft>) {
+  proved require 0 <= from < grid.cell_count
+
   @faintness[waft.cell] = waft.faintness
   @came_from[waft.cell] = from
   wafts.push(waft, is_stronger)
 }
 
-// Takes the smell out of a staked cell that has been filled, and that it hadn't spread on from.
-pub fn Smell.leave(edit self, cell: Int) {
-  (@faintness[cell], @came_from[cell], @is_staked[cell]) = (none, cell, false)
+// Takes the smell out of staked cells that have been filled.
+pub fn Smell.leave(edit self, cells: [Int]) {
+  claim @has_left(old self, cells)
+
+  for done, cell in cells {
+    invariant @has_left(old self, cells[..done])
+
+    (@faintness[cell], @is_staked[cell]) = (none, false)
+  }
 }
 
 fn Source.is_in(self, land: Land, cell: Int) -> Bool {
@@ -140,13 +152,16 @@ fn Smell.gain(self, from: Int, to: Int) -> Int {
 // ## Proofs
 
 // Whether the smell fills the open water that leads to the sea, and no other.
-pub spec fn Smell.fits(self, land: Land, is_open: [Bool]) -> Bool {
-  @is_spreading(land, is_open, [], none) and @fills_sea(is_open)
+pub spec fn Smell.fits(self, land: Land, is_open: [Bool], source: Source) -> Bool {
+  @is_spreading(land, is_open, source, [], none) and @fills(land, is_open, source, grid.cell_count)
 }
 
-spec fn Smell.fills_sea(self, is_open: [Bool]) -> Bool {
+// Whether it's all over its source, in the cells before `end`.
+spec fn Smell.fills(self, land: Land, is_open: [Bool], source: Source, end: Int) -> Bool {
   is_open.size == grid.cell_count and every cell in 0..grid.cell_count {
-    if is_open[cell] and is_sea(cell) { @reaches(cell) }
+    if cell < end and is_open[cell] and not @is_staked[cell] and source.is_in(land, cell) {
+      @reaches(cell)
+    }
   }
 }
 
@@ -155,6 +170,7 @@ spec fn Smell.is_spreading(
   self,
   land: Land,
   is_open: [Bool],
+  source: Source,
   wafts: [Waft],
   in_hand: Int?,
 ) -> Bool {
@@ -163,7 +179,7 @@ spec fn Smell.is_spreading(
       0 <= waft.cell < grid.cell_count and @faintness[waft.cell] == waft.faintness
     }
     and every cell in 0..grid.cell_count {
-      if @reaches(cell) { is_open[cell] and @has_source(cell) }
+      if @reaches(cell) { is_open[cell] and @has_source(cell, land, source) }
     }
     and every cell in 0..grid.cell_count {
       if @faintness[cell] is some(faintness) and in_hand != cell {
@@ -174,17 +190,20 @@ spec fn Smell.is_spreading(
 
 // Short of the sea there's always a stronger smell next door, so there's no false peak to hold an
 // eel.
-spec fn Smell.has_source(self, cell: Int) -> Bool {
+spec fn Smell.has_source(self, cell: Int, land: Land, source: Source) -> Bool {
   require 0 <= cell < grid.cell_count
 
   @faintness_in(cell) >= 0
-    and (is_sea(cell) or any next in 0..grid.cell_count { @feeds(next, cell) })
+    and ((source.is_in(land, cell) and not @is_staked[cell]) or @feeds(@came_from[cell], cell))
 }
 
 pub spec fn Smell.feeds(self, from: Int, to: Int) -> Bool {
   require 0 <= from < grid.cell_count, 0 <= to < grid.cell_count
 
-  grid.share_a_side(to, from) and @reaches(from) and @faintness_in(from) < @faintness_in(to)
+  grid.share_a_side(to, from)
+    and @reaches(from)
+    and @faintness_in(from) < @faintness_in(to)
+    and not @is_fenced(to, from)
 }
 
 pub spec fn Smell.faintness_in(self, cell: Int) -> Int {
@@ -197,13 +216,55 @@ spec fn Smell.has_spread_from(self, cell: Int, land: Land, is_open: [Bool]) -> B
   require 0 <= cell < grid.cell_count, is_open.size == grid.cell_count
 
   every next in 0..grid.cell_count {
-    if grid.share_a_side(cell, next) and is_open[next] and land.bed[cell] < 0.25 { @reaches(next) }
+    if grid.share_a_side(cell, next)
+        and is_open[next]
+        and land.bed[cell] < 0.25
+        and not @is_fenced(next, cell) {
+      @reaches(next)
+    }
   }
+}
+
+pub spec fn Smell.has_left(self, was: Smell, cells: [Int]) -> Bool {
+  @came_from == was.came_from and every cell in 0..grid.cell_count {
+    if cells.has(cell) {
+      @faintness[cell] is none and not @is_staked[cell]
+    } else {
+      @faintness[cell] == was.faintness[cell] and @is_staked[cell] == was.is_staked[cell]
+    }
+  }
+}
+
+// Filling staked cells leaves the rest of the smell right, unless it had spread on from them.
+pub proof fn still_fits(
+  smell: Smell,
+  was: Smell,
+  cells: [Int],
+  land: Land,
+  old_land: Land,
+  is_open: [Bool],
+  was_open: [Bool],
+) {
+  require was.fits(old_land, was_open, :sea),
+    smell.has_left(was, cells),
+    is_open.size == grid.cell_count
+  require every cell in 0..grid.cell_count {
+    if cells.has(cell) {
+      was.is_staked[cell] and not is_open[cell]
+    } else {
+      is_open[cell] == was_open[cell]
+        and identical(land.bed[cell], old_land.bed[cell])
+        and not (was.is_staked[cell] and cells.has(was.came_from[cell]))
+    }
+  }
+
+  claim smell.fits(land, is_open, :sea)
 }
 
 pub spec fn Smell.agrees_near(self, other: Smell, at: Vec2) -> Bool {
   every cell in 0..grid.cell_count {
-    not grid.is_nearby(cell, at) or @faintness[cell] == other.faintness[cell]
+    not grid.is_nearby(cell, at)
+      or (@faintness[cell] == other.faintness[cell] and @is_staked[cell] == other.is_staked[cell])
   }
 }
 
@@ -220,4 +281,5 @@ pub proof fn only_nearby_smell_is_felt(one: Smell, other: Smell, at: Vec2) {
   unfold Smell.whiff_in
   unfold Smell.pull
   unfold Smell.gain
+  unfold Smell.is_fenced
 }

@@ -60,12 +60,16 @@ pub type Water {
     not @is_open[cell] or (grid.is_inner(cell) and @open_cells.has(cell))
   }
   claim every cell in @open_cells { 0 <= cell < grid.cell_count }
+  claim every cell in @stakes { 0 <= cell < grid.cell_count }
+  claim every cell in 0..grid.cell_count { @is_staked[cell] == @stakes.has(cell) }
+  claim every cell in 0..grid.cell_count { @is_staked[cell] == @smell.is_staked[cell] }
   claim every later in 0..@open_cells.size {
     every earlier in 0..later { @open_cells[earlier] < @open_cells[later] }
   }
 
 pub fn Water.new(land: Land, walls: [Int] = []) -> Water {
-  claim result.is_shaped_by(land, walls) and result.smell.fits(land, result.is_open)
+  claim result.is_shaped_by(land, walls) and result.smell.fits(land, result.is_open, :sea)
+  claim result.stakes.is_empty()
 
   salt = List.filled_by(grid.cell_count, cell => usual_salt(grid.center(cell)))
   depth = land.bed.map(height => max(-height, 0.0))
@@ -102,7 +106,7 @@ fn springs() -> List<Spring> {
 
 // Call this whenever the ground, walls or stakes change. Nothing flows through a cell in `walls`.
 pub fn Water.reshape(edit self, land: Land, walls: [Int], stakes: [Int] = []) {
-  claim @is_shaped_by(land, walls) and @smell.fits(land, @is_open)
+  claim @is_shaped_by(land, walls) and @smell.fits(land, @is_open, :sea) and @stakes == stakes
 
   @is_open = List.filled_by(grid.cell_count, cell => land.can_flood(cell) and is_simulated(cell))
   for cell in walls { @is_open[cell] = false }
@@ -127,20 +131,37 @@ pub fn Water.reshape(edit self, land: Land, walls: [Int], stakes: [Int] = []) {
 // This does the same as `reshape`, if all that has changed is that some staked cells have become
 // marsh, and the smell hadn't spread from those to any others. It's many times quicker.
 pub fn Water.shut_off(edit self, cells: [Int]) {
-  for cell in cells {
+  claim @smell.has_left(old @smell, cells)
+  claim every cell in 0..grid.cell_count {
+    @is_open[cell] == (old @is_open[cell] and not cells.has(cell))
+  }
+
+  for done, cell in cells {
+    invariant every other in 0..grid.cell_count {
+      is_shut = cells[..done].has(other)
+      @is_open[other] == (old @is_open[other] and not is_shut)
+        and @is_staked[other] == (old @is_staked[other] and not is_shut)
+    }
+
     (@is_open[cell], @is_staked[cell], @last_salt[cell]) = (false, false, @salt[cell])
     @east.stop(cell)
     @south.stop(cell)
-    @smell.leave(cell)
   }
 
+  @smell.leave(cells)
   @open_cells.retain(cell => @is_open[cell])
   @stakes.retain(cell => @is_staked[cell])
 }
 
-// Call this as the bed of a cell rises. The water that was in its place is gone.
-pub fn Water.displace(edit self, cell: Int, from: F32, to: F32) {
-  @depth[cell] = if to < land.marsh_height { max(@depth[cell] - (to - from), 0.0) } else { 0.0 }
+// Call this before some cells of the land rise to their heights in a plan. The water that was in
+// their place is gone.
+pub fn Water.displace(edit self, cells: [Int], land: Land, plan: Land) {
+  claim identical(self, Water { ..old self, depth: @depth })
+
+  for cell in cells {
+    rise = plan.bed[cell] - land.bed[cell]
+    @depth[cell] = if plan.can_flood(cell) { max(@depth[cell] - rise, 0.0) } else { 0.0 }
+  }
 }
 
 pub spec fn Water.is_shaped_by(self, land: Land, walls: [Int]) -> Bool {
@@ -160,6 +181,7 @@ pub fn Water.can_swim_at(self, at: Vec2) -> Bool {
 pub Water is Waterway {
   fn room(self, from: Vec2, to: Vec2) -> F32 {
     claim if result > 0.0 { @leads(grid.cell_at(from), grid.cell_at(to)) }
+    claim if result > 0.0 and @is_staked[grid.cell_at(to)] { @is_staked[grid.cell_at(from)] }
 
     if @has_way(grid.cell_at(from), grid.cell_at(to)) { @room_at(to) } else { 0.0 }
   }
@@ -246,7 +268,7 @@ fn Water.saltier_by(self, cell: Int, other: Int) -> F32 {
 
 // A step has to be at most a thirtieth of a second.
 pub fn Water.step(edit self, land: Land, sea_level: F32, seconds: F32) {
-  claim identical((@is_open, @smell), old (@is_open, @smell))
+  claim identical((@is_open, @is_staked, @smell), old (@is_open, @is_staked, @smell))
 
   // What an eel feels of a cell's changes is just what has happened to that cell in this step.
   claim every cell in 0..grid.cell_count { @tells_change_since(old self, cell) }
@@ -277,7 +299,8 @@ pub spec fn Water.tells_change_since(self, was: Water, cell: Int) -> Bool {
 fn Water.flow(edit self, bed: [F32], seconds: F32) {
   spec was = old self
 
-  claim identical((@is_open, @smell), (was.is_open, was.smell)) and identical(@last_salt, was.salt)
+  claim identical((@is_open, @is_staked, @smell), (was.is_open, was.is_staked, was.smell))
+  claim identical(@last_salt, was.salt)
   claim every cell in @open_cells { identical(@last_depth[cell], was.depth[cell]) }
 
   @east.advance(@open_cells, @is_open, bed, @depth, seconds)
