@@ -10,7 +10,7 @@ import ./lamps { Lamp, Lamps, Outcome }
 import ./land { Land }
 import ./shoal { Shoal }
 import ./sky { Sky }
-import ./sluices { Gates, Sluice }
+import ./sluices { Gate, Gates, Sluice }
 import ./smell
 import ./stakes
 import ./water { Water }
@@ -92,10 +92,12 @@ pub fn Delta.works(self) -> Works {
 
 // ## What the viewer can do
 
-// None of these moves an eel, or changes one in any way.
+// None of these moves an eel or changes one in any way, raises the ground under it, or takes its
+// last way off. What becomes of the plan never depends on the eels.
 
 pub fn Delta.toggle(edit self, sluice: Sluice) {
-  claim identical(@shoal, old @shoal)
+  claim @has_spared_eels_since(old self)
+  claim identical((@plan, @lamps), old (@plan, @lamps))
 
   var gates = @gates
   gates.toggle(sluice)
@@ -103,7 +105,8 @@ pub fn Delta.toggle(edit self, sluice: Sluice) {
 }
 
 pub fn Delta.dig(edit self, from: Vec2, to: Vec2) {
-  claim identical(@shoal, old @shoal)
+  claim @has_spared_eels_since(old self)
+  claim identical(@plan, dug(old @plan, from, to))
 
   var plan = @plan
   plan.dig(from, to)
@@ -111,7 +114,10 @@ pub fn Delta.dig(edit self, from: Vec2, to: Vec2) {
 }
 
 pub fn Delta.fill(edit self, from: Vec2, to: Vec2) {
-  claim identical(@shoal, old @shoal)
+  claim @has_spared_eels_since(old self)
+  claim identical(@plan, filled(old @plan, from, to))
+  claim every cell in 0..grid.cell_count { not (@land.bed[cell] < old @land.bed[cell]) }
+  claim identical((@lamps, @gates), old (@lamps, @gates))
 
   var plan = @plan
   plan.fill(from, to)
@@ -121,8 +127,10 @@ pub fn Delta.fill(edit self, from: Vec2, to: Vec2) {
 // Call this when a drag ends, with the ground that it began on. A bank that's drawn bit by bit can
 // close on an eel's seaward side before it gets to the eel. If so, it's laid again all at once.
 pub fn Delta.finish_stroke(edit self, before: Land) {
-  claim identical(@shoal, old @shoal)
+  claim @has_spared_eels_since(old self)
+  claim identical((@plan, @lamps, @gates), old (@plan, @lamps, @gates))
 
+  proof ways_off_are_open(self)
   cut_off = stakes.cut_off(@water, @shoal.eels)
   if cut_off == 0 { return }
   var relaid = self
@@ -131,14 +139,19 @@ pub fn Delta.finish_stroke(edit self, before: Land) {
 }
 
 pub fn Delta.toggle_lamp(edit self, at: Vec2) -> Outcome {
-  claim identical(@shoal, old @shoal)
+  claim identical(self, Delta { ..old self, lamps: @lamps })
 
   @lamps.toggle(at, @land)
 }
 
 // Puts the ground, the lamps and the sluices back as they once were.
 pub fn Delta.restore(edit self, works: Works) {
-  claim identical(@shoal, old @shoal)
+  claim @has_spared_eels_since(old self)
+  claim identical(@plan, works.ground) and identical(@lamps.all, works.lamps)
+  claim @gates.all.size == old @gates.all.size
+  claim every k, gate in old @gates.all {
+    identical(@gates.all[k], Gate { ..gate, is_open: works.open_sluices.has(gate.sluice) })
+  }
 
   @lamps = Lamps(works.lamps)
   var gates = @gates
@@ -156,15 +169,32 @@ pub fn Delta.swing_gates(edit self, seconds: F32) {
 // Ground falls at once. All that's to rise is staked first, so that the smell of the sea shows each
 // eel a way off that won't lead it back in.
 fn Delta.rework(edit self, take plan: Land, take gates: Gates, reopened: read Land? = none) {
+  claim @has_spared_eels_since(old self)
+  claim identical((@plan, @gates, @lamps, @time), (plan, gates, old @lamps, old @time))
+  claim if reopened is none {
+    every cell in 0..grid.cell_count {
+      not (@land.bed[cell] < old @land.bed[cell]) or plan.bed[cell] < old @land.bed[cell]
+    }
+  }
+
   (@plan, @gates) = (plan, gates)
   if reopened is some(before) { @land.reopen(before) }
   marked = @land.lower_to(@plan)
   @water.reshape(@land, @gates.walls(), marked)
+  prove every way: List<Int> {
+    if is_way_off(way, old @land, @plan, @gates) { is_way_off(way, @land, @plan, @gates) }
+  }
+
   @raise_ground()
 }
 
 // Raises the staked ground that no eel needs.
 fn Delta.raise_ground(edit self) {
+  claim @has_spared_eels_since(old self)
+  claim identical((@plan, @gates, @lamps, @time), old (@plan, @gates, @lamps, @time))
+  claim every cell in 0..grid.cell_count { not (@land.bed[cell] < old @land.bed[cell]) }
+
+  proof ways_off_are_open(self)
   if @water.stakes.is_empty() { return }
   is_needed = stakes.needed(@land, @water, @shoal.eels)
   rising = @water.stakes.filter(cell => not is_needed[cell])
@@ -183,13 +213,24 @@ fn Delta.raise_ground(edit self) {
   }
 
   @ladder.cover(@land)
+  prove every way: List<Int> {
+    if is_way_off(way, old_land, @plan, @gates) and stakes.has_eel(@shoal.eels, way[0]) {
+      not stakes.is_penned(way[0], @water.is_open, @water.is_staked, @water.is_staked)
+    }
+  } by {
+    stakes.kept_way_is_no_pen(way[0], was, is_needed, @water)
+  }
 }
 
 // ## Passing time
 
 // Moves the water and the eels on by a step, and now and then the ground that's waiting for them.
 pub fn Delta.advance(edit self) {
+  claim if stepped(old self) returns moved { @has_spared_eels_since(moved) }
+  claim identical(@plan, old @plan)
+
   @step()
+  proof ways_off_are_open(self)
   if (@time / step_seconds).round().to_int_clamped() % steps_between_rises == 0 { @raise_ground() }
 }
 
@@ -231,6 +272,18 @@ pub fn Delta.step(edit self) {
     }
   }
 
+  // No eel gets in past stakes, and none enters the delta there.
+  claim every k, one in @shoal.eels {
+    if one.is_in_delta() and @water.is_staked[grid.cell_at(one.at)] {
+      k < before.size
+        and before[k].is_in_delta()
+        and (old @water).is_staked[grid.cell_at(before[k].at)]
+    }
+  }
+
+  // The ground stays as it is.
+  claim identical((@plan, @land), old (@plan, @land))
+
   // No eel gets out of water that's shut in, whether through the gates or round them.
   claim every pound: Set<Int> {
     every k, one in before {
@@ -253,7 +306,14 @@ fn Delta.step_under(edit self, now: Sky) {
   spec before = old @shoal.eels
 
   claim identical(@time, old @time + step_seconds) and @shoal.eels.size >= before.size
-  claim identical((@land, @gates, @lamps), old (@land, @gates, @lamps))
+  claim identical((@plan, @land, @gates, @lamps), old (@plan, @land, @gates, @lamps))
+  claim identical(@water.is_staked, old @water.is_staked)
+  claim every k, one in @shoal.eels {
+    if k >= before.size or not before[k].is_in_delta() {
+      not (one.is_in_delta() and @water.is_staked[grid.cell_at(one.at)])
+    }
+  }
+
   claim every cell in 0..grid.cell_count { @water.tells_change_since(old @water, cell) }
   claim @has_marked_rests_since(old self)
 
@@ -405,6 +465,29 @@ pub proof fn shut_in_water_has_no_smell(delta: Delta, pound: Set<Int>, cell: Int
   }
 }
 
+// Doing nothing spares every eel.
+proof fn ways_off_are_open(delta: Delta) {
+  claim delta.has_spared_eels_since(delta)
+  claim every way: List<Int> {
+    if is_way_off(way, delta.land, delta.plan, delta.gates) {
+      stakes.is_way_off(way, delta.land, delta.water)
+    }
+  }
+
+  prove every way: List<Int> {
+    if is_way_off(way, delta.land, delta.plan, delta.gates) {
+      not stakes.is_penned(
+        way[0],
+        delta.water.is_open,
+        delta.water.is_staked,
+        delta.water.is_staked,
+      )
+    }
+  } by {
+    stakes.way_off_is_no_pen(way, delta.land, delta.water)
+  }
+}
+
 // ## What the claims mean
 
 spec fn Delta.is_seaway(self, cell: Int) -> Bool {
@@ -440,6 +523,58 @@ spec fn Delta.is_true_since(self, was: Delta, senses: Senses, cell: Int) -> Bool
     and (senses.salt_change == :falling) == (is_open and salt < was.water.salt[cell])
 }
 
+spec fn dug(ground: Land, from: Vec2, to: Vec2) -> Land {
+  var after = ground
+  after.dig(from, to)
+  after
+}
+
+spec fn filled(ground: Land, from: Vec2, to: Vec2) -> Land {
+  var after = ground
+  after.fill(from, to)
+  after
+}
+
+spec fn stepped(delta: Delta) -> Delta {
+  var after = delta
+  after.step()
+  after
+}
+
+// Whether the eels are as they were, the ground has risen under none of them, and each that had a
+// way off what's now to rise can still get past the stakes.
+spec fn Delta.has_spared_eels_since(self, was: Delta) -> Bool {
+  identical(@shoal, was.shoal)
+    and every cell in 0..grid.cell_count {
+      if stakes.has_eel(@shoal.eels, cell) { not (@land.bed[cell] > was.land.bed[cell]) }
+    }
+    and every way: List<Int> {
+      if is_way_off(way, was.land, @plan, @gates) and stakes.has_eel(@shoal.eels, way[0]) {
+        not stakes.is_penned(way[0], @water.is_open, @water.is_staked, @water.is_staked)
+      }
+    }
+}
+
+// A run of cells, side by side, that water can reach, and that a plan raises until its last. After
+// its first, it never gets too high for the lowest tides to cover.
+spec fn is_way_off(way: [Int], ground: Land, plan: Land, gates: Gates) -> Bool {
+  way.size >= 2
+    and every k, cell in way {
+      0 <= cell < grid.cell_count
+        and water.is_simulated(cell)
+        and ground.can_flood(cell)
+        and not gates.block(cell)
+        and if k < way.size - 1 {
+          ground.bed[cell] < plan.bed[cell]
+        } else {
+          ground.bed[cell] >= plan.bed[cell]
+        }
+    }
+    and every k in 1..way.size {
+      grid.share_a_side(way[k - 1], way[k]) and ground.bed[way[k]] < 0.25
+    }
+}
+
 spec fn Delta.has_marked_rests_since(self, was: Delta) -> Bool {
   every k, one in @shoal.eels {
     was_resting = k < was.shoal.eels.size and was.shoal.eels[k].stage == :resting
@@ -452,6 +587,7 @@ spec fn Delta.has_only_admitted_since(self, was: Delta) -> Bool {
     and @shoal.eels.size >= was.shoal.eels.size
     and every k, one in was.shoal.eels { not one.is_in_delta() or identical(@shoal.eels[k], one) }
     and every k, one in @shoal.eels {
-      one.stage == :traveling or (k < was.shoal.eels.size and identical(was.shoal.eels[k], one))
+      (one.stage == :traveling and not @water.is_staked[grid.cell_at(one.at)])
+        or (k < was.shoal.eels.size and identical(was.shoal.eels[k], one))
     }
 }

@@ -93,7 +93,7 @@ pub type Eel {
   claim 0.0 <= @boldness <= 1.0 and 0.0 <= @restlessness <= 1.0
 
 pub fn Eel.new(number: Int, at: Vec2, senses: Senses) -> Eel {
-  claim result.stage == :traveling
+  claim result.stage == :traveling and identical(result.at, at)
 
   course = senses.current.normalize_or_zero()
   Eel { number, at, course, boldness: random(number), usual_tang: tang(senses.salt) }

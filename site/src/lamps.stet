@@ -27,6 +27,8 @@ pub type Lamps { pub readonly all: List<Lamp> = [], pub readonly light: List<F32
   claim @light.size == grid.cell_count
 
 pub fn Lamps.new(all: [Lamp] = []) -> Lamps {
+  claim identical(result.all, all)
+
   var lamps = Lamps { all, light: List.filled(grid.cell_count, F32(0)) }
   lamps.shed_light()
   lamps

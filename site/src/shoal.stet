@@ -58,9 +58,10 @@ pub fn Shoal.admit(edit self, at: Vec2, senses: Senses) {
   claim @eels.size >= before.size
   claim every k, one in before { not one.is_in_delta() or identical(@eels[k], one) }
 
-  // It comes in swimming.
+  // It comes in swimming, at that place.
   claim every k, one in @eels {
-    one.stage == :traveling or (k < before.size and identical(before[k], one))
+    (one.stage == :traveling and identical(one.at, at))
+      or (k < before.size and identical(before[k], one))
   }
 
   newcomer = Eel(@entered + 1, at, senses)
