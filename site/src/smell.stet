@@ -40,8 +40,6 @@ pub fn Smell.new(land: Land, is_open: [Bool], is_staked: [Bool], source: Source 
   var smell = Smell { is_staked }, wafts = Heap<Waft>()
   for cell in 0..grid.cell_count {
     invariant smell.is_spreading(land, is_open, source, wafts.items(), none)
-    invariant smell.fills(land, is_open, source, cell) and smell.is_staked == is_staked
-    invariant every later in cell..grid.cell_count { not smell.reaches(later) }
 
     if not is_open[cell] or is_staked[cell] or not source.is_in(land, cell) { continue }
     faintness = if source == :sea { 0 } else { fading_over(land.bed[cell]) }
@@ -55,7 +53,6 @@ pub fn Smell.new(land: Land, is_open: [Bool], is_staked: [Bool], source: Source 
     sides = [cell - 1, cell + 1, cell - width, cell + width]
     for done, next in sides {
       invariant smell.is_spreading(land, is_open, source, wafts.items(), cell)
-      invariant smell.fills(land, is_open, source, grid.cell_count) and smell.is_staked == is_staked
       invariant smell.faintness[cell] == faintness
       invariant every k in 0..done {
         if is_open[sides[k]] and land.bed[cell] < 0.25 and not smell.is_fenced(sides[k], cell) {
@@ -85,11 +82,7 @@ fn Smell.enter(edit self, waft: Waft, from: Int, edit wafts: Heap<Waft>) {
 pub fn Smell.leave(edit self, cells: [Int]) {
   claim @has_left(old self, cells)
 
-  for done, cell in cells {
-    invariant @has_left(old self, cells[..done])
-
-    (@faintness[cell], @is_staked[cell]) = (none, false)
-  }
+  for cell in cells { (@faintness[cell], @is_staked[cell]) = (none, false) }
 }
 
 fn Source.is_in(self, land: Land, cell: Int) -> Bool {

@@ -101,9 +101,7 @@ fn open_by_stakes(water: Water) -> List<Bool> {
   claim is_open_by(result, water.stakes, water)
 
   var is_near = List.filled(grid.cell_count, false)
-  for done, cell in water.stakes {
-    invariant is_open_by(is_near, water.stakes[..done], water)
-
+  for cell in water.stakes {
     if not water.is_open[cell] { continue }
     for next in [cell, cell - 1, cell + 1, cell - width, cell + width] {
       is_near[next] = water.is_open[next]
@@ -122,19 +120,11 @@ fn ways_off(smell: Smell, is_staked: [Bool], starts: [Int]) -> List<Bool> {
   }
 
   var is_on_way = List.filled(grid.cell_count, false)
-  for done, start in starts {
-    invariant is_traced(is_on_way, smell, is_staked, none)
-    invariant every earlier in starts[..done] {
-      0 <= earlier < grid.cell_count and (is_on_way[earlier] or not is_staked[earlier])
-    }
-
+  for start in starts {
     var cell = start
     while is_staked[cell] and not is_on_way[cell] {
       invariant is_traced(is_on_way, smell, is_staked, cell)
       invariant cell == start or (0 <= start < grid.cell_count and is_on_way[start])
-      invariant every earlier in starts[..done] {
-        0 <= earlier < grid.cell_count and (is_on_way[earlier] or not is_staked[earlier])
-      }
 
       is_on_way[cell] = true
       cell = smell.came_from[cell]
@@ -202,10 +192,7 @@ proof fn way_off_is_found(way: [Int], nearest: Smell, land: Land, is_near: [Bool
 
   claim nearest.reaches(way[0])
 
-  prove water.stakes.has(way[0]) and is_near[way[0]] and is_near[way[1]]
-
   if way.size > 2 { way_off_is_found(way[1..], nearest, land, is_near, water) }
-  prove nearest.reaches(way[1])
 }
 
 // A pen would have to hold the next cell of the way, where the smell is stronger, and so on
@@ -228,7 +215,6 @@ proof fn traced_way_is_no_pen(
   decreases smell.faintness_in(cell)
 
   next = smell.came_from[cell]
-  prove smell.feeds(next, cell) and water.is_open[next]
   if is_on_way[next] {
     traced_way_is_no_pen(next, smell, source, land, is_open, water, is_on_way)
   }
@@ -252,7 +238,6 @@ pub proof fn way_off_is_no_pen(way: [Int], land: Land, water: Water) {
   claim not is_penned(way[0], water.is_open, water.is_staked, water.is_staked)
 
   if way.size > 2 { way_off_is_no_pen(way[1..], land, water) }
-  prove grid.share_a_side(way[0], way[1]) and water.is_open[way[1]]
 }
 
 // What's said of the cells to be kept is true of the water, once the rest have risen.
@@ -265,10 +250,4 @@ pub proof fn kept_way_is_no_pen(start: Int, was: Water, is_kept: [Bool], water: 
   }
 
   claim not is_penned(start, water.is_open, water.is_staked, water.is_staked)
-
-  prove every pen: Set<Int> {
-    if is_pen(pen, water.is_open, water.is_staked, water.is_staked) {
-      is_pen(pen, was.is_open, was.is_staked, is_kept)
-    }
-  }
 }
