@@ -801,7 +801,7 @@ test "a sluice still opens and shuts after a stroke of Fill over it" {
 // ## Keeping
 
 fn kept_by(tab: BrowserTab) -> Works {
-  keeping.from_text(tab.stored(:local, "works") else "") else panic("nothing is kept")
+  keeping.from_text(tab.stored(:local, "flood-tide.works") else "") else panic("nothing is kept")
 }
 
 fn reload_paused(tab: BrowserTab) {
@@ -841,7 +841,9 @@ test "a reload finds the cut, the lamp, the sluice and the whole dam, and Start 
   tab.click("Start over")
   expect tab.has_text(css("dialog"), "Your kept work is cleared, and so is Undo.")
   tab.click("Yes, start over")
-  expect tab.is_disabled("Undo") and tab.is_disabled("Redo") and tab.stored(:local, "works") is none
+  expect tab.is_disabled("Undo")
+    and tab.is_disabled("Redo")
+    and tab.stored(:local, "flood-tide.works") is none
 
   reload_paused(tab)
   draw(tab)
@@ -854,7 +856,7 @@ test "the page opens as new if the kept work has been replaced by nonsense" {
   tab = open_paused()
   counts = ledger(tab)
   tab.click("Mere sluice")
-  tab.store(:local, "works", "eels, eels")
+  tab.store(:local, "flood-tide.works", "eels, eels")
   reload_paused(tab)
   expect tab.texts(css(".sluice")) == ["Open", "Open", "Shut", "Shut"] and ledger(tab) == counts
   expect tab.count(css(".toast")) == 0
@@ -896,7 +898,7 @@ test "a stroke that a reload cuts short is kept" {
   tab.press("2")
   tab.key_down("shift")
   tab.press("right")
-  expect tab.stored(:local, "works") is none
+  expect tab.stored(:local, "flood-tide.works") is none
   tab.reload()
   expect kept_by(tab).ground.height_at(vec2(81, 50)) < -1.5 and kept_by(tab) != Works.at_first()
 }

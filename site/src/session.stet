@@ -203,7 +203,7 @@ fn restore(works: Works) {
 // ## Keeping the works
 
 // A tab only reads this as it opens, so it keeps its own delta whatever other tabs do.
-const works_key = "works"
+const works_key = "flood-tide.works"
 
 var has_failed_to_keep = false
 
