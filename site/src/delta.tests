@@ -197,7 +197,7 @@ test "left alone, the delta keeps moving, and thousands arrive" {
   set_time_limit(10m)
   var delta = Delta.at_dusk(1)
   expect_to_keep_moving(edit delta)
-  expect delta.shoal.census().arrived >= 5500
+  expect delta.shoal.census().arrived == 5789
   expect_to_drain(edit delta, minute: 24)
 }
 

@@ -245,6 +245,14 @@ fn meddle(edit worlds: List<Delta>, edit chance: random.Rng, near: Vec2, past: [
   }
 }
 
+fn expect_calm(world: Delta) {
+  expect world.water.depth.all(depth => 0.0 <= depth < 5.0)
+  expect world.water.salt.all(salt => 0.0 <= salt <= 1.0001)
+  for one in world.shoal.eels.filter(Eel.is_in_delta) {
+    expect world.land.can_flood(grid.cell_at(one.at))
+  }
+}
+
 test "whatever is dug, filled or undone, eels keep their ground and a way off, and leave no trace" {
   set_time_limit(10m)
   seed = each(0..12)
@@ -286,6 +294,7 @@ test "whatever is dug, filled or undone, eels keep their ground and a way off, a
 
     past.push(world.works())
     run_watching_stakes(edit worlds[0], chance.below(4))
+    expect_calm(worlds[0])
   }
 
   expect waited > 20
