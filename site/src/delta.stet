@@ -161,7 +161,7 @@ pub fn Delta.restore(edit self, works: Works) {
 
 // The gates swing by the viewer's clock, so they answer even while the world is paused.
 pub fn Delta.swing_gates(edit self, seconds: F32) {
-  claim identical(@shoal, old @shoal)
+  claim identical(self, Delta { ..old self, gates: @gates })
 
   @gates.swing(seconds)
 }
