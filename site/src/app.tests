@@ -11,9 +11,9 @@ import ./places { Headwater }
 
 with test_tabs
 
-// In this window, a cell of the map is four pixels across.
-fn open_delta() -> BrowserTab {
-  tab = open_blank_tab()
+// In this window, a cell of the map is four pixels across. Tabs of one browser share kept work.
+fn open_delta(browser: Str = "tab") -> BrowserTab {
+  tab = open_blank_tab(browser: browser)
   tab.add_gpu()
   tab.resize(640, 400)
   tab.set_frame_rate(5)
@@ -290,7 +290,7 @@ test "a pinch with the spade in hand digs nothing, though one finger lifts befor
   draw(tab)
   after = color_of(tab, vec2(50, 25))
 
-  untouched = open_delta()
+  untouched = open_delta(browser: "untouched")
   wait(200ms)
   untouched.press("p")
   draw(untouched)
@@ -426,7 +426,7 @@ test "each tool does the same by Enter as by a tap, in a wide window or a tall o
   (x, y) = (F64(width / 2 + (rights - lefts) * 8), F64(height / 2 - ups * 8))
   var colors = List<TestColor>()
   for way in ["neither", "pointer", "keys"] {
-    tab = open_delta()
+    tab = open_delta(browser: way)
     tab.press("p")
     tab.resize(width, height)
     wait(400ms)
