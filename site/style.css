@@ -47,6 +47,15 @@ canvas { position: fixed; inset: 0; width: 100%; height: 100%; touch-action: non
 .ledger .arrived { color: #8fe3b4; }
 .ledger .carried { color: #b7a3e6; }
 .panel .ledger .total { margin-top: 0.3rem; border-top: 1px solid var(--edge); font-weight: 600; background: none; }
+.counting {
+  display: flex; justify-content: space-between; align-items: center; gap: 0.3rem; margin-top: 0.3rem;
+  color: #a9bfd2; font-size: 0.72rem; line-height: 1.05; font-variant-numeric: tabular-nums;
+}
+.counting button {
+  pointer-events: auto; flex: none; min-height: 1.5rem; padding: 0 0.35rem;
+  border: 1px solid var(--edge); font-size: inherit; color: #c9dcea; background: none;
+}
+.counting button:hover { background: #14283e; }
 
 .controls { right: 0.9rem; bottom: 0.9rem; padding: 0.35rem; }
 .buttons { display: flex; justify-content: center; align-items: center; gap: 0.15rem; }
@@ -90,6 +99,12 @@ canvas { position: fixed; inset: 0; width: 100%; height: 100%; touch-action: non
   .controls .keys { display: none; }
 }
 
+/* The counts close up, so that they stay clear of an eel's card. */
+@media (max-height: 560px) and (min-width: 701px) {
+  .readouts { padding-block: 0.45rem; }
+  .panel .ledger > div { padding-top: 0; line-height: 1.2; }
+}
+
 @media (max-height: 480px) {
   .readouts h1, .tide { display: none; }
 }
@@ -112,4 +127,9 @@ canvas { position: fixed; inset: 0; width: 100%; height: 100%; touch-action: non
   .panel .ledger > div, .panel .ledger .total { display: block; margin: 0; border: 0; text-align: center; }
   .ledger dt { font-size: 0.65rem; }
   .eel-card { top: 0.5rem; left: 0.5rem; }
+}
+
+/* A phone on its side has no height to spare, so the count's time and button flank the tide's state. */
+@media (max-height: 480px) and (min-width: 560px) and (max-width: 700px) {
+  .counting { position: absolute; inset: 0.1rem 0.7rem auto; margin: 0; }
 }

@@ -506,9 +506,11 @@ test "every button is in view, and no panel covers another, with stakes up and a
   dam_trunk(tab)
   labels = [
     "Look", "Dig", "Lamp", "Fill", "Undo", "Redo", "Follow an eel", "Pause", "Hurry", "Zoom in",
-    "Zoom out", "Start over", "Stop following",
+    "Zoom out", "Start over", "Stop following", "Count afresh",
   ]
-  sizes = [(390, 760), (960, 600), (320, 640), (701, 600), (844, 390), (881, 600), (881, 500)]
+  sizes = [
+    (390, 760), (960, 600), (320, 640), (701, 600), (844, 390), (881, 600), (881, 500), (667, 375),
+  ]
   tab.press("f")
   for (width, height) in sizes {
     tab.resize(width, height)
@@ -935,4 +937,111 @@ test "if the work can't be saved, the page says so once, and goes on" {
   tab.set_storage_full(false)
   tab.click("Undo")
   expect kept_by(tab).open_sluices == [:north, :south, :mere]
+}
+
+// ## Counting afresh
+
+const no_eels: List<Text> = ["No eels yet", "No eels yet", "No eels yet"]
+
+fn labels(tab: BrowserTab) -> List<Text> { tab.texts(css(".pool span")) }
+
+fn counted_for(tab: BrowserTab) -> Text { tab.texts(css(".counting p"))[0] }
+
+test "C zeroes the counts while paused, and leaves Undo, Redo, the card and the elvers alone" {
+  set_time_limit(10m)
+  tab = open_delta()
+  tab.set_frame_rate(4)
+  wait(2m)
+  tab.press("p")
+  tab.press("f")
+  tab.click("Mere sluice")
+  tab.click("Undo")
+  (before, card) = (ledger(tab), tab.texts(css(".eel-card")))
+  (on_their_way, kept) = (eels_in_delta(tab), kept_by(tab))
+  expect before[2] != "0" and before[3] != "0" and card.size == 1
+
+  tab.press("c")
+  expect tab.count(css("dialog")) == 0 and kept_by(tab) == kept
+  for _ in 0..3 {
+    expect ledger(tab) == [before[0], before[1], "0", "0", on_their_way.with_commas()]
+    expect labels(tab) == ["0 eels", "No eels yet", "No eels yet"]
+    expect counted_for(tab) == "Counted for 0:00" and tab.texts(css(".eel-card")) == card
+    wait(5s)
+  }
+
+  expect tab.is_disabled("Undo")
+  tab.click("Redo")
+  expect tab.texts(css(".sluice")) == ["Open", "Open", "Shut", "Open"]
+
+  // This puts the whole map back in the window.
+  tab.click("Stop following")
+  for _ in 0..3 { tab.click("Zoom out") }
+  draw(tab)
+  expect elvers_seen(tab, :river) > 0 and elvers_seen(tab, :alder_mere) == 0
+}
+
+test "a fresh count isn't kept, and a reload or Start over begins at 0:00 with no eels yet" {
+  set_time_limit(10m)
+  tab = open_paused()
+  tab.click("Mere sluice")
+  tab.press("p")
+  tab.set_frame_rate(4)
+  wait(2m)
+  tab.click("Count afresh")
+  wait(1m)
+  expect counted_for(tab) == "Counted for 1:00" and ledger(tab)[2] == "191"
+  expect labels(tab) == ["172 eels", "19 eels", "No eels yet"]
+
+  reload_paused(tab)
+  expect tab.texts(css(".sluice")) == ["Open", "Open", "Shut", "Open"]
+  expect labels(tab) == no_eels and counted_for(tab) == "Counted for 0:00"
+
+  tab.press("p")
+  wait(40s)
+  tab.click("Count afresh")
+  wait(5s)
+  tab.press("p")
+  expect labels(tab) != no_eels and counted_for(tab) == "Counted for 0:05"
+  tab.click("Start over")
+  tab.click("Yes, start over")
+  expect labels(tab) == no_eels and counted_for(tab) == "Counted for 0:00"
+
+  // A new delta has run for a few seconds, in which this one has lost an eel. That still counts.
+  expect ledger(tab) == ["268", "271", "0", "1", "540"]
+}
+
+test "counting afresh in the middle of a stroke doesn't end it, by the key or by the button" {
+  set_time_limit(3m)
+  tab = open_paused()
+  tab.press("2")
+  tab.finger_down(css("canvas"), 440.0, 24.0)
+  tab.finger_move(css("canvas"), 480.0, 24.0)
+  tab.press("c")
+  tab.finger_move(css("canvas"), 520.0, 24.0)
+  tab.finger_up()
+  expect undo_all(tab) == 1
+
+  tab.key_down("shift")
+  press_times(tab, "right", 4)
+  tab.click("Count afresh")
+  press_times(tab, "right", 4)
+  tab.key_up("shift")
+  expect undo_all(tab) == 1
+}
+
+// The rest of its panel lets presses through to the map.
+test "a press on Count afresh reaches the button, and doesn't dig under it" {
+  set_time_limit(3m)
+  tab = open_delta()
+  (width, height) = each((390, 760), (960, 600), (667, 375))
+  tab.resize(width, height)
+  wait(2s)
+  tab.press("p")
+  tab.press("2")
+  expect counted_for(tab) == "Counted for 0:02"
+  button = tab.bounding_box("Count afresh")
+  tab.point_at("Count afresh", button.width / 2.0, button.height / 2.0)
+  tab.pointer_down()
+  tab.pointer_up()
+  expect counted_for(tab) == "Counted for 0:00" and tab.is_disabled("Undo")
 }

@@ -7,7 +7,17 @@ import widgets/tooltips
 import ./session
 import ./touch { Tool }
 
-type Action = pick_up(Tool) | undo | redo | follow | pause | hurry | zoom_in | zoom_out | start_over
+type Action =
+  | pick_up(Tool)
+  | undo
+  | redo
+  | count_afresh
+  | follow
+  | pause
+  | hurry
+  | zoom_in
+  | zoom_out
+  | start_over
 
 const commands: List<Command<Action>> = [
   Command { id: :pick_up(:look), label: "Look", keys: "1" },
@@ -17,6 +27,7 @@ const commands: List<Command<Action>> = [
   Command { id: :undo, label: "Undo", keys: "mod+z" },
   Command { id: :redo, label: "Redo", keys: "mod+shift+z" },
   Command { id: :redo, label: "Redo", keys: "mod+y" },
+  Command { id: :count_afresh, label: "Count afresh", keys: "c" },
   Command { id: :follow, label: "Follow an eel", keys: "f" },
   Command { id: :pause, label: "Pause", keys: "p" },
   Command { id: :hurry, label: "Hurry", keys: "h" },
@@ -37,6 +48,7 @@ fn run(chosen: Action) {
     :pick_up(tool) => touch.pick_up(tool)
     :undo => session.undo_step()
     :redo => session.redo_step()
+    :count_afresh => session.count_afresh()
     :follow => session.toggle_following()
     :pause => session.toggle_pace(:paused)
     :hurry => session.toggle_pace(:hurried)

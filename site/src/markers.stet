@@ -32,7 +32,7 @@ view SluiceButton(gate: Gate) {
 }
 
 view PoolLabel(home: Headwater) {
-  live count = session.world.shoal.arrived_at(home)
+  live count = session.count_at(home)
 
   // It goes under the pool, or over it when the map is turned and the channels come from below.
   away = if session.lens.is_turned() { vec2(0.8, 0) } else { vec2(0, 1) }
@@ -40,8 +40,6 @@ view PoolLabel(home: Headwater) {
 
   <p class="pool" style.translate="{x.round_to(1)}px {y.round_to(1)}px">
     <strong>{home.title}</strong>
-    <span>
-      {if @count == 0 { "No eels yet" } else { @count.with_noun("eel", "eels") }}
-    </span>
+    <span>{@count?.with_noun("eel", "eels") else "No eels yet"}</span>
   </p>
 }

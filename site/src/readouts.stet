@@ -10,6 +10,7 @@ pub view Readouts() {
       if session.has_stakes { "Stakes ring ground that will rise once its eels have left." }
     </p>
     <Ledger/>
+    <Counting/>
   </header>
 }
 
@@ -61,6 +62,21 @@ view Ledger() {
     <Line kind="carried" label="Carried to sea" count={@census.carried_out} of={@census.entered}/>
     <div class="total"><dt>"Entered"</dt><dd>{@census.entered.with_commas()}</dd></div>
   </dl>
+}
+
+view Counting() {
+  <div class="counting">
+    <p>"Counted for {session.counted_for}"</p>
+    // A press leaves the focus where it is, since the map ends a stroke when it loses that.
+    <button
+      data-tip="Count afresh"
+      data-tip-keys="C"
+      on.mousedown={event.prevent_default()}
+      on.click={session.count_afresh()}
+    >
+      "Count afresh"
+    </button>
+  </div>
 }
 
 view Line(kind: Literal, label: Str, count: Int, of: Int) {

@@ -11,6 +11,7 @@ import ./land
 import ./lens { Lens }
 import ./places { Headwater }
 import ./sluices { Sluice }
+import ./tally { Tally }
 
 pub table Pace | speed: F64 {
   paused       | 0.0
@@ -27,7 +28,6 @@ pub var fresh_starts = 0
 pub var lens = Lens()
 pub var followed: Journey? = none
 pub live gates = @world.gates.all
-pub live census = @world.shoal.census()
 pub live has_stakes = not @world.water.stakes.is_empty()
 
 // The world's time, in steps that are coarse enough to spare the page a redraw on most frames.
@@ -72,11 +72,27 @@ pub fn toggle_pace(other: Pace) {
 pub fn start_over() {
   let_go()
   @world = Delta.at_dusk(Random.below(1_000_000))
+  @counts = Tally(@world.time)
   @fresh_starts += 1
   @step_start = none
   @history.clear()
   store(none)
 }
+
+// ## Counting
+
+var counts = Tally(@world.time)
+pub live census = @counts.census(@world.shoal)
+pub live counted_for = @counts.age(@world.time)
+
+// It's none for a headwater that no eel has ever reached.
+pub fn count_at(home: Headwater) -> Int? {
+  if @world.shoal.arrived_at(home) == 0 { return none }
+  @counts.arrived_at(@world.shoal, home)
+}
+
+// This doesn't end a step that's under way, since that can change the ground.
+pub fn count_afresh() { @counts = Tally.afresh(@world.shoal, @world.time) }
 
 // ## Looking around
 
