@@ -1045,3 +1045,65 @@ test "a press on Count afresh reaches the button, and doesn't dig under it" {
   tab.pointer_up()
   expect counted_for(tab) == "Counted for 0:00" and tab.is_disabled("Undo")
 }
+
+// Waits, and returns what was announced meanwhile. A toast stays for a few seconds.
+fn announcements(tab: BrowserTab, seconds: Int) -> List<Text> {
+  var told = List<Text>(), showing = Set<Text>()
+  for _ in 0..seconds {
+    wait(1s)
+    for home in Headwater.all {
+      if not tab.is_visible("The first eel has reached {home.title}.") {
+        _ = showing.swap_remove(home.title)
+      } else if not showing.has(home.title) {
+        showing.add(home.title)
+        told.push(home.title)
+      }
+    }
+  }
+
+  told
+}
+
+// tally.tests takes this on to minute 24.
+test "after a cut and a fresh count at minute 6, only Heron Pool's first eel is announced" {
+  set_time_limit(20m)
+  tab = open_delta()
+  tab.set_frame_rate(4)
+  expect announcements(tab, 6 * 60) == ["Upper River"]
+  expect becomes_true(1s, () => counted_for(tab) == "Counted for 6:00")
+  expect labels(tab) == ["1,015 eels", "No eels yet", "No eels yet"]
+
+  tab.press("2")
+  drag(tab, vec2(115, 42), vec2(138, 47))
+  tab.click("Count afresh")
+  expect labels(tab) == ["0 eels", "No eels yet", "No eels yet"]
+  expect counted_for(tab) == "Counted for 0:00"
+
+  expect announcements(tab, 90) == ["Heron Pool"] and counted_for(tab) == "Counted for 1:30"
+  expect labels(tab) == ["722 eels", "No eels yet", "55 eels"] and ledger(tab)[2] == "777"
+}
+
+test "a tab that keeps counting afresh has the same eels, with the same numbers, as one that doesn't" {
+  set_time_limit(10m)
+  (counting, untouched) = (open_delta(browser: "counting"), open_delta(browser: "untouched"))
+  for _ in 0..5 {
+    wait(10s)
+    counting.press("c")
+  }
+
+  wait(10s)
+  expect ledger(counting)[..2] == ledger(untouched)[..2] and ledger(counting) != ledger(untouched)
+
+  // The eels by the coast have entered since the first press.
+  var cards = List<List<Text>>(), pictures = List<List<TestColor>>()
+  for tab in [counting, untouched] { tab.press("p") }
+  for tab in [counting, untouched] {
+    draw(tab)
+    pictures.push(chart.outlets[0].course().map(at => color_of(tab, at)))
+    tap(tab, vec2(45, 20))
+    cards.push(tab.texts(css(".eel-card")))
+  }
+
+  expect cards[0] == cards[1] and cards[0][0].starts_with("Eel 736 ")
+  expect pictures[0] == pictures[1]
+}
