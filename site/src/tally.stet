@@ -1,6 +1,8 @@
 // The counts as the viewer sees them. The delta's own never go back, since its eels' numbers and
 // its elvers come from them. So a Tally remembers where those stood when it began, and subtracts.
+import shading { Vec2 }
 import ./delta { step_seconds }
+import ./eel { Senses, Stage, Waterway }
 import ./places { Headwater }
 import ./shoal { Census, Shoal }
 
@@ -38,7 +40,8 @@ pub fn Tally.census(self, all: Shoal) -> Census {
   claim result.entered == result.traveling + result.resting + result.arrived + result.carried_out
   claim result.traveling == all.eels.count(one => one.stage == :traveling)
   claim result.resting == all.eels.count(one => one.stage == :resting)
-  claim result.arrived == Headwater.all.sum(home => @arrived_at(all, home))
+  claim result.arrived
+    == @arrived_at(all, :river) + @arrived_at(all, :alder_mere) + @arrived_at(all, :heron_pool)
 
   ever = all.census()
   Census {
@@ -54,4 +57,33 @@ pub fn Tally.age(self, time: F64) -> Text {
   // The world's time is a sum of steps, and rounding can leave it just short of a whole second.
   seconds = (time - @began + step_seconds / 2.0).floor().to_int_clamped()
   "{seconds / 60}:{(seconds % 60).zero_pad(2)}"
+}
+
+// When the eels move, each count goes up by just the number whose journey has now ended that way.
+pub proof fn keeps_count<W: Waterway>(
+  tally: Tally,
+  was: Shoal,
+  seconds: F32,
+  sense: pure fn(Vec2) -> Senses,
+  way: W,
+) {
+  claim if stepped(was, seconds, sense, way) returns now {
+    every home: Headwater {
+      tally.arrived_at(now, home) - tally.arrived_at(was, home) == newly(:arrived(home), was, now)
+    }
+  }
+
+  claim if stepped(was, seconds, sense, way) returns now {
+    tally.census(now).carried_out - tally.census(was).carried_out == newly(:carried_out, was, now)
+  }
+}
+
+fn stepped<W: Waterway>(all: Shoal, seconds: F32, sense: pure fn(Vec2) -> Senses, way: W) -> Shoal {
+  var after = all
+  _ = after.step(seconds, sense, way)
+  after
+}
+
+spec fn newly(stage: Stage, was: Shoal, now: Shoal) -> Int {
+  now.eels.count(one => one.stage == stage) - was.eels.count(one => one.stage == stage)
 }
