@@ -1,5 +1,7 @@
 import shading { Vec2, direction, vec2 }
-import test_tabs { BrowserTab, TestColor, becomes_true, css, open_blank_tab, open_tab, wait }
+import test_tabs {
+  BoundingBox, BrowserTab, TestColor, becomes_true, css, open_blank_tab, open_tab, wait,
+}
 import ./chart
 import ./delta { Delta, Works }
 import ./grid
@@ -12,8 +14,9 @@ import ./places { Headwater }
 with test_tabs
 
 // In this window, a cell of the map is four pixels across. Tabs of one browser share kept work.
-fn open_delta(browser: Str = "tab") -> BrowserTab {
+fn open_delta(browser: Str = "tab", has_touch: Bool = false) -> BrowserTab {
   tab = open_blank_tab(browser: browser)
+  if has_touch { tab.add_touch_screen() }
   tab.add_gpu()
   tab.resize(640, 400)
   tab.set_frame_rate(5)
@@ -120,9 +123,10 @@ fn counts_of(world: Delta) -> List<Text> {
 
 fn ledger(tab: BrowserTab) -> List<Text> { tab.texts(css(".ledger dd")) }
 
+const full_notice = "The delta is full. No more eels can enter until some leave."
+
 test "with two sluices shut, the panel tells when the delta is full, and a card who is spent" {
   set_time_limit(15m)
-  full = "The delta is full. No more eels can enter until some leave."
   tab = open_delta()
   tab.set_frame_rate(4)
   wait(250ms)
@@ -132,7 +136,7 @@ test "with two sluices shut, the panel tells when the delta is full, and a card 
   expect tab.texts(css(".full")) == [""] and eels_in_delta(tab) < 1600
 
   wait(5m)
-  expect tab.is_visible(full) and eels_in_delta(tab) == 1600
+  expect tab.is_visible(full_notice) and eels_in_delta(tab) == 1600
 
   // The eels in the trunk have been shut in from the start.
   tap(tab, vec2(126, 31))
@@ -1106,4 +1110,80 @@ test "a tab that keeps counting afresh has the same eels, with the same numbers,
 
   expect cards[0] == cards[1] and cards[0][0].starts_with("Eel 736 ")
   expect pictures[0] == pictures[1]
+}
+
+// ## Fitting the window
+
+fn resize(tab: BrowserTab, width: Int, height: Int) {
+  tab.resize(width, height)
+  wait(250ms)
+}
+
+// A step fails if something else is on top of its target.
+test "on a phone on its side, a finger can follow an eel and then reach the card's cross" {
+  set_time_limit(3m)
+  tab = open_delta(has_touch: true)
+  resize(tab, 896, 414)
+  tab.tap("Follow an eel")
+  expect tab.count(css(".eel-card")) == 1
+  tab.tap("Stop following")
+  expect tab.count(css(".eel-card")) == 0
+}
+
+test "in a small window, a finger anywhere on Count afresh counts afresh, and Entered is clear" {
+  set_time_limit(3m)
+  tab = open_delta(has_touch: true)
+  resize(tab, 701, 600)
+  box = tab.bounding_box("Count afresh")
+  for x in [4.0, box.width / 2.0, box.width - 4.0] {
+    for y in [4.0, box.height - 4.0] {
+      wait(2s)
+      expect counted_for(tab) != "Counted for 0:00"
+      tab.finger_down("Count afresh", x, y)
+      tab.finger_up()
+      expect counted_for(tab) == "Counted for 0:00"
+    }
+  }
+
+  expect not tab.bounding_box(css(".total")).overlaps(tab.bounding_box(css(".controls")))
+}
+
+// The panels are at their largest, with both notices and the card of a spent eel.
+fn open_crowded(has_touch: Bool) -> BrowserTab {
+  tab = open_delta(has_touch: has_touch)
+  tab.set_frame_rate(4)
+  wait(250ms)
+  for sluice in ["North sluice", "South sluice"] { tab.press_in(sluice, "enter") }
+  wait(6m + 5s)
+  tab.press("p")
+  tab.press("4")
+  drag(tab, vec2(100, 12), vec2(96, 30))
+  tab.press("1")
+  tap(tab, vec2(126, 31))
+  expect tab.is_visible(full_notice) and tab.is_visible(stakes_notice)
+  expect tab.texts(css(".story"))[0].starts_with("Spent, and buried. It can't smell the sea.")
+  tab
+}
+
+fn expect_panels_apart(tab: BrowserTab) {
+  [counts, bar, card] = [".readouts", ".controls", ".eel-card"].map(
+    name => tab.bounding_box(css(name))
+  ) else panic("there are three")
+  expect not counts.overlaps(bar) and not card.overlaps(bar) and not card.overlaps(counts)
+}
+
+test "the panels are clear of each other at their largest, with a touch screen and without" {
+  set_time_limit(15m)
+  tab = open_crowded(each(false, true))
+  sizes = [
+    (844, 390), (320, 640), (360, 740), (375, 667), (390, 760), (667, 375), (701, 600), (881, 500),
+    (881, 600), (896, 414), (915, 412), (932, 430), (960, 600),
+  ]
+  for (width, height) in sizes {
+    resize(tab, width, height)
+    for tool in ["1", "2", "3", "4"] {
+      tab.press(tool)
+      expect_panels_apart(tab)
+    }
+  }
 }
