@@ -1,3 +1,4 @@
+import random
 import shading { Vec2, direction, vec2 }
 import test_tabs {
   BoundingBox, BrowserTab, TestColor, becomes_true, css, open_blank_tab, open_tab, wait,
@@ -1165,25 +1166,74 @@ fn open_crowded(has_touch: Bool) -> BrowserTab {
   tab
 }
 
-fn expect_panels_apart(tab: BrowserTab) {
-  [counts, bar, card] = [".readouts", ".controls", ".eel-card"].map(
-    name => tab.bounding_box(css(name))
-  ) else panic("there are three")
-  expect not counts.overlaps(bar) and not card.overlaps(bar) and not card.overlaps(counts)
+fn holds(outer: BoundingBox, inner: BoundingBox) -> Bool {
+  outer.x <= inner.x
+    and outer.y <= inner.y
+    and inner.x + inner.width <= outer.x + outer.width
+    and inner.y + inner.height <= outer.y + outer.height
 }
 
-test "the panels are clear of each other at their largest, with a touch screen and without" {
-  set_time_limit(15m)
-  tab = open_crowded(each(false, true))
-  sizes = [
+fn are_apart(boxes: [BoundingBox]) -> Bool {
+  for k, box in boxes {
+    if boxes[..k].any(other => other.overlaps(box)) { return false }
+  }
+
+  true
+}
+
+// All that's there to be read or pressed: 14 buttons, five counts and three readings with their
+// names, the tide's state, both notices, the count's time, the card's heading and words, and a
+// hint.
+const panel_parts = ".panel :is(button, dt, dd, h2, p:not(.keys))"
+const panel_part_count = 14 + 2 * 8 + 7
+
+// Returns what's wrong with the panels, if anything is.
+fn misfit(tab: BrowserTab, width: Int, height: Int) -> Str? {
+  window = BoundingBox { x: 0.0, y: 0.0, width: F64(width), height: F64(height) }
+  (panels, parts) = (tab.bounding_boxes(css(".panel")), tab.bounding_boxes(css(panel_parts)))
+  if not are_apart(panels) { return "a panel covers another" }
+  if not panels.all(panel => holds(window, panel)) { return "a panel is out of the window" }
+  if parts.size != panel_part_count { return "a part is hidden" }
+  if not are_apart(parts) { return "a part covers another" }
+  if not parts.all(part => panels.any(panel => holds(panel, part))) { return "a part spills out" }
+  if tab.overflows_horizontally(css(".panel, {panel_parts}")) { return "words are cut off" }
+  none
+}
+
+// The smallest windows, whose panels are the most cramped, and some drawn from all the rest.
+fn window_sizes() -> List<(Int, Int)> {
+  var chance = random.new(1)
+  var sizes: List<(Int, Int)> = [
     (844, 390), (320, 640), (360, 740), (375, 667), (390, 760), (667, 375), (701, 600), (881, 500),
-    (881, 600), (896, 414), (915, 412), (932, 430), (960, 600),
+    (881, 600), (896, 414), (915, 412), (932, 430), (960, 600), (320, 1400), (2560, 375),
   ]
-  for (width, height) in sizes {
-    resize(tab, width, height)
-    for tool in ["1", "2", "3", "4"] {
-      tab.press(tool)
-      expect_panels_apart(tab)
+
+  // A style sheet's rules change just past round numbers.
+  for width in 321..667 by 20 { sizes.push((width, 640)) }
+  for width in 681..1100 by 20 { sizes.push((width, 375)) }
+  for height in 381..700 by 20 {
+    for width in [667, 701, 881] { sizes.push((width, height)) }
+  }
+
+  for _ in 0..40 {
+    sizes.push((320 + chance.below(800), 640 + chance.below(400)))
+    sizes.push((667 + chance.below(700), 375 + chance.below(300)))
+  }
+
+  sizes
+}
+
+test "in any window, by touch or mouse, the panels at their largest show all and cover nothing" {
+  set_time_limit(20m)
+  tab = open_crowded(each(false, true))
+  var misfits = List<Text>()
+  for tool in ["1", "2", "3", "4"] {
+    tab.press(tool)
+    for (width, height) in window_sizes() {
+      tab.resize(width, height)
+      if misfit(tab, width, height) is some(what) { misfits.push("{width} by {height}: {what}") }
     }
   }
+
+  expect misfits == []
 }
