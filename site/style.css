@@ -19,14 +19,19 @@ canvas { position: fixed; inset: 0; width: 100%; height: 100%; touch-action: non
 .sluice[aria-pressed="true"] { color: #c9dcea; border-color: var(--edge); }
 .sluice:hover { background: #14283e; }
 
+/* Each panel has its own area of one grid, so that however it grows it can't cover another. */
+main {
+  position: fixed; inset: 0; display: grid; gap: 0.5rem; padding: 0.9rem;
+  grid-template: "card card" minmax(0, 1fr) "counts bar" auto / auto minmax(0, 1fr);
+}
 .panel {
-  position: fixed; box-sizing: border-box; padding: 0.8rem 1rem;
+  position: relative; max-width: 100%; box-sizing: border-box; padding: 0.8rem 1rem;
   border: 1px solid var(--edge); border-radius: 0.8rem;
   font-size: 0.82rem; background: var(--glass);
 }
 .panel p, .panel dl, .panel dd { margin: 0; }
 
-.readouts { bottom: 0.9rem; left: 0.9rem; width: 13.5rem; pointer-events: none; }
+.readouts { grid-area: counts; align-self: end; width: 13.5rem; pointer-events: none; }
 .readouts h1 { margin: 0; font-size: 1.1rem; font-weight: 500; white-space: nowrap; }
 .conditions { color: #a9bfd2; font-size: 0.72rem; white-space: nowrap; }
 .tide { display: block; width: 100%; margin: 0.5rem 0; border-radius: 0.3rem; background: #0a1830; }
@@ -57,8 +62,9 @@ canvas { position: fixed; inset: 0; width: 100%; height: 100%; touch-action: non
 }
 .counting button:hover { background: #14283e; }
 
-.controls { right: 0.9rem; bottom: 0.9rem; padding: 0.35rem; }
+.controls { grid-area: bar; place-self: end; padding: 0.35rem; }
 .buttons { display: flex; justify-content: center; align-items: center; gap: 0.15rem; }
+.buttons .icon { flex-shrink: 1; min-width: 0; }
 .buttons [aria-pressed="true"] { color: #06101e; background: #c9e4f6; }
 .buttons hr { width: 1px; height: 1.4rem; margin: 0 0.3rem; border: 0; background: var(--edge); }
 .controls .hint { padding: 0.15rem 0.5rem 0.35rem; color: #a9bfd2; font-size: 0.75rem; text-align: center; }
@@ -71,7 +77,7 @@ canvas { position: fixed; inset: 0; width: 100%; height: 100%; touch-action: non
 .with-lamp, .with-dig, .with-fill { cursor: crosshair; }
 .toasts { --toasts-inset: 0.9rem 0.9rem auto auto; }
 
-.eel-card { top: 0.9rem; left: 0.9rem; width: 15.5rem; padding-top: 0.5rem; }
+.eel-card { grid-area: card; place-self: start; width: 15.5rem; max-height: 100%; overflow-y: auto; padding-top: 0.5rem; }
 .eel-card header { display: flex; justify-content: space-between; align-items: center; }
 .eel-card h2 { margin: 0; font-size: 1.1rem; font-weight: 500; color: #ffb3bd; }
 .eel-card .story { min-height: 2lh; margin-bottom: 0.3rem; }
@@ -85,24 +91,34 @@ canvas { position: fixed; inset: 0; width: 100%; height: 100%; touch-action: non
 
 /* A very wide window crops the marsh at the bottom, so the bar moves up to clear Alder Mere. */
 @media (min-aspect-ratio: 17/10) and (min-width: 780px) {
-  .controls { top: 0.9rem; bottom: auto; }
+  main { grid-template: "card bar" minmax(0, 1fr) "counts bar" auto / 15.5rem minmax(0, 1fr); }
+  .controls { align-self: start; }
   .toasts { --toasts-inset: auto 0.9rem 0.9rem auto; }
 }
 
-/* The tools' names would push the bar under the counts, or under an eel's card. */
+/* A low window has no room for an eel's card over the counts, so it shares the bar's side. */
+@media (max-height: 580px) and (min-width: 667px) {
+  main { grid-template: "counts card" minmax(0, 1fr) "counts bar" auto / auto minmax(0, 1fr); }
+  .eel-card { justify-self: end; }
+  .toasts { --toasts-inset: 0.9rem auto auto 0.9rem; }
+  .readouts { padding-block: 0.45rem; }
+  .panel .ledger > div { padding-top: 0; line-height: 1.2; }
+}
+
+@media (max-height: 580px) and (min-aspect-ratio: 17/10) and (min-width: 780px) {
+  main { grid-template: "counts bar" auto "counts card" minmax(0, 1fr) / auto minmax(0, 1fr); }
+  .eel-card { align-self: end; }
+  .toasts { --toasts-inset: auto 16.9rem 0.9rem 14.9rem; }
+}
+
+/* The tools' names would leave too little room for the other buttons. */
 @media (max-width: 880px) {
   .controls span { display: none; }
-  .buttons button { padding-inline: 0.5rem; }
+  .buttons button { flex-shrink: 1; width: 2.6rem; min-width: 0; padding: 0; }
 }
 
 @media (hover: none) {
   .controls .keys { display: none; }
-}
-
-/* The counts close up, so that they stay clear of an eel's card. */
-@media (max-height: 560px) and (min-width: 701px) {
-  .readouts { padding-block: 0.45rem; }
-  .panel .ledger > div { padding-top: 0; line-height: 1.2; }
 }
 
 @media (max-height: 480px) {
@@ -116,20 +132,25 @@ canvas { position: fixed; inset: 0; width: 100%; height: 100%; touch-action: non
 }
 
 /* In a tall window the sea is at the bottom, so the panels lie along it. */
-@media (max-width: 700px) {
-  .controls { left: 0.5rem; right: 0.5rem; bottom: 0.5rem; }
+@media (width < 667px), (max-width: 700px) and (height > 580px) {
+  main { padding: 0.5rem; grid-template: "card" minmax(0, 1fr) "counts" auto "bar" auto / minmax(0, 1fr); }
+  .controls { justify-self: stretch; }
   .controls .keys, .readouts h1, .tide { display: none; }
   .buttons { justify-content: space-between; gap: 0; }
-  .buttons button { flex: 1; min-width: 0; max-width: 2.6rem; padding: 0; }
-  .readouts { left: 0.5rem; right: 0.5rem; bottom: 6.2rem; width: auto; padding: 0.4rem 0.7rem; }
+  .buttons button { flex: 1; max-width: 2.6rem; }
+  .readouts { width: auto; padding: 0.4rem 0.7rem; }
   .conditions, .full, .staked { text-align: center; }
   .panel dl.ledger { display: flex; justify-content: space-between; gap: 0.4rem; }
   .panel .ledger > div, .panel .ledger .total { display: block; margin: 0; border: 0; text-align: center; }
   .ledger dt { font-size: 0.65rem; }
-  .eel-card { top: 0.5rem; left: 0.5rem; }
 }
 
-/* A phone on its side has no height to spare, so the count's time and button flank the tide's state. */
-@media (max-height: 480px) and (min-width: 560px) and (max-width: 700px) {
+/* A narrow window has no room for a toast beside an eel's card. */
+@media (width < 667px) and (height > 580px) {
+  main:has(.eel-card) .toasts { --toasts-inset: 13rem 0.9rem auto auto; }
+}
+
+/* A small phone on its side has no height to spare, so the count's time and button flank the tide's state. */
+@media (max-height: 480px) and (min-width: 560px) and (width < 667px) {
   .counting { position: absolute; inset: 0.1rem 0.7rem auto; margin: 0; }
 }

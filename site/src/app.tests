@@ -1227,13 +1227,23 @@ test "in any window, by touch or mouse, the panels at their largest show all and
   set_time_limit(20m)
   tab = open_crowded(each(false, true))
   var misfits = List<Text>()
-  for tool in ["1", "2", "3", "4"] {
-    tab.press(tool)
-    for (width, height) in window_sizes() {
-      tab.resize(width, height)
+  for (width, height) in window_sizes() {
+    tab.resize(width, height)
+    for tool in ["1", "2", "3", "4"] {
+      tab.press(tool)
       if misfit(tab, width, height) is some(what) { misfits.push("{width} by {height}: {what}") }
     }
   }
 
   expect misfits == []
+
+  // With the whole map showing, they leave the sluices' buttons clear too.
+  for _ in 0..3 { tab.click("Zoom out") }
+  for (width, height) in [(390, 760), (960, 600)] {
+    resize(tab, width, height)
+    for tool in ["1", "2", "3", "4"] {
+      tab.press(tool)
+      expect are_apart(tab.bounding_boxes(css(".panel, .sluice")))
+    }
+  }
 }
