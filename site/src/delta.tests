@@ -197,7 +197,7 @@ test "left alone, the delta keeps moving, and thousands arrive" {
   set_time_limit(10m)
   var delta = Delta.at_dusk(1)
   expect_to_keep_moving(edit delta)
-  expect delta.shoal.census().arrived == 5789
+  expect delta.shoal.census().arrived == 5789 and delta.shoal.census().entered == 8451
   expect_to_drain(edit delta, minute: 24)
 }
 
@@ -514,6 +514,61 @@ test "wherever the highest tides leave an eel, even the lowest bring it water to
   }
 
   expect dry.map(one => one.at) == []
+}
+
+// ## Entering from the sea
+
+// One drag of Fill. Other modules' tests use this too.
+pub fn drag_fill(edit delta: Delta, through: [Vec2]) {
+  before = copy delta.plan
+  for k in 1..through.size { delta.fill(through[k - 1], through[k]) }
+  delta.finish_stroke(before)
+}
+
+const sea_wall: List<Vec2> = [vec2(22, 0), vec2(19, 28), vec2(29, 58), vec2(48, 79), vec2(86, 99)]
+
+fn behind_sea_wall() -> Delta {
+  var delta = Delta.at_dusk(1)
+  drag_fill(edit delta, sea_wall)
+  delta
+}
+
+test "no new eel appears behind a sea wall, and they come again once it's undone" {
+  set_time_limit(5m)
+  var delta = behind_sea_wall()
+  (earlier, seaward) = (delta.shoal.census().entered, seaways(Delta(1, delta.works())))
+  for _ in 0..6 * 60 {
+    delta.run_for(1)
+    newcomers = delta.shoal.eels.filter(one => one.number > earlier)
+    expect newcomers.map(one => one.at).filter(at => not seaward.has(grid.cell_at(at))) == []
+  }
+
+  expect earlier < delta.shoal.census().entered <= 750
+  delta.restore(Works.at_first())
+  delta.run_for(18 * 60)
+  expect delta.shoal.arrived_at(:river) >= 3000
+}
+
+test "a sea wall that's kept has earlier tides' eels behind it, but the delta never fills" {
+  set_time_limit(5m)
+  var delta = Delta.at_dusk(1, behind_sea_wall().works())
+  at_first = delta.shoal.census().entered
+  expect delta.shoal.eels.count(one => chart.inland(one.at) > 20.0) > 300
+  for _ in 0..12 * 60 {
+    delta.run_for(1)
+    expect not delta.shoal.census().is_full()
+  }
+
+  expect delta.shoal.census().entered - at_first <= 300
+}
+
+test "a cut through a sea wall lets eels enter again" {
+  set_time_limit(5m)
+  var delta = behind_sea_wall()
+  delta.run_for(6 * 60)
+  delta.dig(vec2(14, 15), vec2(33, 16))
+  delta.run_for(18 * 60)
+  expect delta.shoal.census().entered >= 2500
 }
 
 // ## Tides that keep to no schedule
