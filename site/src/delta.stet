@@ -281,6 +281,9 @@ pub fn Delta.step(edit self) {
     }
   }
 
+  // No eel enters water that's closed off from the sea.
+  claim @has_admitted_none_behind_walls_since(old self)
+
   // The ground stays as it is.
   claim identical((@plan, @land), old (@plan, @land))
 
@@ -314,6 +317,7 @@ fn Delta.step_under(edit self, now: Sky) {
     }
   }
 
+  claim @has_admitted_none_behind_walls_since(old self)
   claim every cell in 0..grid.cell_count { @water.tells_change_since(old @water, cell) }
   claim @has_marked_rests_since(old self)
 
@@ -509,6 +513,30 @@ spec fn Delta.shuts_in(self, pound: Set<Int>) -> Bool {
     every next in 0..grid.cell_count {
       if pound.has(cell) and grid.share_a_side(cell, next) { pound.has(next) or @bars(next) }
     }
+  }
+}
+
+// Whether some cells have no open sea among them, and nothing beside them but marsh, banks, piers,
+// shut gates and stakes.
+spec fn Delta.closes_off(self, pound: Set<Int>) -> Bool {
+  every cell in 0..grid.cell_count { not (pound.has(cell) and smell.is_sea(cell)) }
+    and every cell in 0..grid.cell_count {
+      every next in 0..grid.cell_count {
+        if pound.has(cell) and grid.share_a_side(cell, next) {
+          pound.has(next) or @bars(next) or @water.is_staked[next]
+        }
+      }
+    }
+}
+
+spec fn is_open_to_sea(delta: Delta, cell: Int) -> Bool {
+  every pound: Set<Int> { not (delta.closes_off(pound) and pound.has(cell)) }
+}
+
+spec fn Delta.has_admitted_none_behind_walls_since(self, was: Delta) -> Bool {
+  every k, one in @shoal.eels {
+    was_there = k < was.shoal.eels.size and was.shoal.eels[k].is_in_delta()
+    if one.is_in_delta() and not was_there { is_open_to_sea(was, grid.cell_at(one.at)) }
   }
 }
 
