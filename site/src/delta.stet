@@ -69,14 +69,17 @@ pub fn Delta.new(seed: Int, kept: Works? = none) -> Delta {
 }
 
 // The delta as the viewer finds it. The night's first flood is coming in, and the pulses of earlier
-// tides are lying in the mud ahead of it.
+// tides are lying in the mud ahead of it, even behind a dam or shut gates.
 pub fn Delta.at_dusk(seed: Int, kept: Works? = none) -> Delta {
   var delta = Delta { ..Delta(seed, kept), time: sky.tide_seconds / 4.0 }
   for channel in chart.outlets + chart.arms {
-    for at in channel.course() {
-      inland = chart.inland(at)
+    for middle in channel.course() {
+      inland = chart.inland(middle)
       if inland < 8.0 or inland > 85.0 or inland.floor_mod(21.0) < 12.0 { continue }
-      for _ in 0..5 { delta.admit_near(at, 2.2) }
+      for _ in 0..5 {
+        at = somewhere_near(middle, 2.2, edit delta.chance)
+        if delta.water.can_swim_at(at) { delta.shoal.admit(at, delta.senses_at(at)) }
+      }
     }
   }
 
@@ -346,6 +349,14 @@ fn Delta.step_under(edit self, now: Sky) {
     )
   }
 
+  prove every k, one in admitted {
+    if one.is_in_delta() and not (k < before.size and before[k].is_in_delta()) {
+      is_open_to_sea(old self, grid.cell_at(@shoal.eels[k].at))
+    }
+  } by {
+    newcomer_is_open_to_sea(old self, @water, grid.cell_at(one.at), grid.cell_at(@shoal.eels[k].at))
+  }
+
   @ladder.fade(tick)
   for done, one in settled {
     invariant every earlier in settled[..done] { @ladder.has_marked(earlier.at) }
@@ -371,11 +382,18 @@ fn Delta.admit_eels(edit self, now: Sky) {
   }
 }
 
+// An eel comes from the sea, so it can only enter where the smell of the sea has got to.
 fn Delta.admit_near(edit self, middle: Vec2, reach: F32) {
   claim @has_only_admitted_since(old self)
 
-  at = middle + direction(F32(@chance.float() * tau)) * (F32(@chance.float().sqrt()) * reach)
-  if @water.can_swim_at(at) { @shoal.admit(at, @senses_at(at)) }
+  at = somewhere_near(middle, reach, edit @chance)
+  if @water.can_swim_at(at) and @water.smell.reaches(grid.cell_at(at)) {
+    @shoal.admit(at, @senses_at(at))
+  }
+}
+
+fn somewhere_near(middle: Vec2, reach: F32, edit chance: random.Rng) -> Vec2 {
+  middle + direction(F32(chance.float() * tau)) * (F32(chance.float().sqrt()) * reach)
 }
 
 // ## What an eel senses
@@ -466,6 +484,35 @@ pub proof fn shut_in_water_has_no_smell(delta: Delta, pound: Set<Int>, cell: Int
     if scent.feeds(next, cell) { false }
   } by {
     shut_in_water_has_no_smell(delta, pound, next)
+  }
+}
+
+// Nor can it be smelled behind stakes.
+proof fn closed_off_water_has_no_smell(delta: Delta, pound: Set<Int>, cell: Int) {
+  require delta.closes_off(pound), 0 <= cell < grid.cell_count, pound.has(cell)
+  require not delta.water.is_staked[cell]
+
+  claim not delta.water.smell.reaches(cell)
+  decreases delta.water.smell.faintness_in(cell)
+
+  scent = delta.water.smell
+  if scent.reaches(cell) {
+    closed_off_water_has_no_smell(delta, pound, scent.came_from[cell])
+  }
+}
+
+// An eel that enters where there's a smell can't cross into closed water in its first step.
+proof fn newcomer_is_open_to_sea(delta: Delta, flow: Water, from: Int, to: Int) {
+  require 0 <= from < grid.cell_count, 0 <= to < grid.cell_count
+  require identical((flow.is_open, flow.is_staked), (delta.water.is_open, delta.water.is_staked))
+  require delta.water.smell.reaches(from), not flow.is_staked[from], flow.leads(from, to)
+
+  claim is_open_to_sea(delta, to)
+
+  prove every pound: Set<Int> {
+    if delta.closes_off(pound) and pound.has(from) { false }
+  } by {
+    closed_off_water_has_no_smell(delta, pound, from)
   }
 }
 
@@ -615,7 +662,8 @@ spec fn Delta.has_only_admitted_since(self, was: Delta) -> Bool {
     and @shoal.eels.size >= was.shoal.eels.size
     and every k, one in was.shoal.eels { not one.is_in_delta() or identical(@shoal.eels[k], one) }
     and every k, one in @shoal.eels {
-      (one.stage == :traveling and not @water.is_staked[grid.cell_at(one.at)])
+      cell = grid.cell_at(one.at)
+      (one.stage == :traveling and @water.smell.reaches(cell) and not @water.is_staked[cell])
         or (k < was.shoal.eels.size and identical(was.shoal.eels[k], one))
     }
 }

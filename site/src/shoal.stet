@@ -93,6 +93,11 @@ pub fn Shoal.step<W: Waterway>(
   // Buried eels never drift.
   claim every k, one in before { one.stage != :resting or identical(@eels[k].at, one.at) }
 
+  // The others only move by open water.
+  claim every k, one in before {
+    identical(@eels[k].at, one.at) or way.room(one.at, @eels[k].at) > 0.0
+  }
+
   // Every new rest is reported.
   claim every k, one in before {
     if one.stage != :resting and @eels[k].stage == :resting {

@@ -188,10 +188,11 @@ pub Water is Waterway {
 }
 
 // Whether open water leads from a cell to itself, to one beside it, or by way of one to the next.
+// From outside the stakes, it doesn't cut their corner.
 pub spec fn Water.leads(self, from: Int, to: Int) -> Bool {
-  from == to
-    or @opens(from, to)
-    or any by_way_of in 0..grid.cell_count { @opens(from, by_way_of) and @opens(by_way_of, to) }
+  from == to or @opens(from, to) or any by_way_of in 0..grid.cell_count {
+    @opens(from, by_way_of) and @opens(by_way_of, to) and not @is_fenced(from, by_way_of)
+  }
 }
 
 spec fn Water.opens(self, from: Int, to: Int) -> Bool {
