@@ -211,6 +211,61 @@ test "an eel that's caught under shut gates keeps a way off from beside them" {
   expect smells_sea(world, edge - vec2(1, 0))
 }
 
+// ## Dams at sluices
+
+fn eels_under(world: Delta, from: Vec2, to: Vec2) -> List<Eel> {
+  stroke = Set.of(grid.cells_near(from, to, 3.0))
+  world.shoal.eels.filter(one => one.is_in_delta() and stroke.has(grid.cell_at(one.at)))
+}
+
+test "a dam along an open sluice stakes every eel under it, and each has a way to the sea" {
+  (from, to) = (vec2(108, 38), vec2(112, 50))
+  var world = Delta.at_dusk(1)
+  world.run_for(20)
+  before = copy world.shoal
+  delta.drag_fill(edit world, [from, to])
+  expect world.shoal == before and eels_under(world, from, to).size == 33
+  expect eels_inside(world).size == 33 and eels_inside(world).all(one => smells_sea(world, one.at))
+}
+
+test "a dam along an open sluice ends as earth with no eel in it, and Undo takes it all back" {
+  set_time_limit(10m)
+  (sluice, from, to) = each(
+    (sluices.Sluice.south, vec2(108, 38), vec2(112, 50)),
+    (sluices.Sluice.north, vec2(110, 20), vec2(104, 30)),
+  )
+  var world = Delta.at_dusk(1)
+  first = world.works()
+  world.run_for(each(20, 45, 90, 200))
+  delta.drag_fill(edit world, [from, to])
+  run_watching_stakes(edit world, 12 * 60)
+  expect world.water.stakes.is_empty() and eels_under(world, from, to).size == 0
+  half_span = sluice.half_wall().normalize_or_zero() * sluice.half_span
+  between_piers = grid.cells_near(sluice.middle() - half_span, sluice.middle() + half_span, 0.5)
+  expect between_piers.all(cell => land.is_bank(world.land.bed[cell]))
+
+  world.restore(first)
+  expect world.land == Land() and world.water.stakes.is_empty()
+}
+
+test "a dam aslant a sluice doesn't leak, and once it's dug through the gates work as before" {
+  set_time_limit(5m)
+  var built = Delta.at_dusk(1)
+  built.toggle(:north)
+  delta.drag_fill(edit built, [vec2(115, 31), vec2(105, 57)])
+
+  var world = Delta.at_dusk(1, built.works())
+  expect not smells_sea(world, chart.pool(:river))
+  world.run_for(12 * 60)
+  expect world.shoal.arrived_at(:river) == 0
+
+  world.dig(vec2(115, 42), vec2(104, 46))
+  world.run_for(12 * 60)
+  expect world.shoal.arrived_at(:river) >= 800 and smells_sea(world, chart.pool(:river))
+  world.toggle(:south)
+  expect not smells_sea(world, chart.pool(:river))
+}
+
 // ## Whatever the viewer does
 
 // Whether an eel could get from a cell to water that a plan doesn't raise, without crossing ground
