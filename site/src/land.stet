@@ -52,9 +52,23 @@ pub fn Land.fill(edit self, from: Vec2, to: Vec2) {
       or (old @bed[cell] < @bed[cell] and @bed[cell] == marsh_height and not is_spared(cell))
   }
 
-  for cell in grid.cells_near(from, to, bank_half_width) {
+  // A bank has no hole that an eel could be left in, short of the open sea and the pools.
+  claim every cell in grid.cells_near(from, to, 3.0) { @is_sound_in(cell) }
+
+  stroke = grid.cells_near(from, to, bank_half_width)
+  for done, cell in stroke {
+    invariant every earlier in stroke[..done] { @is_sound_in(earlier) }
+
     if @can_flood(cell) and not is_spared(cell) { @bed[cell] = marsh_height }
   }
+}
+
+// Whether a cell is dry land, a pier, the open sea or a headwater's pool.
+spec fn Land.is_sound_in(self, cell: Int) -> Bool {
+  0 <= cell < grid.cell_count
+    and (not @can_flood(cell)
+      or sluices.piers.has(cell)
+      or spared_water_at(grid.center(cell)) is not none)
 }
 
 // Ground that's at just this height has been filled, and not dug since.

@@ -25,6 +25,9 @@ pub fn near(at: Vec2) -> Sluice? {
   })
 }
 
+// The cells that piers stand in, which no water or eel ever enters.
+pub const piers: List<Int> = Sluice.all.flat_map(sluice => sluice.wall(true))
+
 // The cells that piers and gates stand in, whether the gates are open or shut.
 pub const footings: List<Int> = Sluice.all.flat_map(sluice => sluice.wall(false))
 
