@@ -661,6 +661,8 @@ test "a tap of Fill on the open sea, a pool or a sluice says why nothing happene
     expect tab.is_visible(why)
     wait(6s)
   }
+
+  expect tab.is_disabled("Undo")
 }
 
 test "with keys alone, the viewer dams a channel, by Shift or by Enter" {
@@ -803,6 +805,31 @@ test "a sluice still opens and shuts after a stroke of Fill over it" {
   expect tab.texts(css(".sluice"))[0] == "Shut" and leaf.r > leaf.b
   tab.click("North sluice")
   expect tab.texts(css(".sluice"))[0] == "Open" and undo_all(tab) == 3
+}
+
+test "a dam over a sluice shows as earth between its piers, and the gates swing over that" {
+  set_time_limit(3m)
+  (pier, leaf) = (vec2(111.3, 47.9), vec2(110.5, 45.7))
+  tab = open_paused()
+  draw(tab)
+  stone = color_of(tab, pier)
+  expect is_water(color_of(tab, leaf))
+
+  tab.press("4")
+  drag(tab, vec2(115, 31), vec2(105, 57))
+  reload_paused(tab)
+  draw(tab)
+  earth = color_of(tab, leaf)
+  expect is_earth(earth) and (color_of(tab, pier).b - stone.b).abs() < 8
+
+  tab.click("South sluice")
+  wait(600ms)
+  draw(tab)
+  expect tab.texts(css(".sluice"))[1] == "Shut" and color_of(tab, leaf).r > earth.r + 15
+  tab.click("South sluice")
+  wait(600ms)
+  draw(tab)
+  expect tab.texts(css(".sluice"))[1] == "Open" and color_of(tab, leaf) == earth
 }
 
 // ## Keeping

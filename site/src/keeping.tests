@@ -27,6 +27,19 @@ test "a delta that's made from kept works is at dusk, has no stakes, and has no 
   expect world.shoal.eels.all(one => world.land.can_flood(grid.cell_at(one.at)))
 }
 
+// Fill once spared the bed under a sluice's gates, and some browsers still keep such work.
+test "a kept dam that has a slit between a sluice's piers opens as it was left" {
+  first = Works.at_first()
+  var dammed = copy first.ground
+  dammed.fill(vec2(108, 38), vec2(112, 50))
+  var bed = copy dammed.bed
+  for cell in sluices.Gates([]).walls() { bed[cell] = first.ground.bed[cell] }
+  slit = Works { ..first, ground: Land.of(bed) else panic("it isn't ground") }
+
+  world = Delta.at_dusk(1, from_text(to_text(slit)))
+  expect world.works() == slit and world.land == slit.ground and world.land != dammed
+}
+
 fn with_height(kept: Kept, height: F32) -> Kept {
   var bytes = List<u8>()
   for _ in 0..grid.cell_count { bytes.put_le32(height.bits()) }

@@ -110,7 +110,7 @@ pub fn Land.raise_to(edit self, plan: Land, cells: [Int]) {
   for cell in cells { @bed[cell] = plan.bed[cell] }
 }
 
-// What filling leaves alone.
+// Where a tap of Fill does nothing. A stroke spares the same water, but of a sluice only its piers.
 pub type Spared = open_sea | pool(Headwater) | sluice(Sluice)
 
 // The one that a tap is on, if any.
@@ -119,7 +119,7 @@ pub fn spared_at(at: Vec2) -> Spared? {
 }
 
 fn is_spared(cell: Int) -> Bool {
-  sluices.footings.has(cell) or spared_water_at(grid.center(cell)) is not none
+  sluices.piers.has(cell) or spared_water_at(grid.center(cell)) is not none
 }
 
 fn spared_water_at(at: Vec2) -> Spared? {

@@ -40,14 +40,12 @@ test "a bank is as wide as a cut and as high as the marsh, and the spade goes th
   expect List.filled_by(10, k => land.height_at(vec2(F32(k) + 16.0, 35))).all(bed => bed < -1.5)
 }
 
-test "filling the whole map lowers nothing, and leaves just the sea, the pools and the sluices" {
+test "filling the whole map lowers nothing, and leaves just the sea, the pools and the piers" {
   first = Land()
   var land = copy first
   for y in 0..=100 by 4 { land.fill(vec2(0, F32(y)), vec2(160, F32(y))) }
 
-  var shut = sluices.Gates()
-  for sluice in [Sluice.north, :south] { shut.toggle(sluice) }
-  walls = Set.of(shut.walls())
+  walls = Set.of(sluices.Gates(Sluice.all).walls())
   for cell, height in land.bed {
     at = grid.center(cell)
     is_by_pool = Headwater.all.any(home => (at - chart.pool(home)).length() < 8.0)

@@ -28,9 +28,6 @@ pub fn near(at: Vec2) -> Sluice? {
 // The cells that piers stand in, which no water or eel ever enters.
 pub const piers: List<Int> = Sluice.all.flat_map(sluice => sluice.wall(true))
 
-// The cells that piers and gates stand in, whether the gates are open or shut.
-pub const footings: List<Int> = Sluice.all.flat_map(sluice => sluice.wall(false))
-
 // `swing` follows `is_open` from 0.0 to 1.0, for the picture. The water only goes by `is_open`.
 pub data Gate { sluice: Sluice, is_open: Bool, swing: F32 }
 
