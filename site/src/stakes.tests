@@ -266,6 +266,35 @@ test "a dam aslant a sluice doesn't leak, and once it's dug through the gates wo
   expect not smells_sea(world, chart.pool(:river))
 }
 
+test "an eel whose way off leads through a sluice still has it after the gates have been shut" {
+  above = vec2(111.5, 43.5)
+  var world = with_eel_at(Delta.at_dusk(1), above)
+  world.toggle(:north)
+  world.fill(vec2(108, 38), vec2(112, 50))
+  expect smells_sea(world, above)
+
+  world.toggle(:south)
+  expect eels_inside(world).size == 1 and not smells_sea(world, above)
+  world.toggle(:south)
+  expect smells_sea(world, above)
+  world.run_for(120)
+  expect world.water.stakes.is_empty()
+}
+
+test "a bank that's dragged up to shut gates leaves the eel behind them its way back upstream" {
+  above = vec2(111.5, 43.5)
+  var world = with_eel_at(Delta.at_dusk(1), above)
+  for sluice in [sluices.Sluice.north, :south] { world.toggle(sluice) }
+  before = copy world.plan
+  for k in 0..6 {
+    shift = vec2(F32(5 - k), 0)
+    drag(edit world, vec2(108, 38) + shift, vec2(112, 50) + shift)
+  }
+
+  world.finish_stroke(before)
+  expect has_way_off(world, world.plan, grid.cell_at(above), 0.25)
+}
+
 // ## Whatever the viewer does
 
 // Whether an eel could get from a cell to water that a plan doesn't raise, without crossing ground
