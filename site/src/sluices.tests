@@ -59,8 +59,9 @@ fn run_counting_crossings(edit world: Delta, sluice: Sluice, steps: Int) -> Int 
   crossings
 }
 
-// Drops eels all round a place, and keeps those that land in water. Every other one is spent.
-fn crowd(world: Delta, middle: Vec2, reach: F32, count: Int) -> List<Eel> {
+// Drops eels all round a place, and keeps those that land in water. Every other one is spent. Other
+// modules' tests use this too.
+pub fn crowd(world: Delta, middle: Vec2, reach: F32, count: Int) -> List<Eel> {
   var eels = List<Eel>(), chance = random.new(count)
   for _ in 0..count {
     at = middle + vec2(F32(chance.float()) - 0.5, F32(chance.float()) - 0.5) * (reach * 2.0)

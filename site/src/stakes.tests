@@ -295,6 +295,56 @@ test "a bank that's dragged up to shut gates leaves the eel behind them its way 
   expect has_way_off(world, world.plan, grid.cell_at(above), 0.25)
 }
 
+fn with_sluices(world: Delta, open: List<sluices.Sluice>) -> Delta {
+  var after = copy world
+  after.restore(delta.Works { ..world.works(), open_sluices: open })
+  after
+}
+
+// Each eel that had a way off what's now to rise still has one. Returns how many that is.
+fn expect_ways_kept(before: Delta, after: Delta) -> Int {
+  cells = eels_inside(after).map(one => grid.cell_at(one.at))
+  had_way = cells.filter(cell => has_way_off(before, after.plan, cell, 0.25))
+  expect had_way.filter(cell => not has_way_off(after, after.plan, cell, land.marsh_height)) == []
+  had_way.size
+}
+
+test "however a bank is drawn at a sluice, and its gates are worked, each eel keeps a way off" {
+  set_time_limit(10m)
+  sluice = each(sluices.Sluice.all)
+  var running = with_sluices(Delta.at_dusk(1), sluices.Sluice.all), chance = random.new(Int(sluice))
+  running.run_for(24)
+  var kept = 0
+  for _ in 0..40 {
+    // The gates may shut on the eels.
+    eels = sluices.crowd(running, sluice.middle(), 5.0, 4 + chance.below(30))
+    crowded = delta.with_only(running, eels)
+    before = with_sluices(crowded, sluices.Sluice.all.filter(_ => chance.chance(0.4)))
+    bends = List.filled_by(2 + chance.below(3), _ => {
+      sluice.middle() + direction(F32(chance.float()) * 6.3) * F32(chance.float() * 10.0)
+    })
+
+    var world = copy before
+    for k in 1..bends.size { drag(edit world, bends[k - 1], bends[k]) }
+    world.finish_stroke(before.plan)
+    for k in 1..bends.size {
+      expect eels_under(world, bends[k - 1], bends[k]).all(one => is_inside(world, one))
+    }
+
+    expect world.shoal == before.shoal
+    for cell in eels.map(one => grid.cell_at(one.at)) {
+      expect world.land.bed[cell] == before.land.bed[cell]
+    }
+
+    // An eel that's under shut gates waits for them to open.
+    clear = eels.filter(one => before.water.is_open[grid.cell_at(one.at)])
+    kept += expect_ways_kept(before, delta.with_only(world, clear))
+    kept += expect_ways_kept(crowded, with_sluices(with_sluices(world, []), sluices.Sluice.all))
+  }
+
+  expect kept > 100
+}
+
 // ## Whatever the viewer does
 
 // Whether an eel could get from a cell to water that a plan doesn't raise, without crossing ground
