@@ -128,17 +128,17 @@ pub fn Delta.fill(edit self, from: Vec2, to: Vec2) {
 }
 
 // Call this when a drag ends, with the ground that it began on. A bank that's drawn bit by bit can
-// close on an eel's seaward side before it gets to the eel. If so, it's laid again all at once.
+// close an eel's way off before it gets to the eel. If so, it's laid again all at once.
 pub fn Delta.finish_stroke(edit self, before: Land) {
   claim @has_spared_eels_since(old self)
   claim identical((@plan, @lamps, @gates), old (@plan, @lamps, @gates))
 
   proof ways_off_are_open(self)
-  cut_off = stakes.cut_off(@water, @shoal.eels)
+  cut_off = stakes.cut_off(@land, @water, @shoal.eels)
   if cut_off == 0 { return }
   var relaid = self
   relaid.rework(@plan, @gates, reopened: before)
-  if stakes.cut_off(relaid.water, @shoal.eels) < cut_off { self = relaid }
+  if stakes.cut_off(relaid.land, relaid.water, @shoal.eels) < cut_off { self = relaid }
 }
 
 pub fn Delta.toggle_lamp(edit self, at: Vec2) -> Outcome {
@@ -185,7 +185,11 @@ fn Delta.rework(edit self, take plan: Land, take gates: Gates, reopened: read La
   marked = @land.lower_to(@plan)
   @water.reshape(@land, @gates.walls(), marked)
   prove every way: List<Int> {
-    if is_way_off(way, old @land, @plan, @gates) { is_way_off(way, @land, @plan, @gates) }
+    every opened: Bool {
+      if is_way_off(way, old @land, @plan, @gates, opened) {
+        is_way_off(way, @land, @plan, @gates, opened)
+      }
+    }
   }
 
   @raise_ground()
@@ -216,13 +220,7 @@ fn Delta.raise_ground(edit self) {
   }
 
   @ladder.cover(@land)
-  prove every way: List<Int> {
-    if is_way_off(way, old_land, @plan, @gates) and stakes.has_eel(@shoal.eels, way[0]) {
-      not stakes.is_penned(way[0], @water.is_open, @water.is_staked, @water.is_staked)
-    }
-  } by {
-    stakes.kept_way_is_no_pen(way[0], was, is_needed, @water)
-  }
+  proof kept_ways_lead_off(old self, is_needed, self)
 }
 
 // ## Passing time
@@ -520,22 +518,64 @@ proof fn newcomer_is_open_to_sea(delta: Delta, flow: Water, from: Int, to: Int) 
 proof fn ways_off_are_open(delta: Delta) {
   claim delta.has_spared_eels_since(delta)
   claim every way: List<Int> {
-    if is_way_off(way, delta.land, delta.plan, delta.gates) {
-      stakes.is_way_off(way, delta.land, delta.water)
+    every opened: Bool {
+      if is_way_off(way, delta.land, delta.plan, delta.gates, opened) {
+        stakes.is_way_off(way, delta.land, delta.passable(opened), delta.water)
+      }
     }
   }
 
   prove every way: List<Int> {
-    if is_way_off(way, delta.land, delta.plan, delta.gates) {
-      not stakes.is_penned(
-        way[0],
-        delta.water.is_open,
-        delta.water.is_staked,
-        delta.water.is_staked,
-      )
+    every opened: Bool {
+      if is_way_off(way, delta.land, delta.plan, delta.gates, opened) {
+        not delta.pens(way[0], opened)
+      }
     }
   } by {
-    stakes.way_off_is_no_pen(way, delta.land, delta.water)
+    stakes.way_off_is_no_pen(way, delta.land, delta.passable(opened), delta.water)
+  }
+}
+
+// Once the ground that isn't kept has risen, each eel still has the way off that was kept for it.
+proof fn kept_ways_lead_off(was: Delta, is_kept: [Bool], delta: Delta) {
+  spec eels = was.shoal.eels
+
+  require stakes.keeps_ways_off(is_kept, was.land, was.passable(false), was.water, eels)
+  require stakes.keeps_ways_off(is_kept, was.land, was.passable(true), was.water, eels)
+  require is_kept.size == grid.cell_count, identical(delta.gates, was.gates)
+  require every cell in 0..grid.cell_count {
+    delta.water.is_staked[cell] == is_kept[cell]
+      and (was.water.is_staked[cell] or not is_kept[cell])
+      and if is_kept[cell] or not was.water.is_staked[cell] {
+        identical(delta.land.bed[cell], was.land.bed[cell])
+      }
+  }
+
+  claim every way: List<Int> {
+    every opened: Bool {
+      if is_way_off(way, was.land, was.plan, was.gates, opened) and stakes.has_eel(eels, way[0]) {
+        not delta.pens(way[0], opened)
+      }
+    }
+  }
+
+  ways_off_are_open(was)
+  prove every way: List<Int> {
+    every opened: Bool {
+      if is_way_off(way, was.land, was.plan, was.gates, opened) and stakes.has_eel(eels, way[0]) {
+        not delta.pens(way[0], opened)
+      }
+    }
+  } by {
+    cases opened
+    stakes.kept_way_is_no_pen(
+      way[0],
+      was.passable(opened),
+      was.water,
+      is_kept,
+      delta.passable(opened),
+      delta.water,
+    )
   }
 }
 
@@ -617,28 +657,41 @@ spec fn stepped(delta: Delta) -> Delta {
 }
 
 // Whether the eels are as they were, the ground has risen under none of them, and each that had a
-// way off what's now to rise can still get past the stakes.
+// way off what's now to rise can still get past the stakes. Shut gates may yet be opened, so that
+// goes for a way through them too.
 spec fn Delta.has_spared_eels_since(self, was: Delta) -> Bool {
   identical(@shoal, was.shoal)
     and every cell in 0..grid.cell_count {
       if stakes.has_eel(@shoal.eels, cell) { not (@land.bed[cell] > was.land.bed[cell]) }
     }
     and every way: List<Int> {
-      if is_way_off(way, was.land, @plan, @gates) and stakes.has_eel(@shoal.eels, way[0]) {
-        not stakes.is_penned(way[0], @water.is_open, @water.is_staked, @water.is_staked)
+      every opened: Bool {
+        if is_way_off(way, was.land, @plan, @gates, opened)
+            and stakes.has_eel(@shoal.eels, way[0]) {
+          not @pens(way[0], opened)
+        }
       }
     }
 }
 
+// Whether a cell has no way past the stakes, with the gates as they are or all `opened`.
+spec fn Delta.pens(self, cell: Int, opened: Bool) -> Bool {
+  stakes.is_penned(cell, @passable(opened), @water.is_staked, @water.is_staked)
+}
+
+spec fn Delta.passable(self, opened: Bool) -> [Bool] {
+  if opened { stakes.with_gates_open(@land, @water) } else { @water.is_open }
+}
+
 // A run of cells, side by side, that water can reach, and that a plan raises until its last. After
 // its first, it never gets too high for the lowest tides to cover.
-spec fn is_way_off(way: [Int], ground: Land, plan: Land, gates: Gates) -> Bool {
+spec fn is_way_off(way: [Int], ground: Land, plan: Land, gates: Gates, opened: Bool) -> Bool {
   way.size >= 2
     and every k, cell in way {
       0 <= cell < grid.cell_count
         and water.is_simulated(cell)
         and ground.can_flood(cell)
-        and not gates.block(cell)
+        and (not gates.block(cell) or (opened and sluices.gateways.has(cell)))
         and if k < way.size - 1 {
           ground.bed[cell] < plan.bed[cell]
         } else {

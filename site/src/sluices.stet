@@ -28,6 +28,10 @@ pub fn near(at: Vec2) -> Sluice? {
 // The cells that piers stand in, which no water or eel ever enters.
 pub const piers: List<Int> = Sluice.all.flat_map(sluice => sluice.wall(true))
 
+// The cells between the piers, which gates block while they're shut.
+pub const gateways: List<Int> =
+  Sluice.all.flat_map(sluice => sluice.wall(false)).filter(cell => not piers.has(cell))
+
 // `swing` follows `is_open` from 0.0 to 1.0, for the picture. The water only goes by `is_open`.
 pub data Gate { sluice: Sluice, is_open: Bool, swing: F32 }
 

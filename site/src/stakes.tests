@@ -135,10 +135,11 @@ test "a bank that's dragged through a crowd leaves each eel its way to the sea, 
     var dragged = copy running, struck = copy running
     struck.fill(middle - half, middle + half)
     drag(edit dragged, middle - half, middle + half)
-    if cut_off(dragged.water, eels) > 0 { mended += 1 }
+    if cut_off(dragged.land, dragged.water, eels) > 0 { mended += 1 }
 
     dragged.finish_stroke(running.plan)
-    expect cut_off(dragged.water, eels) == 0 and cut_off(struck.water, eels) == 0
+    expect cut_off(dragged.land, dragged.water, eels) == 0
+      and cut_off(struck.land, struck.water, eels) == 0
     expect dragged.plan == struck.plan and dragged.shoal == running.shoal
     expect every_cell().all(cell => dragged.land.bed[cell] >= running.land.bed[cell])
   }
