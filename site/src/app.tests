@@ -302,6 +302,37 @@ test "a pinch with the spade in hand digs nothing, though one finger lifts befor
   expect after == color_of(untouched, vec2(50, 25))
 }
 
+fn followed_eel(tab: BrowserTab) -> List<Text> { tab.texts(css(".eel-card h2")) }
+
+fn sluices_apart(tab: BrowserTab) -> F64 {
+  tab.bounding_box("Mere sluice").y - tab.bounding_box("North sluice").y
+}
+
+test "a pinch keeps the followed eel though the last finger slides, and a drag lets it go" {
+  set_time_limit(3m)
+  (tab, map) = (open_paused(), css("canvas"))
+  tab.press("f")
+  (followed, apart) = (followed_eel(tab), sluices_apart(tab))
+  tab.finger_down(map, 300.0, 120.0, finger: 1)
+  tab.finger_down(map, 340.0, 120.0, finger: 2)
+  tab.finger_move(map, 380.0, 120.0, finger: 2)
+  tab.finger_up(finger: 2)
+  tab.finger_move(map, 300.0, 120.0 + each(1.0, 40.0), finger: 1)
+  tab.finger_up(finger: 1)
+  expect followed.size == 1 and followed_eel(tab) == followed and sluices_apart(tab) > apart * 1.9
+
+  // The eel comes back to the middle of the window, in the ring at the head of its trail.
+  wait(4s)
+  draw(tab)
+  ring = List.filled_by(12, k => tab.color_at(map, 326.0 + F64(k), 200.0))
+  expect ring.any(color => color.r > 180 and color.r > color.g + 20)
+
+  tab.finger_down(map, 300.0, 120.0)
+  tab.finger_move(map, 340.0, 120.0)
+  tab.finger_up()
+  expect followed_eel(tab) == []
+}
+
 test "a tap on an eel rings it, goes close and tells what it senses" {
   set_time_limit(3m)
   buried = twin().shoal.eels.filter(one => one.stage == :resting and one.seconds_in_stage > 2.0)
