@@ -333,6 +333,39 @@ test "a pinch keeps the followed eel though the last finger slides, and a drag l
   expect followed_eel(tab) == []
 }
 
+test "from a second finger's landing to the last one's lifting, nothing lets the eel go" {
+  set_time_limit(10m)
+  (tab, map) = (open_paused(), css("canvas"))
+  tab.press("f")
+  followed = followed_eel(tab)
+  var chance = random.new(1)
+  for round in 0..8 {
+    tab.press("{round % 4 + 1}")
+    var down: List<Int> = [1, 2]
+    for finger in down {
+      tab.finger_down(map, 300.0 + F64(finger) * 40.0, 30.0, finger: finger)
+    }
+
+    while not down.is_empty() {
+      finger = 1 + chance.below(3)
+      x = 300.0 + F64(finger) * 40.0
+      if not down.has(finger) {
+        tab.finger_down(map, x, 30.0, finger: finger)
+        down.push(finger)
+      } else if chance.chance(0.4) {
+        tab.finger_move(map, x + F64(chance.below(9)), 30.0 + F64(chance.below(30)), finger: finger)
+      } else {
+        tab.finger_up(finger: finger)
+        down.retain(other => other != finger)
+      }
+
+      expect followed.size == 1 and followed_eel(tab) == followed
+    }
+  }
+
+  expect tab.is_disabled("Undo")
+}
+
 test "a tap on an eel rings it, goes close and tells what it senses" {
   set_time_limit(3m)
   buried = twin().shoal.eels.filter(one => one.stage == :resting and one.seconds_in_stage > 2.0)
