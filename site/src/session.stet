@@ -99,6 +99,11 @@ pub fn count_afresh() { @counts = Tally.afresh(@world.shoal, @world.time) }
 // Panning lets the followed eel go, and zooming doesn't.
 pub fn move_lens(motion: Motion) {
   if motion.scale == 1.0 { let_go() }
+  pinch_lens(motion)
+}
+
+// A pinch keeps the eel, even in a moment when it only pans.
+pub fn pinch_lens(motion: Motion) {
   @is_closing_in = false
   @lens.follow(motion)
 }

@@ -47,7 +47,8 @@ pub fn move(event: PointerEvent) {
       from = session.lens.place_at(motion.x - motion.dx, motion.y - motion.dy)
       draw(from, session.lens.place_at(motion.x, motion.y))
     }
-    :drag(motion) | :pinch(motion) => session.move_lens(motion)
+    :drag(motion) => session.move_lens(motion)
+    :pinch(motion) => session.pinch_lens(motion)
   }
 }
 
