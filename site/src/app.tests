@@ -856,6 +856,21 @@ test "Undo in the middle of a drag takes back what there is of it, and the rest 
   expect tab.is_disabled("Redo") and undo_all(tab) == 1
 }
 
+test "Pause, Follow and Hurry in the middle of a drag don't end its step" {
+  set_time_limit(3m)
+  tab = open_paused()
+  tab.press("2")
+  tab.finger_down(css("canvas"), 440.0, 24.0)
+  for k, key in ["p", "f", "h"] {
+    tab.finger_move(css("canvas"), 470.0 + F64(k) * 30.0, 24.0)
+    tab.press(key)
+  }
+
+  tab.finger_move(css("canvas"), 560.0, 24.0)
+  tab.finger_up()
+  expect undo_all(tab) == 1
+}
+
 test "a sluice still opens and shuts after a stroke of Fill over it" {
   set_time_limit(3m)
   tab = open_paused()

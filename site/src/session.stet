@@ -164,7 +164,7 @@ fn work(change: fn(edit Delta)) {
   @step_start = before
 }
 
-// Call this when a drag or a run of arrows ends, and before anything else is done.
+// Call this when a drag or a run of arrows ends, and before any other work is done.
 pub fn end_step() {
   before = @step_start.take() else return
   @world.finish_stroke(before.ground)
