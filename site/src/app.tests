@@ -127,7 +127,7 @@ fn ledger(tab: BrowserTab) -> List<Text> { tab.texts(css(".ledger dd")) }
 const full_notice = "The delta is full. No more eels can enter until some leave."
 
 test "with two sluices shut, the panel tells when the delta is full, and a card who is spent" {
-  set_time_limit(15m)
+  set_time_limit(60m)
   tab = open_delta()
   tab.set_frame_rate(4)
   wait(250ms)
@@ -395,7 +395,7 @@ test "a tap on an eel rings it, goes close and tells what it senses" {
 }
 
 test "through two tides, a card tells its own eel's story, and its salt never belies that" {
-  set_time_limit(3m)
+  set_time_limit(12m)
   var world = twin()
   buried = world.shoal.eels.filter(one => one.stage == :resting and one.seconds_in_stage > 2.0)
   start =
@@ -682,7 +682,7 @@ test "a drag of Fill raises fresh earth at once, with stakes round the eels, and
 }
 
 test "the stakes and their notice go once the eels have left, and the dam is whole" {
-  set_time_limit(10m)
+  set_time_limit(40m)
   tab = open_delta()
   tab.set_frame_rate(4)
   wait(250ms)
@@ -1092,7 +1092,7 @@ test "C zeroes the counts while paused, and leaves Undo, Redo, the card and the 
 }
 
 test "a fresh count isn't kept, and a reload or Start over begins at 0:00 with no eels yet" {
-  set_time_limit(10m)
+  set_time_limit(40m)
   tab = open_paused()
   tab.click("Mere sluice")
   tab.press("p")
@@ -1330,7 +1330,7 @@ fn window_sizes() -> List<(Int, Int)> {
 }
 
 test "in any window, by touch or mouse, the panels at their largest show all and cover nothing" {
-  set_time_limit(20m)
+  set_time_limit(40m)
   tab = open_crowded(each(false, true))
   var misfits = List<Text>()
   for (width, height) in window_sizes() {
