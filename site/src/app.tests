@@ -1353,3 +1353,126 @@ test "in any window, by touch or mouse, the panels at their largest show all and
     }
   }
 }
+
+// ## Scrolling
+
+const tools: List<Text> = ["Look", "Dig", "Lamp", "Fill"]
+
+// In this window, a cell of the map is six pixels across.
+fn open_large(browser: Str = "tab") -> BrowserTab {
+  tab = open_delta(browser: browser)
+  wait(200ms)
+  tab.press("p")
+  resize(tab, 960, 600)
+  tab
+}
+
+fn scroll(tab: BrowserTab, right: F64, down: F64) { tab.scroll_by(css("canvas"), right, down) }
+
+fn sluice_boxes(tab: BrowserTab) -> List<BoundingBox> { tab.bounding_boxes(css(".sluice")) }
+
+// Once the view has closed in, the eel is in the middle, and its ring is 23 pixels from there.
+fn has_closed_in(tab: BrowserTab) -> Bool {
+  draw(tab)
+  [456.5, 502.5]
+    .map(x => tab.color_at(css("canvas"), x, 300.0))
+    .all(color => color.r > 180 and color.r > color.g + 20)
+}
+
+test "a sideways scroll keeps the followed eel's card and ring, and doesn't move the map" {
+  set_time_limit(5m)
+  tab = open_large()
+  tab.press("f")
+  wait(5s)
+  expect followed_eel(tab) == ["Eel 485"] and has_closed_in(tab)
+
+  card = tab.texts(css(".eel-card"))
+  for right in [1.0, 50.0, -50.0] {
+    boxes = sluice_boxes(tab)
+    scroll(tab, right, 0.0)
+    expect tab.texts(css(".eel-card")) == card and sluice_boxes(tab) == boxes and has_closed_in(tab)
+  }
+}
+
+test "with each tool in hand, scrolling keeps the followed eel, and changes no count or work" {
+  set_time_limit(5m)
+  tab = open_large()
+  counts = ledger(tab)
+  tab.click(each(tools))
+  tab.press("f")
+  for (right, down) in [(0.0, -40.0), (-1.0, 0.0), (0.0, 40.0), (50.0, 1.0)] {
+    scroll(tab, right, down)
+    expect followed_eel(tab) == ["Eel 485"] and tab.is_disabled("Undo") and ledger(tab) == counts
+  }
+}
+
+test "a sideways scroll doesn't stop the view closing in on an eel" {
+  set_time_limit(5m)
+  (tab, untouched) = (open_large(), open_large(browser: "untouched"))
+  untouched.press("f")
+  tab.press("f")
+  scroll(tab, 50.0, 0.0)
+  wait(5s)
+  expect followed_eel(tab) == ["Eel 485"] and sluice_boxes(tab) == sluice_boxes(untouched)
+  expect has_closed_in(tab)
+}
+
+test "a scroll up or down zooms, and keeps the followed eel even where the map can zoom no farther" {
+  set_time_limit(5m)
+  tab = open_large()
+  expect sluices_apart(tab).round() == 254.0
+  scroll(tab, 0.0, -100.0)
+  expect sluices_apart(tab).round() == 343.0
+
+  tab.press("f")
+  followed = followed_eel(tab)
+  for (down, times, scale) in [(-100.0, 20, 7.0), (100.0, 40, 1.0)] {
+    for _ in 0..times {
+      scroll(tab, 0.0, down)
+      expect followed.size == 1 and followed_eel(tab) == followed
+    }
+
+    expect (sluices_apart(tab) / scale).round() == 254.0
+  }
+}
+
+test "zooming by button or key keeps the followed eel, and so does a drag of Dig" {
+  set_time_limit(5m)
+  tab = open_large()
+  tab.press("f")
+  for key in ["+", "-", "0"] {
+    tab.press(key)
+    expect followed_eel(tab) == ["Eel 485"]
+  }
+
+  for button in ["Zoom in", "Zoom out"] {
+    tab.click(button)
+    expect followed_eel(tab) == ["Eel 485"]
+  }
+
+  tab.press("2")
+  drag(tab, vec2(110, 6), vec2(140, 8))
+  expect followed_eel(tab) == ["Eel 485"] and not tab.is_disabled("Undo")
+}
+
+test "panning by a drag, an arrow or the ring lets the eel go, and so do F and the card's cross" {
+  set_time_limit(5m)
+  tab = open_large()
+  ways = [
+    ("Look", "drag"), ("Lamp", "drag"), ("Look", "right"), ("Dig", "ring"), ("Look", "f"),
+    ("Look", "cross"),
+  ]
+  for (tool, way) in ways {
+    tab.click(tool)
+    tab.press("f")
+    expect followed_eel(tab) == ["Eel 485"]
+    match way {
+      "drag" => drag(tab, vec2(110, 6), vec2(140, 8))
+      "ring" => press_times(tab, "up", 25)
+      "cross" => tab.click("Stop following")
+      else => tab.press(way)
+    }
+
+    expect followed_eel(tab) == []
+  }
+}
