@@ -1436,6 +1436,48 @@ test "a scroll up or down zooms, and keeps the followed eel even where the map c
   }
 }
 
+// From too little to zoom by at all, to far more than a wheel turns by at once.
+fn draw_amount(edit chance: random.Rng) -> F64 {
+  sizes = [1e-20, 0.25, 1.0, 7.0, 40.0, 100.0, 1e6]
+  sizes[chance.below(sizes.size)] * if chance.chance(0.5) { 1.0 } else { -1.0 }
+}
+
+// One tab gets the whole of each scroll, and another only its part up or down.
+test "no drawn scroll lets the eel go or changes the delta, and its sideways part does nothing" {
+  set_time_limit(15m)
+  tabs = ["wobbly", "straight", "still"].map(name => open_large(browser: name))
+  (wobbly, straight, still) = (tabs[0], tabs[1], tabs[2])
+  for tab in tabs {
+    tab.press("f")
+    tab.press("p")
+  }
+
+  var chance = random.new(1)
+  for tool in tools {
+    for held in ["ctrl", "shift", "alt"] {
+      for tab in tabs { tab.click(tool) }
+      for k in 0..6 {
+        (right, down) = (draw_amount(edit chance), draw_amount(edit chance))
+        is_sideways = chance.chance(0.5)
+        if k == 3 {
+          for tab in tabs { tab.key_down(held) }
+        }
+
+        scroll(wobbly, right, if is_sideways { 0.0 } else { down })
+        if not is_sideways { scroll(straight, 0.0, down) }
+        wait(200ms)
+        expect followed_eel(wobbly) == ["Eel 485"]
+          and sluice_boxes(wobbly) == sluice_boxes(straight)
+      }
+
+      for tab in tabs { tab.key_up(held) }
+    }
+  }
+
+  expect wobbly.texts(css(".eel-card")) == still.texts(css(".eel-card"))
+  expect ledger(wobbly) == ledger(still) and wobbly.is_disabled("Undo")
+}
+
 test "zooming by button or key keeps the followed eel, and so does a drag of Dig" {
   set_time_limit(5m)
   tab = open_large()

@@ -104,11 +104,24 @@ pub fn move_lens(motion: Motion) {
 
 // A pinch keeps the eel, even in a moment when it only pans.
 pub fn pinch_lens(motion: Motion) {
+  claim identical(@followed, old @followed)
+
   @is_closing_in = false
   @lens.follow(motion)
 }
 
+pub fn scroll(event: PointerEvent) {
+  claim identical(@followed, old @followed)
+
+  // One that's only sideways leaves the view as it is, even while it's closing in on an eel.
+  claim if event.dy == 0.0 { identical(@lens, old @lens) and @is_closing_in == old @is_closing_in }
+
+  move_lens(gestures.wheel(event, always_zooms: true))
+}
+
 pub fn zoom_by(scale: F64) {
+  claim identical(@followed, old @followed)
+
   @is_closing_in = false
   @lens.zoom_by(scale)
 }

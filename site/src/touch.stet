@@ -85,7 +85,7 @@ pub fn cancel(event: PointerEvent) {
 
 pub fn turn_wheel(event: PointerEvent) {
   event.prevent_default()
-  session.move_lens(gestures.wheel(event, always_zooms: true))
+  session.scroll(event)
 }
 
 // ## Keys
