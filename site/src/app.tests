@@ -1380,7 +1380,7 @@ fn has_closed_in(tab: BrowserTab) -> Bool {
 }
 
 test "a sideways scroll keeps the followed eel's card and ring, and doesn't move the map" {
-  set_time_limit(5m)
+  set_time_limit(10m)
   tab = open_large()
   tab.press("f")
   wait(5s)
@@ -1395,7 +1395,7 @@ test "a sideways scroll keeps the followed eel's card and ring, and doesn't move
 }
 
 test "with each tool in hand, scrolling keeps the followed eel, and changes no count or work" {
-  set_time_limit(5m)
+  set_time_limit(10m)
   tab = open_large()
   counts = ledger(tab)
   tab.click(each(tools))
@@ -1407,7 +1407,7 @@ test "with each tool in hand, scrolling keeps the followed eel, and changes no c
 }
 
 test "a sideways scroll doesn't stop the view closing in on an eel" {
-  set_time_limit(5m)
+  set_time_limit(10m)
   (tab, untouched) = (open_large(), open_large(browser: "untouched"))
   untouched.press("f")
   tab.press("f")

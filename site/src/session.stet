@@ -97,13 +97,13 @@ pub fn count_afresh() { @counts = Tally.afresh(@world.shoal, @world.time) }
 // ## Looking around
 
 // Panning lets the followed eel go, and zooming doesn't.
-pub fn move_lens(motion: Motion) {
-  if motion.scale == 1.0 { let_go() }
-  pinch_lens(motion)
+pub fn pan_lens(motion: Motion) {
+  let_go()
+  move_lens(motion)
 }
 
-// A pinch keeps the eel, even in a moment when it only pans.
-pub fn pinch_lens(motion: Motion) {
+// A pinch or a scroll keeps the eel, even in a moment when the scale doesn't change.
+pub fn move_lens(motion: Motion) {
   claim identical(@followed, old @followed)
 
   @is_closing_in = false
@@ -114,9 +114,11 @@ pub fn scroll(event: PointerEvent) {
   claim identical(@followed, old @followed)
 
   // One that's only sideways leaves the view as it is, even while it's closing in on an eel.
-  claim if event.dy == 0.0 { identical(@lens, old @lens) and @is_closing_in == old @is_closing_in }
+  claim if event.dy == 0.0 {
+    identical(@lens, old @lens) and @is_closing_in == old @is_closing_in
+  }
 
-  move_lens(gestures.wheel(event, always_zooms: true))
+  if event.dy != 0.0 { move_lens(gestures.wheel(event, always_zooms: true)) }
 }
 
 pub fn zoom_by(scale: F64) {
@@ -148,8 +150,10 @@ fn track_eel(seconds: F64) {
   @lens.approach(swimmer.at + swimmer.velocity * F32(@unspent), share)
 }
 
+// The arrows pan, and +, - and 0 zoom.
 pub fn steer(event: KeyEvent) {
-  if gestures.key(event, @lens.width, @lens.height) is some(motion) { move_lens(motion) }
+  motion = gestures.key(event, @lens.width, @lens.height) else return
+  if motion.scale == 1.0 { pan_lens(motion) } else { move_lens(motion) }
 }
 
 pub fn fit_window(width: Int, height: Int) {

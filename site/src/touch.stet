@@ -47,8 +47,8 @@ pub fn move(event: PointerEvent) {
       from = session.lens.place_at(motion.x - motion.dx, motion.y - motion.dy)
       draw(from, session.lens.place_at(motion.x, motion.y))
     }
-    :drag(motion) => session.move_lens(motion)
-    :pinch(motion) => session.pinch_lens(motion)
+    :drag(motion) => session.pan_lens(motion)
+    :pinch(motion) => session.move_lens(motion)
   }
 }
 
@@ -83,6 +83,7 @@ pub fn cancel(event: PointerEvent) {
   @fingers.cancel(event)
 }
 
+// Left to the browser, a sideways scroll could go back to the page before.
 pub fn turn_wheel(event: PointerEvent) {
   event.prevent_default()
   session.scroll(event)
@@ -122,7 +123,7 @@ fn move_ring(across: F64, down: F64, is_dragging: Bool) {
   (x, y) = (min(max(wanted_x, step), width - step), min(max(wanted_y, step), height - step))
   @ring = (x / width, y / height)
   if (x, y) != (wanted_x, wanted_y) {
-    session.move_lens(Motion { x, y, dx: x - wanted_x, dy: y - wanted_y })
+    session.pan_lens(Motion { x, y, dx: x - wanted_x, dy: y - wanted_y })
   }
 
   if is_dragging { draw(from, under_ring()) } else { session.end_step() }
