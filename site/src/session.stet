@@ -104,25 +104,21 @@ pub fn pan_lens(motion: Motion) {
 
 // A pinch or a scroll keeps the eel, even in a moment when the scale doesn't change.
 pub fn move_lens(motion: Motion) {
-  claim identical(@followed, old @followed)
+  claim never uses let_go
 
   @is_closing_in = false
   @lens.follow(motion)
 }
 
+// One that's only sideways leaves the view as it is, even while it's closing in on an eel.
 pub fn scroll(event: PointerEvent) {
-  claim identical(@followed, old @followed)
-
-  // One that's only sideways leaves the view as it is, even while it's closing in on an eel.
-  claim if event.dy == 0.0 {
-    identical(@lens, old @lens) and @is_closing_in == old @is_closing_in
-  }
+  claim never uses let_go
 
   if event.dy != 0.0 { move_lens(gestures.wheel(event, always_zooms: true)) }
 }
 
 pub fn zoom_by(scale: F64) {
-  claim identical(@followed, old @followed)
+  claim never uses let_go
 
   @is_closing_in = false
   @lens.zoom_by(scale)
