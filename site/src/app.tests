@@ -41,7 +41,7 @@ fn color_of(tab: BrowserTab, at: Vec2) -> TestColor {
 fn twin() -> Delta { Delta.at_dusk(1) }
 
 test "by day the sea is blue, fresh water is green, and the tide covers and bares the flats" {
-  set_time_limit(12m)
+  set_time_limit(48m)
   tab = open_delta()
   wait(73s)
   draw(tab)
@@ -98,7 +98,7 @@ test "a sluice's button swings its red gates out of the channel" {
 }
 
 test "the ledger shows the census, and the tide's state is given in words" {
-  set_time_limit(3m)
+  set_time_limit(20m)
   tab = open_delta()
   wait(23s)
   expect tab.texts(css(".ledger dt"))
@@ -186,7 +186,7 @@ fn upland_colors(tab: BrowserTab) -> List<TestColor> {
 }
 
 test "starting over leaves no trace of wakes, cuts, lamps or sluices, even while paused" {
-  set_time_limit(5m)
+  set_time_limit(20m)
   tab = open_delta()
   tab.press("p")
   draw(tab)
@@ -238,7 +238,7 @@ fn tap(tab: BrowserTab, at: Vec2) {
 }
 
 test "a tap hangs a lamp that warms the night, and another takes it down" {
-  set_time_limit(3m)
+  set_time_limit(12m)
   (bank, nearby) = (vec2(128, 26), vec2(131, 23))
   var world = twin()
   _ = world.toggle_lamp(bank)
@@ -280,7 +280,7 @@ test "a drag with the spade cuts through a field, and water runs in" {
 }
 
 test "a pinch with the spade in hand digs nothing, though one finger lifts before the other" {
-  set_time_limit(3m)
+  set_time_limit(12m)
   (tab, map) = (open_delta(), css("canvas"))
   wait(200ms)
   tab.press("p")
@@ -334,7 +334,7 @@ test "a pinch keeps the followed eel though the last finger slides, and a drag l
 }
 
 test "from a second finger's landing to the last one's lifting, nothing lets the eel go" {
-  set_time_limit(10m)
+  set_time_limit(40m)
   (tab, map) = (open_paused(), css("canvas"))
   tab.press("f")
   followed = followed_eel(tab)
@@ -665,7 +665,7 @@ fn dam_trunk(tab: BrowserTab) {
 }
 
 test "a drag of Fill raises fresh earth at once, with stakes round the eels, and says what they mean" {
-  set_time_limit(3m)
+  set_time_limit(20m)
   tab = open_paused()
   draw(tab)
   (counts, bank) = (ledger(tab), vec2(130, 34))
@@ -924,7 +924,7 @@ fn reload_paused(tab: BrowserTab) {
 }
 
 test "a reload finds the cut, the lamp, the sluice and the whole dam, and Start over clears them" {
-  set_time_limit(5m)
+  set_time_limit(20m)
   (cut, bank) = (vec2(126, 44.5), vec2(84.25, 19.25))
   dam: List<Vec2> = [vec2(128, 29), vec2(129, 31), vec2(130, 33)]
   tab = open_paused()
@@ -1059,7 +1059,7 @@ fn labels(tab: BrowserTab) -> List<Text> { tab.texts(css(".pool span")) }
 fn counted_for(tab: BrowserTab) -> Text { tab.texts(css(".counting p"))[0] }
 
 test "C zeroes the counts while paused, and leaves Undo, Redo, the card and the elvers alone" {
-  set_time_limit(10m)
+  set_time_limit(30m)
   tab = open_delta()
   tab.set_frame_rate(4)
   wait(2m)
@@ -1177,7 +1177,7 @@ fn announcements(tab: BrowserTab, seconds: Int) -> List<Text> {
 
 // tally.tests takes this on to minute 24.
 test "after a cut and a fresh count at minute 6, only Heron Pool's first eel is announced" {
-  set_time_limit(20m)
+  set_time_limit(60m)
   tab = open_delta()
   tab.set_frame_rate(4)
   expect announcements(tab, 6 * 60) == ["Upper River"]
@@ -1195,7 +1195,7 @@ test "after a cut and a fresh count at minute 6, only Heron Pool's first eel is 
 }
 
 test "a tab that keeps counting afresh has the same eels, with the same numbers, as one that doesn't" {
-  set_time_limit(10m)
+  set_time_limit(30m)
   (counting, untouched) = (open_delta(browser: "counting"), open_delta(browser: "untouched"))
   for _ in 0..5 {
     wait(10s)

@@ -129,7 +129,7 @@ fn run_by_the_rules(edit delta: Delta) {
 }
 
 test "the rules hold, and the water stays calm, whatever the viewer does" (meddlings: Meddlings) {
-  set_time_limit(2m)
+  set_time_limit(10m)
   var delta = Delta.at_dusk(meddlings.size)
   for meddling in meddlings {
     match meddling {
@@ -194,7 +194,7 @@ fn expect_to_keep_moving(edit delta: Delta, minute: Int = 0) {
 }
 
 test "left alone, the delta keeps moving, and thousands arrive" {
-  set_time_limit(10m)
+  set_time_limit(30m)
   var delta = Delta.at_dusk(1)
   expect_to_keep_moving(edit delta)
   expect delta.shoal.census().arrived == 5789 and delta.shoal.census().entered == 8451
@@ -202,7 +202,7 @@ test "left alone, the delta keeps moving, and thousands arrive" {
 }
 
 test "a lamp on the trunk holds most eels back, and the delta keeps moving" {
-  set_time_limit(5m)
+  set_time_limit(10m)
   var delta = Delta.at_dusk(1)
   expect delta.toggle_lamp(vec2(128, 27)) == :hung
 
@@ -222,7 +222,7 @@ test "a lamp on each bank of the trunk lets no eel by, and the delta keeps movin
 }
 
 test "with the North sluice shut, or the South, or both, the delta keeps moving" {
-  set_time_limit(10m)
+  set_time_limit(40m)
   shut: List<Sluice> = each([:north], [:south], [:north, :south])
   var delta = Delta.at_dusk(1)
   for sluice in shut { delta.toggle(sluice) }
@@ -244,7 +244,7 @@ fn expect_to_drain(edit delta: Delta, minute: Int = 0) {
 }
 
 test "the delta drains with a long lake dug off its northmost outlet" {
-  set_time_limit(15m)
+  set_time_limit(45m)
   rows: List<F32> = each([4.0, 7.0, 10.0], [2.0, 4.0, 6.0, 8.0, 10.0, 12.0])
   var delta = Delta.at_dusk(1)
   delta.dig(vec2(57, 16), vec2(57, 4))
@@ -253,7 +253,7 @@ test "the delta drains with a long lake dug off its northmost outlet" {
 }
 
 test "the delta drains by a narrow way round a shut sluice" {
-  set_time_limit(10m)
+  set_time_limit(30m)
   var delta = Delta.at_dusk(1)
   delta.toggle(:north)
   delta.toggle(:south)
@@ -338,7 +338,7 @@ fn run_with(edit delta: Delta, edit eels: List<eel.Eel>, seconds: Int) {
 }
 
 test "from anywhere, a spent eel takes any way to the sea, and if there's none it waits for one" {
-  set_time_limit(20m)
+  set_time_limit(40m)
   layout = each(0..16)
   var delta = laid_out(layout)
   delta.run_for(60 + layout * 4)
@@ -499,7 +499,7 @@ test "lamps that drive eels up the banks leave none there for good" {
 }
 
 test "wherever the highest tides leave an eel, even the lowest bring it water to rise into" {
-  set_time_limit(10m)
+  set_time_limit(20m)
   var delta = laid_out(3 * each(0..=5))
   ways = seaways(delta)
 

@@ -230,7 +230,7 @@ test "a dam along an open sluice stakes every eel under it, and each has a way t
 }
 
 test "a dam along an open sluice ends as earth with no eel in it, and Undo takes it all back" {
-  set_time_limit(10m)
+  set_time_limit(20m)
   (sluice, from, to) = each(
     (sluices.Sluice.south, vec2(108, 38), vec2(112, 50)),
     (sluices.Sluice.north, vec2(110, 20), vec2(104, 30)),

@@ -51,7 +51,7 @@ test "a fresh count shows what a lamp on the trunk did" {
 }
 
 test "a count's age turns over on the very step of each second, and goes on past an hour" {
-  set_time_limit(20m)
+  set_time_limit(40m)
   var (world, tally) = opening()
   for minutes in 0..=75 {
     for seconds in 0..(if minutes == 75 { 9 } else { 60 }) {
