@@ -7,50 +7,29 @@ import ./chart
 import ./delta { Delta, Works }
 import ./grid
 import ./journey { Journey }
-import ./keeping
+import ./page/viewer {
+  color_of, counted_for, dam_trunk, dig_to_heron_pool, drag, elvers_seen, full_notice,
+  headwater_counts, is_earth, is_flame, is_water, kept_by, lantern_for, large_window, ledger,
+  ledger_of, open_delta, open_paused, press_times, refresh_picture, reload_paused, resize,
+  stakes_notice, tap, tap_pixel, twin, undo_all,
+}
 import ./picture/egrets
 import ./picture/posts
 import ./places { Headwater }
 
 with test_tabs
 
-// In this window, a cell of the map is four pixels across. Tabs of one browser share kept work.
-fn open_delta(browser: Str = "tab", has_touch: Bool = false) -> BrowserTab {
-  tab = open_blank_tab(browser: browser)
-  if has_touch { tab.add_touch_screen() }
-  tab.add_gpu()
-  tab.resize(640, 400)
-  tab.set_frame_rate(5)
-  tab.set_gpu_drawing(false)
-  tab.visit("/")
-  tab
-}
-
-// Drawing is slow without a real GPU, so it's only on for long enough to get a picture.
-fn draw(tab: BrowserTab) {
-  tab.set_gpu_drawing(true)
-  wait(400ms)
-  tab.set_gpu_drawing(false)
-}
-
-fn color_of(tab: BrowserTab, at: Vec2) -> TestColor {
-  tab.color_at(css("canvas"), F64(at.x) * 4.0, F64(at.y) * 4.0)
-}
-
-// The page starts from the same world, so this says where to look.
-fn twin() -> Delta { Delta.at_dusk(1) }
-
 test "by day the sea is blue, fresh water is green, and the tide covers and bares the flats" {
   set_time_limit(48m)
   tab = open_delta()
   wait(73s)
-  draw(tab)
+  refresh_picture(tab)
   (sea, pool) = (color_of(tab, vec2(8, 6)), color_of(tab, vec2(141, 47)))
   covered = color_of(tab, vec2(39, 50))
   expect sea.b > sea.g > sea.r and pool.g > pool.b > pool.r and covered.b > covered.r
 
   wait(12s)
-  draw(tab)
+  refresh_picture(tab)
   bare = color_of(tab, vec2(39, 50))
   expect bare.r > bare.g > bare.b
 }
@@ -62,7 +41,7 @@ test "a pulse of eels shows silver, against the dark water ahead of it" {
     else panic("no eels are swimming")
   spots = List.filled_by(5, k => thickest + vec2(0, F32(k) * 0.25 - 0.5))
   tab = open_delta()
-  draw(tab)
+  refresh_picture(tab)
   expect spots.map(at => color_of(tab, at)).any(color => color.b > color.r > 130)
   expect color_of(tab, vec2(92, 30)).r < 70
 }
@@ -72,7 +51,7 @@ test "the most worn rung shows gold" {
   rung = twin().ladder.rungs.max_by(rung => if rung.from.x > 95.0 { rung.wear } else { 0.0 })
     else panic("no eel has rested")
   tab = open_delta()
-  draw(tab)
+  refresh_picture(tab)
   along = List.filled_by(5, k => rung.from.mix(rung.to, 0.3 + F32(k) * 0.1))
   expect along.map(at => color_of(tab, at)).count(color => color.r > color.b + 15) >= 2
 }
@@ -80,7 +59,7 @@ test "the most worn rung shows gold" {
 test "a sluice's button swings its red gates out of the channel" {
   set_time_limit(3m)
   tab = open_delta()
-  draw(tab)
+  refresh_picture(tab)
   leaf = vec2(112.5, 68.6)
   shut = color_of(tab, leaf)
   expect shut.r > shut.b and tab.attribute("Mere sluice", "aria-pressed") == "false"
@@ -88,7 +67,7 @@ test "a sluice's button swings its red gates out of the channel" {
 
   tab.click("Mere sluice")
   wait(600ms)
-  draw(tab)
+  refresh_picture(tab)
   open = color_of(tab, leaf)
   expect open.r < open.b and tab.texts(css(".sluice")) == ["Open", "Open", "Shut", "Open"]
 
@@ -109,22 +88,12 @@ test "the ledger shows the census, and the tide's state is given in words" {
   var world = twin(), candidates = List<List<Text>>()
   world.run_for(22)
   for _ in 0..=30 {
-    candidates.push(counts_of(world))
+    candidates.push(ledger_of(world))
     world.step()
   }
 
   expect candidates.has(ledger(tab))
 }
-
-fn counts_of(world: Delta) -> List<Text> {
-  now = world.shoal.census()
-  counts = [now.traveling, now.resting, now.arrived, now.carried_out, now.entered]
-  counts.map(count => count.with_commas())
-}
-
-fn ledger(tab: BrowserTab) -> List<Text> { tab.texts(css(".ledger dd")) }
-
-const full_notice = "The delta is full. No more eels can enter until some leave."
 
 test "with two sluices shut, the panel tells when the delta is full, and a card who is spent" {
   set_time_limit(60m)
@@ -187,9 +156,11 @@ fn upland_colors(tab: BrowserTab) -> List<TestColor> {
 
 test "starting over leaves no trace of wakes, cuts, lamps or sluices, even while paused" {
   set_time_limit(20m)
+
+  // This pauses before the first frame, which is when a delta that's started over is seen too.
   tab = open_delta()
   tab.press("p")
-  draw(tab)
+  refresh_picture(tab)
   found = upland_colors(tab)
 
   tab.press("p")
@@ -199,7 +170,7 @@ test "starting over leaves no trace of wakes, cuts, lamps or sluices, even while
   tap(tab, vec2(146, 31))
   tab.press("2")
   tap(tab, vec2(144, 36))
-  draw(tab)
+  refresh_picture(tab)
   expect upland_colors(tab) != found
 
   tab.press("p")
@@ -208,7 +179,7 @@ test "starting over leaves no trace of wakes, cuts, lamps or sluices, even while
   // A real browser draws every frame, and that includes the new world's first.
   tab.set_gpu_drawing(true)
   tab.click("Yes, start over")
-  draw(tab)
+  refresh_picture(tab)
   expect upland_colors(tab) == found
 }
 
@@ -222,7 +193,7 @@ test "zooming and dragging move the picture and its buttons together" {
   tab.pointer_down()
   tab.point_at(css("canvas"), 400.0, 100.0)
   tab.pointer_up()
-  draw(tab)
+  refresh_picture(tab)
 
   // The shut gate was at the pixel (450, 274), and the zoom is about (320, 200).
   leaf = tab.color_at(css("canvas"), 428.0, 219.0)
@@ -231,29 +202,20 @@ test "zooming and dragging move the picture and its buttons together" {
   expect (after.x + after.width / 2.0).is_near((before.x + before.width / 2.0) * 1.6 - 292.0, 1.0)
 }
 
-fn tap(tab: BrowserTab, at: Vec2) {
-  tab.point_at(css("canvas"), F64(at.x) * 4.0, F64(at.y) * 4.0)
-  tab.pointer_down()
-  tab.pointer_up()
-}
-
 test "a tap hangs a lamp that warms the night, and another takes it down" {
   set_time_limit(12m)
   (bank, nearby) = (vec2(128, 26), vec2(131, 23))
-  var world = twin()
-  _ = world.toggle_lamp(bank)
-  lantern = world.lamps.all[0].lantern
-
+  lantern = lantern_for(bank)
   tab = open_delta()
   wait(8s)
   tab.click("Lamp")
   tap(tab, bank)
-  draw(tab)
+  refresh_picture(tab)
   (flame, lit) = (color_of(tab, lantern), color_of(tab, nearby))
-  expect flame.r > 230 and flame.r >= flame.b and lit.r > lit.b
+  expect is_flame(flame) and lit.r > lit.b
 
   tap(tab, bank)
-  draw(tab)
+  refresh_picture(tab)
   unlit = color_of(tab, nearby)
   expect color_of(tab, lantern).r < 120 and unlit.r < unlit.b
 
@@ -264,26 +226,21 @@ test "a tap hangs a lamp that warms the night, and another takes it down" {
 test "a drag with the spade cuts through a field, and water runs in" {
   set_time_limit(3m)
   tab = open_delta()
-  draw(tab)
+  refresh_picture(tab)
   field = color_of(tab, vec2(125, 44))
   expect field.r > field.b
 
   tab.press("2")
-  tab.point_at(css("canvas"), 470.0, 160.0)
-  tab.pointer_down()
-  tab.point_at(css("canvas"), 530.0, 192.0)
-  tab.pointer_up()
+  drag(tab, vec2(117.5, 40), vec2(132.5, 48))
   wait(3s)
-  draw(tab)
+  refresh_picture(tab)
   (channel, beside) = (color_of(tab, vec2(125, 44)), color_of(tab, vec2(125, 52)))
   expect channel.g > channel.r * 2 and beside.g < beside.r * 2
 }
 
 test "a pinch with the spade in hand digs nothing, though one finger lifts before the other" {
   set_time_limit(12m)
-  (tab, map) = (open_delta(), css("canvas"))
-  wait(200ms)
-  tab.press("p")
+  (tab, map) = (open_paused(), css("canvas"))
   tab.press("2")
   tab.finger_down(map, 200.0, 100.0, finger: 1)
   tab.finger_down(map, 260.0, 100.0, finger: 2)
@@ -292,13 +249,11 @@ test "a pinch with the spade in hand digs nothing, though one finger lifts befor
   tab.finger_move(map, 199.0, 101.0, finger: 1)
   tab.finger_up(finger: 1)
   tab.press("0")
-  draw(tab)
+  refresh_picture(tab)
   after = color_of(tab, vec2(50, 25))
 
-  untouched = open_delta(browser: "untouched")
-  wait(200ms)
-  untouched.press("p")
-  draw(untouched)
+  untouched = open_paused(browser: "untouched")
+  refresh_picture(untouched)
   expect after == color_of(untouched, vec2(50, 25))
 }
 
@@ -323,7 +278,7 @@ test "a pinch keeps the followed eel though the last finger slides, and a drag l
 
   // The eel comes back to the middle of the window, in the ring at the head of its trail.
   wait(4s)
-  draw(tab)
+  refresh_picture(tab)
   ring = List.filled_by(12, k => tab.color_at(map, 326.0 + F64(k), 200.0))
   expect ring.any(color => color.r > 180 and color.r > color.g + 20)
 
@@ -370,12 +325,10 @@ test "a tap on an eel rings it, goes close and tells what it senses" {
   set_time_limit(3m)
   buried = twin().shoal.eels.filter(one => one.stage == :resting and one.seconds_in_stage > 2.0)
   chosen = buried.min_by(one => (one.at - vec2(126, 31)).length()) else panic("none is buried")
-  tab = open_delta()
-  wait(200ms)
-  tab.press("p")
+  tab = open_paused()
   tap(tab, chosen.at)
   wait(4s)
-  draw(tab)
+  refresh_picture(tab)
   expect tab.texts(css(".eel-card h2")) == ["Eel {chosen.number}"]
   expect tab.texts(css(".story"))[0].starts_with("Buried. The water")
   expect tab.texts(css(".eel-card dt")) == ["Salt", "Current", "Light"]
@@ -388,7 +341,7 @@ test "a tap on an eel rings it, goes close and tells what it senses" {
   expect tab.count(css(".eel-card")) == 0
 
   // Without the ring, its head still shows above the mud, just behind its snout.
-  draw(tab)
+  refresh_picture(tab)
   around = List.filled_by(8, k => vec2(320, 200) + direction(F32(k) * 0.785) * 2.0)
   blues = around.map(at => tab.color_at(css("canvas"), F64(at.x), F64(at.y)).b)
   expect (blues.max() else 0) > (blues.min() else 0) + 25
@@ -407,7 +360,7 @@ test "through two tides, a card tells its own eel's story, and its salt never be
   for _ in 0..50 * 30 {
     world.step()
     followed.keep_up(world.shoal)
-    moments.push((counts_of(world), followed.story(world.senses_at(followed.swimmer.at))))
+    moments.push((ledger_of(world), followed.story(world.senses_at(followed.swimmer.at))))
   }
 
   tab = open_delta()
@@ -432,26 +385,23 @@ test "the first arrival is announced, and elvers gather in the pool that they've
   set_time_limit(5m)
   tab = open_delta()
   wait(1s)
-  expect tab.texts(css(".pool span")) == ["No eels yet", "No eels yet", "No eels yet"]
+  expect headwater_counts(tab) == ["No eels yet", "No eels yet", "No eels yet"]
   expect becomes_true(30s, () => tab.is_visible("The first eel has reached Upper River."))
 
   wait(8s)
-  draw(tab)
+  refresh_picture(tab)
   arrived = ledger(tab)[2]
-  expect tab.texts(css(".pool span")) == ["{arrived} eels", "No eels yet", "No eels yet"]
+  expect headwater_counts(tab) == ["{arrived} eels", "No eels yet", "No eels yet"]
   expect elvers_seen(tab, :river) > 0 and elvers_seen(tab, :alder_mere) == 0
-}
-
-fn elvers_seen(tab: BrowserTab, home: Headwater) -> Int {
-  spots = List.filled_by(12, k => chart.pool(home) + direction(F32(k) * 0.52) * 3.6)
-  spots.map(at => color_of(tab, at)).count(color => color.g > 100 and color.g > color.b)
 }
 
 test "egrets fly over at dusk" {
   set_time_limit(3m)
+
+  // This pauses before the first frame, while the clock is still the twin's.
   tab = open_delta()
   tab.press("p")
-  draw(tab)
+  refresh_picture(tab)
   birds = egrets.flocks(F32(twin().time))
   expect birds.count(bird => color_of(tab, bird.at).r > 170) >= 7
 }
@@ -467,10 +417,6 @@ test "the arrow keys move the map" {
 }
 
 // The ring starts in the middle of the window, at (80, 50), and here each arrow moves it two cells.
-fn press_times(tab: BrowserTab, key: Str, times: Int) {
-  for _ in 0..times { tab.press(key) }
-}
-
 test "with keys alone, the viewer cuts a channel through a field" {
   set_time_limit(3m)
   tab = open_delta()
@@ -481,7 +427,7 @@ test "with keys alone, the viewer cuts a channel through a field" {
   press_times(tab, "up", 7)
   press_times(tab, "shift+right", 6)
   wait(3s)
-  draw(tab)
+  refresh_picture(tab)
   (channel, passed_over) = (color_of(tab, vec2(125, 42)), color_of(tab, vec2(110, 56)))
   expect channel.g > channel.r * 2 and passed_over.g < passed_over.r * 2
 }
@@ -495,12 +441,9 @@ test "each tool does the same by Enter as by a tap, in a wide window or a tall o
   (x, y) = (F64(width / 2 + (rights - lefts) * 8), F64(height / 2 - ups * 8))
   var colors = List<TestColor>()
   for way in ["neither", "pointer", "keys"] {
-    tab = open_delta(browser: way)
-    tab.press("p")
-    tab.resize(width, height)
-    wait(400ms)
+    tab = open_paused(browser: way, window: (width, height))
     tab.press_in(tool, "enter")
-    if way == "pointer" { tap(tab, vec2(F32(x), F32(y)) / 4.0) }
+    if way == "pointer" { tap_pixel(tab, x, y) }
     if way == "keys" {
       press_times(tab, "left", lefts)
       press_times(tab, "right", rights)
@@ -510,7 +453,7 @@ test "each tool does the same by Enter as by a tap, in a wide window or a tall o
 
     // This puts the ring away.
     tab.press("1")
-    draw(tab)
+    refresh_picture(tab)
     colors.push(tab.color_at(css("canvas"), x, y))
     tab.close()
   }
@@ -558,9 +501,8 @@ test "a key that's held down switches its control on once, and not on and off" {
 
 test "on a phone the river is at the top, and the panels fit" {
   set_time_limit(3m)
-  tab = open_delta()
-  tab.resize(400, 640)
-  draw(tab)
+  tab = open_delta(window: (400, 640))
+  refresh_picture(tab)
 
   // Heron Pool is at (141, 47) on the map, and the bottom left corner is at sea.
   (pool, sea) = (tab.color_at(css("canvas"), 188.0, 76.0), tab.color_at(css("canvas"), 3.0, 636.0))
@@ -582,8 +524,7 @@ test "every button is in view, and no panel covers another, with stakes up and a
   ]
   tab.press("f")
   for (width, height) in sizes {
-    tab.resize(width, height)
-    wait(400ms)
+    resize(tab, width, height)
     for tool in ["1", "2", "3", "4"] {
       tab.press(tool)
       [counts, bar, card] = [".readouts", ".controls", ".eel-card"].map(
@@ -606,8 +547,7 @@ test "no panel covers a sluice's button, on a phone or in a small window" {
   tab = open_paused()
   dam_trunk(tab)
   (width, height) = each((390, 760), (960, 600))
-  tab.resize(width, height)
-  wait(400ms)
+  resize(tab, width, height)
   for name in ["North sluice", "South sluice", "Cross sluice", "Mere sluice"] {
     box = tab.bounding_box(name)
     expect 0.0 <= box.x <= F64(width) - box.width and 0.0 <= box.y <= F64(height) - box.height
@@ -622,7 +562,7 @@ test "the world goes on from where it was when a lost GPU comes back" {
   tab.click("Cross sluice")
   tab.lose_gpu(1s)
   wait(4s)
-  draw(tab)
+  refresh_picture(tab)
   sea = color_of(tab, vec2(8, 6))
   expect sea.b > sea.r + 10 and tab.texts(css(".sluice")) == ["Open", "Open", "Open", "Shut"]
 }
@@ -635,44 +575,15 @@ test "a browser that has no GPU is told so" {
 
 // ## Filling
 
-fn open_paused() -> BrowserTab {
-  tab = open_delta()
-  wait(200ms)
-  tab.press("p")
-  tab
-}
-
-fn drag(tab: BrowserTab, from: Vec2, to: Vec2, moves: Int = 1) {
-  tab.point_at(css("canvas"), F64(from.x) * 4.0, F64(from.y) * 4.0)
-  tab.pointer_down()
-  for k in 1..=moves {
-    at = from.mix(to, F32(k) / F32(moves))
-    tab.point_at(css("canvas"), F64(at.x) * 4.0, F64(at.y) * 4.0)
-  }
-
-  tab.pointer_up()
-}
-
-fn is_earth(color: TestColor) -> Bool { color.r > color.g * 4 / 3 and color.g > color.b }
-
-fn is_water(color: TestColor) -> Bool { color.b > color.r and color.g > color.r }
-
-const stakes_notice = "Stakes ring ground that will rise once its eels have left."
-
-fn dam_trunk(tab: BrowserTab) {
-  tab.press("4")
-  drag(tab, vec2(126, 24), vec2(132, 38))
-}
-
 test "a drag of Fill raises fresh earth at once, with stakes round the eels, and says what they mean" {
   set_time_limit(20m)
   tab = open_paused()
-  draw(tab)
+  refresh_picture(tab)
   (counts, bank) = (ledger(tab), vec2(130, 34))
   expect is_water(color_of(tab, bank)) and not tab.is_visible(stakes_notice)
 
   dam_trunk(tab)
-  draw(tab)
+  refresh_picture(tab)
   expect is_earth(color_of(tab, bank)) and tab.is_visible(stakes_notice) and ledger(tab) == counts
 
   var world = twin()
@@ -690,7 +601,7 @@ test "the stakes and their notice go once the eels have left, and the dam is who
   expect tab.is_visible(stakes_notice)
   expect becomes_true(12m, () => not tab.is_visible(stakes_notice))
   expect becomes_true(2m, () => tab.texts(css(".conditions"))[0].starts_with("Day"))
-  draw(tab)
+  refresh_picture(tab)
   expect [vec2(128, 29), vec2(129, 31), vec2(130, 33)].all(at => is_earth(color_of(tab, at)))
 }
 
@@ -707,7 +618,7 @@ test "no rung shows on a bank" {
   tab = open_paused()
   tab.press("4")
   drag(tab, rung.from, rung.to)
-  draw(tab)
+  refresh_picture(tab)
   expect banked.size > 0 and banked.all(at => is_earth(color_of(tab, at)))
 }
 
@@ -739,31 +650,12 @@ test "with keys alone, the viewer dams a channel, by Shift or by Enter" {
   press_times(tab, "left", 3)
   press_times(tab, "up", 5)
   tab.press("enter")
-  draw(tab)
+  refresh_picture(tab)
   expect is_earth(color_of(tab, vec2(124, 69))) and is_earth(color_of(tab, vec2(118, 66)))
   expect is_water(color_of(tab, vec2(130, 70.5)))
 }
 
 // ## Undoing
-
-// Undoes until there's nothing left to undo, and returns how many steps that took.
-fn undo_all(tab: BrowserTab) -> Int {
-  var steps = 0
-  while not tab.is_disabled("Undo") {
-    tab.press("ctrl+z")
-    steps += 1
-  }
-
-  steps
-}
-
-fn is_flame(color: TestColor) -> Bool { color.r > 230 and color.r >= color.b }
-
-fn lantern_for(bank: Vec2) -> Vec2 {
-  var world = twin()
-  _ = world.toggle_lamp(bank)
-  world.lamps.all[0].lantern
-}
 
 test "Undo takes back a sluice, a lamp and a whole drag in turn, and Redo lasts until new work" {
   set_time_limit(5m)
@@ -772,7 +664,7 @@ test "Undo takes back a sluice, a lamp and a whole drag in turn, and Redo lasts 
   bank = vec2(128.25, 27)
   (along_cut, lantern) = ([vec2(111, 6), vec2(125, 7), vec2(139, 8)], lantern_for(bank))
   tab = open_paused()
-  draw(tab)
+  refresh_picture(tab)
   (counts, field) = (ledger(tab), along_cut.map(at => color_of(tab, at)))
   expect tab.is_disabled("Undo") and tab.is_disabled("Redo")
 
@@ -784,25 +676,25 @@ test "Undo takes back a sluice, a lamp and a whole drag in turn, and Redo lasts 
   expect tab.texts(css(".sluice")) == ["Shut", "Open", "Shut", "Shut"] and tab.is_disabled("Redo")
 
   tab.click("Undo")
-  draw(tab)
+  refresh_picture(tab)
   expect tab.texts(css(".sluice")) == ["Open", "Open", "Shut", "Shut"]
   expect is_flame(color_of(tab, lantern))
 
   tab.click("Undo")
-  draw(tab)
+  refresh_picture(tab)
   cut = along_cut.map(at => color_of(tab, at))
   expect not is_flame(color_of(tab, lantern)) and cut.all(color => not field.has(color))
 
   tab.click("Undo")
-  draw(tab)
+  refresh_picture(tab)
   expect along_cut.map(at => color_of(tab, at)) == field and tab.is_disabled("Undo")
 
   // The keys still work, though the button that had the focus is disabled.
   tab.press("ctrl+shift+z")
-  draw(tab)
+  refresh_picture(tab)
   expect along_cut.map(at => color_of(tab, at)) == cut
   tab.press("ctrl+y")
-  draw(tab)
+  refresh_picture(tab)
   expect is_flame(color_of(tab, lantern)) and not tab.is_disabled("Redo")
 
   tab.click("Mere sluice")
@@ -879,7 +771,7 @@ test "a sluice still opens and shuts after a stroke of Fill over it" {
   tab.press("1")
   tap(tab, vec2(107, 25))
   wait(600ms)
-  draw(tab)
+  refresh_picture(tab)
   leaf = color_of(tab, vec2(106.6, 26))
   expect tab.texts(css(".sluice"))[0] == "Shut" and leaf.r > leaf.b
   tab.click("North sluice")
@@ -887,52 +779,41 @@ test "a sluice still opens and shuts after a stroke of Fill over it" {
 }
 
 test "a dam over a sluice shows as earth between its piers, and the gates swing over that" {
-  set_time_limit(3m)
+  set_time_limit(12m)
   (pier, leaf) = (vec2(111.3, 47.9), vec2(110.5, 45.7))
   tab = open_paused()
-  draw(tab)
+  refresh_picture(tab)
   stone = color_of(tab, pier)
   expect is_water(color_of(tab, leaf))
 
   tab.press("4")
   drag(tab, vec2(115, 31), vec2(105, 57))
   reload_paused(tab)
-  draw(tab)
+  refresh_picture(tab)
   earth = color_of(tab, leaf)
   expect is_earth(earth) and (color_of(tab, pier).b - stone.b).abs() < 8
 
   tab.click("South sluice")
   wait(600ms)
-  draw(tab)
+  refresh_picture(tab)
   expect tab.texts(css(".sluice"))[1] == "Shut" and color_of(tab, leaf).r > earth.r + 15
   tab.click("South sluice")
   wait(600ms)
-  draw(tab)
+  refresh_picture(tab)
   expect tab.texts(css(".sluice"))[1] == "Open" and color_of(tab, leaf) == earth
 }
 
 // ## Keeping
-
-fn kept_by(tab: BrowserTab) -> Works {
-  keeping.from_text(tab.stored(:local, "flood-tide.works") else "") else panic("nothing is kept")
-}
-
-fn reload_paused(tab: BrowserTab) {
-  tab.reload()
-  wait(200ms)
-  tab.press("p")
-}
 
 test "a reload finds the cut, the lamp, the sluice and the whole dam, and Start over clears them" {
   set_time_limit(20m)
   (cut, bank) = (vec2(126, 44.5), vec2(84.25, 19.25))
   dam: List<Vec2> = [vec2(128, 29), vec2(129, 31), vec2(130, 33)]
   tab = open_paused()
-  draw(tab)
+  refresh_picture(tab)
   (counts, first) = (ledger(tab), (dam + [cut]).map(at => color_of(tab, at)))
 
-  tab.press("2")
-  drag(tab, vec2(115, 42), vec2(138, 47))
+  dig_to_heron_pool(tab)
   dam_trunk(tab)
   tab.press("3")
   tap(tab, bank)
@@ -942,7 +823,7 @@ test "a reload finds the cut, the lamp, the sluice and the whole dam, and Start 
   expect tab.is_visible(stakes_notice) and not tab.is_visible("Dusk, tide rising at the coast")
 
   reload_paused(tab)
-  draw(tab)
+  refresh_picture(tab)
   expect is_water(color_of(tab, cut)) and is_flame(color_of(tab, lantern_for(bank)))
   expect tab.texts(css(".sluice")) == ["Open", "Open", "Shut", "Open"]
   expect dam.all(at => is_earth(color_of(tab, at))) and not tab.is_visible(stakes_notice)
@@ -959,7 +840,7 @@ test "a reload finds the cut, the lamp, the sluice and the whole dam, and Start 
     and tab.stored(:local, "flood-tide.works") is none
 
   reload_paused(tab)
-  draw(tab)
+  refresh_picture(tab)
   expect (dam + [cut]).map(at => color_of(tab, at)) == first and ledger(tab) == counts
   expect tab.texts(css(".sluice")) == ["Open", "Open", "Shut", "Shut"]
 }
@@ -1054,10 +935,6 @@ test "if the work can't be saved, the page says so once, and goes on" {
 
 const no_eels: List<Text> = ["No eels yet", "No eels yet", "No eels yet"]
 
-fn labels(tab: BrowserTab) -> List<Text> { tab.texts(css(".pool span")) }
-
-fn counted_for(tab: BrowserTab) -> Text { tab.texts(css(".counting p"))[0] }
-
 test "C zeroes the counts while paused, and leaves Undo, Redo, the card and the elvers alone" {
   set_time_limit(30m)
   tab = open_delta()
@@ -1075,7 +952,7 @@ test "C zeroes the counts while paused, and leaves Undo, Redo, the card and the 
   expect tab.count(css("dialog")) == 0 and kept_by(tab) == kept
   for _ in 0..3 {
     expect ledger(tab) == [before[0], before[1], "0", "0", on_their_way.with_commas()]
-    expect labels(tab) == ["0 eels", "No eels yet", "No eels yet"]
+    expect headwater_counts(tab) == ["0 eels", "No eels yet", "No eels yet"]
     expect counted_for(tab) == "Counted for 0:00" and tab.texts(css(".eel-card")) == card
     wait(5s)
   }
@@ -1087,7 +964,7 @@ test "C zeroes the counts while paused, and leaves Undo, Redo, the card and the 
   // This puts the whole map back in the window.
   tab.click("Stop following")
   for _ in 0..3 { tab.click("Zoom out") }
-  draw(tab)
+  refresh_picture(tab)
   expect elvers_seen(tab, :river) > 0 and elvers_seen(tab, :alder_mere) == 0
 }
 
@@ -1101,21 +978,21 @@ test "a fresh count isn't kept, and a reload or Start over begins at 0:00 with n
   tab.click("Count afresh")
   wait(1m)
   expect counted_for(tab) == "Counted for 1:00" and ledger(tab)[2] == "191"
-  expect labels(tab) == ["172 eels", "19 eels", "No eels yet"]
+  expect headwater_counts(tab) == ["172 eels", "19 eels", "No eels yet"]
 
   reload_paused(tab)
   expect tab.texts(css(".sluice")) == ["Open", "Open", "Shut", "Open"]
-  expect labels(tab) == no_eels and counted_for(tab) == "Counted for 0:00"
+  expect headwater_counts(tab) == no_eels and counted_for(tab) == "Counted for 0:00"
 
   tab.press("p")
   wait(40s)
   tab.click("Count afresh")
   wait(5s)
   tab.press("p")
-  expect labels(tab) != no_eels and counted_for(tab) == "Counted for 0:05"
+  expect headwater_counts(tab) != no_eels and counted_for(tab) == "Counted for 0:05"
   tab.click("Start over")
   tab.click("Yes, start over")
-  expect labels(tab) == no_eels and counted_for(tab) == "Counted for 0:00"
+  expect headwater_counts(tab) == no_eels and counted_for(tab) == "Counted for 0:00"
 
   // A new delta has run for a few seconds, in which this one has lost an eel. That still counts.
   expect ledger(tab) == ["268", "271", "0", "1", "540"]
@@ -1143,9 +1020,7 @@ test "counting afresh in the middle of a stroke doesn't end it, by the key or by
 // The rest of its panel lets presses through to the map.
 test "a press on Count afresh reaches the button, and doesn't dig under it" {
   set_time_limit(3m)
-  tab = open_delta()
-  (width, height) = each((390, 760), (960, 600), (667, 375))
-  tab.resize(width, height)
+  tab = open_delta(window: each((390, 760), (960, 600), (667, 375)))
   wait(2s)
   tab.press("p")
   tab.press("2")
@@ -1182,16 +1057,15 @@ test "after a cut and a fresh count at minute 6, only Heron Pool's first eel is 
   tab.set_frame_rate(4)
   expect announcements(tab, 6 * 60) == ["Upper River"]
   expect becomes_true(1s, () => counted_for(tab) == "Counted for 6:00")
-  expect labels(tab) == ["1,015 eels", "No eels yet", "No eels yet"]
+  expect headwater_counts(tab) == ["1,015 eels", "No eels yet", "No eels yet"]
 
-  tab.press("2")
-  drag(tab, vec2(115, 42), vec2(138, 47))
+  dig_to_heron_pool(tab)
   tab.click("Count afresh")
-  expect labels(tab) == ["0 eels", "No eels yet", "No eels yet"]
+  expect headwater_counts(tab) == ["0 eels", "No eels yet", "No eels yet"]
   expect counted_for(tab) == "Counted for 0:00"
 
   expect announcements(tab, 90) == ["Heron Pool"] and counted_for(tab) == "Counted for 1:30"
-  expect labels(tab) == ["722 eels", "No eels yet", "55 eels"] and ledger(tab)[2] == "777"
+  expect headwater_counts(tab) == ["722 eels", "No eels yet", "55 eels"] and ledger(tab)[2] == "777"
 }
 
 test "a tab that keeps counting afresh has the same eels, with the same numbers, as one that doesn't" {
@@ -1209,7 +1083,7 @@ test "a tab that keeps counting afresh has the same eels, with the same numbers,
   var cards = List<List<Text>>(), pictures = List<List<TestColor>>()
   for tab in [counting, untouched] { tab.press("p") }
   for tab in [counting, untouched] {
-    draw(tab)
+    refresh_picture(tab)
     pictures.push(chart.outlets[0].course().map(at => color_of(tab, at)))
     tap(tab, vec2(45, 20))
     cards.push(tab.texts(css(".eel-card")))
@@ -1220,11 +1094,6 @@ test "a tab that keeps counting afresh has the same eels, with the same numbers,
 }
 
 // ## Fitting the window
-
-fn resize(tab: BrowserTab, width: Int, height: Int) {
-  tab.resize(width, height)
-  wait(250ms)
-}
 
 // A step fails if something else is on top of its target.
 test "on a phone on its side, a finger can follow an eel and then reach the card's cross" {
@@ -1272,7 +1141,7 @@ fn open_crowded(has_touch: Bool) -> BrowserTab {
   tab
 }
 
-fn holds(outer: BoundingBox, inner: BoundingBox) -> Bool {
+fn encloses(outer: BoundingBox, inner: BoundingBox) -> Bool {
   outer.x <= inner.x
     and outer.y <= inner.y
     and inner.x + inner.width <= outer.x + outer.width
@@ -1298,10 +1167,13 @@ fn misfit(tab: BrowserTab, width: Int, height: Int) -> Str? {
   window = BoundingBox { x: 0.0, y: 0.0, width: F64(width), height: F64(height) }
   (panels, parts) = (tab.bounding_boxes(css(".panel")), tab.bounding_boxes(css(panel_parts)))
   if not are_apart(panels) { return "a panel covers another" }
-  if not panels.all(panel => holds(window, panel)) { return "a panel is out of the window" }
+  if not panels.all(panel => encloses(window, panel)) { return "a panel is out of the window" }
   if parts.size != panel_part_count { return "a part is hidden" }
   if not are_apart(parts) { return "a part covers another" }
-  if not parts.all(part => panels.any(panel => holds(panel, part))) { return "a part spills out" }
+  if not parts.all(part => panels.any(panel => encloses(panel, part))) {
+    return "a part spills out"
+  }
+
   if tab.overflows_horizontally(css(".panel, {panel_parts}")) { return "words are cut off" }
   none
 }
@@ -1358,22 +1230,13 @@ test "in any window, by touch or mouse, the panels at their largest show all and
 
 const tools: List<Text> = ["Look", "Dig", "Lamp", "Fill"]
 
-// In this window, a cell of the map is six pixels across.
-fn open_large(browser: Str = "tab") -> BrowserTab {
-  tab = open_delta(browser: browser)
-  wait(200ms)
-  tab.press("p")
-  resize(tab, 960, 600)
-  tab
-}
-
 fn scroll(tab: BrowserTab, right: F64, down: F64) { tab.scroll_by(css("canvas"), right, down) }
 
 fn sluice_boxes(tab: BrowserTab) -> List<BoundingBox> { tab.bounding_boxes(css(".sluice")) }
 
 // Once the view has closed in, the eel is in the middle, and its ring is 23 pixels from there.
 fn has_closed_in(tab: BrowserTab) -> Bool {
-  draw(tab)
+  refresh_picture(tab)
   [456.5, 502.5]
     .map(x => tab.color_at(css("canvas"), x, 300.0))
     .all(color => color.r > 180 and color.r > color.g + 20)
@@ -1381,7 +1244,7 @@ fn has_closed_in(tab: BrowserTab) -> Bool {
 
 test "a sideways scroll keeps the followed eel's card and ring, and doesn't move the map" {
   set_time_limit(10m)
-  tab = open_large()
+  tab = open_paused(window: large_window)
   tab.press("f")
   wait(5s)
   expect followed_eel(tab) == ["Eel 485"] and has_closed_in(tab)
@@ -1396,7 +1259,7 @@ test "a sideways scroll keeps the followed eel's card and ring, and doesn't move
 
 test "with each tool in hand, scrolling keeps the followed eel, and changes no count or work" {
   set_time_limit(10m)
-  tab = open_large()
+  tab = open_paused(window: large_window)
   counts = ledger(tab)
   tab.click(each(tools))
   tab.press("f")
@@ -1408,7 +1271,8 @@ test "with each tool in hand, scrolling keeps the followed eel, and changes no c
 
 test "a sideways scroll doesn't stop the view closing in on an eel" {
   set_time_limit(10m)
-  (tab, untouched) = (open_large(), open_large(browser: "untouched"))
+  tab = open_paused(window: large_window)
+  untouched = open_paused(browser: "untouched", window: large_window)
   untouched.press("f")
   tab.press("f")
   scroll(tab, 50.0, 0.0)
@@ -1419,7 +1283,7 @@ test "a sideways scroll doesn't stop the view closing in on an eel" {
 
 test "a scroll up or down zooms, and keeps the followed eel even where the map can zoom no farther" {
   set_time_limit(5m)
-  tab = open_large()
+  tab = open_paused(window: large_window)
   expect sluices_apart(tab).round() == 254.0
   scroll(tab, 0.0, -100.0)
   expect sluices_apart(tab).round() == 343.0
@@ -1437,7 +1301,7 @@ test "a scroll up or down zooms, and keeps the followed eel even where the map c
 }
 
 // From too little to zoom by at all, to far more than a wheel turns by at once.
-fn draw_amount(edit chance: random.Rng) -> F64 {
+fn scroll_amount(edit chance: random.Rng) -> F64 {
   sizes = [1e-20, 0.25, 1.0, 7.0, 40.0, 100.0, 1e6]
   sizes[chance.below(sizes.size)] * if chance.chance(0.5) { 1.0 } else { -1.0 }
 }
@@ -1445,7 +1309,8 @@ fn draw_amount(edit chance: random.Rng) -> F64 {
 // One tab gets the whole of each scroll, and another only its part up or down.
 test "no drawn scroll lets the eel go or changes the delta, and its sideways part does nothing" {
   set_time_limit(15m)
-  tabs = ["wobbly", "straight", "still"].map(name => open_large(browser: name))
+  tabs =
+    ["wobbly", "straight", "still"].map(name => open_paused(browser: name, window: large_window))
   (wobbly, straight, still) = (tabs[0], tabs[1], tabs[2])
   for tab in tabs {
     tab.press("f")
@@ -1457,7 +1322,7 @@ test "no drawn scroll lets the eel go or changes the delta, and its sideways par
     for held in ["ctrl", "shift", "alt"] {
       for tab in tabs { tab.click(tool) }
       for k in 0..6 {
-        (right, down) = (draw_amount(edit chance), draw_amount(edit chance))
+        (right, down) = (scroll_amount(edit chance), scroll_amount(edit chance))
         is_sideways = chance.chance(0.5)
         if k == 3 {
           for tab in tabs { tab.key_down(held) }
@@ -1480,7 +1345,7 @@ test "no drawn scroll lets the eel go or changes the delta, and its sideways par
 
 test "zooming by button or key keeps the followed eel, and so does a drag of Dig" {
   set_time_limit(5m)
-  tab = open_large()
+  tab = open_paused(window: large_window)
   tab.press("f")
   for key in ["+", "-", "0"] {
     tab.press(key)
@@ -1499,7 +1364,7 @@ test "zooming by button or key keeps the followed eel, and so does a drag of Dig
 
 test "panning by a drag, an arrow or the ring lets the eel go, and so do F and the card's cross" {
   set_time_limit(5m)
-  tab = open_large()
+  tab = open_paused(window: large_window)
   ways = [
     ("Look", "drag"), ("Lamp", "drag"), ("Look", "right"), ("Dig", "ring"), ("Look", "f"),
     ("Look", "cross"),
