@@ -116,16 +116,37 @@ fn misfit(tab: BrowserTab, width: Int, height: Int) -> Str? {
   }
 
   if tab.overflows_horizontally(css(".panel, {panel_parts}")) { return "words are cut off" }
+
+  narrowest = if width < 390 { 22.0 } else { 24.0 }
+  buttons = tab.bounding_boxes(css(".panel button"))
+  if buttons.any(button => button.width < narrowest) { return "a button is too narrow" }
   none
 }
+
+// Tries each size of window, with each tool's hint in the bar.
+fn misfits(tab: BrowserTab, sizes: [(Int, Int)]) -> List<Text> {
+  var found = List<Text>()
+  for (width, height) in sizes {
+    tab.resize(width, height)
+    for tool in ["1", "2", "3", "4"] {
+      tab.press(tool)
+      if misfit(tab, width, height) is some(what) { found.push("{width} by {height}: {what}") }
+    }
+  }
+
+  found
+}
+
+// Phones, either way up, and small windows.
+const common_windows: List<(Int, Int)> = [
+  (844, 390), (320, 640), (360, 740), (375, 667), (390, 760), (667, 375), (701, 600), (881, 500),
+  (881, 600), (896, 414), (915, 412), (932, 430), (960, 600),
+]
 
 // The smallest windows, whose panels are the most cramped, and some drawn from all the rest.
 fn window_sizes() -> List<(Int, Int)> {
   var chance = random.new(1)
-  var sizes: List<(Int, Int)> = [
-    (844, 390), (320, 640), (360, 740), (375, 667), (390, 760), (667, 375), (701, 600), (881, 500),
-    (881, 600), (896, 414), (915, 412), (932, 430), (960, 600), (320, 1400), (2560, 375),
-  ]
+  var sizes: List<(Int, Int)> = common_windows + [(320, 1400), (2560, 375)]
 
   // A style sheet's rules change just past round numbers.
   for width in 321..667 by 20 { sizes.push((width, 640)) }
@@ -145,16 +166,7 @@ fn window_sizes() -> List<(Int, Int)> {
 test "in any window, by touch or mouse, the panels at their largest show all and cover nothing" {
   set_time_limit(40m)
   tab = open_crowded(each(false, true))
-  var misfits = List<Text>()
-  for (width, height) in window_sizes() {
-    tab.resize(width, height)
-    for tool in ["1", "2", "3", "4"] {
-      tab.press(tool)
-      if misfit(tab, width, height) is some(what) { misfits.push("{width} by {height}: {what}") }
-    }
-  }
-
-  expect misfits == []
+  expect misfits(tab, window_sizes()) == []
 
   // With the whole map showing, they leave the sluices' buttons clear too.
   for _ in 0..3 { tab.click("Zoom out") }
@@ -167,33 +179,10 @@ test "in any window, by touch or mouse, the panels at their largest show all and
   }
 }
 
-test "every button is in view, and no panel covers another, with stakes up and an eel's card out" {
+test "the panels also fit with one notice, and the card of an eel that isn't spent" {
   set_time_limit(5m)
   tab = open_paused()
   dam_trunk(tab)
-  labels = [
-    "Look", "Dig", "Lamp", "Fill", "Undo", "Redo", "Follow an eel", "Pause", "Hurry", "Zoom in",
-    "Zoom out", "Start over", "Stop following", "Count afresh",
-  ]
-  sizes = [
-    (390, 760), (960, 600), (320, 640), (701, 600), (844, 390), (881, 600), (881, 500), (667, 375),
-  ]
   tab.press("f")
-  for (width, height) in sizes {
-    resize(tab, width, height)
-    for tool in ["1", "2", "3", "4"] {
-      tab.press(tool)
-      [counts, bar, card] = [".readouts", ".controls", ".eel-card"].map(
-        name => tab.bounding_box(css(name))
-      ) else panic("there are three")
-      expect not counts.overlaps(bar) and not card.overlaps(bar) and not card.overlaps(counts)
-    }
-
-    expect tab.is_visible(stakes_notice) and not tab.overflows_horizontally(css(".controls"))
-    for label in labels {
-      box = tab.bounding_box(label)
-      expect 0.0 <= box.x <= F64(width) - box.width and 0.0 <= box.y <= F64(height) - box.height
-      expect box.width >= if width < 390 { 22.0 } else { 24.0 }
-    }
-  }
+  expect misfits(tab, common_windows) == [] and tab.is_visible(stakes_notice)
 }
