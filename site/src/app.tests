@@ -2,7 +2,10 @@
 import shading { Vec2, direction, vec2 }
 import test_tabs { BrowserTab, TestColor, css, open_tab, wait }
 import ./chart
-import ./page/viewer { color_of, ledger, open_delta, refresh_picture, tap }
+import ./page/viewer {
+  color_of, counted_for, large_window, ledger, open_delta, open_paused, refresh_picture,
+  reload_paused, tap,
+}
 
 with test_tabs
 
@@ -76,6 +79,31 @@ test "starting over leaves no trace of wakes, cuts, lamps or sluices, even while
   tab.click("Yes, start over")
   refresh_picture(tab)
   expect upland_colors(tab) == found
+}
+
+test "Cancel, when asked whether to start over, leaves the work, its Undo and what's kept" {
+  set_time_limit(3m)
+  tab = open_paused(window: large_window)
+  tab.click("Mere sluice")
+  tab.click("Start over")
+  tab.click("Cancel")
+  expect tab.attribute("Mere sluice", "aria-pressed") == "true" and tab.is_enabled("Undo")
+  reload_paused(tab)
+  expect tab.attribute("Mere sluice", "aria-pressed") == "true"
+}
+
+test "a page that's started over while it's paused stays paused" {
+  set_time_limit(3m)
+  tab = open_paused(window: large_window)
+  tab.click("Mere sluice")
+  tab.click("Start over")
+  tab.click("Yes, start over")
+  expect tab.attribute("Mere sluice", "aria-pressed") == "false" and tab.is_disabled("Undo")
+  expect tab.attribute("Pause", "aria-pressed") == "true"
+
+  counts = ledger(tab)
+  wait(5s)
+  expect ledger(tab) == counts and counted_for(tab) == "Counted for 0:00"
 }
 
 test "the world goes on from where it was when a lost GPU comes back" {

@@ -39,6 +39,21 @@ test "zooming and dragging move the picture and its buttons together" {
   expect (after.x + after.width / 2.0).is_near((before.x + before.width / 2.0) * 1.6 - 292.0, 1.0)
 }
 
+test "each press of Zoom in or Zoom out scales the map by 1.6, as far as it will go" {
+  set_time_limit(3m)
+  tab = open_paused(window: large_window)
+  expect sluices_apart(tab).round() == 254.0
+  for (button, distances) in [
+    ("Zoom in", [407.0, 651.0, 1042.0, 1667.0, 1781.0, 1781.0]),
+    ("Zoom out", [1113.0, 696.0, 435.0, 272.0, 254.0, 254.0]),
+  ] {
+    for distance in distances {
+      tab.click(button)
+      expect sluices_apart(tab).round() == distance
+    }
+  }
+}
+
 test "the arrow keys move the map" {
   set_time_limit(3m)
   tab = open_delta()

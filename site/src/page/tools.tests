@@ -4,9 +4,9 @@ import test_tabs { TestColor, becomes_true, css, wait }
 import ../grid
 import ../picture/posts
 import ./viewer {
-  color_of, dam_trunk, drag, is_earth, is_flame, is_water, lantern_for, ledger, open_delta,
-  open_paused, press_times, refresh_picture, reload_paused, stakes_notice, tap, tap_pixel, twin,
-  undo_all,
+  color_of, dam_trunk, drag, is_earth, is_flame, is_water, lantern_for, large_window, ledger,
+  open_delta, open_paused, press_times, refresh_picture, reload_paused, stakes_notice, tap,
+  tap_pixel, twin, undo_all,
 }
 
 with test_tabs
@@ -52,6 +52,21 @@ test "a tap hangs a lamp that warms the night, and another takes it down" {
 
   tap(tab, vec2(8, 6))
   expect tab.is_visible("A lamp needs a bank to stand on. Try nearer to a channel.")
+}
+
+test "the 25th lamp is refused, with a reason, and isn't a step" {
+  set_time_limit(3m)
+  refusal = "Every lamp is in use. Tap one to take it down."
+  tab = open_paused(window: large_window)
+  tab.click("Lamp")
+  for (count, y) in [(15, 121.5), (10, 325.5)] {
+    for k in 0..count {
+      expect not tab.is_visible(refusal)
+      tap_pixel(tab, 253.5 + 36.0 * F64(k), y)
+    }
+  }
+
+  expect tab.is_visible(refusal) and undo_all(tab) == 24
 }
 
 test "a drag with the spade cuts through a field, and water runs in" {

@@ -3,8 +3,8 @@ import shading { vec2 }
 import test_tabs { css }
 import ../delta { Works }
 import ./viewer {
-  color_of, drag, is_flame, kept_by, lantern_for, ledger, open_paused, press_times, refresh_picture,
-  tap, undo_all,
+  color_of, drag, is_flame, kept_by, lantern_for, large_window, ledger, open_paused, press_times,
+  refresh_picture, tap, undo_all,
 }
 
 with test_tabs
@@ -143,4 +143,31 @@ test "Pause, Follow and Hurry in the middle of a drag don't end its step" {
   tab.finger_move(css("canvas"), 560.0, 24.0)
   tab.finger_up()
   expect undo_all(tab) == 1
+}
+
+test "a change of tool in the middle of a drag ends its step, and the rest is another" {
+  set_time_limit(3m)
+  (tab, map) = (open_paused(window: large_window), css("canvas"))
+  tab.click("Dig")
+  tab.point_at(map, 660.0, 36.0)
+  tab.pointer_down()
+  tab.point_at(map, 720.0, 36.0)
+  tab.press("4")
+  tab.point_at(map, 660.0, 36.0)
+  tab.pointer_up()
+  expect undo_all(tab) == 2
+}
+
+test "a touch that the browser cancels is one step if it has moved, and digs nothing if it hasn't" {
+  set_time_limit(3m)
+  (tab, map) = (open_paused(window: large_window, has_touch: true), css("canvas"))
+  tab.tap("Dig")
+  tab.finger_down(map, 660.0, 36.0)
+  tab.cancel_touch()
+  expect tab.is_disabled("Undo") and tab.stored_keys(:local) == []
+
+  tab.finger_down(map, 660.0, 36.0)
+  tab.finger_move(map, 720.0, 36.0)
+  tab.cancel_touch()
+  expect kept_by(tab) != Works.at_first() and undo_all(tab) == 1
 }
