@@ -1,10 +1,7 @@
 import shading { fract, vec2 }
 import ./places { Headwater }
-
-// Other modules' tests use this, to have eels just where they want them.
-pub fn with_only(delta: Delta, eels: List<eel.Eel>) -> Delta {
-  Delta { ..delta, shoal: shoal.made_of(eels) }
-}
+import ./testing/checks { expect_calm, older_than, seaways }
+import ./testing/scenes { dig_to_heron_pool, dug_about, fill_and_finish_stroke, laid_out }
 
 fn mean_inland(delta: Delta, first: Int) -> F32 {
   delta.shoal.eels[..first].sum(one => chart.inland(one.at)) / F32(first)
@@ -81,7 +78,7 @@ fn waiting_below_lamps(delta: Delta) -> Int { delta.shoal.eels[..600].count(is_b
 test "a channel cut to Heron Pool brings the tide there, and eels with it" {
   set_time_limit(2m)
   var delta = Delta.at_dusk(1)
-  delta.dig(vec2(115, 42), vec2(138, 47))
+  dig_to_heron_pool(edit delta)
   delta.run_for(120)
   expect delta.shoal.arrived_at(:heron_pool) > 10
 }
@@ -123,8 +120,9 @@ fn run_by_the_rules(edit delta: Delta) {
     expect now.entered == now.traveling + now.resting + now.arrived + now.carried_out
   }
 
-  expect delta.water.depth.all(depth => 0.0 <= depth < 5.0)
-  expect delta.water.salt.all(salt => 0.0 <= salt <= 1.0001)
+  expect_calm(delta)
+
+  // Nothing is filled here, so even an eel whose journey is over was last in water.
   expect delta.shoal.eels.all(one => delta.land.can_flood(grid.cell_at(one.at)))
 }
 
@@ -229,11 +227,6 @@ test "with the North sluice shut, or the South, or both, the delta keeps moving"
   expect_to_keep_moving(edit delta)
 }
 
-// Other modules' tests use this too.
-pub fn older_than(delta: Delta, minutes: F32) -> Int {
-  delta.shoal.eels.count(one => one.is_in_delta() and one.age > minutes * 60.0)
-}
-
 // Runs on to minute 60 of the page, from `minute`.
 fn expect_to_drain(edit delta: Delta, minute: Int = 0) {
   delta.run_for((48 - minute) * 60)
@@ -274,38 +267,6 @@ test "eels that the flood has washed into a hollow leave once a sluice gives the
   delta.toggle(:south)
   delta.run_for(12 * 60)
   expect older_than(delta, 20.0) == 0
-}
-
-// Each layout, from 0 to 15, is one way to leave the four sluices, with that many taps for lamps.
-fn laid_out(layout: Int) -> Delta {
-  var delta = Delta.at_dusk(layout), chance = random.new(layout)
-  for sluice in Sluice.all {
-    if (layout >> Int(sluice)) % 2 == 1 { delta.toggle(sluice) }
-  }
-
-  places = chart.channels.flat_map(channel => channel.course())
-  for _ in 0..layout { _ = delta.toggle_lamp(places[chance.below(places.size)]) }
-  delta
-}
-
-// The cells that no wall parts from the sea, and no ground that's as high as `highest`. Other
-// modules' tests use this too.
-pub fn seaways(delta: Delta, highest: F32 = land.marsh_height) -> Set<Int> {
-  walls = Set.of(delta.gates.walls())
-  var frontier: List<Int> = [grid.cell_at(vec2(5, 50))]
-  var seen = Set.of(frontier)
-  while frontier.pop() is some(cell) {
-    for next in grid.cells_near(grid.center(cell), grid.center(cell), 1.0) {
-      if seen.has(next) or walls.has(next) or delta.land.bed[next] >= highest { continue }
-
-      // The map's rim holds no water, however it's dug.
-      if not grid.is_inner(next) { continue }
-      seen.add(next)
-      frontier.push(next)
-    }
-  }
-
-  seen
 }
 
 // A spent eel in every fifth cell that's below the mean sea. That leaves out the headwaters and
@@ -401,39 +362,6 @@ test "however the ground is cut round a sluice, no spent eel with a way out is p
   expect eels.map(one => one.at) == []
 }
 
-fn between(edit chance: random.Rng, low: F32, high: F32) -> F32 {
-  low + F32(chance.float()) * (high - low)
-}
-
-// A layout of lamps and sluices, with a lake, a winding channel and a cut by a sluice. Other
-// modules' tests use this too.
-pub fn dug_about(seed: Int) -> Delta {
-  var delta = laid_out(seed % 16), chance = random.new(seed)
-  places = chart.channels.flat_map(channel => channel.course())
-
-  shore = places[chance.below(places.size)]
-  along = direction(between(edit chance, 0.0, 6.3))
-  (length, gap) = (between(edit chance, 20.0, 100.0), between(edit chance, 2.0, 4.2))
-  for row in 0..2 + chance.below(5) {
-    from = shore + along.perpendicular() * (F32(row) * gap)
-    delta.dig(from, from + along * length)
-  }
-
-  var bend = copy places[chance.below(places.size)], heading = between(edit chance, 0.0, 6.3)
-  for _ in 0..chance.below(8) {
-    heading += between(edit chance, -1.3, 1.3)
-    next = bend + direction(heading) * between(edit chance, 4.0, 25.0)
-    delta.dig(bend, next)
-    bend = next
-  }
-
-  sluice = Sluice.all[chance.below(4)]
-  through = sluice.middle() + sluice.half_wall() * between(edit chance, -1.4, 1.4)
-  half = direction(between(edit chance, 0.0, 6.3)) * between(edit chance, 2.0, 14.0)
-  delta.dig(through - half, through + half)
-  delta
-}
-
 // Strews spent eels wherever there's a way out, and gives them a quarter of an hour to take it.
 // That may lead through a headwater's pool, and the flood may wash a few over a lip and shut them
 // in.
@@ -518,18 +446,11 @@ test "wherever the highest tides leave an eel, even the lowest bring it water to
 
 // ## Entering from the sea
 
-// One drag of Fill. Other modules' tests use this too.
-pub fn drag_fill(edit delta: Delta, through: [Vec2]) {
-  before = copy delta.plan
-  for k in 1..through.size { delta.fill(through[k - 1], through[k]) }
-  delta.finish_stroke(before)
-}
-
 const sea_wall: List<Vec2> = [vec2(22, 0), vec2(19, 28), vec2(29, 58), vec2(48, 79), vec2(86, 99)]
 
 fn behind_sea_wall() -> Delta {
   var delta = Delta.at_dusk(1)
-  drag_fill(edit delta, sea_wall)
+  fill_and_finish_stroke(edit delta, sea_wall)
   delta
 }
 

@@ -2,13 +2,6 @@ const tick: F32 = 1.0 / 30.0
 const dark_stream = Senses { salt: 0.5, current: vec2(2, 0), depth: 1.5, light: 0.05 }
 const flood = Senses { ..dark_stream, salt: 0.55, salt_change: :rising }
 
-// Other modules' tests swim in this too.
-pub data OpenWater {}
-
-pub OpenWater is Waterway {
-  fn room(self, _from: Vec2, _to: Vec2) -> F32 { 1.5 }
-}
-
 // Keeps an eel in the same water for a while. Each second, the salt is multiplied by `salting`.
 fn live(edit eel: Eel, senses: Senses, seconds: Int, salting: F32 = 1.0) {
   for k in 0..seconds * 30 {
@@ -27,11 +20,6 @@ fn live(edit eel: Eel, senses: Senses, seconds: Int, salting: F32 = 1.0) {
 
 fn buried(number: Int = 1, salt: F32 = 0.5) -> Eel {
   Eel { ..Eel(number, vec2(10, 10), Senses { ..dark_stream, salt }), stage: :resting }
-}
-
-// Other modules' tests use this, to spare themselves six minutes.
-pub fn spent_at(number: Int, at: Vec2, senses: Senses) -> Eel {
-  Eel { ..Eel(number, at, senses), stage: :resting, age: endurance + 1.0 }
 }
 
 test "it rises into a dark current that's getting saltier, even if the salt is only a trace" {
@@ -159,9 +147,6 @@ test "an eel is spent after six minutes, and no sooner" {
 // ## The smell of the sea
 
 const westward: Vec2 = vec2(-1, 0)
-
-// Other modules' tests smell this too.
-pub const from_west = Whiff { faintness: 500, seaward: westward }
 
 test "a spent eel follows the smell at its own speed, though the falling water runs the other way" {
   inward = Senses { ..dark_stream, current: vec2(0.1, 0), swell: -0.1, sea_smell: from_west }

@@ -1,6 +1,7 @@
 import shading { vec2 }
 import ./delta { Delta }
 import ./sluices { Sluice }
+import ./testing/checks { older_than }
 
 const stream = Senses { salt: 0.5, current: vec2(2, 0), depth: 1.5, light: 0.0 }
 
@@ -107,5 +108,5 @@ test "spent eels above two shut sluices can't smell the sea until those open, an
   }
 
   world.run_for(11 * 60)
-  expect delta.older_than(world, 20.0) == 0
+  expect older_than(world, 20.0) == 0
 }

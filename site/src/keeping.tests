@@ -1,8 +1,9 @@
 import ./delta { Delta }
+import ./testing/scenes { dam_trunk, dug_about }
 
 fn worked() -> Delta {
-  var world = delta.dug_about(13)
-  world.fill(vec2(126, 24), vec2(132, 38))
+  var world = dug_about(13)
+  dam_trunk(edit world)
   world
 }
 

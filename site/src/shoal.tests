@@ -41,6 +41,3 @@ test "a full delta turns eels away uncounted, until some have left" {
   expect shoal.census()
     == Census { entered: capacity + 2, traveling: capacity, resting: 0, arrived: 0, carried_out: 2 }
 }
-
-// Other modules' tests use this, to start with eels that are buried or spent already.
-pub fn made_of(eels: List<Eel>) -> Shoal { Shoal { eels, entered: eels.size } }

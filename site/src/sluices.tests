@@ -1,8 +1,8 @@
-import random
 import ./chart
 import ./delta { Delta }
-import ./eel { Eel }
 import ./land { Land }
+import ./testing/checks { cells_beside }
+import ./testing/scenes { crowd }
 
 // Every cell that an eel could get to from a place at any tide, even by cutting corners.
 fn reachable(from: Vec2, gates: Gates) -> Set<Int> {
@@ -59,22 +59,6 @@ fn run_counting_crossings(edit world: Delta, sluice: Sluice, steps: Int) -> Int 
   crossings
 }
 
-// Drops eels all round a place, and keeps those that land in water. Every other one is spent. Other
-// modules' tests use this too.
-pub fn crowd(world: Delta, middle: Vec2, reach: F32, count: Int) -> List<Eel> {
-  var eels = List<Eel>(), chance = random.new(count)
-  for _ in 0..count {
-    at = middle + vec2(F32(chance.float()) - 0.5, F32(chance.float()) - 0.5) * (reach * 2.0)
-    if not world.water.can_swim_at(at) { continue }
-    (number, senses) = (eels.size, world.senses_at(at))
-    eels.push(
-      if number % 2 == 0 { Eel(number, at, senses) } else { eel.spent_at(number, at, senses) }
-    )
-  }
-
-  eels
-}
-
 test "gates that shut on a passing pulse let no eel through, on the flood or on the ebb" {
   set_time_limit(5m)
   sluice = each(Sluice.all)
@@ -107,7 +91,7 @@ fn pound(world: Delta, sluice: Sluice, side: F32) -> Set<Int> {
   var frontier: List<Int> = [grid.cell_at(beside(sluice, side))]
   var seen = Set.of(frontier)
   while frontier.pop() is some(cell) {
-    for next in [cell - 1, cell + 1, cell - grid.width, cell + grid.width] {
+    for next in cells_beside(cell) {
       if seen.has(next) or walls.has(next) or not world.land.can_flood(next) { continue }
       if (grid.center(next) - sluice.middle()).length() > 12.0 { continue }
       seen.add(next)

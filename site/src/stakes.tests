@@ -3,10 +3,10 @@ import shading { Vec2, direction, vec2 }
 import ./chart
 import ./delta { Delta }
 import ./sluices
-
-fn dam_trunk(edit world: Delta) { world.fill(vec2(126, 24), vec2(132, 38)) }
-
-fn dig_to_heron_pool(edit world: Delta) { world.dig(vec2(115, 42), vec2(138, 47)) }
+import ./testing/checks { cells_beside, expect_calm, older_than, seaways, smells_sea }
+import ./testing/scenes {
+  crowd, dam_trunk, dig_to_heron_pool, dug_about, fill_and_finish_stroke, fill_without_finishing,
+}
 
 fn every_cell() -> List<Int> { List.filled_by(grid.cell_count, cell => cell) }
 
@@ -15,8 +15,6 @@ fn is_inside(world: Delta, one: Eel) -> Bool {
 }
 
 fn eels_inside(world: Delta) -> List<Eel> { world.shoal.eels.filter(one => is_inside(world, one)) }
-
-fn smells_sea(world: Delta, at: Vec2) -> Bool { world.senses_at(at).sea_smell is not none }
 
 // Runs the world, and checks that no ground rises under an eel, and that none gets in.
 fn run_watching_stakes(edit world: Delta, seconds: Int) {
@@ -90,7 +88,7 @@ test "an undone cut lets its eels out and no others in, and is back at once when
   expect world.land == Land() and world.water.stakes.is_empty()
   expect world.shoal.arrived_at(:heron_pool) <= before.shoal.arrived_at(:heron_pool) + 30
   world.run_for(12 * 60)
-  expect delta.older_than(world, 15.0) <= 10
+  expect older_than(world, 15.0) <= 10
 
   world.restore(cut)
   expect world.land == before.land
@@ -112,16 +110,10 @@ test "a long lake that's undone row by row drains its eels, and leaves no trace"
   run_watching_stakes(edit world, 12 * 60)
   expect world.land == Land() and world.water.stakes.is_empty()
   world.run_for(12 * 60)
-  expect delta.older_than(world, 15.0) <= 10
+  expect older_than(world, 15.0) <= 10
 }
 
 // ## Ways off
-
-fn drag(edit world: Delta, from: Vec2, to: Vec2) {
-  for k in 0..20 {
-    world.fill(from.mix(to, F32(k) / 20.0), from.mix(to, F32(k + 1) / 20.0))
-  }
-}
 
 test "a bank that's dragged through a crowd leaves each eel its way to the sea, as one stroke does" {
   set_time_limit(5m)
@@ -134,7 +126,7 @@ test "a bank that's dragged through a crowd leaves each eel its way to the sea, 
     half = direction(F32(chance.float()) * 6.3) * 10.0
     var dragged = copy running, struck = copy running
     struck.fill(middle - half, middle + half)
-    drag(edit dragged, middle - half, middle + half)
+    fill_without_finishing(edit dragged, middle - half, middle + half)
     if cut_off(dragged.land, dragged.water, eels) > 0 { mended += 1 }
 
     dragged.finish_stroke(running.plan)
@@ -224,7 +216,7 @@ test "a dam along an open sluice stakes every eel under it, and each has a way t
   var world = Delta.at_dusk(1)
   world.run_for(20)
   before = copy world.shoal
-  delta.drag_fill(edit world, [from, to])
+  fill_and_finish_stroke(edit world, [from, to])
   expect world.shoal == before and eels_under(world, from, to).size == 33
   expect eels_inside(world).size == 33 and eels_inside(world).all(one => smells_sea(world, one.at))
 }
@@ -238,7 +230,7 @@ test "a dam along an open sluice ends as earth with no eel in it, and Undo takes
   var world = Delta.at_dusk(1)
   first = world.works()
   world.run_for(each(20, 45, 90, 200))
-  delta.drag_fill(edit world, [from, to])
+  fill_and_finish_stroke(edit world, [from, to])
   run_watching_stakes(edit world, 12 * 60)
   expect world.water.stakes.is_empty() and eels_under(world, from, to).size == 0
   half_span = sluice.half_wall().normalize_or_zero() * sluice.half_span
@@ -253,7 +245,7 @@ test "a dam aslant a sluice doesn't leak, and once it's dug through the gates wo
   set_time_limit(5m)
   var built = Delta.at_dusk(1)
   built.toggle(:north)
-  delta.drag_fill(edit built, [vec2(115, 31), vec2(105, 57)])
+  fill_and_finish_stroke(edit built, [vec2(115, 31), vec2(105, 57)])
 
   var world = Delta.at_dusk(1, built.works())
   expect not smells_sea(world, chart.pool(:river))
@@ -289,7 +281,7 @@ test "a bank that's dragged up to shut gates leaves the eel behind them its way 
   before = copy world.plan
   for k in 0..6 {
     shift = vec2(F32(5 - k), 0)
-    drag(edit world, vec2(108, 38) + shift, vec2(112, 50) + shift)
+    fill_without_finishing(edit world, vec2(108, 38) + shift, vec2(112, 50) + shift)
   }
 
   world.finish_stroke(before)
@@ -318,7 +310,7 @@ test "however a bank is drawn at a sluice, and its gates are worked, each eel ke
   var kept = 0
   for _ in 0..40 {
     // The gates may shut on the eels.
-    eels = sluices.crowd(running, sluice.middle(), 5.0, 4 + chance.below(30))
+    eels = crowd(running, sluice.middle(), 5.0, 4 + chance.below(30))
     crowded = delta.with_only(running, eels)
     before = with_sluices(crowded, sluices.Sluice.all.filter(_ => chance.chance(0.4)))
     bends = List.filled_by(2 + chance.below(3), _ => {
@@ -326,7 +318,7 @@ test "however a bank is drawn at a sluice, and its gates are worked, each eel ke
     })
 
     var world = copy before
-    for k in 1..bends.size { drag(edit world, bends[k - 1], bends[k]) }
+    for k in 1..bends.size { fill_without_finishing(edit world, bends[k - 1], bends[k]) }
     world.finish_stroke(before.plan)
     for k in 1..bends.size {
       expect eels_under(world, bends[k - 1], bends[k]).all(one => is_inside(world, one))
@@ -353,7 +345,7 @@ test "however a bank is drawn at a sluice, and its gates are worked, each eel ke
 fn has_way_off(world: Delta, plan: Land, start: Int, highest: F32) -> Bool {
   var frontier: List<Int> = [start], seen = Set.of([start])
   while frontier.pop() is some(cell) {
-    for next in [cell - 1, cell + 1, cell - width, cell + width] {
+    for next in cells_beside(cell) {
       if seen.has(next) or not world.water.is_open[next] { continue }
       if world.land.bed[next] >= highest { continue }
       if world.land.bed[next] >= plan.bed[next] { return true }
@@ -377,14 +369,6 @@ fn meddle(edit worlds: List<Delta>, edit chance: random.Rng, near: Vec2, past: [
       6 => world.toggle(sluices.Sluice.all[sluice])
       else => world.restore(works)
     }
-  }
-}
-
-fn expect_calm(world: Delta) {
-  expect world.water.depth.all(depth => 0.0 <= depth < 5.0)
-  expect world.water.salt.all(salt => 0.0 <= salt <= 1.0001)
-  for one in world.shoal.eels.filter(Eel.is_in_delta) {
-    expect world.land.can_flood(grid.cell_at(one.at))
   }
 }
 
@@ -438,10 +422,10 @@ test "whatever is dug, filled or undone, eels keep their ground and a way off, a
 test "spent eels find their way off any bank, and then its stakes go" {
   set_time_limit(10m)
   seed = each(0..12)
-  var world = delta.dug_about(seed), chance = random.new(seed)
+  var world = dug_about(seed), chance = random.new(seed)
   world.run_for(48)
   places = chart.channels.flat_map(channel => channel.course()).filter(at => at.x < 135.0)
-  ways = delta.seaways(world, highest: -0.5)
+  ways = seaways(world, highest: -0.5)
   reached = places.filter(at => ways.has(grid.cell_at(at)) and chart.inland(at) > 10.0)
   middle = reached[chance.below(reached.size)]
   half = direction(F32(chance.float()) * 6.3) * 12.0

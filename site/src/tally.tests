@@ -2,6 +2,7 @@ import random
 import shading { vec2 }
 import ./delta { Delta }
 import ./eel
+import ./testing/scenes { dig_to_heron_pool }
 
 // The page opens on this delta.
 fn opening() -> (Delta, Tally) {
@@ -34,7 +35,7 @@ test "a fresh count shows what a cut to Heron Pool did" {
   set_time_limit(10m)
   var world = Delta.at_dusk(1)
   world.run_for(6 * 60)
-  world.dig(vec2(115, 42), vec2(138, 47))
+  dig_to_heron_pool(edit world)
   tally = afresh(world)
   world.run_for(18 * 60)
   expect arrivals(tally, world) == [4206, 0, 820]
@@ -89,7 +90,7 @@ test "whenever it's begun, a count has exactly the eels that were seen to arrive
   set_time_limit(5m)
   var world = Delta.at_dusk(2), chance = random.new(2), busy_counts = 0
   world.toggle(:mere)
-  world.dig(vec2(115, 42), vec2(138, 47))
+  dig_to_heron_pool(edit world)
 
   // By the end, newcomers have taken the places of eels that were counted earlier.
   for _ in 0..12 {

@@ -3,6 +3,7 @@ import shading { Vec2, vec2 }
 import test_tabs { TestColor, becomes_true, css, wait }
 import ../grid
 import ../picture/posts
+import ../testing/scenes
 import ./viewer {
   color_of, dam_trunk, drag, is_earth, is_flame, is_water, lantern_for, large_window, ledger,
   open_delta, open_paused, press_times, refresh_picture, reload_paused, stakes_notice, tap,
@@ -98,7 +99,7 @@ test "a drag of Fill raises fresh earth at once, with stakes round the eels, and
   expect is_earth(color_of(tab, bank)) and tab.is_visible(stakes_notice) and ledger(tab) == counts
 
   var world = twin()
-  world.fill(vec2(126, 24), vec2(132, 38))
+  scenes.dam_trunk(edit world)
   stakes = posts.places(world.water).map(at => color_of(tab, at))
   expect stakes.size > 10 and stakes.all(color => color.r > 170 and color.r > color.b)
 }

@@ -1,11 +1,12 @@
 // What the page's tests share: ways to open it, to work it and to read it, as a viewer would.
-import shading { Vec2, direction, vec2 }
+import shading { Vec2, direction }
 import test_tabs { BrowserTab, TestColor, css, open_blank_tab, wait }
 import ../chart
 import ../delta { Delta, Works }
 import ../grid
 import ../keeping
 import ../places { Headwater }
+import ../testing/scenes { heron_cut, trunk_dam }
 
 // ## Opening the page
 
@@ -103,12 +104,12 @@ pub fn press_times(tab: BrowserTab, key: Str, times: Int) {
 
 pub fn dam_trunk(tab: BrowserTab) {
   tab.press("4")
-  drag(tab, vec2(126, 24), vec2(132, 38))
+  drag(tab, trunk_dam.from, trunk_dam.to)
 }
 
 pub fn dig_to_heron_pool(tab: BrowserTab) {
   tab.press("2")
-  drag(tab, vec2(115, 42), vec2(138, 47))
+  drag(tab, heron_cut.from, heron_cut.to)
 }
 
 // Undoes until there's nothing left to undo, and returns how many steps that took.
