@@ -13,13 +13,11 @@ import ./sky { Sky }
 import ./sluices { Gate, Gates, Sluice }
 import ./smell
 import ./stakes
+import ./ticks { tick, tick_seconds, ticks_in }
 import ./water { Water }
 
-pub const step_seconds = 1.0 / 30.0
-const tick = F32(step_seconds)
-
-// Ground that's no longer needed rises once in this many steps.
-const steps_between_rises = 15
+// Ground that's no longer needed rises once in this many ticks.
+const ticks_between_rises = 15
 
 // `plan` is the ground as the viewer has left it. `land` is the same, except where it's staked,
 // and waiting for eels to leave before it rises.
@@ -225,20 +223,20 @@ fn Delta.raise_ground(edit self) {
 
 // ## Passing time
 
-// Moves the water and the eels on by a step, and now and then the ground that's waiting for them.
+// Moves the water and the eels on by a tick, and now and then the ground that's waiting for them.
 pub fn Delta.advance(edit self) {
   claim if stepped(old self) returns moved { @has_spared_eels_since(moved) }
   claim identical(@plan, old @plan)
 
   @step()
   proof ways_off_are_open(self)
-  if (@time / step_seconds).round().to_int_clamped() % steps_between_rises == 0 { @raise_ground() }
+  if (@time / tick_seconds).round().to_int_clamped() % ticks_between_rises == 0 { @raise_ground() }
 }
 
 pub fn Delta.step(edit self) {
   spec before = old @shoal.eels
 
-  // Each eel that's on its way takes one step, by the senses of its own place.
+  // Each eel that's on its way moves on by one tick, by the senses of its own place.
   claim every k, one in before {
     if one.is_in_delta() and @senses_at(one.at) returns senses {
       identical(@shoal.eels[k], one.stepped(senses, tick, @water))
@@ -297,7 +295,7 @@ pub fn Delta.step(edit self) {
     }
   }
 
-  @step_under(sky.at(@time + step_seconds))
+  @step_under(sky.at(@time + tick_seconds))
   prove every k, one in before {
     if one.stage == :resting and @shoal.eels[k].stage != :resting and not one.is_spent() {
       if @senses_at(one.at) returns senses { senses.salt_change == :rising }
@@ -309,7 +307,7 @@ pub fn Delta.step(edit self) {
 fn Delta.step_under(edit self, now: Sky) {
   spec before = old @shoal.eels
 
-  claim identical(@time, old @time + step_seconds) and @shoal.eels.size >= before.size
+  claim identical(@time, old @time + tick_seconds) and @shoal.eels.size >= before.size
   claim identical((@plan, @land, @gates, @lamps), old (@plan, @land, @gates, @lamps))
   claim identical(@water.is_staked, old @water.is_staked)
   claim every k, one in @shoal.eels {
@@ -332,7 +330,7 @@ fn Delta.step_under(edit self, now: Sky) {
     }
   }
 
-  @time += step_seconds
+  @time += tick_seconds
   @water.step(@land, now.sea_level, tick)
   @admit_eels(now)
   spec admitted = @shoal.eels
@@ -364,7 +362,7 @@ fn Delta.step_under(edit self, now: Sky) {
 }
 
 pub fn Delta.run_for(edit self, seconds: Int) {
-  for _ in 0..seconds * 30 { @advance() }
+  for _ in 0..ticks_in(seconds) { @advance() }
 }
 
 // Each flood brings a new pulse of eels to the mouths of the river.
@@ -499,7 +497,7 @@ proof fn closed_off_water_has_no_smell(delta: Delta, pound: Set<Int>, cell: Int)
   }
 }
 
-// An eel that enters where there's a smell can't cross into closed water in its first step.
+// An eel that enters where there's a smell can't cross into closed water in its first tick.
 proof fn newcomer_is_open_to_sea(delta: Delta, flow: Water, from: Int, to: Int) {
   require 0 <= from < grid.cell_count, 0 <= to < grid.cell_count
   require identical((flow.is_open, flow.is_staked), (delta.water.is_open, delta.water.is_staked))

@@ -2,6 +2,7 @@ import shading { fract, vec2 }
 import ./places { Headwater }
 import ./testing/checks { expect_calm, older_than, seaways }
 import ./testing/scenes { dig_to_heron_pool, dug_about, fill_and_finish_stroke, laid_out }
+import ./ticks { ticks_per_second }
 
 fn mean_inland(delta: Delta, first: Int) -> F32 {
   delta.shoal.eels[..first].sum(one => chart.inland(one.at)) / F32(first)
@@ -98,9 +99,9 @@ fn has_fresh_mark(delta: Delta, at: Vec2) -> Bool {
   })
 }
 
-// Steps for a second, and checks the spec's rules after each step.
+// Runs for a second, and checks the spec's rules after each tick.
 fn run_by_the_rules(edit delta: Delta) {
-  for _ in 0..30 {
+  for _ in 0..ticks_per_second {
     (before, old_salt) = (copy delta.shoal.eels, copy delta.water.salt)
     delta.step()
     expect before.size <= delta.shoal.eels.size
@@ -287,7 +288,7 @@ fn strew_spent_eels(delta: Delta) -> List<eel.Eel> {
 
 // Runs the delta with some more eels in it. None may move faster than the water and its own tail.
 fn run_with(edit delta: Delta, edit eels: List<eel.Eel>, seconds: Int) {
-  for _ in 0..seconds * 30 {
+  for _ in 0..ticks_in(seconds) {
     delta.step()
     for edit one in eels {
       if not one.is_in_delta() { continue }
@@ -436,7 +437,7 @@ test "wherever the highest tides leave an eel, even the lowest bring it water to
   var dry = delta.shoal.eels.filter(one => one.is_in_delta() and ways.has(grid.cell_at(one.at)))
   expect dry.size > 500
   delta.run_for(190)
-  for _ in 0..24 * 30 {
+  for _ in 0..ticks_in(24) {
     delta.step()
     dry.retain(one => delta.senses_at(one.at).depth < eel.least_depth)
   }
@@ -502,8 +503,9 @@ fn night(sea_level: F32, is_flooding: Bool) -> Sky {
 
 // Runs a delta through one long night, under any tide at all.
 fn run_under(edit delta: Delta, seconds: Int, tide: fn(F32) -> F32) {
-  for k in 0..seconds * 30 {
-    (sea_level, next) = (tide(F32(k) / 30.0), tide(F32(k + 1) / 30.0))
+  for k in 0..ticks_in(seconds) {
+    (sea_level, next) =
+      (tide(F32(k) / F32(ticks_per_second)), tide(F32(k + 1) / F32(ticks_per_second)))
     delta.step_under(night(sea_level, next > sea_level))
   }
 }
@@ -543,11 +545,11 @@ test "spent eels leave on a tide that keeps to no schedule, rising as the water 
   expect spent > 400
 
   var rises = 0
-  for k in 0..4 * 60 * 30 {
+  for k in 0..ticks_in(4 * 60) {
     (before, old_depth) = (copy delta.shoal.eels, copy delta.water.depth)
 
     // With no flood to bring them, no newcomers take the places of those that leave.
-    delta.step_under(night(wild_tide(F32(k) / 30.0), false))
+    delta.step_under(night(wild_tide(F32(k) / F32(ticks_per_second)), false))
     for slot, one in before {
       if not one.is_spent() or one.stage != :resting { continue }
       cell = grid.cell_at(one.at)

@@ -88,7 +88,7 @@ pub type Eel {
   least_faintness: Int? = none,
   seconds_thwarted: F32 = 0.0,
 }
-  // Between steps the picture moves an eel on at its velocity, so a buried one must have none.
+  // Between ticks the picture moves an eel on at its velocity, so a buried one must have none.
   claim @stage != :resting or identical(@velocity, Vec2.zero())
   claim 0.0 <= @boldness <= 1.0 and 0.0 <= @restlessness <= 1.0
 
@@ -106,7 +106,7 @@ pub fn Eel.is_spent(self) -> Bool { @age > endurance }
 pub fn Eel.step<W: Waterway>(edit self, senses: Senses, seconds: F32, way: W) {
   spec was = old @stage
 
-  // Buried eels never drift, not even in the step in which they dig in or come out.
+  // Buried eels never drift, not even in the tick in which they dig in or come out.
   claim if was == :resting or @stage == :resting { identical(@at, old @at) }
 
   // An eel rises when nothing that it senses holds it back, and only then.
@@ -147,7 +147,7 @@ pub fn Eel.step<W: Waterway>(edit self, senses: Senses, seconds: F32, way: W) {
   @remember(senses, seconds)
 }
 
-// The eel after a step, for claims to compare with.
+// The eel after a tick, for claims to compare with.
 pub fn Eel.stepped<W: Waterway>(self, senses: Senses, seconds: F32, way: W) -> Eel {
   var next = copy self
   next.step(senses, seconds, way)

@@ -1,10 +1,11 @@
-const tick: F32 = 1.0 / 30.0
+import ./ticks { tick, ticks_in }
+
 const dark_stream = Senses { salt: 0.5, current: vec2(2, 0), depth: 1.5, light: 0.05 }
 const flood = Senses { ..dark_stream, salt: 0.55, salt_change: :rising }
 
 // Keeps an eel in the same water for a while. Each second, the salt is multiplied by `salting`.
 fn live(edit eel: Eel, senses: Senses, seconds: Int, salting: F32 = 1.0) {
-  for k in 0..seconds * 30 {
+  for k in 0..ticks_in(seconds) {
     salt = senses.salt * salting.pow(F32(k) * tick)
     salt_change: Change = if salting > 1.0 {
       :rising

@@ -1,9 +1,10 @@
 import ./delta { Delta }
 import ./grid
+import ./ticks { ticks_in, ticks_per_second }
 
 test "the card says that the salt is falling when it falls fastest over an eel that can't taste it" {
   var world = Delta.at_dusk(1), fastest: F32 = 0.0, reading = ""
-  for _ in 0..24 * 30 {
+  for _ in 0..ticks_in(24) {
     before = copy world.water.salt
     world.step()
     for one in world.shoal.eels.filter(one => one.is_in_delta()) {
@@ -13,7 +14,7 @@ test "the card says that the salt is falling when it falls fastest over an eel t
     }
   }
 
-  expect fastest * sea_salt * 30.0 > 1.0
+  expect fastest * sea_salt * F32(ticks_per_second) > 1.0
   expect reading.cut_text(", ").1 == "falling"
 }
 
@@ -21,7 +22,7 @@ test "every eel's card says what the salt in its cell has just done, even under 
   var world = Delta.at_dusk(1), told = Set<Text>()
   world.toggle(:north)
   world.toggle(:south)
-  for _ in 0..24 * 30 {
+  for _ in 0..ticks_in(24) {
     before = copy world.water.salt
     world.step()
     for one in world.shoal.eels.filter(one => one.is_in_delta()) {

@@ -18,7 +18,7 @@ pub fn Journey.nearest(all: Shoal, at: Vec2, reach: F32) -> Journey? {
   Journey { slot, swimmer, trail: [Step { at: swimmer.at, is_rest: swimmer.stage == :resting }] }
 }
 
-// Call this after every step of the shoal.
+// Call this after every tick.
 pub fn Journey.keep_up(edit self, all: Shoal) {
   claim @slot == old @slot
   claim identical(
@@ -105,7 +105,7 @@ spec fn tells_of_smell(story: Str, smells_sea: Bool) -> Bool {
   }
 }
 
-// This goes by what the eel does in a step, and not by the doubt that the card is made from.
+// This goes by what the eel does in a tick, and not by the doubt that the card is made from.
 spec fn rises(one: Eel, senses: Senses) -> Bool {
   one.stepped(senses, 0.0, NoWay {}).stage == :traveling
 }

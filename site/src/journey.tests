@@ -2,12 +2,13 @@ import shading { vec2 }
 import ./delta { Delta }
 import ./sluices { Sluice }
 import ./testing/checks { older_than }
+import ./ticks { tick, ticks_in }
 
 const stream = Senses { salt: 0.5, current: vec2(2, 0), depth: 1.5, light: 0.0 }
 
 fn swim(edit all: Shoal, edit followed: Journey, senses: Senses) {
-  for _ in 0..90 {
-    _ = all.step(1.0 / 30.0, _ => senses, eel.OpenWater {})
+  for _ in 0..ticks_in(3) {
+    _ = all.step(tick, _ => senses, eel.OpenWater {})
     followed.keep_up(all)
   }
 }
@@ -65,12 +66,12 @@ test "a spent eel's story says whether it can smell the sea, and only then that 
   expect following(spent).story(scented)
     == "Spent, and buried. It can smell the sea. It's about to rise."
 
-  spent.step(falling, 1.0 / 30.0, eel.OpenWater {})
+  spent.step(falling, tick, eel.OpenWater {})
   expect following(spent).story(scented) == "Spent, and heading back to sea. It can smell the sea."
   expect following(spent).story(falling) == "Spent, and swimming. It can't smell the sea."
 
   // The smell gets no stronger, so it runs out of patience.
-  for _ in 0..70 * 30 { spent.step(scented, 1.0 / 30.0, eel.OpenWater {}) }
+  for _ in 0..ticks_in(70) { spent.step(scented, tick, eel.OpenWater {}) }
   expect following(spent).story(scented) == "Spent, and swimming. It can smell the sea."
 }
 

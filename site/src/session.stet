@@ -3,7 +3,7 @@ import shading { Vec2 }
 import extra/gestures { Motion }
 import extra/undo
 import widgets/toasts
-import ./delta { Delta, Works, step_seconds }
+import ./delta { Delta, Works }
 import ./journey { Journey }
 import ./keeping
 import ./lamps { Outcome }
@@ -12,6 +12,7 @@ import ./lens { Lens }
 import ./places { Headwater }
 import ./sluices { Sluice }
 import ./tally { Tally }
+import ./ticks { tick_seconds }
 
 pub table Pace | speed: F64 {
   paused       | 0.0
@@ -20,7 +21,7 @@ pub table Pace | speed: F64 {
 }
 
 // A slow machine falls behind the clock, and doesn't try to make up more than this in one frame.
-const most_steps_at_once = 8.0
+const most_ticks_at_once = 8.0
 
 pub var pace = Pace.natural
 pub var world = Delta.at_dusk(1, kept_works())
@@ -30,25 +31,25 @@ pub var followed: Journey? = none
 pub live gates = @world.gates.all
 pub live has_stakes = not @world.water.stakes.is_empty()
 
-// The world's time, in steps that are coarse enough to spare the page a redraw on most frames.
+// The world's time, in tenths of a second, which spares the page a redraw on most frames.
 pub live clock = (@world.time * 10.0).floor() / 10.0
 
 // The lens eases to this scale when it begins to follow an eel.
 const close_up = 3.5
 var is_closing_in = false
 
-// Time that has passed, but that's less than a step.
+// Time that has passed, but that's less than a tick.
 pub var unspent = 0.0
 
 // Takes the seconds that have passed for the viewer, and returns those that have for the world.
 pub fn pass_time(seconds: F64) -> F64 {
-  passed = min(seconds * @pace.speed, most_steps_at_once * step_seconds)
+  passed = min(seconds * @pace.speed, most_ticks_at_once * tick_seconds)
   @unspent += passed
   unreached = Headwater.all.filter(home => @world.shoal.arrived_at(home) == 0)
-  while @unspent >= step_seconds {
+  while @unspent >= tick_seconds {
     @world.advance()
     if edit @followed is some(journey) { journey.keep_up(@world.shoal) }
-    @unspent -= step_seconds
+    @unspent -= tick_seconds
   }
 
   announce_arrivals(unreached)

@@ -85,7 +85,7 @@ pub fn Shoal.step<W: Waterway>(
 
   claim @eels.size == before.size and @entered == old @entered
 
-  // Each eel takes one step, by the senses of the place where it was, and by nothing else.
+  // Each eel moves on by one tick, by the senses of the place where it was, and by nothing else.
   claim every k, one in before {
     identical(@eels[k], one.stepped(sense(one.at), seconds, way))
   }

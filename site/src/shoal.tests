@@ -1,6 +1,5 @@
 import shading { vec2 }
-
-const tick: F32 = 1.0 / 30.0
+import ./ticks { tick, ticks_in }
 
 // Each row of this little world has its own fate.
 fn sense(at: Vec2) -> Senses {
@@ -21,7 +20,7 @@ fn admit_to_row(edit shoal: Shoal, row: Int, count: Int) {
 test "the census tells the four fates apart, and each rest is reported once" {
   var shoal = Shoal(), rests = 0
   for row in 0..4 { admit_to_row(edit shoal, row, row + 1) }
-  for _ in 0..60 { rests += shoal.step(tick, sense, eel.OpenWater {}).size }
+  for _ in 0..ticks_in(2) { rests += shoal.step(tick, sense, eel.OpenWater {}).size }
 
   expect shoal.census()
     == Census { entered: 10, traveling: 1, resting: 2, arrived: 3, carried_out: 4 }

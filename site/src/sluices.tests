@@ -3,6 +3,7 @@ import ./delta { Delta }
 import ./land { Land }
 import ./testing/checks { cells_beside }
 import ./testing/scenes { crowd }
+import ./ticks { ticks_in }
 
 // Every cell that an eel could get to from a place at any tide, even by cutting corners.
 fn reachable(from: Vec2, gates: Gates) -> Set<Int> {
@@ -43,10 +44,10 @@ fn past(sluice: Sluice, at: Vec2) -> F32 {
   (at - sluice.middle()).dot(sluice.half_wall().perpendicular().normalize_or_zero())
 }
 
-// Runs for some steps, and counts the times that an eel crosses the line of the wall.
-fn run_counting_crossings(edit world: Delta, sluice: Sluice, steps: Int) -> Int {
+// Runs for some seconds, and counts the times that an eel crosses the line of the wall.
+fn run_counting_crossings(edit world: Delta, sluice: Sluice, seconds: Int) -> Int {
   var crossings = 0
-  for _ in 0..steps {
+  for _ in 0..ticks_in(seconds) {
     before = copy world.shoal.eels
     world.step()
     for k, one in before {
@@ -77,8 +78,8 @@ test "gates that shut on a passing pulse let no eel through, on the flood or on 
       one.stage == :traveling and not shut.water.can_swim_at(one.at)
     })
 
-    expect run_counting_crossings(edit shut, sluice, 26 * 30) == 0
-    would_have_crossed += run_counting_crossings(edit open, sluice, 3 * 30)
+    expect run_counting_crossings(edit shut, sluice, 26) == 0
+    would_have_crossed += run_counting_crossings(edit open, sluice, 3)
     world.run_for(3)
   }
 

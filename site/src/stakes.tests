@@ -7,6 +7,7 @@ import ./testing/checks { cells_beside, expect_calm, older_than, seaways, smells
 import ./testing/scenes {
   crowd, dam_trunk, dig_to_heron_pool, dug_about, fill_and_finish_stroke, fill_without_finishing,
 }
+import ./ticks { ticks_in }
 
 fn every_cell() -> List<Int> { List.filled_by(grid.cell_count, cell => cell) }
 
@@ -18,7 +19,7 @@ fn eels_inside(world: Delta) -> List<Eel> { world.shoal.eels.filter(one => is_in
 
 // Runs the world, and checks that no ground rises under an eel, and that none gets in.
 fn run_watching_stakes(edit world: Delta, seconds: Int) {
-  for _ in 0..seconds * 30 {
+  for _ in 0..ticks_in(seconds) {
     if world.water.stakes.is_empty() {
       world.advance()
       continue
@@ -150,7 +151,7 @@ test "an eel at the back of a dam keeps a narrow way to the front, which closes 
   way = world.water.stakes.map(grid.center)
   expect 5 <= way.size <= 9 and way.all(at => at.x < 131.0) and way.any(at => at.x < 127.0)
 
-  for _ in 0..120 * 30 {
+  for _ in 0..ticks_in(120) {
     if eels_inside(world).is_empty() { break }
     world.advance()
   }

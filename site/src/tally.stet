@@ -1,10 +1,10 @@
 // The counts as the viewer sees them. The delta's own never go back, since its eels' numbers and
 // its elvers come from them. So a Tally remembers where those stood when it began, and subtracts.
 import shading { Vec2 }
-import ./delta { step_seconds }
 import ./eel { Senses, Stage, Waterway }
 import ./places { Headwater }
 import ./shoal { Census, Shoal }
+import ./ticks { tick_seconds }
 
 // `began` is the world's time. The earlier journeys are those that had ended by then.
 pub type Tally { began: F64, earlier_arrivals: [Int; 3] = [0, 0, 0], earlier_carried_out: Int = 0 }
@@ -54,8 +54,8 @@ pub fn Tally.census(self, all: Shoal) -> Census {
 
 // How long the count has run, as in "12:05".
 pub fn Tally.age(self, time: F64) -> Text {
-  // The world's time is a sum of steps, and rounding can leave it just short of a whole second.
-  seconds = (time - @began + step_seconds / 2.0).floor().to_int_clamped()
+  // The world's time is a sum of ticks, and rounding can leave it just short of a whole second.
+  seconds = (time - @began + tick_seconds / 2.0).floor().to_int_clamped()
   "{seconds / 60}:{(seconds % 60).zero_pad(2)}"
 }
 

@@ -3,6 +3,7 @@ import shading { vec2 }
 import ./delta { Delta }
 import ./eel
 import ./testing/scenes { dig_to_heron_pool }
+import ./ticks { ticks_in }
 
 // The page opens on this delta.
 fn opening() -> (Delta, Tally) {
@@ -51,7 +52,8 @@ test "a fresh count shows what a lamp on the trunk did" {
   expect arrivals(tally, world) == [850, 0, 0]
 }
 
-test "a count's age turns over on the very step of each second, and goes on past an hour" {
+// This spells out README.md's 30 ticks to a second, so that it fails if that changes.
+test "a count's age turns over on the very tick of each second, and goes on past an hour" {
   set_time_limit(40m)
   var (world, tally) = opening()
   for minutes in 0..=75 {
@@ -96,7 +98,7 @@ test "whenever it's begun, a count has exactly the eels that were seen to arrive
   for _ in 0..12 {
     tally = afresh(world)
     var watch = Watch(world.shoal)
-    for _ in 0..chance.below(80 * 30) {
+    for _ in 0..chance.below(ticks_in(80)) {
       world.advance()
       watch.look(world.shoal)
     }

@@ -111,16 +111,17 @@ pub fn lift_key(event: KeyEvent) {
 
 const middle = (0.5, 0.5)
 
-// The ring crosses the longer side of the window in this many steps, and keeps one from its edges.
-const ring_steps = 80.0
+// The ring crosses the longer side of the window in this many strides, and keeps one from its
+// edges.
+const ring_strides = 80.0
 
 // At an edge of the window, it's the map that moves.
 fn move_ring(across: F64, down: F64, is_dragging: Bool) {
   (from, shares) = (under_ring(), @ring else middle)
   (width, height) = (session.lens.width, session.lens.height)
-  step = max(width, height) / ring_steps
-  (wanted_x, wanted_y) = (shares.0 * width + across * step, shares.1 * height + down * step)
-  (x, y) = (min(max(wanted_x, step), width - step), min(max(wanted_y, step), height - step))
+  stride = max(width, height) / ring_strides
+  (wanted_x, wanted_y) = (shares.0 * width + across * stride, shares.1 * height + down * stride)
+  (x, y) = (min(max(wanted_x, stride), width - stride), min(max(wanted_y, stride), height - stride))
   @ring = (x / width, y / height)
   if (x, y) != (wanted_x, wanted_y) {
     session.pan_lens(Motion { x, y, dx: x - wanted_x, dy: y - wanted_y })

@@ -12,7 +12,7 @@ import ./smell { Smell }
 const gravity: F32 = 105.0
 const drag: F32 = 0.28
 
-// At this speed and 30 steps a second, a cell can't lose more water than it has, even by all four
+// At this speed and 30 ticks a second, a cell can't lose more water than it has, even by all four
 // of its sides.
 const top_speed: F32 = 6.0
 
@@ -28,7 +28,7 @@ data Spring { cell: Int, level: F32, grip: F32 }
 const sea_grip: F32 = 12.0
 
 // The flow out through one side of every cell, into the cell that's `stride` farther on. `volume`
-// is the water that crossed in the last step. Plain lists of numbers are what a browser runs
+// is the water that crossed in the last tick. Plain lists of numbers are what a browser runs
 // fastest.
 pub type Flows { stride: Int, pub readonly speed: List<F32>, volume: List<F32> }
 
@@ -240,12 +240,12 @@ pub fn Water.current_at(self, at: Vec2) -> Vec2 {
   vec2(grid.sample(@east.speed, at - vec2(0.5, 0)), grid.sample(@south.speed, at - vec2(0, 0.5)))
 }
 
-// How much deeper a cell got in the last step. It's negative where the water is falling.
+// How much deeper a cell got in the last tick. It's negative where the water is falling.
 pub fn Water.deepening_in(self, cell: Int) -> F32 {
   if @is_open[cell] { @depth[cell] - @last_depth[cell] } else { 0.0 }
 }
 
-// Which way a cell's salt went in the last step.
+// Which way a cell's salt went in the last tick.
 pub fn Water.salt_change_in(self, cell: Int) -> Change {
   if not @is_open[cell] { return :steady }
   (now, before) = (@salt[cell], @last_salt[cell])
@@ -267,11 +267,11 @@ fn Water.saltier_by(self, cell: Int, other: Int) -> F32 {
 
 // ## Flowing
 
-// A step has to be at most a thirtieth of a second.
+// `seconds` has to be at most a tick.
 pub fn Water.step(edit self, land: Land, sea_level: F32, seconds: F32) {
   claim identical((@is_open, @is_staked, @smell), old (@is_open, @is_staked, @smell))
 
-  // What an eel feels of a cell's changes is just what has happened to that cell in this step.
+  // What an eel feels of a cell's changes is just what has happened to that cell in this tick.
   claim every cell in 0..grid.cell_count { @tells_change_since(old self, cell) }
 
   @flow(land.bed, seconds)
@@ -364,7 +364,7 @@ fn Water.salt_from(self, cell: Int, other: Int, inflow: F32, seconds: F32) -> F3
 
 // ## Proofs
 
-// Whether two waters are the same round a place, now and a step ago.
+// Whether two waters are the same round a place, now and a tick ago.
 pub spec fn Water.agrees_near(self, other: Water, at: Vec2) -> Bool {
   grid.agree_near(@depth, other.depth, at)
     and grid.agree_near(@last_depth, other.last_depth, at)

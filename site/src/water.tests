@@ -1,6 +1,6 @@
 import ./sky
+import ./ticks { tick, ticks_in, ticks_per_second }
 
-const tick: F32 = 1.0 / 30.0
 const north_arm: Vec2 = vec2(88, 22)
 
 // Runs for some seconds from low water, and returns the current and the salt at a place, once a
@@ -8,9 +8,9 @@ const north_arm: Vec2 = vec2(88, 22)
 fn watch(edit water: Water, ground: Land, at: Vec2, seconds: Int) -> List<(F32, F32)> {
   cell = grid.cell_at(at)
   var readings = List<(F32, F32)>()
-  for k in 0..seconds * 30 {
-    water.step(ground, sky.at(F64(k) / 30.0).sea_level, tick)
-    if k % 30 == 0 {
+  for k in 0..ticks_in(seconds) {
+    water.step(ground, sky.at(F64(k) / F64(ticks_per_second)).sea_level, tick)
+    if k % ticks_per_second == 0 {
       readings.push((water.current_at(grid.center(cell)).x, water.salt[cell]))
     }
   }
@@ -35,7 +35,7 @@ test "flowing neither makes nor loses water, however it sloshes" {
   for cell in grid.cells_near(vec2(30, 40), vec2(60, 33), 5.0) { water.depth[cell] += 2.0 }
 
   before = water.depth.sum(depth => F64(depth))
-  for _ in 0..300 { water.flow(ground.bed, tick) }
+  for _ in 0..ticks_in(10) { water.flow(ground.bed, tick) }
   expect water.depth.sum(depth => F64(depth)).is_near(before, 0.01)
   expect water.salt.all(salt => 0.0 <= salt <= 1.0)
 }

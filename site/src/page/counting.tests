@@ -3,6 +3,7 @@ import shading { vec2 }
 import test_tabs { BrowserTab, TestColor, becomes_true, css, wait }
 import ../chart
 import ../places { Headwater }
+import ../ticks { ticks_per_second }
 import ./viewer {
   color_of, counted_for, dig_to_heron_pool, elvers_seen, full_notice, headwater_counts, kept_by,
   ledger, ledger_of, open_delta, open_paused, press_times, refresh_picture, reload_paused, tap,
@@ -23,10 +24,10 @@ test "the ledger shows the census, and the tide's state is given in words" {
     == ["Traveling", "Resting", "Arrived upstream", "Carried to sea", "Entered"]
   expect tab.is_visible("Night, tide rising at the coast")
 
-  // The page's clock starts a few frames late, so it's at one of these steps.
+  // The page's clock starts a few frames late, so it's at one of these ticks.
   var world = twin(), candidates = List<List<Text>>()
   world.run_for(22)
-  for _ in 0..=30 {
+  for _ in 0..=ticks_per_second {
     candidates.push(ledger_of(world))
     world.step()
   }

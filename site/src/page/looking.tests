@@ -3,6 +3,7 @@ import random
 import shading { direction, vec2 }
 import test_tabs { BoundingBox, BrowserTab, css, wait }
 import ../journey { Journey }
+import ../ticks { ticks_in }
 import ./viewer {
   color_of, drag, large_window, ledger, ledger_of, open_delta, open_paused, press_times,
   refresh_picture, tap, twin,
@@ -100,9 +101,9 @@ test "through two tides, a card tells its own eel's story, and its salt never be
     copy (buried.min_by(one => (one.at - vec2(88, 22)).length()) else panic("none is buried")).at
   var followed = Journey.nearest(world.shoal, start, 0.1) else panic("no eel is there")
 
-  // The counts tell which step the page has got to.
+  // The counts tell which tick the page has got to.
   var moments = List<(List<Text>, Text)>()
-  for _ in 0..50 * 30 {
+  for _ in 0..ticks_in(50) {
     world.step()
     followed.keep_up(world.shoal)
     moments.push((ledger_of(world), followed.story(world.senses_at(followed.swimmer.at))))

@@ -24,7 +24,7 @@ const silver: Rgb = rgb(0.56, 0.8, 1.0)
 // `shown` is the share of its length that's out of the mud, and `fade` is 0.0 as it comes and goes.
 pub data Figure { head: Vec2, heading: Vec2, shown: F32, fade: F32, phase: F32, tint: Rgb }
 
-// `ahead` is the time since the last step, which keeps motion smooth at any frame rate.
+// `ahead` is the time since the last tick, which keeps motion smooth at any frame rate.
 pub fn figures(eels: [Eel], ahead: F32) -> List<Figure> {
   eels.filter_map(one => figure(one, ahead))
 }

@@ -19,7 +19,7 @@ import ./survey { Survey }
 import ./trail
 import ./trees
 
-// `ahead` is how far the clock is past the world's last step, and `passed` is how far it has moved
+// `ahead` is how far the clock is past the world's last tick, and `passed` is how far it has moved
 // since the last frame. If `is_new_world`, that frame showed some other world.
 pub data Shot { lens: Lens, followed: Journey?, ahead: F64, passed: F64, is_new_world: Bool }
 
