@@ -211,7 +211,7 @@ fn Delta.raise_ground(edit self) {
   if rising.any(cell => @plan.can_flood(cell)) {
     @water.reshape(@land, @gates.walls(), @water.stakes.filter(cell => is_needed[cell]))
   } else {
-    @water.shut_off(rising)
+    @water.reshape_filled(rising)
     proof smell.still_fits(
       @water.smell, was.smell, rising, @land, old_land, @water.is_open, was.is_open,
     )

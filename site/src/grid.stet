@@ -20,6 +20,14 @@ pub fn is_inner(cell: Int) -> Bool {
   0 < cell % width < width - 1 and 0 < cell / width < height - 1
 }
 
+// The four cells that share a side with an inner one.
+pub fn neighbors(cell: Int) -> [Int; 4] { [cell - 1, cell + 1, cell - width, cell + width] }
+
+// Whether a move from one cell to another leads in past stakes, which no eel can do.
+pub fn is_fenced(is_staked: [Bool], from: Int, to: Int) -> Bool {
+  is_staked[to] and not is_staked[from]
+}
+
 pub spec fn share_a_side(cell: Int, other: Int) -> Bool {
   (cell % width - other % width).abs() + (cell / width - other / width).abs() == 1
 }

@@ -3,7 +3,7 @@
 import shading { Vec2, vec2 }
 import ./chart
 import ./eel { Whiff }
-import ./grid { width }
+import ./grid { is_fenced, width }
 import ./land { Land }
 import ./places { Region }
 
@@ -50,18 +50,22 @@ pub fn Smell.new(land: Land, is_open: [Bool], is_staked: [Bool], source: Source 
     invariant smell.is_spreading(land, is_open, source, wafts.items(), none)
     invariant smell.fills(land, is_open, source, grid.cell_count) and smell.is_staked == is_staked
 
-    sides = [cell - 1, cell + 1, cell - width, cell + width]
+    sides = grid.neighbors(cell)
     for done, next in sides {
       invariant smell.is_spreading(land, is_open, source, wafts.items(), cell)
       invariant smell.faintness[cell] == faintness
       invariant every k in 0..done {
-        if is_open[sides[k]] and land.bed[cell] < 0.25 and not smell.is_fenced(sides[k], cell) {
+        if is_open[sides[k]]
+            and land.bed[cell] < 0.25
+            and not is_fenced(smell.is_staked, sides[k], cell) {
           smell.reaches(sides[k])
         }
       }
 
       if smell.reaches(next) or not is_open[next] or is_over_lip(land, cell, next) { continue }
-      if smell.is_fenced(next, cell) { continue }
+
+      // No eel gets in past stakes, so the smell mustn't lure one there.
+      if is_fenced(smell.is_staked, next, cell) { continue }
       fainter = faintness + fading_in(land, next)
       smell.enter(Waft { faintness: fainter, cell: next }, cell, edit wafts)
     }
@@ -100,9 +104,6 @@ fn is_over_lip(land: Land, from: Int, to: Int) -> Bool {
   land.bed[from] >= highest_lip and land.bed[to] < land.bed[from]
 }
 
-// No eel gets in past stakes, so the smell mustn't lure one there.
-fn Smell.is_fenced(self, from: Int, to: Int) -> Bool { @is_staked[to] and not @is_staked[from] }
-
 // Deep water carries the smell best, so it leads down the middle of a channel, and round a
 // headwater's pool if it can. One cell above the mean sea takes more from it than all of those
 // below could, so no short cut over the flats ever smells better than a way out.
@@ -139,7 +140,7 @@ fn Smell.pull(self, cell: Int, stride: Int) -> F32 {
 
 fn Smell.gain(self, from: Int, to: Int) -> Int {
   (some(here), some(there)) = (@faintness[from], @faintness[to]) else return 0
-  if @is_fenced(from, to) { 0 } else { max(here - there, 0) }
+  if is_fenced(@is_staked, from, to) { 0 } else { max(here - there, 0) }
 }
 
 // ## Proofs
@@ -196,7 +197,7 @@ pub spec fn Smell.feeds(self, from: Int, to: Int) -> Bool {
   grid.share_a_side(to, from)
     and @reaches(from)
     and @faintness_in(from) < @faintness_in(to)
-    and not @is_fenced(to, from)
+    and not is_fenced(@is_staked, to, from)
 }
 
 pub spec fn Smell.faintness_in(self, cell: Int) -> Int {
@@ -212,7 +213,7 @@ spec fn Smell.has_spread_from(self, cell: Int, land: Land, is_open: [Bool]) -> B
     if grid.share_a_side(cell, next)
         and is_open[next]
         and land.bed[cell] < 0.25
-        and not @is_fenced(next, cell) {
+        and not is_fenced(@is_staked, next, cell) {
       @reaches(next)
     }
   }
@@ -274,5 +275,5 @@ pub proof fn only_nearby_smell_is_felt(one: Smell, other: Smell, at: Vec2) {
   unfold Smell.whiff_in
   unfold Smell.pull
   unfold Smell.gain
-  unfold Smell.is_fenced
+  unfold is_fenced
 }

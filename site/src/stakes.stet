@@ -1,6 +1,6 @@
 // Which staked ground has to go on waiting, for the eels that are on it.
 import ./eel { Eel }
-import ./grid { width }
+import ./grid
 import ./land { Land }
 import ./sluices
 import ./smell { Smell, Source }
@@ -132,9 +132,7 @@ fn occupied(water: Water, eels: [Eel]) -> List<Int> {
 // No smell gets under shut gates, so an eel that's caught there also keeps the ways that start
 // beside it, in case it slips out.
 fn beside_gates(water: Water, cells: [Int]) -> List<Int> {
-  cells
-    .filter(cell => not water.is_open[cell])
-    .flat_map(cell => [cell - 1, cell + 1, cell - width, cell + width])
+  cells.filter(cell => not water.is_open[cell]).flat_map(cell => grid.neighbors(cell))
 }
 
 // Says of each cell whether it would be open to the water, if every sluice were.
@@ -161,9 +159,8 @@ fn open_by_stakes(is_open: [Bool], water: Water) -> List<Bool> {
   var is_near = List.filled(grid.cell_count, false)
   for cell in water.stakes {
     if not is_open[cell] { continue }
-    for next in [cell, cell - 1, cell + 1, cell - width, cell + width] {
-      is_near[next] = is_open[next]
-    }
+    is_near[cell] = true
+    for next in grid.neighbors(cell) { is_near[next] = is_open[next] }
   }
 
   is_near

@@ -3,7 +3,7 @@
 import shading { Vec2, abs, mix, smoothstep, vec2 }
 import ./chart
 import ./eel { Change, Waterway }
-import ./grid { width }
+import ./grid { is_fenced, width }
 import ./land { Land }
 import ./places { Headwater }
 import ./smell { Smell }
@@ -130,7 +130,7 @@ pub fn Water.reshape(edit self, land: Land, walls: [Int], stakes: [Int] = []) {
 
 // This does the same as `reshape`, if all that has changed is that some staked cells have become
 // marsh, and the smell hadn't spread from those to any others. It's many times quicker.
-pub fn Water.shut_off(edit self, cells: [Int]) {
+pub fn Water.reshape_filled(edit self, cells: [Int]) {
   claim @smell.has_left(old @smell, cells)
   claim every cell in 0..grid.cell_count {
     @is_open[cell] == (old @is_open[cell] and not cells.has(cell))
@@ -191,7 +191,7 @@ pub Water is Waterway {
 // From outside the stakes, it doesn't cut their corner.
 pub spec fn Water.leads(self, from: Int, to: Int) -> Bool {
   from == to or @opens(from, to) or any by_way_of in 0..grid.cell_count {
-    @opens(from, by_way_of) and @opens(by_way_of, to) and not @is_fenced(from, by_way_of)
+    @opens(from, by_way_of) and @opens(by_way_of, to) and not is_fenced(@is_staked, from, by_way_of)
   }
 }
 
@@ -204,13 +204,13 @@ spec fn Water.opens(self, from: Int, to: Int) -> Bool {
 fn Water.has_way(self, from: Int, to: Int) -> Bool {
   if from == to { return true }
   (across, down) = (to % width - from % width, to / width - from / width)
-  if across.abs() > 1 or down.abs() > 1 or @is_fenced(from, to) { return false }
+  if across.abs() > 1 or down.abs() > 1 or is_fenced(@is_staked, from, to) { return false }
   across == 0 or down == 0 or @can_pass(from, from + across) or @can_pass(from, to - across)
 }
 
-fn Water.can_pass(self, from: Int, to: Int) -> Bool { @is_wet(to) and not @is_fenced(from, to) }
-
-fn Water.is_fenced(self, from: Int, to: Int) -> Bool { @is_staked[to] and not @is_staked[from] }
+fn Water.can_pass(self, from: Int, to: Int) -> Bool {
+  @is_wet(to) and not is_fenced(@is_staked, from, to)
+}
 
 // The depth that there is to swim in at a place. It's never more than the cell's, and it shelves
 // toward any shallower cell nearby, so that a bank has no sharp edge for eels to line up on.
