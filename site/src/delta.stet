@@ -12,7 +12,7 @@ import ./shoal { Shoal }
 import ./sky { Sky }
 import ./sluices { Gate, Gates, Sluice }
 import ./smell
-import ./stakes
+import ./stakes { Gating, is_penned, is_way_off }
 import ./ticks { tick, tick_seconds, ticks_in }
 import ./water { Water }
 
@@ -131,12 +131,12 @@ pub fn Delta.finish_stroke(edit self, before: Land) {
   claim @has_spared_eels_since(old self)
   claim identical((@plan, @lamps, @gates), old (@plan, @lamps, @gates))
 
-  proof ways_off_are_open(self)
-  cut_off = stakes.cut_off(@land, @water, @shoal.eels)
+  proof doing_nothing_spares_eels(self)
+  cut_off = stakes.find_ways_off(self).cut_off
   if cut_off == 0 { return }
   var relaid = self
   relaid.rework(@plan, @gates, reopened: before)
-  if stakes.cut_off(relaid.land, relaid.water, @shoal.eels) < cut_off { self = relaid }
+  if stakes.find_ways_off(relaid).cut_off < cut_off { self = relaid }
 }
 
 pub fn Delta.toggle_lamp(edit self, at: Vec2) -> Outcome {
@@ -183,9 +183,9 @@ fn Delta.rework(edit self, take plan: Land, take gates: Gates, reopened: read La
   marked = @land.lower_to(@plan)
   @water.reshape(@land, @gates.walls(), marked)
   prove every way: List<Int> {
-    every opened: Bool {
-      if is_way_off(way, old @land, @plan, @gates, opened) {
-        is_way_off(way, @land, @plan, @gates, opened)
+    every gating: Gating {
+      if is_way_off(way, old @land, @plan, @gates, gating) {
+        is_way_off(way, @land, @plan, @gates, gating)
       }
     }
   }
@@ -199,9 +199,9 @@ fn Delta.raise_ground(edit self) {
   claim identical((@plan, @gates, @lamps, @time), old (@plan, @gates, @lamps, @time))
   claim every cell in 0..grid.cell_count { not (@land.bed[cell] < old @land.bed[cell]) }
 
-  proof ways_off_are_open(self)
+  proof doing_nothing_spares_eels(self)
   if @water.stakes.is_empty() { return }
-  is_needed = stakes.needed(@land, @water, @shoal.eels)
+  is_needed = stakes.find_ways_off(self).is_needed
   rising = @water.stakes.filter(cell => not is_needed[cell])
   if rising.is_empty() { return }
 
@@ -218,7 +218,7 @@ fn Delta.raise_ground(edit self) {
   }
 
   @ladder.cover(@land)
-  proof kept_ways_lead_off(old self, is_needed, self)
+  proof stakes.kept_ways_lead_off(old self, is_needed, self)
 }
 
 // ## Passing time
@@ -229,7 +229,7 @@ pub fn Delta.advance(edit self) {
   claim identical(@plan, old @plan)
 
   @step()
-  proof ways_off_are_open(self)
+  proof doing_nothing_spares_eels(self)
   if (@time / tick_seconds).round().to_int_clamped() % ticks_between_rises == 0 { @raise_ground() }
 }
 
@@ -512,68 +512,18 @@ proof fn newcomer_is_open_to_sea(delta: Delta, flow: Water, from: Int, to: Int) 
   }
 }
 
-// Doing nothing spares every eel.
-proof fn ways_off_are_open(delta: Delta) {
+// An eel that has a way off isn't penned in, so to do nothing spares them all.
+proof fn doing_nothing_spares_eels(delta: Delta) {
   claim delta.has_spared_eels_since(delta)
-  claim every way: List<Int> {
-    every opened: Bool {
-      if is_way_off(way, delta.land, delta.plan, delta.gates, opened) {
-        stakes.is_way_off(way, delta.land, delta.passable(opened), delta.water)
-      }
-    }
-  }
 
   prove every way: List<Int> {
-    every opened: Bool {
-      if is_way_off(way, delta.land, delta.plan, delta.gates, opened) {
-        not delta.pens(way[0], opened)
+    every gating: Gating {
+      if is_way_off(way, delta.land, delta.plan, delta.gates, gating) {
+        not is_penned(way[0], delta, gating, delta.water.is_staked)
       }
     }
   } by {
-    stakes.way_off_is_no_pen(way, delta.land, delta.passable(opened), delta.water)
-  }
-}
-
-// Once the ground that isn't kept has risen, each eel still has the way off that was kept for it.
-proof fn kept_ways_lead_off(was: Delta, is_kept: [Bool], delta: Delta) {
-  spec eels = was.shoal.eels
-
-  require stakes.keeps_ways_off(is_kept, was.land, was.passable(false), was.water, eels)
-  require stakes.keeps_ways_off(is_kept, was.land, was.passable(true), was.water, eels)
-  require is_kept.size == grid.cell_count, identical(delta.gates, was.gates)
-  require every cell in 0..grid.cell_count {
-    delta.water.is_staked[cell] == is_kept[cell]
-      and (was.water.is_staked[cell] or not is_kept[cell])
-      and if is_kept[cell] or not was.water.is_staked[cell] {
-        identical(delta.land.bed[cell], was.land.bed[cell])
-      }
-  }
-
-  claim every way: List<Int> {
-    every opened: Bool {
-      if is_way_off(way, was.land, was.plan, was.gates, opened) and stakes.has_eel(eels, way[0]) {
-        not delta.pens(way[0], opened)
-      }
-    }
-  }
-
-  ways_off_are_open(was)
-  prove every way: List<Int> {
-    every opened: Bool {
-      if is_way_off(way, was.land, was.plan, was.gates, opened) and stakes.has_eel(eels, way[0]) {
-        not delta.pens(way[0], opened)
-      }
-    }
-  } by {
-    cases opened
-    stakes.kept_way_is_no_pen(
-      way[0],
-      was.passable(opened),
-      was.water,
-      is_kept,
-      delta.passable(opened),
-      delta.water,
-    )
+    stakes.way_off_is_no_pen(way, delta, gating)
   }
 }
 
@@ -663,41 +613,12 @@ spec fn Delta.has_spared_eels_since(self, was: Delta) -> Bool {
       if stakes.has_eel(@shoal.eels, cell) { not (@land.bed[cell] > was.land.bed[cell]) }
     }
     and every way: List<Int> {
-      every opened: Bool {
-        if is_way_off(way, was.land, @plan, @gates, opened)
+      every gating: Gating {
+        if is_way_off(way, was.land, @plan, @gates, gating)
             and stakes.has_eel(@shoal.eels, way[0]) {
-          not @pens(way[0], opened)
+          not is_penned(way[0], self, gating, @water.is_staked)
         }
       }
-    }
-}
-
-// Whether a cell has no way past the stakes, with the gates as they are or all `opened`.
-spec fn Delta.pens(self, cell: Int, opened: Bool) -> Bool {
-  stakes.is_penned(cell, @passable(opened), @water.is_staked, @water.is_staked)
-}
-
-spec fn Delta.passable(self, opened: Bool) -> [Bool] {
-  if opened { stakes.with_gates_open(@land, @water) } else { @water.is_open }
-}
-
-// A run of cells, side by side, that water can reach, and that a plan raises until its last. After
-// its first, it never gets too high for the lowest tides to cover.
-spec fn is_way_off(way: [Int], ground: Land, plan: Land, gates: Gates, opened: Bool) -> Bool {
-  way.size >= 2
-    and every k, cell in way {
-      0 <= cell < grid.cell_count
-        and water.is_simulated(cell)
-        and ground.can_flood(cell)
-        and (not gates.block(cell) or (opened and sluices.gateways.has(cell)))
-        and if k < way.size - 1 {
-          ground.bed[cell] < plan.bed[cell]
-        } else {
-          ground.bed[cell] >= plan.bed[cell]
-        }
-    }
-    and every k in 1..way.size {
-      grid.share_a_side(way[k - 1], way[k]) and ground.bed[way[k]] < 0.25
     }
 }
 

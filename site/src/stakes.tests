@@ -128,11 +128,10 @@ test "a bank that's dragged through a crowd leaves each eel its way to the sea, 
     var dragged = copy running, struck = copy running
     struck.fill(middle - half, middle + half)
     fill_without_finishing(edit dragged, middle - half, middle + half)
-    if cut_off(dragged.land, dragged.water, eels) > 0 { mended += 1 }
+    if find_ways_off(dragged).cut_off > 0 { mended += 1 }
 
     dragged.finish_stroke(running.plan)
-    expect cut_off(dragged.land, dragged.water, eels) == 0
-      and cut_off(struck.land, struck.water, eels) == 0
+    expect find_ways_off(dragged).cut_off == 0 and find_ways_off(struck).cut_off == 0
     expect dragged.plan == struck.plan and dragged.shoal == running.shoal
     expect every_cell().all(cell => dragged.land.bed[cell] >= running.land.bed[cell])
   }
