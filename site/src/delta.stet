@@ -135,7 +135,7 @@ pub fn Delta.finish_stroke(edit self, before: Land) {
   cut_off = stakes.find_ways_off(self).cut_off
   if cut_off == 0 { return }
   var relaid = self
-  relaid.rework(@plan, @gates, reopened: before)
+  relaid.lay_again(before)
   if stakes.find_ways_off(relaid).cut_off < cut_off { self = relaid }
 }
 
@@ -167,30 +167,46 @@ pub fn Delta.swing_gates(edit self, seconds: F32) {
   @gates.swing(seconds)
 }
 
-// Ground falls at once. All that's to rise is staked first, so that the smell of the sea shows each
-// eel a way off that won't lead it back in.
-fn Delta.rework(edit self, take plan: Land, take gates: Gates, reopened: read Land? = none) {
+// Takes up a new plan, or new gates.
+fn Delta.rework(edit self, take plan: Land, take gates: Gates) {
   claim @has_spared_eels_since(old self)
   claim identical((@plan, @gates, @lamps, @time), (plan, gates, old @lamps, old @time))
-  claim if reopened is none {
-    every cell in 0..grid.cell_count {
-      not (@land.bed[cell] < old @land.bed[cell]) or plan.bed[cell] < old @land.bed[cell]
-    }
+  claim every cell in 0..grid.cell_count {
+    not (@land.bed[cell] < old @land.bed[cell]) or plan.bed[cell] < old @land.bed[cell]
   }
 
   (@plan, @gates) = (plan, gates)
-  if reopened is some(before) { @land.reopen(before) }
-  marked = @land.lower_to(@plan)
-  @water.reshape(@land, @gates.walls(), marked)
-  prove every way: List<Int> {
+  stake_out(edit @land, edit @water, @plan, @gates)
+  prove closes_no_way(old @land, @land, @plan, @gates)
+  @raise_ground()
+}
+
+// Takes down the banks that have risen since the ground was as in `before`, and raises them again
+// all at once.
+fn Delta.lay_again(edit self, before: Land) {
+  claim @has_spared_eels_since(old self)
+  claim identical((@plan, @gates, @lamps, @time), old (@plan, @gates, @lamps, @time))
+
+  @land.reopen(before)
+  stake_out(edit @land, edit @water, @plan, @gates)
+  prove closes_no_way(old @land, @land, @plan, @gates)
+  @raise_ground()
+}
+
+// Ground falls at once. All that's to rise is staked first, so that the smell of the sea shows each
+// eel a way off that won't lead it back in.
+fn stake_out(edit ground: Land, edit flow: Water, plan: Land, gates: Gates) {
+  marked = ground.lower_to(plan)
+  flow.reshape(ground, gates.walls(), marked)
+}
+
+// Whether every way off the ground as it was is still one.
+spec fn closes_no_way(was: Land, ground: Land, plan: Land, gates: Gates) -> Bool {
+  every way: List<Int> {
     every gating: Gating {
-      if is_way_off(way, old @land, @plan, @gates, gating) {
-        is_way_off(way, @land, @plan, @gates, gating)
-      }
+      if is_way_off(way, was, plan, gates, gating) { is_way_off(way, ground, plan, gates, gating) }
     }
   }
-
-  @raise_ground()
 }
 
 // Raises the staked ground that no eel needs.
