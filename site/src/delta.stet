@@ -161,7 +161,9 @@ pub fn Delta.step(edit self) {
   // No eel gets out of water that's shut in, whether through the gates or round them.
   claim every pound: Set<Int> {
     every k, one in before {
-      if (old self).shuts_in(pound) and one.is_in_delta() and pound.has(grid.cell_at(one.at)) {
+      if (old self).shuts_in(pound, :walls)
+          and one.is_in_delta()
+          and pound.has(grid.cell_at(one.at)) {
         pound.has(grid.cell_at(@shoal.eels[k].at))
       }
     }

@@ -191,7 +191,7 @@ spec fn Smell.has_source(self, cell: Int, land: Land, source: Source) -> Bool {
     and ((source.is_in(land, cell) and not @is_staked[cell]) or @feeds(@came_from[cell], cell))
 }
 
-pub spec fn Smell.feeds(self, from: Int, to: Int) -> Bool {
+spec fn Smell.feeds(self, from: Int, to: Int) -> Bool {
   require 0 <= from < grid.cell_count, 0 <= to < grid.cell_count
 
   grid.share_a_side(to, from)

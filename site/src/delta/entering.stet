@@ -48,11 +48,14 @@ spec fn Delta.has_admitted_none_behind_walls_since(self, was: Delta) -> Bool {
   }
 }
 
+// Whether neither walls nor stakes part a cell from the sea.
 spec fn is_open_to_sea(delta: Delta, cell: Int) -> Bool {
-  every pound: Set<Int> { not (delta.closes_off(pound) and pound.has(cell)) }
+  every pound: Set<Int> {
+    not (delta.shuts_in(pound, :walls_and_stakes) and has_no_sea(pound) and pound.has(cell))
+  }
 }
 
-// An eel that enters where there's a smell can't cross into closed water in its first tick.
+// An eel that enters where there's a smell can't cross into shut-in water in its first tick.
 proof fn newcomer_is_open_to_sea(delta: Delta, flow: Water, from: Int, to: Int) {
   require 0 <= from < grid.cell_count, 0 <= to < grid.cell_count
   require identical((flow.is_open, flow.is_staked), (delta.water.is_open, delta.water.is_staked))
@@ -61,8 +64,8 @@ proof fn newcomer_is_open_to_sea(delta: Delta, flow: Water, from: Int, to: Int) 
   claim is_open_to_sea(delta, to)
 
   prove every pound: Set<Int> {
-    if delta.closes_off(pound) and pound.has(from) { false }
+    if delta.shuts_in(pound, :walls_and_stakes) and has_no_sea(pound) and pound.has(from) { false }
   } by {
-    closed_off_water_has_no_smell(delta, pound, from)
+    shut_in_water_has_no_smell(delta, pound, :walls_and_stakes, from)
   }
 }

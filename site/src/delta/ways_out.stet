@@ -1,6 +1,8 @@
 // Proofs that the sea can be smelled all along a way out, and never in water that's shut in.
 part of delta
 
+// ## Ways out
+
 spec fn Delta.is_seaway(self, cell: Int) -> Bool {
   require 0 <= cell < grid.cell_count
 
@@ -23,63 +25,51 @@ pub proof fn way_out_is_smelled(delta: Delta, way: [Int]) {
   if way.size > 1 { way_out_is_smelled(delta, way[..way.size - 1]) }
 }
 
-spec fn Delta.bars(self, cell: Int) -> Bool {
+// ## Water that's shut in
+
+// Walls are marsh, banks, piers and shut gates. Stakes only stop an eel that's outside them.
+type Barriers = walls | walls_and_stakes
+
+spec fn Delta.bars(self, cell: Int, barriers: Barriers) -> Bool {
   require 0 <= cell < grid.cell_count
 
-  @land.bed[cell] >= land.marsh_height or @gates.block(cell)
+  @land.bed[cell] >= land.marsh_height
+    or @gates.block(cell)
+    or (barriers == :walls_and_stakes and @water.is_staked[cell])
 }
 
-// Whether some cells have nothing but marsh, piers and shut gates beside them, so that no water can
-// run out. They may touch other water at a corner.
-spec fn Delta.shuts_in(self, pound: Set<Int>) -> Bool {
+// Whether some cells have nothing but barriers beside them. They may touch other water at a corner.
+spec fn Delta.shuts_in(self, pound: Set<Int>, barriers: Barriers) -> Bool {
   every cell in 0..grid.cell_count {
     every next in 0..grid.cell_count {
-      if pound.has(cell) and grid.share_a_side(cell, next) { pound.has(next) or @bars(next) }
+      if pound.has(cell) and grid.share_a_side(cell, next) {
+        pound.has(next) or @bars(next, barriers)
+      }
     }
   }
 }
 
-// Whether some cells have no open sea among them, and nothing beside them but marsh, banks, piers,
-// shut gates and stakes.
-spec fn Delta.closes_off(self, pound: Set<Int>) -> Bool {
+spec fn has_no_sea(pound: Set<Int>) -> Bool {
   every cell in 0..grid.cell_count { not (pound.has(cell) and smell.is_sea(cell)) }
-    and every cell in 0..grid.cell_count {
-      every next in 0..grid.cell_count {
-        if pound.has(cell) and grid.share_a_side(cell, next) {
-          pound.has(next) or @bars(next) or @water.is_staked[next]
-        }
-      }
-    }
 }
 
-// It can't be smelled anywhere that marsh, piers and shut gates part from it.
-pub proof fn shut_in_water_has_no_smell(delta: Delta, pound: Set<Int>, cell: Int) {
-  require delta.shuts_in(pound), 0 <= cell < grid.cell_count, pound.has(cell)
-  require every inside in 0..grid.cell_count { not (pound.has(inside) and smell.is_sea(inside)) }
+// The sea can't be smelled anywhere that walls part from it, nor behind stakes.
+pub proof fn shut_in_water_has_no_smell(
+  delta: Delta,
+  pound: Set<Int>,
+  barriers: Barriers,
+  cell: Int,
+) {
+  require delta.shuts_in(pound, barriers), has_no_sea(pound)
+  require 0 <= cell < grid.cell_count, pound.has(cell)
+  require barriers == :walls or not delta.water.is_staked[cell]
 
   claim not delta.water.smell.reaches(cell)
   decreases delta.water.smell.faintness_in(cell)
 
   // If there were any, there would be more next door, and so on without end.
   scent = delta.water.smell
-  if not scent.reaches(cell) { return }
-  prove every next in 0..grid.cell_count {
-    if scent.feeds(next, cell) { false }
-  } by {
-    shut_in_water_has_no_smell(delta, pound, next)
-  }
-}
-
-// Nor can it be smelled behind stakes.
-proof fn closed_off_water_has_no_smell(delta: Delta, pound: Set<Int>, cell: Int) {
-  require delta.closes_off(pound), 0 <= cell < grid.cell_count, pound.has(cell)
-  require not delta.water.is_staked[cell]
-
-  claim not delta.water.smell.reaches(cell)
-  decreases delta.water.smell.faintness_in(cell)
-
-  scent = delta.water.smell
   if scent.reaches(cell) {
-    closed_off_water_has_no_smell(delta, pound, scent.came_from[cell])
+    shut_in_water_has_no_smell(delta, pound, barriers, scent.came_from[cell])
   }
 }
