@@ -3,7 +3,7 @@ import math { tau }
 import random
 import shading { Vec2, direction }
 import ./chart
-import ./eel { Senses }
+import ./eel { Eel, Senses }
 import ./grid
 import ./ladder { Ladder }
 import ./lamps { Lamp, Lamps, Outcome }
@@ -95,7 +95,7 @@ pub fn Delta.works(self) -> Works {
 
 // ## Passing time
 
-// Moves the water and the eels on by a tick, and now and then the ground that's waiting for them.
+// A whole tick. The water and the eels move, and now and then the ground that's waiting for them.
 pub fn Delta.advance(edit self) {
   claim if stepped(old self) returns moved { @has_spared_eels_since(moved) }
   claim identical(@plan, old @plan)
@@ -105,127 +105,39 @@ pub fn Delta.advance(edit self) {
   if (@time / tick_seconds).round().to_int_clamped() % ticks_between_rises == 0 { @raise_ground() }
 }
 
+// Moves the water and the eels on by a tick. What its claims mean is in delta/tick_claims.stet.
 pub fn Delta.step(edit self) {
-  spec before = old @shoal.eels
-
-  // Each eel that's on its way moves on by one tick, by the senses of its own place.
-  claim every k, one in before {
-    if one.is_in_delta() and @senses_at(one.at) returns senses {
-      identical(@shoal.eels[k], one.stepped(senses, tick, @water))
-    }
-  }
-
-  // Its sense of the water and the salt rising or falling is what happened in its own cell.
-  claim every at: Vec2 {
-    if @senses_at(at) returns senses { @is_true_since(old self, senses, grid.cell_at(at)) }
-  }
-
-  // Until it's spent, it only rises if the water over it has just got saltier.
-  claim every k, one in before {
-    cell = grid.cell_at(one.at)
-    if one.stage == :resting and @shoal.eels[k].stage != :resting and not one.is_spent() {
-      @water.salt[cell] > (old @water).salt[cell]
-    }
-  }
-
-  // Buried eels never drift.
-  claim every k, one in before {
-    if one.stage == :resting { identical(@shoal.eels[k].at, one.at) }
-  }
-
-  // Every resting place leaves a mark.
+  claim @has_moved_eels_by_their_senses_since(old self)
+  claim @has_kept_senses_true_since(old self)
+  claim @has_raised_climbers_only_by_salt_since(old self)
+  claim @has_left_buried_eels_in_place_since(old self)
   claim @has_marked_rests_since(old self)
-
-  // An eel only goes where water could run, so it neither jumps a wall nor cuts a dry corner.
-  claim every k, one in before {
-    if one.is_in_delta() {
-      @water.leads(grid.cell_at(one.at), grid.cell_at(@shoal.eels[k].at))
-    }
-  }
-
-  // No eel gets in past stakes, and none enters the delta there.
-  claim every k, one in @shoal.eels {
-    if one.is_in_delta() and @water.is_staked[grid.cell_at(one.at)] {
-      k < before.size
-        and before[k].is_in_delta()
-        and (old @water).is_staked[grid.cell_at(before[k].at)]
-    }
-  }
-
-  // No eel enters water that's closed off from the sea.
+  claim @has_moved_eels_only_by_water_since(old self)
+  claim @has_let_none_past_stakes_since(old self)
+  claim @has_let_none_past_walls_since(old self)
   claim @has_admitted_none_behind_walls_since(old self)
-
-  // The ground stays as it is.
   claim identical((@plan, @land), old (@plan, @land))
 
-  // No eel gets out of water that's shut in, whether through the gates or round them.
-  claim every pound: Set<Int> {
-    every k, one in before {
-      if (old self).shuts_in(pound, :walls)
-          and one.is_in_delta()
-          and pound.has(grid.cell_at(one.at)) {
-        pound.has(grid.cell_at(@shoal.eels[k].at))
-      }
-    }
-  }
-
   @step_under(sky.at(@time + tick_seconds))
-  prove every k, one in before {
-    if one.stage == :resting and @shoal.eels[k].stage != :resting and not one.is_spent() {
-      if @senses_at(one.at) returns senses { senses.salt_change == :rising }
-    }
-  }
+  prove @has_raised_climbers_only_on_sensing_salt_since(old self)
 }
 
 // Only `step` knows the schedule, so this runs as well under any other tide.
 fn Delta.step_under(edit self, now: Sky) {
-  spec before = old @shoal.eels
-
-  claim identical(@time, old @time + tick_seconds) and @shoal.eels.size >= before.size
-  claim identical((@plan, @land, @gates, @lamps), old (@plan, @land, @gates, @lamps))
-  claim identical(@water.is_staked, old @water.is_staked)
-  claim every k, one in @shoal.eels {
-    if k >= before.size or not before[k].is_in_delta() {
-      not (one.is_in_delta() and @water.is_staked[grid.cell_at(one.at)])
-    }
-  }
-
-  claim @has_admitted_none_behind_walls_since(old self)
-  claim every cell in 0..grid.cell_count { @water.tells_change_since(old @water, cell) }
+  claim @has_only_ticked_since(old self)
+  claim @has_moved_eels_in_light_since(old self, now.light())
   claim @has_marked_rests_since(old self)
-
-  // Of the sky, only its light reaches an eel, other than through the water.
-  claim every k, one in before {
-    if one.is_in_delta() {
-      identical(
-        @shoal.eels[k],
-        one.stepped(sense(@land, @water, @lamps, now.light(), one.at), tick, @water),
-      )
-    }
-  }
+  claim @has_admitted_none_in_stakes_since(old self)
+  claim @has_admitted_none_behind_walls_since(old self)
 
   @time += tick_seconds
   @water.step(@land, now.sea_level, tick)
   @admit_eels(now)
   spec admitted = @shoal.eels
-  prove every k, one in before { not one.is_in_delta() or identical(admitted[k], one) }
 
   light = now.light()
   settled = @shoal.step(tick, at => sense(@land, @water, @lamps, light, at), @water)
-  prove every k, one in admitted {
-    identical(
-      @shoal.eels[k],
-      one.stepped(sense(@land, @water, @lamps, light, one.at), tick, @water),
-    )
-  }
-
-  prove every k, one in admitted {
-    if one.is_in_delta() and not (k < before.size and before[k].is_in_delta()) {
-      is_open_to_sea(old self, grid.cell_at(@shoal.eels[k].at))
-    }
-  } by {
-    newcomer_is_open_to_sea(old self, @water, grid.cell_at(one.at), grid.cell_at(@shoal.eels[k].at))
-  }
+  proof newcomers_are_open_to_sea(old self, admitted, self)
 
   @ladder.fade(tick)
   for done, one in settled {

@@ -41,11 +41,24 @@ spec fn Delta.has_only_admitted_since(self, was: Delta) -> Bool {
     }
 }
 
+// No new eel is inside the stakes.
+spec fn Delta.has_admitted_none_in_stakes_since(self, was: Delta) -> Bool {
+  every k, one in @shoal.eels {
+    if is_newcomer(k, one, was) { not @water.is_staked[grid.cell_at(one.at)] }
+  }
+}
+
+// No new eel is in water that's closed off from the sea.
 spec fn Delta.has_admitted_none_behind_walls_since(self, was: Delta) -> Bool {
   every k, one in @shoal.eels {
-    was_there = k < was.shoal.eels.size and was.shoal.eels[k].is_in_delta()
-    if one.is_in_delta() and not was_there { is_open_to_sea(was, grid.cell_at(one.at)) }
+    if is_newcomer(k, one, was) { is_open_to_sea(was, grid.cell_at(one.at)) }
   }
+}
+
+// Whether an eel is on its way, in a slot of the shoal that had no such eel.
+spec fn is_newcomer(slot: Int, one: Eel, was: Delta) -> Bool {
+  was_there = 0 <= slot < was.shoal.eels.size and was.shoal.eels[slot].is_in_delta()
+  one.is_in_delta() and not was_there
 }
 
 // Whether neither walls nor stakes part a cell from the sea.
@@ -56,16 +69,31 @@ spec fn is_open_to_sea(delta: Delta, cell: Int) -> Bool {
 }
 
 // An eel that enters where there's a smell can't cross into shut-in water in its first tick.
-proof fn newcomer_is_open_to_sea(delta: Delta, flow: Water, from: Int, to: Int) {
-  require 0 <= from < grid.cell_count, 0 <= to < grid.cell_count
-  require identical((flow.is_open, flow.is_staked), (delta.water.is_open, delta.water.is_staked))
-  require delta.water.smell.reaches(from), not flow.is_staked[from], flow.leads(from, to)
+// `admitted` has the eels as they were before they moved.
+proof fn newcomers_are_open_to_sea(was: Delta, admitted: [Eel], delta: Delta) {
+  require identical(delta.water.is_open, was.water.is_open)
+  require identical(delta.water.is_staked, was.water.is_staked)
+  require admitted.size == delta.shoal.eels.size
+  require every k, one in delta.shoal.eels {
+    from = grid.cell_at(admitted[k].at)
+    if is_newcomer(k, one, was) {
+      was.water.smell.reaches(from)
+        and not was.water.is_staked[from]
+        and delta.water.leads(from, grid.cell_at(one.at))
+    }
+  }
 
-  claim is_open_to_sea(delta, to)
+  claim delta.has_admitted_none_behind_walls_since(was)
 
-  prove every pound: Set<Int> {
-    if delta.shuts_in(pound, :walls_and_stakes) and has_no_sea(pound) and pound.has(from) { false }
+  prove every k, one in delta.shoal.eels {
+    every pound: Set<Int> {
+      if is_newcomer(k, one, was) and was.shuts_in(pound, :walls_and_stakes) and has_no_sea(pound) {
+        not pound.has(grid.cell_at(admitted[k].at))
+      }
+    }
   } by {
-    shut_in_water_has_no_smell(delta, pound, :walls_and_stakes, from)
+    if pound.has(grid.cell_at(admitted[k].at)) {
+      shut_in_water_has_no_smell(was, pound, :walls_and_stakes, grid.cell_at(admitted[k].at))
+    }
   }
 }
