@@ -8,6 +8,9 @@ import ./markers { Markers }
 import ./picture/scene
 import ./readouts { Readouts }
 import ./session
+import ./session/looking
+import ./session/pacing
+import ./session/working
 import ./touch
 
 // A hidden tab gets no frames, so no more than this is made up at once.
@@ -40,13 +43,13 @@ task play {
     last_frame = now
 
     (width, height) = Window.size()
-    session.fit_window(width, height)
-    passed = session.pass_time(seconds)
+    looking.fit_window(width, height)
+    passed = pacing.pass_time(seconds)
     graphics.resize_to_display(canvas, most_pixels: 3_000_000)
     scene.draw(canvas, session.world, scene.Shot {
-      lens: session.lens,
-      followed: session.followed,
-      ahead: session.unspent,
+      lens: looking.lens,
+      followed: looking.followed,
+      ahead: pacing.unspent,
       passed,
       is_new_world: session.fresh_starts != starts_drawn,
     })
@@ -66,7 +69,7 @@ view Page() {
       autofocus
       on.keydown={touch.press_key(event)}
       on.keyup={touch.lift_key(event)}
-      on.blur={session.end_step()}
+      on.blur={working.end_step()}
       on.mount={@screen = element}
       on.pointerdown={touch.press(event)}
       on.pointermove={touch.move(event)}

@@ -1,10 +1,14 @@
-// The bar along the bottom, and the keys that do the same things.
+// The bar of tools and buttons, and the keys that do the same things. style.css says where it goes.
 import icons { Drawing, Icon }
 import widgets/dialog
 import widgets/shortcuts { Command }
 import widgets/toasts
 import widgets/tooltips
 import ./session
+import ./session/counting
+import ./session/looking
+import ./session/pacing
+import ./session/working
 import ./touch { Tool }
 
 type Action =
@@ -46,14 +50,14 @@ pub fn press(event: KeyEvent) {
 fn run(chosen: Action) {
   match chosen {
     :pick_up(tool) => touch.pick_up(tool)
-    :undo => session.undo_step()
-    :redo => session.redo_step()
-    :count_afresh => session.count_afresh()
-    :follow => session.toggle_following()
-    :pause => session.toggle_pace(:paused)
-    :hurry => session.toggle_pace(:hurried)
-    :zoom_in => session.zoom_by(1.6)
-    :zoom_out => session.zoom_by(1.0 / 1.6)
+    :undo => working.undo_step()
+    :redo => working.redo_step()
+    :count_afresh => counting.count_afresh()
+    :follow => looking.toggle_following()
+    :pause => pacing.toggle_pace(:paused)
+    :hurry => pacing.toggle_pace(:hurried)
+    :zoom_in => looking.zoom_by(1.6)
+    :zoom_out => looking.zoom_by(1.0 / 1.6)
     :start_over => ask_to_start_over()
   }
 }
@@ -62,9 +66,14 @@ action ask_to_start_over() {
   skip if running
 
   detail = "The delta goes back to how you found it. Your kept work is cleared, and so is Undo."
-  if await dialog.confirm("Start over?", detail: detail, accept: "Yes, start over") {
-    session.start_over()
-  }
+  if await dialog.confirm("Start over?", detail: detail, accept: "Yes, start over") { start_over() }
+}
+
+fn start_over() {
+  looking.let_go()
+  session.begin_new_world()
+  counting.count_new_world()
+  working.forget_work()
 }
 
 pub view Controls() {
@@ -76,12 +85,12 @@ pub view Controls() {
       <Control does={:pick_up(:dig)} icon={icons.shovel} is_on={touch.tool == :dig}/>
       <Control does={:pick_up(:lamp)} icon={icons.lamp_ceiling} is_on={touch.tool == :lamp}/>
       <Control does={:pick_up(:fill)} icon={icons.mountain} is_on={touch.tool == :fill}/>
-      <Control does={:undo} icon={icons.undo_2} is_disabled={not session.can_undo}/>
-      <Control does={:redo} icon={icons.redo_2} is_disabled={not session.can_redo}/>
+      <Control does={:undo} icon={icons.undo_2} is_disabled={not working.can_undo}/>
+      <Control does={:redo} icon={icons.redo_2} is_disabled={not working.can_redo}/>
       <hr/>
-      <Control does={:follow} icon={icons.locate_fixed} is_on={session.followed is not none}/>
-      <Control does={:pause} icon={icons.pause} is_on={session.pace == :paused}/>
-      <Control does={:hurry} icon={icons.fast_forward} is_on={session.pace == :hurried}/>
+      <Control does={:follow} icon={icons.locate_fixed} is_on={looking.followed is not none}/>
+      <Control does={:pause} icon={icons.pause} is_on={pacing.pace == :paused}/>
+      <Control does={:hurry} icon={icons.fast_forward} is_on={pacing.pace == :hurried}/>
       <Control does={:zoom_in} icon={icons.zoom_in}/>
       <Control does={:zoom_out} icon={icons.zoom_out}/>
       <Control does={:start_over} icon={icons.rotate_ccw}/>

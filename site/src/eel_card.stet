@@ -2,19 +2,20 @@
 import icons { Icon }
 import ./eel { Senses }
 import ./session
+import ./session/looking
 
 // Sea water has this many grams of salt in a liter.
 const sea_salt: F32 = 35.0
 
 pub view EelCard() {
-  followed = session.followed else return
+  followed = looking.followed else return
   swimmer = followed.swimmer
   senses = session.world.senses_at(swimmer.at)
 
   <aside class="panel eel-card" aria-label="The eel that you're following">
     <header>
       <h2>"Eel {swimmer.number.with_commas()}"</h2>
-      <button class="ghost icon small" aria-label="Stop following" on.click={session.let_go()}>
+      <button class="ghost icon small" aria-label="Stop following" on.click={looking.let_go()}>
         <Icon name={icons.x}/>
       </button>
     </header>

@@ -1,5 +1,6 @@
 // The corner of the page that tells the state of the tide, and what has become of the eels.
 import ./session
+import ./session/counting
 import ./sky
 
 pub view Readouts() {
@@ -48,7 +49,7 @@ fn tide_curve(skies: [sky.Sky]) -> Text {
 }
 
 view Ledger() {
-  live census = session.census
+  live census = counting.census
 
   <p class="full" role="status">
     if @census.is_full() {
@@ -66,13 +67,13 @@ view Ledger() {
 
 view Counting() {
   <div class="counting">
-    <p>"Counted for {session.counted_for}"</p>
+    <p>"Counted for {counting.counted_for}"</p>
     // A press leaves the focus where it is, since the map ends a stroke when it loses that.
     <button
       data-tip="Count afresh"
       data-tip-keys="C"
       on.mousedown={event.prevent_default()}
-      on.click={session.count_afresh()}
+      on.click={counting.count_afresh()}
     >
       "Count afresh"
     </button>
