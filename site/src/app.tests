@@ -1,13 +1,31 @@
 // The page as a whole: its pace, starting over, and its GPU. The rest of its tests are in page/.
 import shading { Vec2, direction, vec2 }
-import test_tabs { BrowserTab, TestColor, css, open_tab, wait }
+import test_tabs { BrowserTab, TestColor, becomes_true, css, open_tab, wait }
 import ./chart
 import ./page/viewer {
-  color_of, counted_for, large_window, ledger, open_delta, open_paused, refresh_picture,
-  reload_paused, tap,
+  color_of, counted_for, headwater_counts, large_window, ledger, open_delta, open_paused,
+  refresh_picture, reload_paused, stakes_notice, tap,
 }
 
 with test_tabs
+
+test "README.md's example brings eels to Heron Pool" {
+  set_time_limit(12m)
+  tab = open_paused(window: large_window)
+  expect headwater_counts(tab)[2] == "No eels yet"
+
+  tab.press("2")
+  tab.point_at(css("canvas"), 690.0, 252.0)
+  tab.pointer_down()
+  tab.point_at(css("canvas"), 828.0, 282.0)
+  tab.pointer_up()
+  tab.press("p")
+  expect becomes_true(1m, () => tab.is_visible("The first eel has reached Heron Pool."))
+  expect headwater_counts(tab)[2] != "No eels yet" and not tab.is_visible(stakes_notice)
+
+  tab.press("ctrl+z")
+  expect tab.is_visible(stakes_notice) and tab.is_disabled("Undo")
+}
 
 test "the world can be paused, hurried and started over" {
   set_time_limit(3m)
