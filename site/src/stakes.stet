@@ -68,6 +68,7 @@ pub fn find_ways_off(world: Delta) -> WaysOff {
     if shut_in.has(way[0]) {
       more_room_is_no_pen(way[0], world, :all_open, gated.is_on_way, :all_open, is_needed)
     } else {
+      // It has a way with the gates as they are, and opening them takes none away.
       more_room_is_no_pen(way[0], world, :as_they_are, is_needed, :all_open, is_needed)
     }
   }

@@ -206,7 +206,6 @@ pub proof fn kept_ways_lead_off(was: Delta, is_kept: [Bool], world: Delta) {
       }
     }
   } by {
-    cases gating
     kept_way_is_no_pen(way[0], was, gating, is_kept, world)
   }
 }
